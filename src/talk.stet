@@ -1,0 +1,89 @@
+// Handles one connection: it reads each request, runs it, and sends the reply.
+import codec
+import net
+import shared_state
+import tasks
+import server/listener
+import ./protocol { CloseReason, Closing, Message, NotJson, Opened, Request }
+import ./refusal { Refusal }
+import ./state { Seat, Shared }
+
+const max_line_size = 16 << 20
+
+pub const options: listener.Options = listener.Options {
+  shutdown_timeout: 4s,
+  read_timeout: 60s,
+  limits: tasks.Limits { cpu: :per_slice(10s), memory: 1 << 30 },
+}
+
+// However the connection ends, even in a panic, its Member is dropped, and that gives up its seat.
+unique type Member { seat: Seat } cleanup leave(seat)
+
+fn leave(seat: Seat) { shared_state.change(Shared, (state, _) => state.leave(seat)) }
+
+pub fn handle_connection(edit connection: listener.Connection) {
+  {
+    member = Member { seat: take_seat(edit connection) }
+    connection.send(Message.opened(Opened { page: member.seat.page }).line())
+
+    // A test may be silent for as long as it likes. TCP keepalive drops one that has died.
+    connection.idle_timeout = forever
+    serve_page(edit connection)
+  } catch NotJson(_) {
+    // The client may be speaking some other protocol, so nothing more is read from it.
+    connection.send(closing_line(:not_json))
+  }
+}
+
+// Reads requests until one of them opens or joins a page.
+fn take_seat(edit connection: listener.Connection) -> Seat {
+  loop {
+    connection.mark_idle()
+    line = connection.read_line(max_line_size)
+    return seat_for(protocol.parse_request(line)) catch Refusal(refusal) {
+      connection.send(Message.error(refusal).line())
+      continue
+    }
+  }
+}
+
+fn seat_for(request: Request) -> Seat {
+  match request {
+    :open => {
+      token = codec.hex(Random.bytes(16))
+      shared_state.change(Shared, (state, _) => state.open(token))
+    }
+    :join(join) => shared_state.change(Shared, (state, _) => state.join(join.page))
+  }
+}
+
+fn serve_page(edit connection: listener.Connection) {
+  loop {
+    connection.mark_idle()
+    line = connection.read_line(max_line_size)
+    reply = answer(protocol.parse_request(line)) catch Refusal(refusal) { Message.error(refusal) }
+    connection.send(reply.line())
+  }
+}
+
+fn answer(request: Request) -> Message {
+  match request {
+    // Handles belong to a page, so on another page they would mean other elements.
+    :open | :join(_) => fail Refusal(:bad_request, "this connection already has a page")
+  }
+}
+
+fn closing_line(reason: CloseReason) -> Text { Message.closing(Closing { reason }).line() }
+
+// The listener calls this whenever a connection ends, unless handle_connection returned normally.
+pub fn send_goodbye(socket: net.Conn, reason: listener.EndReason) {
+  told: CloseReason = match reason {
+    :full => :full
+    :idle => :idle
+    :draining => :shutdown
+    :too_long => :line_too_long
+    :stopped(_) | :closed | :aborted => return
+  }
+
+  _ = Net.write(socket, closing_line(told))
+}
