@@ -28,6 +28,12 @@ fn join(connection: Str, page: Str) -> Text {
 
 fn error_code(reply: Str) -> Text { json.parse(reply).at("code").text() }
 
+fn apply(connection: Str, changes: [Str]) -> Text {
+  send(connection, `{"op":"apply","changes":[` + changes.join(",") + "]}")
+}
+
+const add_button = `{"op":"insert","parent":1,"element":{"tag":"button","attributes":{"id":"go"}}}`
+
 test "a page lasts until its last connection ends" with scenarios {
   with_server(() => {
     page = open("a")
@@ -73,5 +79,42 @@ test "a shutdown doesn't wait for an idle client" with scenarios {
     expect since.exit_codes() == [0]
     expect checkpoint().at - since.at < 1000
     expect receive("a") == `{"type":"closing","reason":"shutdown"}`
+  })
+}
+
+test "those who share a page see its changes, and others don't" with scenarios {
+  with_server(() => {
+    expect error_code(apply("a", [add_button])) == "bad_request"
+    _ = join("b", open("a"))
+    _ = open("other")
+    expect apply("a", [add_button, `{"op":"set_text","handle":2,"text":"Go"}`])
+      == `{"type":"applied","revision":1,"created":[2]}`
+
+    expect send("b", `{"op":"describe","handle":2}`)
+      == `{"type":"element","handle":2,"tag":"button","attributes":{"id":"go"},"text":"Go",`
+        + `"parent":1,"children":[]}`
+
+    expect error_code(send("other", `{"op":"describe","handle":2}`)) == "no_such_handle"
+  })
+}
+
+test "a batch with a bad change leaves no trace" with scenarios {
+  with_server(() => {
+    _ = open("a")
+    expect apply("a", [add_button, `{"op":"remove","handle":1}`])
+      == `{"type":"error","code":"bad_place","message":"the root has to stay where it is",`
+        + `"change":1}`
+
+    expect send("a", `{"op":"describe","handle":1}`).ends_with(`"children":[]}`)
+    expect apply("a", [add_button]) == `{"type":"applied","revision":1,"created":[2]}`
+  })
+}
+
+test "clients that insert at once get different handles" with scenarios {
+  with_server(() => {
+    page = open("owner")
+    for i in 0..3 { _ = join("client-{i}", page) }
+    replies = simulate(only: [], () => tasks.map_index(3, i => apply("client-{i}", [add_button])))
+    expect replies.map(reply => json.parse(reply).at("created").item(0).int()).sorted() == [2, 3, 4]
   })
 }

@@ -1,19 +1,38 @@
 // What travels over a connection: one JSON object on each line.
 import json { Json }
+import ./changes { Change, Handle }
+import ./page { Applied }
 import ./refusal { Refusal }
 
-pub type Request = open | join(Join)
+pub type Request = open | join(Join) | apply(Apply) | describe(Describe)
 
 pub Request is Json { tag = :member("op") }
 
 pub data Join { page: Text }
+pub data Apply { changes: List<Change> }
+pub data Describe { handle: Handle }
 
 // Each request gets one reply, in order. `closing` comes unasked, as a connection's last line.
-pub type Message = opened(Opened) | error(Refusal) | closing(Closing)
+pub type Message =
+  | opened(Opened)
+  | applied(Applied)
+  | element(Description)
+  | error(Refusal)
+  | closing(Closing)
 
 pub Message is Json { tag = :member("type") }
 
 pub data Opened { page: Text }
+
+pub data Description {
+  handle: Handle,
+  tag: Text,
+  attributes: Map<Text, Text>,
+  text: Text,
+  parent: Handle?,
+  children: List<Handle>,
+}
+
 pub data Closing { reason: CloseReason }
 pub type CloseReason = not_json | line_too_long | idle | full | shutdown
 

@@ -1,8 +1,9 @@
 // Why a request was turned down. A refused request changes nothing.
 
-pub type Code = bad_request | no_such_page | over_limit
+pub type Code = bad_request | no_such_page | no_such_handle | removed | bad_place | over_limit
 
-// `code` is for programs, and `message` is for people.
-pub data Refusal { code: Code, message: Text }
+// `code` is for programs, and `message` is for people. If a batch was refused, `change` is the
+// index of the change that couldn't be made.
+pub data Refusal { code: Code, message: Text, change: Int? = none }
 
 pub fn Refusal.new(code: Code, take message: Text) -> Refusal { Refusal { code, message } }

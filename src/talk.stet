@@ -28,7 +28,7 @@ pub fn handle_connection(edit connection: listener.Connection) {
 
     // A test may be silent for as long as it likes. TCP keepalive drops one that has died.
     connection.idle_timeout = forever
-    serve_page(edit connection)
+    serve_page(edit connection, member.seat)
   } catch NotJson(_) {
     // The client may be speaking some other protocol, so nothing more is read from it.
     connection.send(closing_line(:not_json))
@@ -54,22 +54,24 @@ fn seat_for(request: Request) -> Seat {
       shared_state.change(Shared, (state, _) => state.open(token))
     }
     :join(join) => shared_state.change(Shared, (state, _) => state.join(join.page))
+    else => fail Refusal(:bad_request, "open or join a page first")
   }
 }
 
-fn serve_page(edit connection: listener.Connection) {
+fn serve_page(edit connection: listener.Connection, seat: Seat) {
   loop {
     connection.mark_idle()
     line = connection.read_line(max_line_size)
-    reply = answer(protocol.parse_request(line)) catch Refusal(refusal) { Message.error(refusal) }
-    connection.send(reply.line())
+    connection.send(answer(seat, line).line())
   }
 }
 
-fn answer(request: Request) -> Message {
-  match request {
-    // Handles belong to a page, so on another page they would mean other elements.
-    :open | :join(_) => fail Refusal(:bad_request, "this connection already has a page")
+fn answer(seat: Seat, line: [u8]) -> Message {
+  {
+    request = protocol.parse_request(line)
+    shared_state.change(Shared, (state, _) => state.run(seat, request))
+  } catch Refusal(refusal) {
+    :error(refusal)
   }
 }
 

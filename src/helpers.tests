@@ -1,0 +1,35 @@
+// Short ways for tests to write elements and changes.
+import ./changes {
+  Change, Handle, Insert, Move, NewElement, Remove, Replace, SetAttribute, SetText,
+}
+
+// `description` is a tag and its attributes, as in "a id=home class=big+red". A + is a space.
+pub fn element(description: Str, take children: List<NewElement> = []) -> NewElement {
+  words = description.words().list()
+  attributes = Map.of(words[1..], word => {
+    (name, value) = word.cut('=')
+    (copy name, (value else "").replace("+", " "))
+  })
+
+  NewElement { tag: words[0], attributes, children }
+}
+
+pub fn insert(parent: Handle, take added: NewElement, before: Handle? = none) -> Change {
+  :insert(Insert { parent, before, element: added })
+}
+
+pub fn replace_with(handle: Handle, take added: NewElement) -> Change {
+  :replace(Replace { handle, element: added })
+}
+
+pub fn remove(handle: Handle) -> Change { :remove(Remove { handle }) }
+
+pub fn move(handle: Handle, parent: Handle, before: Handle? = none) -> Change {
+  :move(Move { handle, parent, before })
+}
+
+pub fn set(handle: Handle, name: Str, value: Str) -> Change {
+  :set_attribute(SetAttribute { handle, name, value })
+}
+
+pub fn set_text(handle: Handle, text: Str) -> Change { :set_text(SetText { handle, text }) }
