@@ -1,6 +1,13 @@
 // Why a request was turned down. A refused request changes nothing.
 
-pub type Code = bad_request | no_such_page | no_such_handle | removed | bad_place | over_limit
+pub type Code =
+  | bad_request
+  | no_such_page
+  | no_such_handle
+  | removed
+  | bad_place
+  | bad_selector
+  | over_limit
 
 // `code` is for programs, and `message` is for people. If a batch was refused, `change` is the
 // index of the change that couldn't be made.

@@ -1,0 +1,182 @@
+// Reads a selector's text.
+import scan { Scanner }
+import ./refusal { Refusal }
+import ./selector { Operator, Relation, Selector, Series, Step, Test, is_name_char }
+
+pub const max_selector_size = 4096
+pub const max_steps = 64
+
+const spaces = ascii_set(" \t\n\r\u{c}")
+
+pub fn parse(text: Str) -> Selector fails Refusal {
+  if text.size > max_selector_size {
+    fail Refusal(:over_limit, "a selector can have at most {max_selector_size} bytes")
+  }
+
+  var input = scan.new(text)
+  chains = parse_chains(edit input) catch e {
+    fail Refusal(:bad_selector, "at byte {e.offset}: {e.message}")
+  }
+
+  if chains.sum(chain => chain.size) > max_steps {
+    fail Refusal(:over_limit, "a selector can describe at most {max_steps} elements")
+  }
+
+  Selector { chains }
+}
+
+fn parse_chains(edit input: Scanner) -> List<List<Step>> {
+  var chains: List<List<Step>> = [parse_chain(edit input)]
+  while input.eat(",") { chains.push(parse_chain(edit input)) }
+  chains
+}
+
+// Reads up to a comma or the end.
+fn parse_chain(edit input: Scanner) -> List<Step> {
+  var chain: List<Step> = [parse_step(edit input, :descendant, is_in_not: false)]
+  loop {
+    has_space = input.eat_while(spaces) != ""
+    if input.peek() is none | some(',') { return chain }
+
+    relation =
+      Relation.all.first_where(it => input.rest.starts_with(it.symbol.trim()) and it != :descendant)
+    if relation is some(written) {
+      _ = input.eat(written.symbol.trim())
+    } else if not has_space {
+      fail input.error("this can't continue a selector")
+    }
+
+    chain.push(parse_step(edit input, relation else :descendant, is_in_not: false))
+  }
+}
+
+fn parse_step(edit input: Scanner, relation: Relation, is_in_not: Bool) -> Step {
+  input.skip_while(spaces)
+  start = input.offset()
+  var step = Step { relation, tests: [] }
+  if not input.eat("*") and is_at_name(input) {
+    step.tests.push(:tag(parse_name(edit input).lower_ascii()))
+  }
+
+  loop {
+    if input.eat("#") {
+      step.tests.push(:compare("id", :equals, parse_name(edit input)))
+    } else if input.eat(".") {
+      step.tests.push(:compare("class", :has_word, parse_name(edit input)))
+    } else if input.eat("[") {
+      step.tests.push(parse_attribute(edit input))
+    } else if input.eat(":") {
+      parse_pseudo_class(edit input, edit step, is_in_not)
+    } else if input.offset() == start {
+      fail input.error("expected a tag, *, #, ., [ or :")
+    } else {
+      return step
+    }
+  }
+}
+
+fn parse_attribute(edit input: Scanner) -> Test {
+  input.skip_while(spaces)
+  name = parse_name(edit input).lower_ascii()
+  if input.eat_token("]") { return :has(name) }
+
+  operator = Operator.all.first_where(it => input.rest.starts_with(it.symbol))
+    else fail input.error("expected ], =, ~=, ^=, $=, *= or |=")
+  _ = input.eat(operator.symbol)
+  input.skip_while(spaces)
+  value = if input.peek() is some('"' | '\'') {
+    parse_string(edit input)
+  } else {
+    parse_name(edit input)
+  }
+
+  input.expect_token("]")
+  :compare(name, operator, value)
+}
+
+fn parse_pseudo_class(edit input: Scanner, edit step: Step, is_in_not: Bool) {
+  start = input.offset()
+  name = parse_name(edit input).lower_ascii()
+  first = Series { start: 1 }
+  match (name[..], input.eat("(")) {
+    ("root", false) => step.tests.push(:root)
+    ("first-child", false) => step.tests.push(:nth(first))
+    ("last-child", false) => step.tests.push(:nth_last(first))
+    ("only-child", false) => step.tests.append([:nth(first), :nth_last(first)])
+    ("nth-child", true) => step.tests.push(:nth(parse_series(edit input)))
+    ("nth-last-child", true) => step.tests.push(:nth_last(parse_series(edit input)))
+    ("not", true) if not is_in_not => loop {
+      step.exclusions.push(parse_step(edit input, :descendant, is_in_not: true).tests)
+      if not input.eat_token(",") { return input.expect_token(")") }
+    }
+    else => fail input.error_at(start, "this use of :{name} isn't supported")
+  }
+}
+
+// Reads "3)", "odd)", "-n + 2)" or the like.
+fn parse_series(edit input: Scanner) -> Series {
+  start = input.offset()
+  text = input.eat_until(')').trim().lower_ascii()
+  input.expect_token(")")
+  series_of(text) else fail input.error_at(start, "expected odd, even or a form such as 2n+1")
+}
+
+fn series_of(text: Str) -> Series? {
+  if text == "odd" { return Series { stride: 2, start: 1 } }
+  if text == "even" { return Series { stride: 2, start: 0 } }
+
+  (factor, after_n) = text.cut('n')
+  offset = (after_n else return Series { start: try i32.of(try text.to_int()) }).trim()
+  stride = try (if factor is "" | "+" | "-" { "{factor}1".to_int() } else { factor.to_int() })
+  start = if offset == "" { 0 } else { try signed_number(offset) }
+  Series { stride: try i32.of(stride), start: try i32.of(start) }
+}
+
+// Here the sign is needed, and a space may follow it.
+fn signed_number(text: Str) -> Int? {
+  if text.strip_prefix("+") is some(rest) { return "+{rest.trim()}".to_int() }
+  "-{(try text.strip_prefix("-")).trim()}".to_int()
+}
+
+fn is_at_name(input: Scanner) -> Bool {
+  first = input.rest.trim_prefix("-").chars.first() else return false
+  first == '\\' or (is_name_char(first) and not first.is_digit())
+}
+
+fn parse_name(edit input: Scanner) -> Text {
+  if not is_at_name(input) { fail input.error("expected a name") }
+
+  var name = ""
+  loop {
+    name.add(input.eat_chars_while(is_name_char))
+    if not input.eat(`\`) { return name }
+    name.push_char(parse_escape(edit input))
+  }
+}
+
+fn parse_string(edit input: Scanner) -> Text {
+  quote = input.next()
+  var text = ""
+  loop {
+    char = input.next() else fail input.error("a string isn't closed")
+    if quote == char { return text }
+    text.push_char(if char == '\\' { parse_escape(edit input) } else { char })
+  }
+}
+
+// After a backslash comes a character, or its code in up to six hex digits and an optional space.
+fn parse_escape(edit input: Scanner) -> Char {
+  start = input.offset()
+  var code = 0
+  while input.offset() - start < 6 and input.peek()?.to_digit(16) is some(digit) {
+    code = code * 16 + digit
+    _ = input.next()
+  }
+
+  if input.offset() == start {
+    return input.next() else fail input.error("expected a character")
+  }
+
+  if input.peek_byte() is some(byte) and spaces.has(byte) { _ = input.next() }
+  Char.of(u32(code)) else fail input.error_at(start, "no character has this code")
+}

@@ -1,0 +1,116 @@
+fn reworded(text: Str) -> Text { parse(text).text() }
+
+expect reworded(" UL>li.a.B+*~p  a,#x ") == "ul > li.a.B + * ~ p a, #x"
+
+expect reworded(`[ Href ^= 'http://' ][a][b="c"][id=x][class~=y][id=""]`)
+  == `[href^="http://"][a][b=c]#x.y[id=""]`
+
+expect reworded(`[a$=b][a*=b][a|=b][a~=b]`) == `[a$=b][a*=b][a|=b][a~=b]`
+expect reworded("li:not( .a , b#c ):NOT(*):root") == "li:root:not(.a):not(b#c):not(*)"
+expect reworded(":only-child") == ":first-child:last-child"
+expect reworded(":nth-child( ODD ):nth-last-child(even)") == ":nth-child(2n+1):nth-last-child(2n+0)"
+
+expect reworded(":nth-child(-n + 3):nth-child(n-2):nth-child(+4)")
+  == ":nth-child(-1n+3):nth-child(1n-2):nth-child(4)"
+
+expect reworded(`.md\:flex#\31 0.\e9t\0000e9a`) == `.md\:flex#\31 0.étéa`
+expect reworded(`[a='"\'\\\a b']`) == `[a="\"'\\\a b"]`
+
+test "what isn't a selector, or isn't supported, is refused" {
+  text = each(
+    "",
+    " ",
+    "a,",
+    ",a",
+    "> a",
+    "a >",
+    "a > > b",
+    "a*",
+    "[a]b",
+    "#",
+    "#1",
+    ".-1",
+    "-",
+    "a)",
+    "[a",
+    "[a=]",
+    "[a=1]",
+    "[a='b]",
+    "[a=b i]",
+    "[a!=b]",
+    "a:hover",
+    "a::before",
+    ":has(a)",
+    ":root()",
+    ":not()",
+    ":not(a b)",
+    ":not(:not(a))",
+    ":not(a",
+    ":nth-child",
+    ":nth-child()",
+    ":nth-child(1",
+    ":nth-child(2n 1)",
+    ":nth-child(2 n)",
+    ":nth-child(n+-1)",
+    ":nth-child(3000000000)",
+    `a\`,
+    `\d800`,
+    `\110000`,
+  )
+
+  expect parse(text) fails Refusal { code: :bad_selector, .. }
+}
+
+expect parse("ul >> li") fails Refusal { message: "at byte 4: expected a tag, *, #, ., [ or :", .. }
+
+expect parse("a ".repeat(64)).chains[0].size == 64
+expect parse("a ".repeat(64) + ",a") fails Refusal { code: :over_limit, .. }
+expect parse("a".repeat(4096)).chains.size == 1
+expect parse("a".repeat(4097)) fails Refusal { code: :over_limit, .. }
+
+test "any name, value or series reads back as it was written" (
+  name: Text,
+  operator: Operator,
+  value: Text,
+  series: Series,
+  relation: Relation,
+) {
+  key = if name == "" { "id" } else { name.lower_ascii() }
+  first = Step { tests: [:tag(key), :compare("id", :equals, value)] }
+  second = Step { relation, tests: [:has(key), :compare(key, operator, value), :nth(series)] }
+  selector = Selector { chains: [[first, second]] }
+  if selector.text().size > 4096 {
+    expect parse(selector.text()) fails Refusal { code: :over_limit, .. }
+  } else {
+    expect parse(selector.text()) == selector
+  }
+}
+
+const pieces: List<Text> = [
+  "a",
+  "-",
+  "1",
+  "n",
+  "é",
+  " ",
+  ",",
+  ">",
+  "+",
+  "*",
+  "#",
+  ".",
+  "[",
+  "]",
+  "=",
+  "'",
+  `\`,
+  ":not(",
+  ":nth-child(",
+  ")",
+]
+
+test "any text is refused, or means the same as its rewording" (choices: List<u8>) {
+  text = choices.map(choice => pieces[choice % pieces.size]).join("")
+  selector = parse(text) catch _ { return }
+  expect parse(selector.text()) == selector
+}

@@ -1,0 +1,120 @@
+// What a selector is made of, and how it's written. The syntax is part of CSS's.
+
+// An element matches if it's at the end of any of the chains.
+pub data Selector { chains: List<List<Step>> }
+
+// One element of a chain, such as `> li.done:not(.hidden)`. It has to pass all of `tests`, and to
+// fail at least one test of each exclusion. The first step's `relation` isn't used.
+pub data Step {
+  relation: Relation = :descendant,
+  tests: List<Test>,
+  exclusions: List<List<Test>> = [],
+}
+
+// How an element stands to that of the step before.
+pub table Relation | symbol: Str | is_sibling: Bool | is_direct: Bool {
+  descendant       | " "         | false            | false
+  child            | " > "       | false            | true
+  later_sibling    | " ~ "       | true             | false
+  next_sibling     | " + "       | true             | true
+}
+
+// `#x` is short for `[id=x]`, and `.x` for `[class~=x]`.
+pub type Test =
+  | tag(Text)
+  | has(Text)
+  | compare(name: Text, operator: Operator, value: Text)
+  | nth(Series)
+  | nth_last(Series)
+  | root
+
+pub table Operator | symbol: Str {
+  equals           | "="
+  has_word         | "~="
+  starts_with      | "^="
+  ends_with        | "$="
+  contains         | "*="
+  has_dash_prefix  | "|="
+}
+
+// The numbers `stride * n + start`, for n = 0, 1, 2 and so on.
+pub data Series { stride: i32 = 0, start: i32 }
+
+pub fn Selector.text(self) -> Text { @chains.map(chain => chain_text(chain)).join(", ") }
+
+pub fn chain_text(chain: [Step]) -> Text {
+  var text = ""
+  for index, step in chain {
+    if index > 0 { text.add(step.relation.symbol) }
+    text.add(compound_text(step.tests))
+    for tests in step.exclusions { text.add(":not({compound_text(tests)})") }
+  }
+
+  text
+}
+
+// A tag can only come first.
+fn compound_text(tests: [Test]) -> Text {
+  if tests.is_empty() { "*" } else { tests.map(Test.text).join("") }
+}
+
+pub fn Test.text(self) -> Text {
+  match self {
+    :tag(tag) => name_text(tag)
+    :has(name) => "[{name_text(name)}]"
+    :compare("id", :equals, value) if value != "" => "#{name_text(value)}"
+    :compare("class", :has_word, value) if value != "" => ".{name_text(value)}"
+    :compare(name, operator, value) => "[{name_text(name)}{operator.symbol}{value_text(value)}]"
+    :nth(Series { stride: 0, start: 1 }) => ":first-child"
+    :nth_last(Series { stride: 0, start: 1 }) => ":last-child"
+    :nth(series) => ":nth-child({series.text()})"
+    :nth_last(series) => ":nth-last-child({series.text()})"
+    :root => ":root"
+  }
+}
+
+fn Series.text(self) -> Text {
+  if @stride == 0 { "{@start}" } else { "{@stride}n{if @start < 0 { "" } else { "+" }}{@start}" }
+}
+
+// Whether a name can have this character without an escape.
+pub fn is_name_char(char: Char) -> Bool {
+  char is 'a'..='z' | 'A'..='Z' | '0'..='9' | '-' | '_' or Int(char) >= 0x80
+}
+
+fn name_text(name: Str) -> Text {
+  if name == "-" { return `\-` }
+
+  var text = ""
+  for char in name.chars {
+    // A name can't begin the way that a number does.
+    if is_control(char) or (char.is_digit() and (text == "" or text == "-")) {
+      text.add(hex_escape(char))
+    } else {
+      if not is_name_char(char) { text.add(`\`) }
+      text.push_char(char)
+    }
+  }
+
+  text
+}
+
+fn value_text(value: Str) -> Text {
+  if value != "" and name_text(value) == value { return value }
+
+  var text = `"`
+  for char in value.chars {
+    if is_control(char) {
+      text.add(hex_escape(char))
+    } else {
+      if char is '"' | '\\' { text.add(`\`) }
+      text.push_char(char)
+    }
+  }
+
+  text + `"`
+}
+
+fn is_control(char: Char) -> Bool { Int(char) < 0x20 or Int(char) == 0x7f }
+
+fn hex_escape(char: Char) -> Text { "\\{Int(char).hex(1)} " }
