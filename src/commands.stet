@@ -1,7 +1,8 @@
 // Runs a request on a page, and words the reply.
 import ./changes { Handle }
 import ./page { Page }
-import ./protocol { Description, Message, Request }
+import ./parser
+import ./protocol { Description, Matches, Message, Request }
 import ./refusal { Refusal }
 
 pub fn run(edit page: Page, request: Request) -> Message {
@@ -10,6 +11,7 @@ pub fn run(edit page: Page, request: Request) -> Message {
     :open | :join(_) => fail Refusal(:bad_request, "this connection already has a page")
     :apply(apply) => :applied(page.apply(apply.changes))
     :describe(describe) => :element(description(page, describe.handle))
+    :query(query) => :matches(Matches { handles: page.query(parser.parse(query.selector)) })
   }
 }
 

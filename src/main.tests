@@ -32,6 +32,10 @@ fn apply(connection: Str, changes: [Str]) -> Text {
   send(connection, `{"op":"apply","changes":[` + changes.join(",") + "]}")
 }
 
+fn query(connection: Str, selector: Str) -> Text {
+  send(connection, `{"op":"query","selector":` + json.quote(selector) + "}")
+}
+
 const add_button = `{"op":"insert","parent":1,"element":{"tag":"button","attributes":{"id":"go"}}}`
 
 test "a page lasts until its last connection ends" with scenarios {
@@ -116,5 +120,15 @@ test "clients that insert at once get different handles" with scenarios {
     for i in 0..3 { _ = join("client-{i}", page) }
     replies = simulate(only: [], () => tasks.map_index(3, i => apply("client-{i}", [add_button])))
     expect replies.map(reply => json.parse(reply).at("created").item(0).int()).sorted() == [2, 3, 4]
+  })
+}
+
+test "a query searches the page as it is now" with scenarios {
+  with_server(() => {
+    _ = open("a")
+    expect query("a", "#go") == `{"type":"matches","handles":[]}`
+    _ = apply("a", [add_button, add_button])
+    expect query("a", "#go") == `{"type":"matches","handles":[2,3]}`
+    expect error_code(query("a", "a:hover")) == "bad_selector"
   })
 }

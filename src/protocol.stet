@@ -4,25 +4,28 @@ import ./changes { Change, Handle }
 import ./page { Applied }
 import ./refusal { Refusal }
 
-pub type Request = open | join(Join) | apply(Apply) | describe(Describe)
+pub type Request = open | join(Join) | apply(Apply) | describe(Describe) | query(Query)
 
 pub Request is Json { tag = :member("op") }
 
 pub data Join { page: Text }
 pub data Apply { changes: List<Change> }
 pub data Describe { handle: Handle }
+pub data Query { selector: Text }
 
 // Each request gets one reply, in order. `closing` comes unasked, as a connection's last line.
 pub type Message =
   | opened(Opened)
   | applied(Applied)
   | element(Description)
+  | matches(Matches)
   | error(Refusal)
   | closing(Closing)
 
 pub Message is Json { tag = :member("type") }
 
 pub data Opened { page: Text }
+pub data Matches { handles: List<Handle> }
 
 pub data Description {
   handle: Handle,

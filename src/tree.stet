@@ -31,6 +31,9 @@ pub fn Tree.element(self, handle: Handle) -> read Element {
     }
 }
 
+// Looks up a handle that came from this tree.
+pub fn Tree.at(self, handle: Handle) -> read Element { @elements.at(handle) }
+
 // Returns the tree as it is after the whole batch. Each change sees those before it.
 pub fn Tree.after(self, batch: [Change]) -> Tree {
   var tree = copy self
@@ -130,7 +133,7 @@ fn Tree.to_edit(edit self, handle: Handle) -> edit Element { @elements.at_to_edi
 pub fn Tree.subtree(self, top: Handle) -> List<Handle> {
   var found: List<Handle> = [top], done = 0
   while done < found.size {
-    found.extend(@elements.at(found[done]).children)
+    found.extend(@at(found[done]).children)
     done += 1
   }
 

@@ -1,0 +1,67 @@
+import ./helpers { element, insert, move }
+import ./parser
+import ./tree { Tree }
+
+// html 1
+//   nav 2, with a 3 and a 4
+//   ul 5, with li 6 (which has ul 7, with li 8), li 9, hr 10 and li 11
+fn sample() -> Tree {
+  nav = element("nav id=top", [element("a href=/home lang=en-GB"), element("a href lang=eng")])
+  list = element("ul class=list+wide", [
+    element("li class=done", [element("ul", [element("li")])]),
+    element("li class=not-done"),
+    element("hr"),
+    element("li class=+new++done"),
+  ])
+
+  Tree().after([insert(1, nav), insert(1, list)])
+}
+
+fn found(text: Str, tree: Tree = sample()) -> List<Handle> {
+  find(Snapshot.of(tree), parser.parse(text))
+}
+
+test "tags and attributes" {
+  expect found("*") == List.filled_by(11, i => i + 1)
+  expect found("LI") == [6, 8, 9, 11]
+  expect found("#top") == [2] and found("#TOP") == []
+  expect found(".done") == [6, 11] and found(".wide.list") == [5] and found("ul.done") == []
+  expect found("[href]") == [3, 4] and found("[href='']") == [4]
+  expect found("[href^='/h']") == [3] and found("[href$=me]") == [3] and found("[href*=om]") == [3]
+  expect found("[href^=ho], [href$=om], [href*=x]") == []
+  expect found("[lang|=en]") == [3] and found("[lang|=eng]") == [4]
+  expect found("[href^=''], [href$=''], [href*=''], [class~=''], [class~='list wide']") == []
+}
+
+test "ancestors and siblings" {
+  expect found(".list li") == [6, 8, 9, 11]
+  expect found(".list > li") == [6, 9, 11]
+  expect found("li + li") == [9]
+  expect found("li ~ li") == [9, 11]
+  expect found("nav + ul li li") == [8]
+  expect found("html > ul li") == [6, 8, 9, 11]  // For 8, the nearest ul is the wrong one.
+  expect found("a ~ ul, li + ul, * html") == []
+}
+
+test "positions and exclusions" {
+  expect found(":root") == [1]
+  expect found("li:first-child") == [6, 8] and found("li:last-child") == [8, 11]
+  expect found(":only-child") == [1, 7, 8]
+  expect found(".list > :nth-child(even)") == [9, 11]
+  expect found(".list > :nth-child(-n+2)") == [6, 9]
+  expect found(".list > :nth-child(n+3)") == [10, 11]
+  expect found(".list > :nth-last-child(2)") == [10]
+  expect found("li:not(.done)") == [8, 9] and found("li:not(.done.new, :only-child)") == [6, 9]
+}
+
+test "matches come once each, in page order and not in order of age" {
+  expect found("hr, a, nav > *") == [3, 4, 10]
+  expect found("hr, a", sample().after([move(2, 1), move(4, 2, before: 3)])) == [10, 4, 3]
+}
+
+test "a selector with many ways to fail is still quick" {
+  deep = Tree().after(List.filled_by(300, i => insert(i + 1, element("a"))))
+  expect found("x" + " a".repeat(40), deep) == []
+  wide = Tree().after(List.filled(300, insert(1, element("a"))))
+  expect found("x" + " ~ a".repeat(40), wide) == []
+}
