@@ -1,17 +1,29 @@
 // Runs a request on a page, and words the reply.
+import ./calls { ClientId }
 import ./changes { Handle }
 import ./page { Page }
 import ./parser
-import ./protocol { Description, Matches, Message, Request }
+import ./protocol { Accepted, Applied, Canceled, Description, Matches, Message, Request }
 import ./refusal { Refusal }
 
-pub fn run(edit page: Page, request: Request) -> Message {
+pub fn run(edit page: Page, client: ClientId, request: Request) -> Message {
   match request {
     // Handles belong to a page, so on another page they would mean other elements.
     :open | :join(_) => fail Refusal(:bad_request, "this connection already has a page")
-    :apply(apply) => :applied(page.apply(apply.changes))
+    :apply(apply) => {
+      created = page.apply(apply.changes)
+      :applied(Applied { revision: page.revision, created, ended: page.ended_calls() })
+    }
     :describe(describe) => :element(description(page, describe.handle))
     :query(query) => :matches(Matches { handles: page.query(parser.parse(query.selector)) })
+    :wait(wait) => {
+      call = page.wait(client, parser.parse(wait.selector), wait.until)
+      :accepted(Accepted { call, ended: page.ended_calls() })
+    }
+    :cancel(cancel) => {
+      page.cancel(client, cancel.call)
+      :canceled(Canceled { ended: page.ended_calls() })
+    }
   }
 }
 

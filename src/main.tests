@@ -36,6 +36,21 @@ fn query(connection: Str, selector: Str) -> Text {
   send(connection, `{"op":"query","selector":` + json.quote(selector) + "}")
 }
 
+fn wait_until(connection: Str, selector: Str, until: Str) -> Text {
+  send(
+    connection,
+    json.object().put("op", "wait").put("selector", selector).put("until", until).finish(),
+  )
+}
+
+// Returns the endings among these lines, as in "1 appeared [2]".
+fn endings(lines: Str) -> List<Text> {
+  lines.lines().filter(line => line.starts_with(`{"type":"ended"`)).map(line => {
+    ending = json.parse(line)
+    "{ending.at("call").int()} {ending.at("outcome").text()} {ending.at("handles").json()}"
+  })
+}
+
 const add_button = `{"op":"insert","parent":1,"element":{"tag":"button","attributes":{"id":"go"}}}`
 
 test "a page lasts until its last connection ends" with scenarios {
@@ -92,7 +107,7 @@ test "those who share a page see its changes, and others don't" with scenarios {
     _ = join("b", open("a"))
     _ = open("other")
     expect apply("a", [add_button, `{"op":"set_text","handle":2,"text":"Go"}`])
-      == `{"type":"applied","revision":1,"created":[2]}`
+      == `{"type":"applied","revision":1,"created":[2],"ended":[]}`
 
     expect send("b", `{"op":"describe","handle":2}`)
       == `{"type":"element","handle":2,"tag":"button","attributes":{"id":"go"},"text":"Go",`
@@ -110,7 +125,7 @@ test "a batch with a bad change leaves no trace" with scenarios {
         + `"change":1}`
 
     expect send("a", `{"op":"describe","handle":1}`).ends_with(`"children":[]}`)
-    expect apply("a", [add_button]) == `{"type":"applied","revision":1,"created":[2]}`
+    expect apply("a", [add_button]) == `{"type":"applied","revision":1,"created":[2],"ended":[]}`
   })
 }
 
@@ -130,5 +145,104 @@ test "a query searches the page as it is now" with scenarios {
     _ = apply("a", [add_button, add_button])
     expect query("a", "#go") == `{"type":"matches","handles":[2,3]}`
     expect error_code(query("a", "a:hover")) == "bad_selector"
+  })
+}
+
+test "a call ends when another connection's batch makes its element appear" with scenarios {
+  with_server(() => {
+    _ = join("extension", open("test"))
+    expect wait_until("extension", "#go", "appears") == `{"type":"accepted","call":1,"ended":[]}`
+    wait(1h)
+    expect apply("test", [add_button])
+      == `{"type":"applied","revision":1,"created":[2],"ended":[1]}`
+    expect receive("extension")
+      == `{"type":"ended","call":1,"outcome":"appeared","handles":[2],"revision":1}`
+
+    _ = apply("test", [add_button])
+    expect receive("extension") == ""
+  })
+}
+
+test "a call that has nothing to wait for ends right after its reply" with scenarios {
+  with_server(() => {
+    _ = open("a")
+    lines = wait_until("a", "#go", "vanishes")
+    expect lines.lines()[0] == `{"type":"accepted","call":1,"ended":[1]}`
+    expect endings(lines) == ["1 vanished []"]
+  })
+}
+
+test "a call doesn't see the middle of a batch" with scenarios {
+  with_server(() => {
+    _ = open("a")
+    _ = wait_until("a", "#go", "appears")
+    expect endings(apply("a", [add_button, `{"op":"remove","handle":2}`])) == []
+    expect endings(apply("a", [add_button, `{"op":"remove","handle":9}`])) == []
+    expect endings(apply("a", [add_button])) == ["1 appeared [3]"]
+
+    _ = wait_until("a", "#go", "vanishes")
+    expect endings(apply("a", [`{"op":"remove","handle":3}`, add_button])) == []
+    expect error_code(send("a", `{"op":"describe","handle":3}`)) == "removed"
+    expect endings(apply("a", [`{"op":"remove_attribute","handle":4,"name":"id"}`]))
+      == ["2 vanished []"]
+  })
+}
+
+test "only a call's own connection can cancel it" with scenarios {
+  with_server(() => {
+    _ = join("b", open("a"))
+    _ = wait_until("a", "#go", "appears")
+    expect error_code(send("b", `{"op":"cancel","call":1}`)) == "no_such_call"
+    expect error_code(send("a", `{"op":"cancel","call":2}`)) == "no_such_call"
+    expect endings(send("a", `{"op":"cancel","call":1}`)) == ["1 canceled []"]
+    expect send("a", `{"op":"cancel","call":1}`) == `{"type":"canceled","ended":[]}`
+  })
+}
+
+test "a call ends once when a cancel races with two batches" with scenarios {
+  with_server(() => {
+    page = open("client-0")
+    for i in 1..3 { _ = join("client-{i}", page) }
+    _ = wait_until("client-0", "#go", "appears")
+    replies = simulate(only: [], () => tasks.map_index(3, i => {
+      if i == 0 {
+        send("client-0", `{"op":"cancel","call":1}`)
+      } else {
+        apply("client-{i}", [add_button])
+      }
+    }))
+
+    expect replies.count(reply => reply.contains(`"ended":[1]`)) == 1
+    expect receive("client-0") == ""
+    if replies[0].starts_with(`{"type":"canceled"`) {
+      expect endings(replies[0]) == ["1 canceled []"]
+    } else {
+      expect endings(replies[0]) == ["1 appeared [2]"]
+    }
+  })
+}
+
+test "a connection's calls go with it, and others' stay" with scenarios {
+  with_server(() => {
+    _ = join("b", open("a"))
+    _ = wait_until("a", "#go", "appears")
+    _ = wait_until("b", "#go", "appears")
+    close("a")
+    wait(1s)
+    expect apply("b", [add_button]).contains(`"ended":[2]`)
+  })
+}
+
+test "a client hears that its calls are canceled before the server hangs up" with scenarios {
+  with_server(() => {
+    for name in ["a", "b"] {
+      _ = open(name)
+      _ = wait_until(name, "#go", "appears")
+    }
+
+    canceled = `{"type":"ended","call":1,"outcome":"canceled","handles":[],"revision":0}`
+    expect send("a", "oops").lines() == [canceled, `{"type":"closing","reason":"not_json"}`]
+    send_sigterm()
+    expect receive("b").lines() == [canceled, `{"type":"closing","reason":"shutdown"}`]
   })
 }

@@ -1,10 +1,18 @@
 // What travels over a connection: one JSON object on each line.
 import json { Json }
+import ./calls { CallId, Ending, Outcome, Verdict }
 import ./changes { Change, Handle }
-import ./page { Applied }
+import ./page { Until }
 import ./refusal { Refusal }
 
-pub type Request = open | join(Join) | apply(Apply) | describe(Describe) | query(Query)
+pub type Request =
+  | open
+  | join(Join)
+  | apply(Apply)
+  | describe(Describe)
+  | query(Query)
+  | wait(Wait)
+  | cancel(Cancel)
 
 pub Request is Json { tag = :member("op") }
 
@@ -12,20 +20,32 @@ pub data Join { page: Text }
 pub data Apply { changes: List<Change> }
 pub data Describe { handle: Handle }
 pub data Query { selector: Text }
+pub data Wait { selector: Text, until: Until }
+pub data Cancel { call: CallId }
 
-// Each request gets one reply, in order. `closing` comes unasked, as a connection's last line.
+// Each request gets one reply, in order. Only `ended` and `closing` aren't replies.
 pub type Message =
   | opened(Opened)
   | applied(Applied)
   | element(Description)
   | matches(Matches)
+  | accepted(Accepted)
+  | canceled(Canceled)
   | error(Refusal)
+  | ended(Ended)
   | closing(Closing)
 
 pub Message is Json { tag = :member("type") }
 
 pub data Opened { page: Text }
 pub data Matches { handles: List<Handle> }
+
+// In these replies, `ended` lists the calls that the request ended, whoever opened them.
+pub data Applied { revision: Int, created: List<Handle>, ended: List<CallId> }
+pub data Accepted { call: CallId, ended: List<CallId> }
+pub data Canceled { ended: List<CallId> }
+
+pub data Ended { call: CallId, outcome: Outcome, handles: List<Handle>, revision: Int }
 
 pub data Description {
   handle: Handle,
@@ -49,3 +69,8 @@ pub fn parse_request(line: [u8]) -> Request fails Refusal | NotJson {
 }
 
 pub fn Message.line(self) -> Text { json.encode(self) + "\n" }
+
+pub fn Message.of_ending(ending: Ending) -> Message {
+  Verdict { outcome, handles, revision } = ending.verdict
+  :ended(Ended { call: ending.call, outcome, handles: handles.value, revision })
+}

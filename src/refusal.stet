@@ -4,6 +4,7 @@ pub type Code =
   | bad_request
   | no_such_page
   | no_such_handle
+  | no_such_call
   | removed
   | bad_place
   | bad_selector

@@ -4,11 +4,13 @@ import net
 import shared_state
 import tasks
 import server/listener
+import ./calls { Ending }
 import ./protocol { CloseReason, Closing, Message, NotJson, Opened, Request }
 import ./refusal { Refusal }
 import ./state { Seat, Shared }
 
 const max_line_size = 16 << 20
+const write_size = 64 << 10
 
 pub const options: listener.Options = listener.Options {
   shutdown_timeout: 4s,
@@ -19,7 +21,9 @@ pub const options: listener.Options = listener.Options {
 // However the connection ends, even in a panic, its Member is dropped, and that gives up its seat.
 unique type Member { seat: Seat } cleanup leave(seat)
 
-fn leave(seat: Seat) { shared_state.change(Shared, (state, _) => state.leave(seat)) }
+fn leave(seat: Seat) {
+  shared_state.change(Shared, (state, tx) => state.leave(edit tx, seat))
+}
 
 pub fn handle_connection(edit connection: listener.Connection) {
   {
@@ -28,7 +32,16 @@ pub fn handle_connection(edit connection: listener.Connection) {
 
     // A test may be silent for as long as it likes. TCP keepalive drops one that has died.
     connection.idle_timeout = forever
-    serve_page(edit connection, member.seat)
+    serve_page(edit connection, member.seat) catch e {
+      // These leave the connection able to send, so the client can hear that its calls are over.
+      if e is NotJson(_) | listener.EndReason(:closed | :draining | :too_long) {
+        shared_state.change(Shared, (state, tx) => state.cancel_all(edit tx, member.seat))
+        send_endings(edit connection, take_endings(member.seat))
+        connection.mark_idle()
+      }
+
+      fail e
+    }
   } catch NotJson(_) {
     // The client may be speaking some other protocol, so nothing more is read from it.
     connection.send(closing_line(:not_json))
@@ -60,17 +73,46 @@ fn seat_for(request: Request) -> Seat {
 
 fn serve_page(edit connection: listener.Connection, seat: Seat) {
   loop {
+    send_endings(edit connection, take_endings(seat))
     connection.mark_idle()
-    line = connection.read_line(max_line_size)
-    connection.send(answer(seat, line).line())
+    line =
+      connection.read_line_or(max_line_size, seat.bell(), () => has_endings(seat)) else continue
+
+    request = protocol.parse_request(line) catch Refusal(refusal) {
+      connection.send(Message.error(refusal).line())
+      continue
+    }
+
+    // Nothing waits between these two lines, so the client hears of things in their true order.
+    earlier = take_endings(seat)
+    reply = answer(seat, request)
+
+    send_endings(edit connection, earlier)
+    connection.send(reply.line())
   }
 }
 
-fn answer(seat: Seat, line: [u8]) -> Message {
-  {
-    request = protocol.parse_request(line)
-    shared_state.change(Shared, (state, _) => state.run(seat, request))
-  } catch Refusal(refusal) {
+fn has_endings(seat: Seat) -> Bool { shared_state.read(Shared, state => state.has_endings(seat)) }
+
+fn take_endings(seat: Seat) -> List<Ending> {
+  if not has_endings(seat) { return [] }
+  shared_state.change(Shared, (state, _) => state.take_endings(seat))
+}
+
+// The endings share their lists of handles, and would be far larger if all were text at once.
+fn send_endings(edit connection: listener.Connection, endings: [Ending]) {
+  var text = ""
+  for index, ending in endings {
+    text.add(Message.of_ending(ending).line())
+    if text.size >= write_size or index == endings.size - 1 {
+      connection.send(text)
+      text.clear()
+    }
+  }
+}
+
+fn answer(seat: Seat, request: Request) -> Message {
+  shared_state.change(Shared, (state, tx) => state.run(edit tx, seat, request)) catch refusal {
     :error(refusal)
   }
 }

@@ -1,0 +1,60 @@
+// Keeps track of a page's calls, so that each ends exactly once. When to end them is up to the
+// page.
+import shared_state { Table, Visitor }
+import ./changes { Handle }
+import ./refusal { Refusal }
+import ./selector { Selector }
+
+pub const max_waiting = 10_000
+
+pub type CallId = Int
+pub type ClientId = Int
+
+// Calls with the same selector share one list.
+pub type Matches = Frozen<List<Handle>>
+
+pub type Goal = appear | vanish
+
+pub data Call { client: ClientId, selector: Frozen<Selector>, goal: Goal }
+
+pub type Outcome = appeared | vanished | canceled
+
+// How a call ended, and at which revision of the page.
+pub data Verdict { outcome: Outcome, handles: Matches, revision: Int }
+
+pub data Ending { call: CallId, client: ClientId, verdict: Verdict }
+
+// `ended` has the endings that haven't been taken yet, in the order that they happened.
+pub type Calls {
+  pub readonly waiting: Table<CallId, Call> = Table(),
+  pub readonly ended: List<Ending> = [],
+  pub readonly last_id: CallId = 0,
+}
+
+pub fn Calls.new() -> Calls { Calls {} }
+
+pub fn Calls.visit_tables(edit self, edit visitor: Visitor) { @waiting.visit(edit visitor) }
+
+pub fn Calls.open(edit self, take call: Call) -> CallId {
+  if @waiting.size() >= max_waiting {
+    fail Refusal(:over_limit, "a page can have at most {max_waiting} waiting calls")
+  }
+
+  @last_id += 1
+  @waiting.put(@last_id, call)
+  @last_id
+}
+
+pub fn Calls.end(edit self, id: CallId, take verdict: Verdict) {
+  require @waiting.has(id)
+
+  @ended.push(Ending { call: id, client: @waiting.at(id).client, verdict })
+  @waiting.remove(id)
+}
+
+pub fn Calls.take_endings(edit self) -> List<Ending> { replace(edit @ended, []) }
+
+// Returns the waiting calls that pass a test, oldest first.
+pub fn Calls.those(self, passes: fn(Call) -> Bool) -> List<CallId> {
+  @waiting.keys_where((_, call) => passes(call)).sorted()
+}
