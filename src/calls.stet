@@ -7,22 +7,47 @@ import ./selector { Selector }
 
 pub const max_waiting = 10_000
 
+// In milliseconds. JavaScript can still hold this exactly.
+pub const max_time = 1_000_000_000_000_000
+
+pub type Millis = Int where 0 <= it <= max_time
 pub type CallId = Int
 pub type ClientId = Int
 
 // Calls with the same selector share one list.
 pub type Matches = Frozen<List<Handle>>
 
-pub type Goal = appear | vanish
+// `settle` holds how long the matches have to stay quiet.
+pub type Goal = appear | vanish | settle(Millis)
 
-pub data Call { client: ClientId, selector: Frozen<Selector>, goal: Goal }
+pub data Call {
+  client: ClientId,
+  selector: Frozen<Selector>,
+  goal: Goal,
+  deadline: Int?,
+  calm: Calm? = none,  // only for a call that waits to settle, while it has matches
+}
 
-pub type Outcome = appeared | vanished | canceled
+// Nothing in or below these matches has changed since this time.
+pub data Calm { matches: Matches, since: Millis }
 
-// How a call ended, and at which revision of the page.
-pub data Verdict { outcome: Outcome, handles: Matches, revision: Int }
+pub type Outcome = appeared | vanished | settled | timed_out | canceled
+
+// How a call ended, and at which revision and time of the page.
+pub data Verdict { outcome: Outcome, handles: Matches, revision: Int, time: Int }
 
 pub data Ending { call: CallId, client: ClientId, verdict: Verdict }
+
+// When the call will end, if no batch disturbs it.
+pub fn Call.due(self) -> Int? {
+  settling = @settles_at() else return @deadline
+  min(settling, @deadline else settling)
+}
+
+pub fn Call.settles_at(self) -> Int? {
+  :settle(quiet) = @goal else return none
+  (try @calm).since + quiet
+}
 
 // `ended` has the endings that haven't been taken yet, in the order that they happened.
 pub type Calls {
@@ -50,6 +75,10 @@ pub fn Calls.end(edit self, id: CallId, take verdict: Verdict) {
 
   @ended.push(Ending { call: id, client: @waiting.at(id).client, verdict })
   @waiting.remove(id)
+}
+
+pub fn Calls.set_calm(edit self, id: CallId, take calm: Calm?) {
+  @waiting.at_to_edit(id).calm = calm
 }
 
 pub fn Calls.take_endings(edit self) -> List<Ending> { replace(edit @ended, []) }

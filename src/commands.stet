@@ -1,9 +1,11 @@
 // Runs a request on a page, and words the reply.
-import ./calls { ClientId }
+import ./calls { ClientId, Goal }
 import ./changes { Handle }
 import ./page { Page }
 import ./parser
-import ./protocol { Accepted, Applied, Canceled, Description, Matches, Message, Request }
+import ./protocol {
+  Accepted, Advanced, Applied, Canceled, Description, Matches, Message, Request, Wait,
+}
 import ./refusal { Refusal }
 
 pub fn run(edit page: Page, client: ClientId, request: Request) -> Message {
@@ -17,13 +19,26 @@ pub fn run(edit page: Page, client: ClientId, request: Request) -> Message {
     :describe(describe) => :element(description(page, describe.handle))
     :query(query) => :matches(Matches { handles: page.query(parser.parse(query.selector)) })
     :wait(wait) => {
-      call = page.wait(client, parser.parse(wait.selector), wait.until)
+      call = page.wait(client, parser.parse(wait.selector), goal_of(wait), wait.timeout_ms)
       :accepted(Accepted { call, ended: page.ended_calls() })
+    }
+    :advance(advance) => {
+      page.advance(advance.ms)
+      :advanced(Advanced { time_ms: page.now, ended: page.ended_calls() })
     }
     :cancel(cancel) => {
       page.cancel(client, cancel.call)
       :canceled(Canceled { ended: page.ended_calls() })
     }
+  }
+}
+
+fn goal_of(wait: Wait) -> Goal {
+  match (wait.until, wait.quiet_ms) {
+    (:appears, none) => :appear
+    (:vanishes, none) => :vanish
+    (:settles, some(quiet)) => :settle(quiet)
+    else => fail Refusal(:bad_request, "quiet_ms is needed with settles, and only with that")
   }
 }
 

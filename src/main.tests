@@ -156,7 +156,7 @@ test "a call ends when another connection's batch makes its element appear" with
     expect apply("test", [add_button])
       == `{"type":"applied","revision":1,"created":[2],"ended":[1]}`
     expect receive("extension")
-      == `{"type":"ended","call":1,"outcome":"appeared","handles":[2],"revision":1}`
+      == `{"type":"ended","call":1,"outcome":"appeared","handles":[2],"revision":1,"time_ms":0}`
 
     _ = apply("test", [add_button])
     expect receive("extension") == ""
@@ -240,9 +240,40 @@ test "a client hears that its calls are canceled before the server hangs up" wit
       _ = wait_until(name, "#go", "appears")
     }
 
-    canceled = `{"type":"ended","call":1,"outcome":"canceled","handles":[],"revision":0}`
+    canceled =
+      `{"type":"ended","call":1,"outcome":"canceled","handles":[],"revision":0,"time_ms":0}`
     expect send("a", "oops").lines() == [canceled, `{"type":"closing","reason":"not_json"}`]
     send_sigterm()
     expect receive("b").lines() == [canceled, `{"type":"closing","reason":"shutdown"}`]
+  })
+}
+
+test "only the page's own clock times a call out or lets it settle" with scenarios {
+  with_server(() => {
+    _ = open("a")
+    _ = send("a", `{"op":"wait","selector":"p","until":"appears","timeout_ms":500}`)
+    _ = send("a", `{"op":"wait","selector":"html","until":"settles","quiet_ms":100}`)
+    wait(1h)
+    expect receive("a") == ""
+    expect send("a", `{"op":"advance","ms":600}`).lines() == [
+      `{"type":"advanced","time_ms":600,"ended":[2,1]}`,
+      `{"type":"ended","call":2,"outcome":"settled","handles":[1],"revision":0,"time_ms":100}`,
+      `{"type":"ended","call":1,"outcome":"timed_out","handles":[],"revision":0,"time_ms":500}`,
+    ]
+  })
+}
+
+test "a time that's missing, misplaced or out of range is refused" with scenarios {
+  with_server(() => {
+    _ = open("a")
+    for request in [
+      `{"op":"wait","selector":"p","until":"settles"}`,
+      `{"op":"wait","selector":"p","until":"appears","quiet_ms":1}`,
+      `{"op":"wait","selector":"p","until":"appears","timeout_ms":-1}`,
+      `{"op":"advance","ms":-1}`,
+      `{"op":"advance","ms":9223372036854775807}`,
+    ] {
+      expect error_code(send("a", request)) == "bad_request"
+    }
   })
 }

@@ -1,7 +1,10 @@
 // One page: its tree, and the calls that wait on it.
 import shared_state { Visitor }
-import ./calls { Call, CallId, Calls, ClientId, Ending, Matches, Outcome, Verdict }
+import ./calls {
+  Call, CallId, Calls, Calm, ClientId, Ending, Goal, Matches, Millis, Outcome, Verdict, max_time,
+}
 import ./changes { Change, Handle }
+import ./difference { Difference }
 import ./refusal { Refusal }
 import ./search
 import ./selector { Selector }
@@ -11,12 +14,11 @@ import ./tree { Tree }
 pub type Page {
   pub readonly tree: Tree,
   pub readonly revision: Int = 0,  // how many batches have been applied
+  pub readonly now: Millis = 0,    // moves only when a test advances it
   calls: Calls = Calls(),
   // The tree's snapshot, if one has been needed since the last batch.
   latest: Frozen<Snapshot>? = none,
 }
-
-pub type Until = appears | vanishes
 
 pub fn Page.new() -> Page { Page { tree: Tree() } }
 
@@ -31,13 +33,26 @@ pub fn Page.apply(edit self, batch: [Change]) -> List<Handle> {
   claim if fails { identical(self, old self) }
 
   first_new = @tree.last_handle + 1
-  @tree = @tree.after(batch)
+  after = @tree.after(batch)
+  difference = Difference.of(@tree, after, batch)
+  @tree = after
   @revision += 1
   @latest = none
 
   // Only now do the calls look at the page, so they see the batch whole.
-  @review(@calls.those(_ => true))
+  @review(@calls.those(_ => true), @tree.with_ancestors(difference.changed))
   List.filled_by(@tree.last_handle + 1 - first_new, i => first_new + i)
+}
+
+// Moves the clock, and ends the calls that fall due on the way, in order of time.
+pub fn Page.advance(edit self, by: Millis) {
+  target = Millis.of(@now + by) else fail Refusal(:over_limit, "the clock can't pass {max_time} ms")
+  due = @calls.those(call => call.due() is some(time) and time <= target)
+  for id in due.sorted_by(id => @calls.waiting.at(id).due() else panic("it's due")) {
+    @end_if_due(id, target)
+  }
+
+  @now = target
 }
 
 pub fn Page.query(edit self, selector: Selector) -> List<Handle> {
@@ -45,14 +60,16 @@ pub fn Page.query(edit self, selector: Selector) -> List<Handle> {
 }
 
 // Opens a call, which ends at once if the page is already as it asks.
-pub fn Page.wait(edit self, client: ClientId, take selector: Selector, until: Until) -> CallId {
-  goal: calls.Goal = match until {
-    :appears => :appear
-    :vanishes => :vanish
-  }
-
-  id = @calls.open(Call { client, selector: Frozen.of(selector), goal })
-  @review([id])
+pub fn Page.wait(
+  edit self,
+  client: ClientId,
+  take selector: Selector,
+  goal: Goal,
+  timeout: Millis?,
+) -> CallId {
+  deadline = timeout.map(span => @now + span)
+  id = @calls.open(Call { client, selector: Frozen.of(selector), goal, deadline })
+  @review([id], Set())
   id
 }
 
@@ -60,14 +77,14 @@ pub fn Page.wait(edit self, client: ClientId, take selector: Selector, until: Un
 pub fn Page.cancel(edit self, client: ClientId, id: CallId) {
   owner = @calls.waiting.get(id)?.client
   if owner == client {
-    @end(id, :canceled, Frozen.of([]))
+    @end(id, :canceled, @now)
   } else if owner is not none or not 1 <= id <= @calls.last_id {
     fail Refusal(:no_such_call, "this connection has no call {id}")
   }
 }
 
 pub fn Page.cancel_all(edit self, client: ClientId) {
-  for id in @calls.those(call => call.client == client) { @end(id, :canceled, Frozen.of([])) }
+  for id in @calls.those(call => call.client == client) { @end(id, :canceled, @now) }
 }
 
 // The calls whose endings haven't been taken yet.
@@ -76,20 +93,46 @@ pub fn Page.ended_calls(self) -> List<CallId> { @calls.ended.map(ending => endin
 pub fn Page.take_endings(edit self) -> List<Ending> { @calls.take_endings() }
 
 // Searches the page for each of these calls, and ends those that have what they waited for.
-fn Page.review(edit self, ids: [CallId]) {
+// `disturbed` has the elements in or below which something has just changed.
+fn Page.review(edit self, ids: [CallId], disturbed: Set<Handle>) {
   var found = Map<Selector, Matches>()
   for id in ids {
-    Call { selector, goal, .. } = copy @calls.waiting.at(id)
+    Call { selector, goal, calm, .. } = copy @calls.waiting.at(id)
     matches = copy found.get_or_insert_by(selector.value, () => Frozen.of(@query(selector.value)))
+    is_there = not matches.value.is_empty()
     match goal {
-      :appear => if not matches.value.is_empty() { @end(id, :appeared, matches) }
-      :vanish => if matches.value.is_empty() { @end(id, :vanished, matches) }
+      :appear => if is_there { @end(id, :appeared, @now, matches) }
+      :vanish => if not is_there { @end(id, :vanished, @now) }
+      :settle(_) => if calm?.matches != matches or matches.value.any(it => disturbed.has(it)) {
+        @calls.set_calm(id, if is_there { Calm { matches, since: @now } } else { none })
+      }
     }
+
+    @end_if_due(id, @now)
   }
 }
 
-fn Page.end(edit self, id: CallId, outcome: Outcome, take handles: Matches) {
-  @calls.end(id, Verdict { outcome, handles, revision: @revision })
+// A call that settles just as its time runs out has settled.
+fn Page.end_if_due(edit self, id: CallId, limit: Millis) {
+  call = copy @calls.waiting.get(id) else return
+  time = call.due() else return
+  if time > limit { return }
+
+  if call.calm is some(calm) and call.settles_at() == time {
+    @end(id, :settled, time, calm.matches)
+  } else {
+    @end(id, :timed_out, time)
+  }
+}
+
+fn Page.end(
+  edit self,
+  id: CallId,
+  outcome: Outcome,
+  time: Int,
+  take handles: Matches = Frozen.of([]),
+) {
+  @calls.end(id, Verdict { outcome, handles, revision: @revision, time })
 }
 
 fn Page.snapshot(edit self) -> Frozen<Snapshot> {

@@ -1,8 +1,7 @@
 // What travels over a connection: one JSON object on each line.
 import json { Json }
-import ./calls { CallId, Ending, Outcome, Verdict }
+import ./calls { CallId, Ending, Millis, Outcome, Verdict }
 import ./changes { Change, Handle }
-import ./page { Until }
 import ./refusal { Refusal }
 
 pub type Request =
@@ -13,6 +12,7 @@ pub type Request =
   | query(Query)
   | wait(Wait)
   | cancel(Cancel)
+  | advance(Advance)
 
 pub Request is Json { tag = :member("op") }
 
@@ -20,8 +20,10 @@ pub data Join { page: Text }
 pub data Apply { changes: List<Change> }
 pub data Describe { handle: Handle }
 pub data Query { selector: Text }
-pub data Wait { selector: Text, until: Until }
+pub data Wait { selector: Text, until: Until, quiet_ms: Millis? = none, timeout_ms: Millis? = none }
+pub type Until = appears | vanishes | settles
 pub data Cancel { call: CallId }
+pub data Advance { ms: Millis }
 
 // Each request gets one reply, in order. Only `ended` and `closing` aren't replies.
 pub type Message =
@@ -31,6 +33,7 @@ pub type Message =
   | matches(Matches)
   | accepted(Accepted)
   | canceled(Canceled)
+  | advanced(Advanced)
   | error(Refusal)
   | ended(Ended)
   | closing(Closing)
@@ -44,8 +47,15 @@ pub data Matches { handles: List<Handle> }
 pub data Applied { revision: Int, created: List<Handle>, ended: List<CallId> }
 pub data Accepted { call: CallId, ended: List<CallId> }
 pub data Canceled { ended: List<CallId> }
+pub data Advanced { time_ms: Millis, ended: List<CallId> }
 
-pub data Ended { call: CallId, outcome: Outcome, handles: List<Handle>, revision: Int }
+pub data Ended {
+  call: CallId,
+  outcome: Outcome,
+  handles: List<Handle>,
+  revision: Int,
+  time_ms: Int,
+}
 
 pub data Description {
   handle: Handle,
@@ -71,6 +81,6 @@ pub fn parse_request(line: [u8]) -> Request fails Refusal | NotJson {
 pub fn Message.line(self) -> Text { json.encode(self) + "\n" }
 
 pub fn Message.of_ending(ending: Ending) -> Message {
-  Verdict { outcome, handles, revision } = ending.verdict
-  :ended(Ended { call: ending.call, outcome, handles: handles.value, revision })
+  Verdict { outcome, handles, revision, time } = ending.verdict
+  :ended(Ended { call: ending.call, outcome, handles: handles.value, revision, time_ms: time })
 }

@@ -31,6 +31,8 @@ pub fn Tree.element(self, handle: Handle) -> read Element {
     }
 }
 
+pub fn Tree.has(self, handle: Handle) -> Bool { @elements.has(handle) }
+
 // Looks up a handle that came from this tree.
 pub fn Tree.at(self, handle: Handle) -> read Element { @elements.at(handle) }
 
@@ -135,6 +137,17 @@ pub fn Tree.subtree(self, top: Handle) -> List<Handle> {
   while done < found.size {
     found.extend(@at(found[done]).children)
     done += 1
+  }
+
+  found
+}
+
+// Returns these elements and all that are above them.
+pub fn Tree.with_ancestors(self, handles: [Handle]) -> Set<Handle> {
+  var found = Set<Handle>()
+  for start in handles {
+    var handle = start
+    while found.add(handle) { handle = @at(handle).parent else break }
   }
 
   found

@@ -1,0 +1,90 @@
+import ./helpers { element, insert, move, remove, replace_with, set, set_text }
+import ./parser
+
+// html 1, with ul 2 (which has li 3 and li 4) and p 5
+fn sample() -> Page {
+  var page = Page()
+  _ = page.apply([
+    insert(1, element("ul", [element("li"), element("li")])),
+    insert(1, element("p")),
+  ])
+  page
+}
+
+fn Page.watch(edit self, selector: Str, goal: Goal, timeout: Millis? = none) {
+  _ = @wait(1, parser.parse(selector), goal, timeout)
+}
+
+// Takes the endings, and words each as "1 settled [2] at 100".
+fn Page.news(edit self) -> List<Text> {
+  @take_endings().map(ending => {
+    Verdict { outcome, handles, time, .. } = ending.verdict
+    "{ending.call} {outcome.name} {handles.value} at {time}"
+  })
+}
+
+test "calls end in order of time, each at its own moment" {
+  var page = sample()
+  page.watch("b", :appear, timeout: 300)
+  page.watch("li", :settle(200))
+  page.watch("li", :vanish, timeout: 200)
+  page.watch("b", :settle(10))
+  page.advance(199)
+  expect page.news() == []
+  page.advance(1000)
+  expect page.news()
+    == ["2 settled [3, 4] at 200", "3 timed_out [] at 200", "1 timed_out [] at 300"]
+  expect page.now == 1199
+}
+
+test "settling wins a tie with the timeout" {
+  var page = sample()
+  page.watch("p", :settle(50), timeout: 50)
+  page.watch("p", :settle(51), timeout: 50)
+  page.advance(50)
+  expect page.news() == ["1 settled [5] at 50", "2 timed_out [] at 50"]
+}
+
+test "a time of 0 looks at the page once" {
+  var page = sample()
+  page.watch("p", :appear, timeout: 0)
+  page.watch("b", :appear, timeout: 0)
+  page.watch("p", :settle(0))
+  expect page.news() == ["1 appeared [5] at 0", "2 timed_out [] at 0", "3 settled [5] at 0"]
+}
+
+// Returns when the selector settles for 100 ms, if the batch comes at 60 ms.
+fn settles_at(selector: Str, batch: [Change]) -> Int? {
+  var page = sample()
+  page.watch(selector, :settle(100))
+  page.advance(60)
+  _ = page.apply(batch)
+  page.advance(1000)
+  page.take_endings().first()?.verdict.time
+}
+
+test "a change to the matches, or in or below one, starts the quiet period again" {
+  expect settles_at("ul", [set(2, "a", "b")]) == 160
+  expect settles_at("html", [set_text(3, "loading")]) == 160
+  expect settles_at("ul", [move(3, 5)]) == 160
+  expect settles_at("li", [move(3, 2)]) == 160
+  expect settles_at("li", [replace_with(3, element("li"))]) == 160
+  expect settles_at("b", [insert(1, element("b"))]) == 160
+  expect settles_at("p", [remove(5)]) is none
+}
+
+test "a change elsewhere, or one that its batch undoes, doesn't" {
+  expect settles_at("ul", [set_text(5, "tick"), set(1, "a", "b")]) == 100
+  expect settles_at("ul", [move(2, 5)]) == 100
+  expect settles_at("ul", [set_text(3, "x"), set_text(3, "")]) == 100
+  expect settles_at("ul", [insert(2, element("li")), remove(6), move(3, 5), move(3, 2, before: 4)])
+    == 100
+}
+
+test "the clock has an end" {
+  var page = sample()
+  page.advance(max_time)
+  page.watch("p", :settle(max_time), timeout: max_time)
+  expect page.advance(1) fails Refusal { code: :over_limit, .. }
+  expect page.news() == []
+}
