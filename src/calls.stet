@@ -2,6 +2,7 @@
 // page.
 import shared_state { Table, Visitor }
 import ./changes { Handle }
+import ./footprint { Interest }
 import ./refusal { Refusal }
 import ./selector { Selector }
 
@@ -23,6 +24,7 @@ pub type Goal = appear | vanish | settle(Millis)
 pub data Call {
   client: ClientId,
   selector: Frozen<Selector>,
+  interest: Frozen<Interest>,
   goal: Goal,
   deadline: Int?,
   calm: Calm? = none,  // only for a call that waits to settle, while it has matches

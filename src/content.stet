@@ -1,4 +1,5 @@
 // What one element holds, apart from its place in the tree.
+import ./features { Feature }
 import ./refusal { Refusal }
 
 pub const max_attributes = 1000
@@ -29,6 +30,12 @@ pub fn Content.set_attribute(edit self, name: Str, value: Str) { @put_attribute(
 pub fn Content.remove_attribute(edit self, name: Str) {
   key = checked_name(name)
   @attributes.retain((other, _) => other != key)
+}
+
+pub fn Content.features(self) -> List<Feature> {
+  var all: List<Feature> = [features.of_tag(@tag)]
+  for name, value in @attributes { all.append(features.of_attribute(name, value)) }
+  all
 }
 
 fn Content.put_attribute(edit self, name: Str, value: Str) {

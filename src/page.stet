@@ -5,6 +5,7 @@ import ./calls {
 }
 import ./changes { Change, Handle }
 import ./difference { Difference }
+import ./footprint { Footprint, Interest }
 import ./refusal { Refusal }
 import ./search
 import ./selector { Selector }
@@ -32,16 +33,29 @@ pub fn Page.apply(edit self, batch: [Change]) -> List<Handle> {
   // A batch that's refused leaves no trace.
   claim if fails { identical(self, old self) }
 
-  first_new = @tree.last_handle + 1
   after = @tree.after(batch)
-  difference = Difference.of(@tree, after, batch)
+  created = after.handles_since(@tree)
+  (affected, disturbed) = @effects(after, batch)
   @tree = after
   @revision += 1
   @latest = none
 
   // Only now do the calls look at the page, so they see the batch whole.
-  @review(@calls.those(_ => true), @tree.with_ancestors(difference.changed))
-  List.filled_by(@tree.last_handle + 1 - first_new, i => first_new + i)
+  @review(affected, disturbed)
+  created
+}
+
+// Returns the calls that a batch could affect, and the elements in or below which it changed
+// something.
+fn Page.effects(self, after: Tree, batch: [Change]) -> (List<CallId>, Set<Handle>) {
+  if @calls.waiting.is_empty() { return ([], Set()) }
+
+  difference = Difference.of(@tree, after, batch)
+  footprint = Footprint.of(@tree, after, difference)
+  affected = @calls.those(
+    call => footprint.could_affect(call.interest.value, looks_inside: call.goal is :settle(_))
+  )
+  (affected, difference.disturbed)
 }
 
 // Moves the clock, and ends the calls that fall due on the way, in order of time.
@@ -68,7 +82,8 @@ pub fn Page.wait(
   timeout: Millis?,
 ) -> CallId {
   deadline = timeout.map(span => @now + span)
-  id = @calls.open(Call { client, selector: Frozen.of(selector), goal, deadline })
+  interest = Frozen.of(Interest.of(selector))
+  id = @calls.open(Call { client, selector: Frozen.of(selector), interest, goal, deadline })
   @review([id], Set())
   id
 }

@@ -36,6 +36,11 @@ pub fn Tree.has(self, handle: Handle) -> Bool { @elements.has(handle) }
 // Looks up a handle that came from this tree.
 pub fn Tree.at(self, handle: Handle) -> read Element { @elements.at(handle) }
 
+// The handles that have been given out since this tree was `earlier`, in order.
+pub fn Tree.handles_since(self, earlier: Tree) -> List<Handle> {
+  List.filled_by(@last_handle - earlier.last_handle, i => earlier.last_handle + 1 + i)
+}
+
 // Returns the tree as it is after the whole batch. Each change sees those before it.
 pub fn Tree.after(self, batch: [Change]) -> Tree {
   var tree = copy self
@@ -132,7 +137,7 @@ fn Tree.edit_content<E>(edit self, handle: Handle, change: nonblocking fn(edit C
 fn Tree.to_edit(edit self, handle: Handle) -> edit Element { @elements.at_to_edit(handle) }
 
 // Returns an element's handle and those of all that's below it, in no particular order.
-pub fn Tree.subtree(self, top: Handle) -> List<Handle> {
+fn Tree.subtree(self, top: Handle) -> List<Handle> {
   var found: List<Handle> = [top], done = 0
   while done < found.size {
     found.extend(@at(found[done]).children)

@@ -1,0 +1,100 @@
+// Works out which calls a batch could affect, so that the others needn't search the page again.
+// It may name a call that turns out to be unaffected, but must never leave out one that is.
+import ./content { Content }
+import ./difference { Difference }
+import ./features { Feature }
+import ./selector { Selector, Step }
+import ./tree { Tree }
+
+// The features of the elements that a batch involved.
+pub type Footprint {
+  placed: Set<Feature> = Set(),  // of those that were created, removed or moved
+  edited: Set<Feature> = Set(),  // of the attributes that changed, before and after
+  around: Set<Feature> = Set(),  // of the changed ones, before and after, and of their ancestors
+  is_reordered: Bool = false,    // whether any element's children changed
+}
+
+pub fn Footprint.of(before: Tree, after: Tree, difference: Difference) -> Footprint {
+  var footprint = Footprint {}
+  for handle in difference.removed {
+    footprint.placed.extend(before.at(handle).content.features())
+  }
+
+  for handle in difference.arrived { footprint.placed.extend(after.at(handle).content.features()) }
+  for handle in difference.disturbed {
+    footprint.around.extend(after.at(handle).content.features())
+  }
+
+  for handle in difference.changed {
+    was = before.at(handle)
+    now = after.at(handle)
+    footprint.around.extend(was.content.features())
+    footprint.add_edits(was.content.value, now.content.value)
+    footprint.add_edits(now.content.value, was.content.value)
+    if was.children != now.children { footprint.is_reordered = true }
+  }
+
+  footprint
+}
+
+fn Footprint.add_edits(edit self, content: Content, other: Content) {
+  for name, value in content.attributes {
+    if other.attributes.get(name) != value { @edited.extend(features.of_attribute(name, value)) }
+  }
+}
+
+// What a selector depends on, worked out once for each call.
+pub type Interest { chains: List<List<Link>> }
+
+// The same for one of its steps.
+data Link {
+  needs: List<Feature>,     // what an element has to have to pass
+  mentions: List<Feature>,  // those, and the ones in `:not(…)`
+  uses_siblings: Bool,
+  is_ancestor: Bool,  // of the elements of all the later steps
+}
+
+pub fn Interest.of(selector: Selector) -> Interest {
+  Interest {
+    chains: selector.chains.map(chain => List.filled_by(chain.size, at => link(chain, at))),
+  }
+}
+
+fn link(chain: [Step], at: Int) -> Link {
+  step = chain[at]
+  all_tests = step.tests + step.exclusions.flat_map(tests => tests)
+  Link {
+    needs: step.tests.filter_map(features.of_test),
+    mentions: all_tests.filter_map(features.of_test),
+    uses_siblings: step.relation.is_sibling
+      or all_tests.any(test => test is :nth(_) | :nth_last(_)),
+    is_ancestor: chain.get(at + 1) is some(next) and not next.relation.is_sibling,
+  }
+}
+
+// Whether the batch could have changed the selector's matches or their order. With `looks_inside`,
+// a change in or below a match counts too.
+pub fn Footprint.could_affect(self, interest: Interest, looks_inside: Bool) -> Bool {
+  interest.chains.any(chain => @could_affect_chain(chain, looks_inside))
+}
+
+// A match comes or goes in one of three ways. Some step's element gains or loses an attribute, or
+// its siblings change, or the match itself is created, removed or moved (perhaps with an ancestor).
+// Each happens below the elements of the earlier ancestor steps. So if the batch did nothing below
+// such an element, the later steps don't matter.
+fn Footprint.could_affect_chain(self, chain: [Link], looks_inside: Bool) -> Bool {
+  for link in chain {
+    if link.mentions.any(feature => @edited.has(feature)) { return true }
+    if link.uses_siblings and @is_reordered { return true }
+    if link.is_ancestor and not @surrounds(link) { return false }
+  }
+
+  last = chain[chain.size - 1]
+  if looks_inside { return @surrounds(last) }
+  not @placed.is_empty() and last.needs.all(feature => @placed.has(feature))
+}
+
+// Whether something could have happened in or below an element that passes this step.
+fn Footprint.surrounds(self, link: Link) -> Bool {
+  link.needs.all(feature => @around.has(feature) or @placed.has(feature))
+}

@@ -1,0 +1,69 @@
+import random
+import ./changes { Change }
+import ./helpers { element, insert, move, remove, set, set_text }
+import ./model { Model, random_element, random_pattern }
+import ./parser
+
+fn footprint_of(before: Tree, batch: [Change]) -> Footprint {
+  after = before.after(batch)
+  Footprint.of(before, after, Difference.of(before, after, batch))
+}
+
+// The page is html 1, with ul#todo 2 (which has li 3 and li 4) and ul#done 5.
+fn affects(selector: Str, change: Change, looks_inside: Bool = false) -> Bool {
+  todo = element("ul id=todo", [element("li"), element("li")])
+  tree = Tree().after([insert(1, todo), insert(1, element("ul id=done"))])
+  footprint_of(tree, [change]).could_affect(Interest.of(parser.parse(selector)), looks_inside)
+}
+
+test "a call is left alone by a change that has nothing to do with it" {
+  expect not affects(".error", insert(2, element("li class=new")))
+  expect not affects("#done > li", insert(2, element("li")))
+  expect not affects("#done > :first-child", remove(3))
+  expect not affects("li.late", set(3, "class", "soon"))
+  expect not affects("li + li", set(3, "title", "x"))
+  expect not affects("*", set_text(3, "x"))
+  expect not affects("#done", set_text(3, "x"), looks_inside: true)
+}
+
+test "a call is affected through its elements' ancestors, siblings and contents" {
+  expect affects("#done > li", move(3, 5))
+  expect affects("#todo > li", move(3, 5))
+  expect affects(".dark li", set(1, "class", "dark"))
+  expect affects("ul:not([hidden]) li", set(2, "hidden", ""))
+  expect affects("li + li", insert(2, element("hr"), before: 4))
+  expect affects("#todo + ul", insert(1, element("hr"), before: 5))
+  expect affects("li", remove(2))
+  expect affects("#todo", set_text(3, "x"), looks_inside: true)
+}
+
+test "no call is passed over when a fresh search would find something else" (seed: u64) {
+  set_time_limit(120s)
+  var rng = random.new(seed), tree = Tree(), model = Model {}
+  patterns = List.filled_by(40, _ => random_pattern(edit rng))
+  interests = patterns.map(pattern => Interest.of(parser.parse(pattern.text())))
+  for round in 0..25 {
+    before = copy model
+    var batch = List<Change>()
+    for _ in 0..=rng.below(4) / 2 * rng.below(4) {
+      change = if round < 3 {
+        insert(1, random_element(edit rng, 3))
+      } else {
+        model.random_change(edit rng)
+      }
+
+      model = model.after(change) else continue
+      batch.push(change)
+    }
+
+    footprint = footprint_of(tree, batch)
+    tree = tree.after(batch)
+    for i, pattern in patterns {
+      if footprint.could_affect(interests[i], looks_inside: false) { continue }
+      handles = before.search(pattern)
+      expect model.search(pattern) == handles
+      if footprint.could_affect(interests[i], looks_inside: true) { continue }
+      expect handles.all(handle => model.branch(handle) == before.branch(handle))
+    }
+  }
+}
