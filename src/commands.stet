@@ -7,6 +7,7 @@ import ./protocol {
   Accepted, Advanced, Applied, Canceled, Description, Matches, Message, Request, Wait,
 }
 import ./refusal { Refusal }
+import ./search
 
 pub fn run(edit page: Page, client: ClientId, request: Request) -> Message {
   match request {
@@ -17,7 +18,15 @@ pub fn run(edit page: Page, client: ClientId, request: Request) -> Message {
       :applied(Applied { revision: page.revision, created, ended: page.ended_calls() })
     }
     :describe(describe) => :element(description(page, describe.handle))
-    :query(query) => :matches(Matches { handles: page.query(parser.parse(query.selector)) })
+    :query(query) => {
+      selector = parser.parse(query.selector)
+      handles = match query.version {
+        some(name) => search.find(page.versions.get(name).value, selector)
+        none => page.query(selector)
+      }
+
+      :matches(Matches { handles })
+    }
     :wait(wait) => {
       call = page.wait(client, parser.parse(wait.selector), goal_of(wait), wait.timeout_ms)
       :accepted(Accepted { call, ended: page.ended_calls() })
@@ -25,6 +34,14 @@ pub fn run(edit page: Page, client: ClientId, request: Request) -> Message {
     :advance(advance) => {
       page.advance(advance.ms)
       :advanced(Advanced { time_ms: page.now, ended: page.ended_calls() })
+    }
+    :save(save) => {
+      page.save(save.version)
+      :saved
+    }
+    :forget(forget) => {
+      page.versions.forget(forget.version)
+      :forgotten
     }
     :cancel(cancel) => {
       page.cancel(client, cancel.call)

@@ -277,3 +277,18 @@ test "a time that's missing, misplaced or out of range is refused" with scenario
     }
   })
 }
+
+test "a saved version stays as it was" with scenarios {
+  with_server(() => {
+    _ = open("a")
+    _ = apply("a", [add_button])
+    expect send("a", `{"op":"save","version":"v1"}`) == `{"type":"saved"}`
+    _ = apply("a", [`{"op":"set_attribute","handle":2,"name":"id","value":"stop"}`, add_button])
+
+    in_v1 = `{"op":"query","selector":"#go","version":"v1"}`
+    expect send("a", in_v1) == `{"type":"matches","handles":[2]}`
+    expect query("a", "#go") == `{"type":"matches","handles":[3]}`
+    expect send("a", `{"op":"forget","version":"v1"}`) == `{"type":"forgotten"}`
+    expect error_code(send("a", in_v1)) == "no_such_version"
+  })
+}

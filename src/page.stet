@@ -1,4 +1,4 @@
-// One page: its tree, and the calls that wait on it.
+// One page: its tree, the calls that wait on it, and its saved versions.
 import shared_state { Visitor }
 import ./calls {
   Call, CallId, Calls, Calm, ClientId, Ending, Goal, Matches, Millis, Outcome, Verdict, max_time,
@@ -11,11 +11,13 @@ import ./search
 import ./selector { Selector }
 import ./snapshot { Snapshot }
 import ./tree { Tree }
+import ./versions { VersionName, Versions }
 
 pub type Page {
   pub readonly tree: Tree,
   pub readonly revision: Int = 0,  // how many batches have been applied
   pub readonly now: Millis = 0,    // moves only when a test advances it
+  pub versions: Versions = Versions(),
   calls: Calls = Calls(),
   // The tree's snapshot, if one has been needed since the last batch.
   latest: Frozen<Snapshot>? = none,
@@ -25,6 +27,7 @@ pub fn Page.new() -> Page { Page { tree: Tree() } }
 
 pub fn Page.visit_tables(edit self, edit visitor: Visitor) {
   @tree.visit_tables(edit visitor)
+  @versions.visit_tables(edit visitor)
   @calls.visit_tables(edit visitor)
 }
 
@@ -71,6 +74,11 @@ pub fn Page.advance(edit self, by: Millis) {
 
 pub fn Page.query(edit self, selector: Selector) -> List<Handle> {
   search.find(@snapshot().value, selector)
+}
+
+pub fn Page.save(edit self, name: VersionName) {
+  page = @snapshot()
+  @versions.save(name, page)
 }
 
 // Opens a call, which ends at once if the page is already as it asks.

@@ -91,6 +91,15 @@ test "the clock has an end" {
   expect page.news() == []
 }
 
+test "a page with all the versions that it may have can still replace one" {
+  var page = sample()
+  for i in 0..100 { page.save("v{i}") }
+  expect page.save("more") fails Refusal { code: :over_limit, .. }
+  _ = page.apply([remove(2)])
+  page.save("v0")
+  expect page.versions.get("v0").nodes.size == 2 and page.versions.get("v1").nodes.size == 5
+}
+
 // A call in the model. It has seen the same branches of the page ever since `since`.
 data ModelCall {
   id: Int,

@@ -3,6 +3,7 @@ import json { Json }
 import ./calls { CallId, Ending, Millis, Outcome, Verdict }
 import ./changes { Change, Handle }
 import ./refusal { Refusal }
+import ./versions { VersionName }
 
 pub type Request =
   | open
@@ -13,17 +14,20 @@ pub type Request =
   | wait(Wait)
   | cancel(Cancel)
   | advance(Advance)
+  | save(Version)
+  | forget(Version)
 
 pub Request is Json { tag = :member("op") }
 
 pub data Join { page: Text }
 pub data Apply { changes: List<Change> }
 pub data Describe { handle: Handle }
-pub data Query { selector: Text }
+pub data Query { selector: Text, version: VersionName? = none }
 pub data Wait { selector: Text, until: Until, quiet_ms: Millis? = none, timeout_ms: Millis? = none }
 pub type Until = appears | vanishes | settles
 pub data Cancel { call: CallId }
 pub data Advance { ms: Millis }
+pub data Version { version: VersionName }
 
 // Each request gets one reply, in order. Only `ended` and `closing` aren't replies.
 pub type Message =
@@ -34,6 +38,8 @@ pub type Message =
   | accepted(Accepted)
   | canceled(Canceled)
   | advanced(Advanced)
+  | saved
+  | forgotten
   | error(Refusal)
   | ended(Ended)
   | closing(Closing)

@@ -5,6 +5,7 @@ pub type Code =
   | no_such_page
   | no_such_handle
   | no_such_call
+  | no_such_version
   | removed
   | bad_place
   | bad_selector
