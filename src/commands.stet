@@ -3,8 +3,9 @@ import ./calls { ClientId, Goal }
 import ./changes { Handle }
 import ./page { Page }
 import ./parser
+import ./propose { Target }
 import ./protocol {
-  Accepted, Advanced, Applied, Canceled, Description, Matches, Message, Request, Wait,
+  Accepted, Advanced, Applied, Canceled, Description, Matches, Message, Proposal, Request, Wait,
 }
 import ./refusal { Refusal }
 import ./search
@@ -42,6 +43,11 @@ pub fn run(edit page: Page, client: ClientId, request: Request) -> Message {
     :forget(forget) => {
       page.versions.forget(forget.version)
       :forgotten
+    }
+    :propose(wanted) => {
+      targets =
+        wanted.targets.map(it => Target { page: page.versions.get(it.version), handle: it.handle })
+      :proposal(Proposal { selector: propose.propose(targets) })
     }
     :cancel(cancel) => {
       page.cancel(client, cancel.call)

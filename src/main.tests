@@ -292,3 +292,19 @@ test "a saved version stays as it was" with scenarios {
     expect error_code(send("a", in_v1)) == "no_such_version"
   })
 }
+
+test "a proposal finds an element and the one that replaced it" with scenarios {
+  with_server(() => {
+    _ = open("a")
+    _ = apply("a", [add_button])
+    _ = send("a", `{"op":"save","version":"v1"}`)
+    _ = apply("a", [`{"op":"replace","handle":2,"element":{"tag":"a","attributes":{"id":"go"}}}`])
+    _ = send("a", `{"op":"save","version":"v2"}`)
+
+    both = `{"op":"propose","targets":[{"version":"v1","handle":2},{"version":"v2","handle":3}]}`
+    expect send("a", both) == `{"type":"proposal","selector":"#go"}`
+    expect error_code(send("a", both.replace("3", "2"))) == "no_such_handle"
+    expect error_code(send("a", both.replace("v2", "v9"))) == "no_such_version"
+    expect error_code(send("a", `{"op":"propose","targets":[]}`)) == "bad_request"
+  })
+}

@@ -3,7 +3,7 @@ import json { Json }
 import ./calls { CallId, Ending, Millis, Outcome, Verdict }
 import ./changes { Change, Handle }
 import ./refusal { Refusal }
-import ./versions { VersionName }
+import ./versions { VersionName, max_versions }
 
 pub type Request =
   | open
@@ -16,6 +16,7 @@ pub type Request =
   | advance(Advance)
   | save(Version)
   | forget(Version)
+  | propose(Propose)
 
 pub Request is Json { tag = :member("op") }
 
@@ -28,6 +29,9 @@ pub type Until = appears | vanishes | settles
 pub data Cancel { call: CallId }
 pub data Advance { ms: Millis }
 pub data Version { version: VersionName }
+pub data Propose { targets: Targets }
+pub type Targets = List<VersionedHandle> where 1 <= it.size <= max_versions
+pub data VersionedHandle { version: VersionName, handle: Handle }
 
 // Each request gets one reply, in order. Only `ended` and `closing` aren't replies.
 pub type Message =
@@ -40,6 +44,7 @@ pub type Message =
   | advanced(Advanced)
   | saved
   | forgotten
+  | proposal(Proposal)
   | error(Refusal)
   | ended(Ended)
   | closing(Closing)
@@ -48,6 +53,7 @@ pub Message is Json { tag = :member("type") }
 
 pub data Opened { page: Text }
 pub data Matches { handles: List<Handle> }
+pub data Proposal { selector: Text }
 
 // In these replies, `ended` lists the calls that the request ended, whoever opened them.
 pub data Applied { revision: Int, created: List<Handle>, ended: List<CallId> }

@@ -6,6 +6,7 @@ pub type Code =
   | no_such_handle
   | no_such_call
   | no_such_version
+  | no_selector
   | removed
   | bad_place
   | bad_selector

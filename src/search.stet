@@ -21,6 +21,16 @@ pub fn find(page: Snapshot, selector: Selector) -> List<Handle> {
   handles
 }
 
+// Whether the chain matches any element but the one at `except`.
+pub fn has_other_match(page: Snapshot, chain: [Step], except: Size) -> Bool {
+  var memo = Memo()
+  for position in 0..page.nodes.size {
+    if position != except and ends_at(page, chain, position, edit memo) { return true }
+  }
+
+  false
+}
+
 // What `ends_at_or_beyond` has found, by the length of the chain and the position. Without it, a
 // selector such as `x a a a a` would try every way to pick its elements.
 type Memo = Map<(Size, Size), Bool>

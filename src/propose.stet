@@ -1,0 +1,198 @@
+// Proposes a short selector that finds one element, and no other, in several versions of a page.
+//
+// It works in two stages. First it drafts chains that say all that's true of the element and of a
+// few of its relatives in every version, until some chain rules out all other elements. Then it
+// strikes out what that chain can do without.
+import ./changes { Handle }
+import ./parser { max_selector_size, max_steps }
+import ./refusal { Refusal }
+import ./search
+import ./selector { Relation, Series, Step, Test, chain_text }
+import ./snapshot { Node, Snapshot }
+
+// These bound the work. They can make a proposal longer, or make the search miss one.
+const max_drafted_steps = 4
+const max_drafts = 300  // of each length
+const max_finalists = 8
+const max_relatives = 32
+const max_traits = 100
+
+// The element, as it is in one version.
+pub data Target { page: Frozen<Snapshot>, handle: Handle }
+
+// The same, by its position.
+data Spot { page: Frozen<Snapshot>, position: Size }
+
+// A chain that matches the element in every version. `heads` says where its first step does.
+data Draft { chain: List<Step>, heads: List<Spot> }
+
+pub fn propose(targets: [Target]) -> Text {
+  require not targets.is_empty()
+
+  spots = targets.map(target => {
+    position = target.page.nodes.find_where(node => node.handle == target.handle)
+      else fail Refusal(:no_such_handle, "element {target.handle} isn't in that version")
+    Spot { page: target.page, position }
+  })
+
+  // With positions, a draft is often unique by luck, before it reaches a helpful ancestor.
+  var chains =
+    unique_drafts(spots, with_positions: false) + unique_drafts(spots, with_positions: true)
+  if chains.is_empty() and unique_path(spots) is some(path) { chains.push(path) }
+
+  texts = chains.map(chain => chain_text(shortened(chain, spots)))
+  text = texts.filter(it => it.size <= max_selector_size).min_by(it => it.size)
+    else fail Refusal(:no_selector, "no selector was found that picks it out in every version")
+  if not identifies(text, targets) { panic("a proposal doesn't pick out its element") }
+  text
+}
+
+// Tries the text just as a client would.
+pub fn identifies(text: Str, targets: [Target]) -> Bool {
+  selector = parser.parse(text) catch _ { return false }
+  targets.all(target => search.find(target.page.value, selector) == [target.handle])
+}
+
+// Returns some drafts that match nothing else, with as few steps as any that it finds.
+fn unique_drafts(spots: [Spot], with_positions: Bool) -> List<List<Step>> {
+  var drafts: List<Draft> = [first_draft(spots, with_positions)]
+  for length in 1..=max_drafted_steps {
+    var finalists = List<List<Step>>()
+    for draft in drafts {
+      if finalists.size < max_finalists and is_unique(draft.chain, spots) {
+        finalists.push(draft.chain)
+      }
+    }
+
+    if not finalists.is_empty() or length == max_drafted_steps { return finalists }
+
+    var longer = List<Draft>()
+    for draft in drafts {
+      if longer.size < max_drafts { longer.append(draft.extensions(with_positions)) }
+    }
+
+    drafts = longer
+  }
+
+  []
+}
+
+// The last resort is to name each parent in turn, which in a single version always works.
+fn unique_path(spots: [Spot]) -> List<Step>? {
+  var draft = first_draft(spots, with_positions: true)
+  while not is_unique(draft.chain, spots) {
+    if draft.chain.size == max_steps { return none }
+    draft = try draft.extensions_by(:child, with_positions: true).first()
+  }
+
+  draft.chain
+}
+
+fn first_draft(spots: [Spot], with_positions: Bool) -> Draft {
+  tests = traits(spots[0].node(), with_positions).filter(test => spots.all(it => it.passes(test)))
+  Draft { chain: [Step { tests }], heads: spots }
+}
+
+// The drafts that have one more step in front.
+fn Draft.extensions(self, with_positions: Bool) -> List<Draft> {
+  relations: [Relation; 4] = [:descendant, :child, :next_sibling, :later_sibling]
+  relations.flat_map(relation => @extensions_by(relation, with_positions))
+}
+
+// Each relative in the first version is paired with the one that's most like it in each other.
+fn Draft.extensions_by(self, relation: Relation, with_positions: Bool) -> List<Draft> {
+  relatives = @heads.map(head => head.relatives(relation))
+  if relatives.any(spots => spots.is_empty()) { return [] }
+
+  var rest = copy @chain, drafts = List<Draft>()
+  rest[0].relation = relation
+  for first in relatives[0] {
+    var tests = traits(first.node(), with_positions), heads: List<Spot> = [first]
+    for others in relatives[1..] {
+      likest = others.min_by(other => tests.count(test => not other.passes(test)))
+        else panic("it has relatives")
+      tests.retain(test => likest.passes(test))
+      heads.push(likest)
+    }
+
+    if not drafts.any(draft => draft.chain[0].tests == tests) {
+      drafts.push(Draft { chain: [Step { tests }] + rest, heads })
+    }
+  }
+
+  drafts
+}
+
+fn Spot.node(self) -> read Node { @page.nodes[@position] }
+
+fn Spot.passes(self, test: Test) -> Bool { search.passes(@node(), test) }
+
+// The elements that could come before this one in a chain, nearest first.
+fn Spot.relatives(self, relation: Relation) -> List<Spot> {
+  limit = if relation.is_direct { 1 } else { max_relatives }
+  var found = List<Spot>(), position = @position
+  while found.size < limit {
+    position = @page.nodes[position].neighbor(relation.is_sibling) else break
+    found.push(Spot { page: @page, position })
+  }
+
+  found
+}
+
+// Tests that the element passes. The tag comes first, as it has to in a selector's text.
+fn traits(node: Node, with_positions: Bool) -> List<Test> {
+  var details = Set<Test>()
+  for name, value in node.content.attributes {
+    details.add(:has(name))
+    details.add(:compare(name, :equals, value))
+    if name == "class" {
+      for word in value.words() { details.add(:compare(name, :has_word, word)) }
+    }
+  }
+
+  var tests: List<Test> = [:tag(node.content.tag)]
+  tests.extend(details.keys().sorted_by(test => test.text().size).first_items(max_traits))
+  if node.parent is none {
+    tests.push(:root)
+  } else if with_positions {
+    tests.push(:nth(Series { start: i32(node.number) }))
+    tests.push(:nth_last(Series { start: i32(node.number_from_end) }))
+  }
+
+  tests
+}
+
+// The chain has to match at the spots.
+fn is_unique(chain: [Step], spots: [Spot]) -> Bool {
+  spots.all(spot => not search.has_other_match(spot.page.value, chain, spot.position))
+}
+
+// Cuts down each step of a unique chain in turn, and keeps it unique.
+fn shortened(take chain: List<Step>, spots: [Spot]) -> List<Step> {
+  for at in 0..chain.size {
+    chain[at].tests = fewest_tests(chain[at].tests, tests => {
+      var trial = copy chain
+      trial[at].tests = tests
+      is_unique(trial, spots)
+    })
+  }
+
+  chain
+}
+
+// Returns a short part of `tests` that's enough, and from which no test can be dropped.
+fn fewest_tests(tests: [Test], is_enough: fn([Test]) -> Bool) -> List<Test> {
+  if is_enough([]) { return [] }
+
+  by_size = tests.sorted_by(test => test.text().size)
+  var kept = copy tests
+  for longest in reverse by_size {
+    rest = kept.filter(test => test != longest)
+    if is_enough(rest) { kept = rest }
+  }
+
+  // One long test may still be shorter than the several that were kept.
+  size = kept.sum(test => test.text().size)
+  single = by_size.first_where(test => test.text().size < size and is_enough([test]))
+  if single is some(test) { [test] } else { kept }
+}

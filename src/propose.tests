@@ -1,0 +1,110 @@
+import random
+import ./changes { NewElement }
+import ./helpers { element, insert }
+import ./model { Model, random_element }
+import ./selector { Selector }
+import ./tree { Tree }
+
+// Builds a version from the root's children. The target is the element with this handle.
+fn version(children: [NewElement], handle: Handle) -> Target {
+  tree = Tree().after(children.map(child => insert(1, child)))
+  Target { page: Frozen.of(Snapshot.of(tree)), handle }
+}
+
+test "it says no more than it needs to" {
+  page = [
+    element("a class=big+red"),
+    element("a class=big+blue id=continue"),
+    element("p class=red"),
+  ]
+  expect propose([version(page, 1)]) == "html"
+  expect propose([version(page, 2)]) == "a.red"
+  expect propose([version(page, 3)]) == "[id]"
+  expect propose([version(page, 4)]) == "p"
+}
+
+test "it avoids what differs between the versions" {
+  first = version([element("a id=r1 class=buy"), element("a id=r2 class=go")], 3)
+  second = version([element("a id=r3 class=buy"), element("a id=r4 class=go+checkout")], 3)
+  expect propose([first]) == "#r2"
+  expect propose([first, second]) == ".go"
+}
+
+test "it avoids what another element has in just one version" {
+  go = element("a class=go+checkout")
+  expect propose([version([go], 2), version([element("a class=go"), go], 3)]) == ".checkout"
+}
+
+test "it uses an ancestor, even if the wrappers between them change" {
+  field = element("input")
+  first = version([element("form id=ship", [field]), element("form id=bill", [field])], 5)
+  second =
+    version([element("form id=bill", [element("p", [field])]), element("form id=ship", [field])], 4)
+  expect propose([first, second]) == "#bill input"
+}
+
+test "it uses a sibling, or a position" {
+  field = element("input")
+  (mail, name) = (element("label for=mail"), element("label for=name"))
+  first = version([mail, field, name, field], 3)
+  expect propose([first, version([name, field, mail, field], 5)]) == "[for=mail] + *"
+
+  expect propose([version(List.filled(5, field), 4), version(List.filled(6, field), 4)])
+    == ":nth-child(3)"
+}
+
+test "it escapes what it has to" {
+  expect propose([version([element("a class=w-1/2"), element("a class=w")], 2)]) == `.w-1\/2`
+}
+
+test "it follows a long path if nothing else will do" {
+  tree = Tree().after(List.filled_by(30, i => insert(i + 1, element("a"))))
+  target = Target { page: Frozen.of(Snapshot.of(tree)), handle: 11 }
+  expect propose([target]) == "html" + " > *".repeat(10)
+}
+
+test "it says so if nothing tells the element from its twin" {
+  twins = [element("a"), element("a")]
+  expect propose([version(twins, 2), version(twins, 3)]) fails Refusal { code: :no_selector, .. }
+  expect propose([version(twins, 4)]) fails Refusal { code: :no_such_handle, .. }
+}
+
+test "the last check rejects too many matches, too few, and the wrong one" {
+  target = version([element("a"), element("b")], 2)
+  expect identifies("a", [target])
+  expect not identifies(each("*", "p", "b", "a["), [target])
+}
+
+test "a single version always gets a proposal, and none has a test to spare" (seed: u64) {
+  var rng = random.new(seed), tree = Tree(), model = Model {}, pages = List<Frozen<Snapshot>>()
+  for round in 0..12 {
+    change = if round < 4 {
+      insert(1, random_element(edit rng, 3))
+    } else {
+      model.random_change(edit rng)
+    }
+
+    model = model.after(change) else continue
+    tree = tree.after([change])
+    if round >= 3 { pages.push(Frozen.of(Snapshot.of(tree))) }
+  }
+
+  handle = model.rows[rng.below(model.rows.size)].handle
+  targets = pages
+    .filter(page => page.nodes.any(node => node.handle == handle))
+    .map(page => Target { page, handle })
+  expect_minimal(propose(targets.last_items(1)), targets.last_items(1))
+  expect_minimal(propose(targets) catch Refusal { code: :no_selector, .. } { return }, targets)
+}
+
+fn expect_minimal(text: Str, targets: [Target]) {
+  expect identifies(text, targets)
+  chain = parser.parse(text).chains[0]
+  for at, step in chain {
+    for spare in 0..step.tests.size {
+      var shorter = copy chain
+      _ = shorter[at].tests.remove(spare)
+      expect not identifies(chain_text(shorter), targets)
+    }
+  }
+}
