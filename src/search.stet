@@ -1,30 +1,28 @@
 // Finds the elements that match a selector.
+import ./candidates { candidates }
 import ./changes { Handle }
 import ./selector { Operator, Selector, Series, Step, Test }
 import ./snapshot { Node, Snapshot }
 
 // Returns the handles of the matches, in page order.
 pub fn find(page: Snapshot, selector: Selector) -> List<Handle> {
-  var is_match = List.filled(page.nodes.size, false)
+  var found = List<Size>()
   for chain in selector.chains {
     var memo = Memo()
-    for position in 0..page.nodes.size {
-      if ends_at(page, chain, position, edit memo) { is_match[position] = true }
+    for position in candidates(page, chain) {
+      if ends_at(page, chain, position, edit memo) { found.push(position) }
     }
   }
 
-  var handles = List<Handle>()
-  for position, node in page.nodes {
-    if is_match[position] { handles.push(node.handle) }
-  }
-
-  handles
+  found.sort()
+  found.dedup()
+  found.map(position => page.nodes[position].handle)
 }
 
 // Whether the chain matches any element but the one at `except`.
 pub fn has_other_match(page: Snapshot, chain: [Step], except: Size) -> Bool {
   var memo = Memo()
-  for position in 0..page.nodes.size {
+  for position in candidates(page, chain) {
     if position != except and ends_at(page, chain, position, edit memo) { return true }
   }
 

@@ -21,6 +21,20 @@ fn found(text: Str, tree: Tree = sample()) -> List<Handle> {
   find(Snapshot.of(tree), parser.parse(text))
 }
 
+// The handles of the elements that a search tries.
+fn tried(text: Str) -> List<Handle> {
+  page = Snapshot.of(sample())
+  candidates(page, parser.parse(text).chains[0]).map(position => page.nodes[position].handle)
+}
+
+test "the rarest feature of any step narrows the search" {
+  expect tried("html li.new") == [11]
+  expect tried("#top > *") == [2, 3, 4]
+  expect tried(".not-done + *") == [9, 10]
+  expect tried("hr ~ *") == [10, 11]
+  expect tried(".missing li") == []
+}
+
 test "tags and attributes" {
   expect found("*") == List.filled_by(11, i => i + 1)
   expect found("LI") == [6, 8, 9, 11]

@@ -1,6 +1,7 @@
 // A page at one moment, laid out flat in page order for searching.
 import ./changes { Handle }
 import ./content { Content }
+import ./features { Feature }
 import ./tree { Tree, root }
 
 // `parent` and `previous` (the sibling just before) are positions in the snapshot. `number` is the
@@ -10,6 +11,7 @@ pub data Node {
   content: Frozen<Content>,
   parent: Size? = none,
   previous: Size? = none,
+  end: Size = 0,  // the position after its last descendant
   number: Size = 1,
   number_from_end: Size = 1,
 }
@@ -19,7 +21,12 @@ pub fn Node.neighbor(self, is_sibling: Bool) -> Size? {
   if is_sibling { @previous } else { @parent }
 }
 
-pub type Snapshot { pub readonly nodes: List<Node> }
+pub type Snapshot { pub readonly nodes: List<Node>, index: Map<Feature, List<Size>> }
+
+// The positions of the elements that have a feature, in page order. One may be repeated.
+pub fn Snapshot.having(self, feature: Feature) -> [Size] {
+  (@index.get(feature) else return [])[..]
+}
 
 // An element whose children aren't all in the snapshot yet.
 data Unfinished { position: Size, children: [Handle], done: Size = 0, previous: Size? = none }
@@ -29,7 +36,11 @@ pub fn Snapshot.of(tree: Tree) -> Snapshot {
   var nodes: List<Node> = [Node { handle: root, content: html.content }]
   var path: List<Unfinished> = [Unfinished { position: 0, children: html.children }]
   while path.pop() is some(parent) {
-    handle = parent.children.get(parent.done) else continue
+    handle = parent.children.get(parent.done) else {
+      nodes[parent.position].end = nodes.size
+      continue
+    }
+
     element = tree.at(handle)
     position = nodes.size
     nodes.push(Node {
@@ -45,5 +56,14 @@ pub fn Snapshot.of(tree: Tree) -> Snapshot {
     path.push(Unfinished { position, children: element.children })
   }
 
-  Snapshot { nodes }
+  Snapshot { index: index_of(nodes), nodes }
+}
+
+fn index_of(nodes: [Node]) -> Map<Feature, List<Size>> {
+  var index = Map<Feature, List<Size>>()
+  for position, node in nodes {
+    for feature in node.content.features() { index.get_or_insert(feature, []).push(position) }
+  }
+
+  index
 }

@@ -1,0 +1,190 @@
+#!/usr/bin/env python3
+"""Runs the built server at its limits, on real sockets, and prints how long each part takes."""
+import json
+import os
+import socket
+import subprocess
+import time
+from contextlib import contextmanager
+
+PORT = int(os.environ["PORT"])
+ELEMENTS = 100_000
+CALLS = 10_000
+
+
+class Client:
+    def __init__(self, page=None):
+        self.socket = socket.create_connection(("127.0.0.1", PORT), timeout=120)
+        self.lines = self.socket.makefile("rb")
+        self.endings = {}
+        self.page = (self.ask(op="join", page=page) if page else self.ask(op="open"))["page"]
+
+    def __enter__(self):
+        return self
+
+    def __exit__(self, *_):
+        self.lines.close()
+        self.socket.close()
+
+    def reply(self):
+        while (message := json.loads(self.lines.readline()))["type"] == "ended":
+            assert message["call"] not in self.endings, "a call ended twice"
+            self.endings[message["call"]] = (message["outcome"], message["handles"])
+        return message
+
+    def ask_all(self, requests):
+        replies = []
+        for start in range(0, len(requests), 200):
+            part = requests[start : start + 200]
+            self.socket.sendall("".join(json.dumps(it) + "\n" for it in part).encode())
+            replies += [self.reply() for _ in part]
+        return replies
+
+    def ask(self, **request):
+        return self.ask_all([request])[0]
+
+    def apply(self, changes):
+        reply = self.ask(op="apply", changes=changes)
+        assert reply["type"] == "applied", reply
+        return reply
+
+    def query(self, selector):
+        return self.ask(op="query", selector=selector)["handles"]
+
+    def propose(self, handles):
+        targets = [dict(version=f"v{i}", handle=handle) for i, handle in enumerate(handles)]
+        reply = self.ask(op="propose", targets=targets)
+        return reply.get("selector") or reply["code"]
+
+    def take_endings(self):
+        self.ask(op="advance", ms=0)  # The endings that are owed come before this reply.
+        endings, self.endings = self.endings, {}
+        return endings
+
+
+@contextmanager
+def part(name):
+    start = time.monotonic()
+    yield
+    print(f"{time.monotonic() - start:6.2f} s  {name}", flush=True)
+
+
+def element(tag, children=(), **attributes):
+    return dict(tag=tag, attributes=attributes, children=list(children))
+
+
+def insert(parent, added):
+    return dict(op="insert", parent=parent, element=added)
+
+
+def mark(handle, classes):
+    return dict(op="set_attribute", handle=handle, name="class", value=classes)
+
+
+def wait(selector, until, **times):
+    return dict(op="wait", selector=selector, until=until, **times)
+
+
+def many_calls(test):
+    """Each call waits on its own list of eight items, in a page that's nearly full."""
+    first_item = lambda i: 3 + 9 * i
+    lists = [element("ul", [element("li")] * 8, id=f"list-{i}") for i in range(CALLS)]
+    with part("build a page"):
+        test.apply([insert(1, it) for it in lists])
+
+    with Client(test.page) as extension:
+        with part("open every call"):
+            extension.ask_all([wait(f"#list-{i} > li.ready", "appears") for i in range(CALLS)])
+            assert extension.ask(**wait("p", "appears"))["code"] == "over_limit"
+        with part("1,000 batches that affect no call"):
+            for i in range(1000):
+                assert test.apply([dict(op="set_text", handle=3, text=str(i))])["ended"] == []
+        with part("20 batches that each end one"):
+            for i in range(20):
+                assert test.apply([mark(first_item(i), "ready")])["ended"] == [i + 1]
+        with part("one batch that ends the rest"):
+            test.apply([mark(first_item(i), "ready") for i in range(20, CALLS)])
+            expected = {i + 1: ("appeared", [first_item(i)]) for i in range(CALLS)}
+            assert extension.take_endings() == expected
+        with part("settle every list"):
+            extension.ask_all([wait(f"#list-{i} > li", "settles", quiet_ms=9) for i in range(CALLS)])
+            test.ask(op="advance", ms=5)
+            test.apply([mark(first_item(i), "busy") for i in range(0, CALLS, 2)])
+            assert len(test.ask(op="advance", ms=5)["ended"]) == CALLS // 2
+            assert len(test.ask(op="advance", ms=5)["ended"]) == CALLS // 2
+            assert len(extension.take_endings()) == CALLS
+
+    with part("save every version"):
+        for i in range(100):
+            test.apply([mark(2 + 9 * i, "seen")])
+            assert test.ask(op="save", version=f"v{i}")["type"] == "saved"
+    with part("propose across them all"):
+        assert test.propose([first_item(9000) + 2] * 100) == "#list-9000 :nth-child(3)"
+    with part("find that there's nothing to propose"):
+        assert test.propose([first_item(9000 + i) + 2 for i in range(100)]) == "no_selector"
+
+
+def wide_page(test):
+    last = ELEMENTS
+    with part("fill one parent"):
+        test.apply([insert(1, element("a"))] * (ELEMENTS - 1))
+        assert test.ask(op="apply", changes=[insert(1, element("a"))])["code"] == "over_limit"
+    with part("search it"):
+        assert test.query(":last-child" + " ~ a" * 63) == []
+        assert test.query("a" + " + a" * 63) == list(range(65, last + 1))
+    with part("propose in it"):
+        test.ask(op="save", version="v0")
+        assert test.propose([50_001]) == ":nth-child(50000)"
+    with part("empty it from the middle"):
+        test.ask(**wait("a", "vanishes"))
+        order = [*range(last // 2, last + 1), *range(2, last // 2)]
+        assert test.apply([dict(op="remove", handle=it) for it in order])["ended"] == [1]
+
+
+def deep_page(test):
+    with part("build one chain"):
+        test.apply([insert(i, element("a")) for i in range(1, ELEMENTS)])
+    with part("search it"):
+        assert test.query(":not(*)" + " a" * 63) == []
+        assert len(test.query("html a")) == ELEMENTS - 1
+    with part("propose in it"):
+        test.ask(op="save", version="v0")
+        assert test.propose([64]) == "html" + " > *" * 63
+        assert test.propose([50_000]) == "no_selector"
+    with part("remove it"):
+        test.ask(**wait("a", "vanishes"))
+        assert test.apply([dict(op="remove", handle=2)])["ended"] == [1]
+
+
+def long_lines(test):
+    with part("the longest line, and one that's longer"):
+        change = dict(op="set_text", handle=1, text="")
+        change["text"] = "x" * (2**24 - len(json.dumps(dict(op="apply", changes=[change]))))
+        test.apply([change])
+        assert test.ask(op="describe", handle=1)["text"] == change["text"]
+        change["text"] += "x"
+        assert test.ask(op="apply", changes=[change])["reason"] == "line_too_long"
+
+
+def many_clients(test):
+    with part("200 clients, one of which hangs up its sending side"):
+        clients = [Client(test.page) for _ in range(200)]
+        calls = [client.ask(**wait("p", "appears"))["call"] for client in clients]
+        clients[0].socket.shutdown(socket.SHUT_WR)
+        assert json.loads(clients[0].lines.read())["outcome"] == "canceled"
+        assert test.apply([insert(1, element("p"))])["ended"] == calls[1:]
+        for call, client in zip(calls[1:], clients[1:]):
+            assert client.take_endings() == {call: ("appeared", [2])}
+
+
+command = [os.environ["PROGRAM"], "--listen", f"127.0.0.1:{PORT}"]
+server = subprocess.Popen(command, stdout=subprocess.PIPE)
+try:
+    assert server.stdout.readline().startswith(b"listening on")
+    for scenario in [many_calls, wide_page, deep_page, long_lines, many_clients]:
+        with Client() as client:
+            scenario(client)
+    server.terminate()
+    assert server.wait(10) == 0
+finally:
+    server.kill()
