@@ -1,4 +1,6 @@
 // Runs a request on a page, and words the reply.
+import cores
+import tasks
 import ./calls { ClientId, Goal }
 import ./changes { Handle }
 import ./page { Page }
@@ -10,8 +12,13 @@ import ./protocol {
 import ./refusal { Refusal }
 import ./search
 
-pub fn run(edit page: Page, client: ClientId, request: Request) -> Message {
-  match request {
+const max_proposal_time = 30s
+
+// A proposal can take long, and only reads saved versions, so it's left for after the change.
+pub type Answer = ready(Message) | to_propose(List<Target>)
+
+pub fn run(edit page: Page, client: ClientId, request: Request) -> Answer {
+  reply: Message = match request {
     // Handles belong to a page, so on another page they would mean other elements.
     :open | :join(_) => fail Refusal(:bad_request, "this connection already has a page")
     :apply(apply) => {
@@ -44,16 +51,39 @@ pub fn run(edit page: Page, client: ClientId, request: Request) -> Message {
       page.versions.forget(forget.version)
       :forgotten
     }
-    :propose(wanted) => {
-      targets =
-        wanted.targets.map(it => Target { page: page.versions.get(it.version), handle: it.handle })
-      :proposal(Proposal { selector: propose.propose(targets) })
-    }
+    :propose(wanted) => return :to_propose(wanted.targets.map(it => Target {
+      page: page.versions.get(it.version),
+      handle: it.handle,
+    }))
     :cancel(cancel) => {
       page.cancel(client, cancel.call)
       :canceled(Canceled { ended: page.ended_calls() })
     }
   }
+
+  :ready(reply)
+}
+
+// Other connections are served meanwhile. Returns none if this one is canceled.
+pub fn finish(take answer: Answer) -> Message? {
+  targets = match take answer {
+    :ready(reply) => return reply
+    :to_propose(wanted) => wanted
+  }
+
+  limits = tasks.Limits { cpu: :total(max_proposal_time) }
+  selector = tasks.isolated(
+    limits: limits,
+    () => cores.compute(() => propose.propose(targets)),
+  ) catch tasks.StopReport(report) {
+    match report.reason {
+      :cpu | :memory => fail Refusal(:over_limit, "the proposal took too much time or memory")
+      :canceled | :shutdown => return none
+      :panic => panic("a proposal panicked")
+    }
+  }
+
+  :proposal(Proposal { selector: try selector })
 }
 
 fn goal_of(wait: Wait) -> Goal {

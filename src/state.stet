@@ -3,9 +3,9 @@
 import shared_state { Queue, SharedState, Table, Tx, Visitor }
 import tasks
 import ./calls { ClientId, Ending }
-import ./commands
+import ./commands { Answer }
 import ./page { Page }
-import ./protocol { Message, Request }
+import ./protocol { Request }
 import ./refusal { Refusal }
 
 const ending_posted = tasks.Notify.new()
@@ -66,11 +66,11 @@ pub fn State.leave(edit self, edit tx: Tx, seat: Seat) {
   if room.outboxes.is_empty() { @rooms.remove(seat.page) }
 }
 
-pub fn State.run(edit self, edit tx: Tx, seat: Seat, request: Request) -> Message {
+pub fn State.run(edit self, edit tx: Tx, seat: Seat, request: Request) -> Answer {
   edit room = @rooms.at_to_edit(seat.page)
-  reply = commands.run(edit room.page, seat.client, request)
+  answer = commands.run(edit room.page, seat.client, request)
   room.post_endings(edit tx)
-  reply
+  answer
 }
 
 pub fn State.cancel_all(edit self, edit tx: Tx, seat: Seat) {

@@ -5,6 +5,7 @@ import shared_state
 import tasks
 import server/listener
 import ./calls { Ending }
+import ./commands
 import ./protocol { CloseReason, Closing, Message, NotJson, Opened, Request }
 import ./refusal { Refusal }
 import ./state { Seat, Shared }
@@ -83,7 +84,7 @@ fn serve_page(edit connection: listener.Connection, seat: Seat) {
       continue
     }
 
-    // Nothing waits between these two lines, so the client hears of things in their true order.
+    // Nothing waits between this and the request's change, so the client hears of things in order.
     earlier = take_endings(seat)
     reply = answer(seat, request)
 
@@ -112,7 +113,10 @@ fn send_endings(edit connection: listener.Connection, endings: [Ending]) {
 }
 
 fn answer(seat: Seat, request: Request) -> Message {
-  shared_state.change(Shared, (state, tx) => state.run(edit tx, seat, request)) catch refusal {
+  {
+    started = shared_state.change(Shared, (state, tx) => state.run(edit tx, seat, request))
+    commands.finish(started) else fail listener.EndReason.aborted
+  } catch Refusal(refusal) {
     :error(refusal)
   }
 }

@@ -150,7 +150,11 @@ def deep_page(test):
     with part("propose in it"):
         test.ask(op="save", version="v0")
         assert test.propose([64]) == "html" + " > *" * 63
-        assert test.propose([50_000]) == "no_selector"
+        with Client(test.page) as other:
+            target = dict(version="v0", handle=50_000)
+            other.socket.sendall(json.dumps(dict(op="propose", targets=[target])).encode() + b"\n")
+            assert test.query(":root") == [1]
+            assert other.reply()["code"] == "no_selector"
     with part("remove it"):
         test.ask(**wait("a", "vanishes"))
         assert test.apply([dict(op="remove", handle=2)])["ended"] == [1]
