@@ -90,6 +90,16 @@ pub fn parse_request(line: [u8]) -> Request fails Refusal | NotJson {
   }
 }
 
+// Whether the request can make the server hold more. The others go ahead even when it's full.
+pub fn Request.can_grow(self) -> Bool {
+  match self {
+    :open | :wait(_) | :save(_) => true
+    :apply(apply) => not apply.changes.all(change => change is :remove(_) | :remove_attribute(_))
+    :join(_) | :describe(_) | :query(_) | :cancel(_) | :advance(_) | :forget(_) | :propose(_) =>
+      false
+  }
+}
+
 pub fn Message.line(self) -> Text { json.encode(self) + "\n" }
 
 pub fn Message.of_ending(ending: Ending) -> Message {

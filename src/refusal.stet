@@ -11,6 +11,7 @@ pub type Code =
   | bad_place
   | bad_selector
   | over_limit
+  | full
 
 // `code` is for programs, and `message` is for people. If a batch was refused, `change` is the
 // index of the change that couldn't be made.

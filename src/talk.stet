@@ -3,6 +3,7 @@ import codec
 import net
 import shared_state
 import tasks
+import server/config
 import server/listener
 import ./calls { Ending }
 import ./commands
@@ -49,12 +50,21 @@ pub fn handle_connection(edit connection: listener.Connection) {
   }
 }
 
+fn admit(line: [u8]) -> Request {
+  request = protocol.parse_request(line)
+  if request.can_grow() and not config.has_memory_for_growth() {
+    fail Refusal(:full, "the server is short of memory")
+  }
+
+  request
+}
+
 // Reads requests until one of them opens or joins a page.
 fn take_seat(edit connection: listener.Connection) -> Seat {
   loop {
     connection.mark_idle()
     line = connection.read_line(max_line_size)
-    return seat_for(protocol.parse_request(line)) catch Refusal(refusal) {
+    return seat_for(admit(line)) catch Refusal(refusal) {
       connection.send(Message.error(refusal).line())
       continue
     }
@@ -79,7 +89,7 @@ fn serve_page(edit connection: listener.Connection, seat: Seat) {
     line =
       connection.read_line_or(max_line_size, seat.bell(), () => has_endings(seat)) else continue
 
-    request = protocol.parse_request(line) catch Refusal(refusal) {
+    request = admit(line) catch Refusal(refusal) {
       connection.send(Message.error(refusal).line())
       continue
     }

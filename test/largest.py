@@ -181,14 +181,30 @@ def many_clients(test):
             assert client.take_endings() == {call: ("appeared", [2])}
 
 
-command = [os.environ["PROGRAM"], "--listen", f"127.0.0.1:{PORT}"]
-server = subprocess.Popen(command, stdout=subprocess.PIPE)
-try:
-    assert server.stdout.readline().startswith(b"listening on")
-    for scenario in [many_calls, wide_page, deep_page, long_lines, many_clients]:
-        with Client() as client:
-            scenario(client)
-    server.terminate()
-    assert server.wait(10) == 0
-finally:
-    server.kill()
+def full_memory(test):
+    with part("fill the memory, and free it again"):
+        added = insert(1, dict(tag="p", text="x" * 2**19))
+        replies = test.ask_all([dict(op="apply", changes=[added])] * 400)
+        handles = [reply["created"][0] for reply in replies if reply["type"] == "applied"]
+        assert 100 < len(handles) and replies[-1]["code"] == "full"
+        assert test.query("p") == handles
+        test.apply([dict(op="remove", handle=it) for it in handles])
+        assert test.query("p") == []
+
+
+def run(scenarios, **settings):
+    command = [os.environ["PROGRAM"], "--listen", f"127.0.0.1:{PORT}"]
+    server = subprocess.Popen(command, stdout=subprocess.PIPE, env={**os.environ, **settings})
+    try:
+        assert server.stdout.readline().startswith(b"listening on")
+        for scenario in scenarios:
+            with Client() as client:
+                scenario(client)
+        server.terminate()
+        assert server.wait(10) == 0
+    finally:
+        server.kill()
+
+
+run([many_clients, many_calls, wide_page, deep_page, long_lines])
+run([full_memory], STET_MEMORY=str(200 << 20))
