@@ -56,13 +56,27 @@ pub type Calls {
   pub readonly waiting: Table<CallId, Call> = Table(),
   pub readonly ended: List<Ending> = [],
   pub readonly last_id: CallId = 0,
+  taken: ProofOnly<List<CallId>> = proof_only([]),
 }
+  claim @last_id >= 0
+  // A call that has been opened is waiting, or else has exactly one ending. No other has any.
+  claim every id: CallId {
+    ending_count = @taken.count(it => it == id) + @ended.count(it => it.call == id)
+    if 1 <= id <= @last_id {
+      ending_count == if @waiting.has(id) { 0 } else { 1 }
+    } else {
+      ending_count == 0 and not @waiting.has(id)
+    }
+  }
 
 pub fn Calls.new() -> Calls { Calls {} }
 
 pub fn Calls.visit_tables(edit self, edit visitor: Visitor) { @waiting.visit(edit visitor) }
 
 pub fn Calls.open(edit self, take call: Call) -> CallId {
+  claim fails == ((old @waiting).size() >= max_waiting)
+  claim if succeeds { result == old @last_id + 1 and @waiting.has(result) }
+
   if @waiting.size() >= max_waiting {
     fail Refusal(:over_limit, "a page can have at most {max_waiting} waiting calls")
   }
@@ -75,6 +89,11 @@ pub fn Calls.open(edit self, take call: Call) -> CallId {
 pub fn Calls.end(edit self, id: CallId, take verdict: Verdict) {
   require @waiting.has(id)
 
+  // The ending is addressed to the client that opened the call.
+  claim @ended.last() is some(ending)
+    and ending.call == id
+    and ending.client == (old @waiting).at(id).client
+
   @ended.push(Ending { call: id, client: @waiting.at(id).client, verdict })
   @waiting.remove(id)
 }
@@ -83,7 +102,13 @@ pub fn Calls.set_calm(edit self, id: CallId, take calm: Calm?) {
   @waiting.at_to_edit(id).calm = calm
 }
 
-pub fn Calls.take_endings(edit self) -> List<Ending> { replace(edit @ended, []) }
+pub fn Calls.take_endings(edit self) -> List<Ending> {
+  claim identical(result, old @ended) and @ended.is_empty()
+  claim @taken == old @taken + result.map(ending => ending.call)
+
+  @taken = proof_only(@taken + @ended.map(ending => ending.call))
+  replace(edit @ended, [])
+}
 
 // Returns the waiting calls that pass a test, oldest first.
 pub fn Calls.those(self, passes: fn(Call) -> Bool) -> List<CallId> {

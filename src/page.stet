@@ -10,7 +10,7 @@ import ./refusal { Refusal }
 import ./search
 import ./selector { Selector }
 import ./snapshot { Snapshot }
-import ./tree { Tree }
+import ./tree { Tree, revives_nothing }
 import ./versions { VersionName, Versions }
 
 pub type Page {
@@ -22,6 +22,7 @@ pub type Page {
   // The tree's snapshot, if one has been needed since the last batch.
   latest: Frozen<Snapshot>? = none,
 }
+  claim every method { revives_nothing(old @tree, @tree) }
 
 pub fn Page.new() -> Page { Page { tree: Tree() } }
 

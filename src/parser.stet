@@ -66,6 +66,7 @@ fn parse_step(edit input: Scanner, relation: Relation, is_in_not: Bool) -> Step 
     } else if input.eat("[") {
       step.tests.push(parse_attribute(edit input))
     } else if input.eat(":") {
+      // allow(may-not-terminate): only `:not` recurses, and it can't be nested.
       parse_pseudo_class(edit input, edit step, is_in_not)
     } else if input.offset() == start {
       fail input.error("expected a tag, *, #, ., [ or :")

@@ -28,6 +28,7 @@ data Draft { chain: List<Step>, heads: List<Spot> }
 
 pub fn propose(targets: [Target]) -> Text {
   require not targets.is_empty()
+  claim if succeeds { identifies(result, targets) }
 
   spots = targets.map(target => {
     position = target.page.nodes.find_where(node => node.handle == target.handle)

@@ -11,6 +11,17 @@ pub data Element { content: Frozen<Content>, parent: Handle?, children: List<Han
 
 // Handles count up, so none is given out twice. A copy of a Tree shares its elements.
 pub type Tree { elements: Table<Handle, Element>, pub readonly last_handle: Handle }
+  claim every handle: Handle {
+    if @elements.has(handle) { handle <= @last_handle }
+  }
+  claim every method { revives_nothing(old self, self) }
+
+// Of the handles that had been given out, those that meant nothing still mean nothing.
+pub spec fn revives_nothing(before: Tree, after: Tree) -> Bool {
+  before.last_handle <= after.last_handle and every handle: Handle {
+    if handle <= before.last_handle and after.has(handle) { before.has(handle) }
+  }
+}
 
 pub fn Tree.new() -> Tree {
   var elements = Table<Handle, Element>()
@@ -43,8 +54,12 @@ pub fn Tree.handles_since(self, earlier: Tree) -> List<Handle> {
 
 // Returns the tree as it is after the whole batch. Each change sees those before it.
 pub fn Tree.after(self, batch: [Change]) -> Tree {
+  claim if succeeds { revives_nothing(self, result) }
+
   var tree = copy self
   for index, change in batch {
+    invariant revives_nothing(self, tree)
+
     tree.apply(change) catch refusal { fail Refusal { ..refusal, change: index } }
   }
 
@@ -52,6 +67,9 @@ pub fn Tree.after(self, batch: [Change]) -> Tree {
 }
 
 fn Tree.apply(edit self, change: Change) {
+  claim if succeeds and change is :remove(it) { not @has(it.handle) }
+  claim if succeeds and change is :replace(it) { not @has(it.handle) }
+
   match change {
     :insert(insert) => @insert(insert.element, insert.parent, @slot(insert.parent, insert.before))
     :replace(replacement) => {
@@ -79,11 +97,14 @@ fn Tree.slot(self, parent: Handle, before: Handle?) -> Size {
 
 fn Tree.insert(edit self, element: NewElement, parent: Handle, slot: Size) {
   handle = @create(element, parent)
-  @to_edit(parent).children.insert(slot, handle)
+  @elements.at_to_edit(parent).children.insert(slot, handle)
 }
 
 // Numbers the new elements in page order. The JSON reader limits how deep this can go.
 fn Tree.create(edit self, element: NewElement, parent: Handle) -> Handle {
+  // A new element never takes over a handle, whether its element has been removed or not.
+  claim if succeeds { result > old @last_handle }
+
   if @elements.size() >= max_elements {
     fail Refusal(:over_limit, "a page can have at most {max_elements} elements")
   }
@@ -98,6 +119,8 @@ fn Tree.create(edit self, element: NewElement, parent: Handle) -> Handle {
 
 // Removes an element and all that's below it. Returns the parent and the slot that it had.
 fn Tree.remove(edit self, handle: Handle) -> (Handle, Size) {
+  claim if succeeds { handle <= @last_handle and not @has(handle) }
+
   place = @detach(handle)
   for gone in @subtree(handle) { @elements.remove(gone) }
   place
@@ -117,27 +140,29 @@ fn Tree.move(edit self, move: Move) {
   slot = @slot(parent, before)
   (old_parent, old_slot) = @detach(handle)
   shift = if old_parent == parent and old_slot < slot { 1 } else { 0 }
-  @to_edit(parent).children.insert(slot - shift, handle)
-  @to_edit(handle).parent = parent
+  @elements.at_to_edit(parent).children.insert(slot - shift, handle)
+  @elements.at_to_edit(handle).parent = parent
 }
 
 // Takes an element out of its parent's children. Returns the parent and the slot that it had.
 fn Tree.detach(edit self, handle: Handle) -> (Handle, Size) {
+  claim if succeeds { (old self).has(handle) }
+
   parent = @element(handle).parent else fail Refusal(:bad_place, "the root has to stay where it is")
   slot = @slot(parent, handle)
-  _ = @to_edit(parent).children.remove(slot)
+  _ = @elements.at_to_edit(parent).children.remove(slot)
   (parent, slot)
 }
 
 fn Tree.edit_content<E>(edit self, handle: Handle, change: nonblocking fn(edit Content) fails E) {
   _ = @element(handle)
-  @to_edit(handle).content.edit_value(content => change(edit content))
+  @elements.at_to_edit(handle).content.edit_value(content => change(edit content))
 }
-
-fn Tree.to_edit(edit self, handle: Handle) -> edit Element { @elements.at_to_edit(handle) }
 
 // Returns an element's handle and those of all that's below it, in no particular order.
 fn Tree.subtree(self, top: Handle) -> List<Handle> {
+  claim result.has(top)
+
   var found: List<Handle> = [top], done = 0
   while done < found.size {
     found.extend(@at(found[done]).children)
