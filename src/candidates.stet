@@ -1,60 +1,114 @@
 // Narrows a search down to the elements that could match, by the snapshot's index.
-import ./features
-import ./selector { Step }
-import ./snapshot { Snapshot }
+part candidates_proof
+
+import ./features { Feature }
+import ./matching { fits, follows, matches, passes }
+import ./selector { Step, Test }
+import ./snapshot { Node, Snapshot, is_linked }
 
 // Returns positions in page order, among which are all the chain's matches.
 //
 // Any feature that any step needs gives such a list, since a match has to lie just after an element
 // that has it. For `#cart > li`, that's the inside of #cart, or else every li. The shortest wins.
 pub fn candidates(page: Snapshot, chain: [Step]) -> List<Size> {
+  claim has_all_matches(result, page, chain)
+
   var best: List<Size>? = none
-  for (at, anchors) in anchor_lists(page, chain).sorted_by(((_, anchors)) => anchors.size) {
+  for anchors in anchor_lists(page, chain).sorted_by(it => it.positions.size) {
+    invariant if best is some(positions) { has_all_matches(positions, page, chain) }
+
     limit = best?.size else page.nodes.size
-    if reach(page, anchors, chain[at + 1..], limit) is some(fewer) { best = fewer }
+    if reach(page, chain, anchors, limit) is some(fewer) {
+      proof reach_has_all_matches(page, chain, anchors, fewer)
+      best = fewer
+    }
   }
 
   best else List.filled_by(page.nodes.size, position => position)
 }
 
-// For each feature that a step needs, the step's index and the elements that have the feature.
-fn anchor_lists(page: Snapshot, chain: [Step]) -> List<(Size, [Size])> {
-  var lists = List<(Size, [Size])>()
+// The elements that have one of the features that the step at `at` needs.
+data Anchors { at: Size, positions: [Size] }
+
+fn anchor_lists(page: Snapshot, chain: [Step]) -> List<Anchors> {
+  claim every anchors in result { are_complete(anchors, page, chain) }
+
+  var lists = List<Anchors>()
   for at, step in chain {
+    invariant every anchors in lists { are_complete(anchors, page, chain) }
+
     for test in step.tests {
-      if features.of_test(test) is some(feature) { lists.push((at, page.having(feature))) }
+      invariant every anchors in lists { are_complete(anchors, page, chain) }
+
+      feature = features.of_test(test) else continue
+      proof index_has_all_that_pass(page, test, feature)
+      lists.push(Anchors { at, positions: page.having(feature) })
     }
   }
 
   lists
 }
 
-// Returns the positions that the steps could lead to from the anchors, unless there are `limit`.
-fn reach(page: Snapshot, anchors: [Size], steps: [Step], limit: Size) -> List<Size>? {
-  if anchors.size >= limit { return none }
+// Returns the positions that the chain could lead to from the anchors, unless there are `limit`.
+fn reach(page: Snapshot, chain: [Step], anchors: Anchors, limit: Size) -> List<Size>? {
+  proved require anchors.positions.is_sorted()
+  claim if result is some(positions) {
+    covers(positions, page, chain, anchors.at, anchors.positions)
+  }
+
+  if anchors.positions.size >= limit { return none }
 
   var positions = List<Size>(), done: Size = 0
-  for anchor in anchors {
+  for count, anchor in anchors.positions {
+    invariant covers(positions, page, chain, anchors.at, anchors.positions[..count])
+    invariant if count == 0 {
+      done == 0
+    } else {
+      every it in anchors.positions[count - 1]..done { positions.has(it) }
+    }
+
     start = max(anchor, done)
-    done = max(horizon(page, anchor, steps), start)
+    done = max(horizon(page, chain, anchors.at, anchor), start)
     if positions.size + done - start >= limit { return none }
-    for position in start..done { positions.push(position) }
+    push_range(edit positions, start, done)
   }
 
   positions
 }
 
-// Wherever the steps lead from the element at `position`, it's before the result.
-fn horizon(page: Snapshot, position: Size, steps: [Step]) -> Size {
-  node = page.nodes[position]
-  step = steps.first() else return position + 1
-  match step.relation {
-    :descendant | :child => node.end
-    :later_sibling => page.nodes[node.parent else return node.end].end
-    :next_sibling => if node.end < page.nodes.size {
-      horizon(page, node.end, steps[1..])
-    } else {
-      node.end
-    }
+fn push_range(edit positions: List<Size>, start: Size, end: Size) {
+  claim every it: Size {
+    positions.has(it) == ((old positions).has(it) or start <= it < end)
   }
+
+  for position in start..end {
+    invariant every it: Size {
+      positions.has(it) == ((old positions).has(it) or start <= it < position)
+    }
+
+    positions.push(position)
+  }
+}
+
+// If the element at `start` is that of the step at `at`, the chain ends before the result.
+fn horizon(page: Snapshot, chain: [Step], at: Size, start: Size) -> Size {
+  require at < chain.size, start < page.nodes.size
+  claim result == bound(page.nodes, chain, at, start)
+
+  var position = start
+  for next in at + 1..chain.size {
+    invariant position < page.nodes.size
+      and bound(page.nodes, chain, next - 1, position) == bound(page.nodes, chain, at, start)
+
+    node = page.nodes[position]
+    match chain[next].relation {
+      :descendant | :child => return node.end
+      :later_sibling => return page.nodes[node.parent else position].end
+      :next_sibling => if page.nodes.get(node.end)?.previous != position { return node.end }
+    }
+
+    position = node.end
+  }
+
+  position + 1
 }

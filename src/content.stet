@@ -32,7 +32,16 @@ pub fn Content.remove_attribute(edit self, name: Str) {
   @attributes.retain((other, _) => other != key)
 }
 
+pub spec fn Content.has_feature(self, feature: Feature) -> Bool {
+  feature == features.of_tag(@tag)
+    or any name, value in @attributes { features.is_of_attribute(feature, name, value) }
+}
+
 pub fn Content.features(self) -> List<Feature> {
+  claim every it: Feature {
+    if @has_feature(it) { result.has(it) }
+  }
+
   var all: List<Feature> = [features.of_tag(@tag)]
   for name, value in @attributes { all.append(features.of_attribute(name, value)) }
   all

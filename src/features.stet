@@ -7,11 +7,19 @@ pub type Feature = u64
 
 pub fn of_tag(tag: Str) -> Feature { xxh.xxh64(tag, 0) }
 
+pub spec fn is_of_attribute(feature: Feature, name: Str, value: Str) -> Bool {
+  feature == of_name(name)
+    or feature == of_value(name, value)
+    or (name == "class" and any word in value.words().remaining() { feature == of_class(word) })
+}
+
 pub fn of_attribute(name: Str, value: Str) -> List<Feature> {
-  var features: List<Feature> = [of_name(name), of_value(name, value)]
-  if name == "class" {
-    for word in value.words() { features.push(of_class(word)) }
+  claim every it: Feature {
+    if is_of_attribute(it, name, value) { result.has(it) }
   }
+
+  var features: List<Feature> = [of_name(name), of_value(name, value)]
+  if name == "class" { features.append(value.words().map(word => of_class(word))) }
 
   features
 }

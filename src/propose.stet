@@ -4,6 +4,7 @@
 // few of its relatives in every version, until some chain rules out all other elements. Then it
 // strikes out what that chain can do without.
 import ./changes { Handle }
+import ./matching
 import ./parser { max_selector_size, max_steps }
 import ./refusal { Refusal }
 import ./search
@@ -126,7 +127,7 @@ fn Draft.extensions_by(self, relation: Relation, with_positions: Bool) -> List<D
 
 fn Spot.node(self) -> read Node { @page.nodes[@position] }
 
-fn Spot.passes(self, test: Test) -> Bool { search.passes(@node(), test) }
+fn Spot.passes(self, test: Test) -> Bool { matching.passes(@node(), test) }
 
 // The elements that could come before this one in a chain, nearest first.
 fn Spot.relatives(self, relation: Relation) -> List<Spot> {

@@ -1,111 +1,120 @@
 // Finds the elements that match a selector.
 import ./candidates { candidates }
 import ./changes { Handle }
-import ./selector { Operator, Selector, Series, Step, Test }
-import ./snapshot { Node, Snapshot }
+import ./matching { fits, follows, matches, selects }
+import ./selector { Selector, Step }
+import ./snapshot { Snapshot }
 
 // Returns the handles of the matches, in page order.
 pub fn find(page: Snapshot, selector: Selector) -> List<Handle> {
-  var found = List<Size>()
-  for chain in selector.chains {
-    var memo = Memo()
-    for position in candidates(page, chain) {
-      if ends_at(page, chain, position, edit memo) { found.push(position) }
-    }
+  claim result == positions(page, selector).map(position => page.nodes[position].handle)
+
+  positions(page, selector).map(position => page.nodes[position].handle)
+}
+
+fn positions(page: Snapshot, selector: Selector) -> List<Size> {
+  // It finds every match and nothing else, once each and in order.
+  claim every position: Size {
+    result.has(position) == selects(page.nodes, selector, position)
   }
 
+  claim every i in 1..result.size { result[i - 1] < result[i] }
+
+  var found = List<Size>()
+  for chain in selector.chains { found.append(chain_positions(page, chain)) }
   found.sort()
   found.dedup()
-  found.map(position => page.nodes[position].handle)
+  found
+}
+
+fn chain_positions(page: Snapshot, chain: [Step]) -> List<Size> {
+  claim every position: Size {
+    result.has(position) == matches(page.nodes, chain, chain.size - 1, position)
+  }
+
+  var found = List<Size>(), memo = Memo()
+  tried = candidates(page, chain)
+  for done, position in tried {
+    invariant is_right(memo, page, chain)
+    invariant every it: Size {
+      found.has(it) == (tried[..done].has(it) and matches(page.nodes, chain, chain.size - 1, it))
+    }
+
+    if is_match(page, chain, chain.size - 1, position, edit memo) { found.push(position) }
+  }
+
+  found
 }
 
 // Whether the chain matches any element but the one at `except`.
 pub fn has_other_match(page: Snapshot, chain: [Step], except: Size) -> Bool {
   var memo = Memo()
   for position in candidates(page, chain) {
-    if position != except and ends_at(page, chain, position, edit memo) { return true }
+    invariant is_right(memo, page, chain)
+
+    if position != except and is_match(page, chain, chain.size - 1, position, edit memo) {
+      return true
+    }
   }
 
   false
 }
 
-// What `ends_at_or_beyond` has found, by the length of the chain and the position. Without it, a
-// selector such as `x a a a a` would try every way to pick its elements.
+// What `has_relative` has found, by step and position. Without it, a selector such as `x a a a a`
+// would try every way to pick its elements.
 type Memo = Map<(Size, Size), Bool>
 
-// Whether the element at `position` matches the chain, which is read from right to left.
-fn ends_at(page: Snapshot, chain: [Step], position: Size, edit memo: Memo) -> Bool {
-  step = chain[chain.size - 1]
-  node = page.nodes[position]
-  if not fits(node, step) { return false }
-  if chain.size == 1 { return true }
-
-  earlier = chain[..chain.size - 1]
-  nearest = node.neighbor(step.relation.is_sibling) else return false
-  if step.relation.is_direct {
-    ends_at(page, earlier, nearest, edit memo)
-  } else {
-    ends_at_or_beyond(page, earlier, nearest, step.relation.is_sibling, edit memo)
-  }
+spec fn is_right(memo: Memo, page: Snapshot, chain: [Step]) -> Bool {
+  every key, known in memo { known == follows(page.nodes, chain, key.0, key.1) }
 }
 
-// Whether the chain matches the element at `start`, or one of its earlier siblings (if
-// `is_sibling`) or ancestors (if not).
-fn ends_at_or_beyond(
-  page: Snapshot,
-  chain: [Step],
-  start: Size,
-  is_sibling: Bool,
-  edit memo: Memo,
-) -> Bool {
+// Reads the chain from right to left, starting with the step at `at`.
+fn is_match(page: Snapshot, chain: [Step], at: Size, position: Size, edit memo: Memo) -> Bool {
+  proved require is_right(memo, page, chain)
+  claim is_right(memo, page, chain) and result == matches(page.nodes, chain, at, position)
+
+  node = page.nodes[position]
+  if not fits(node, chain[at]) { return false }
+  if at == 0 { return true }
+
+  relation = chain[at].relation
+
+  // allow(may-not-terminate): each round of the recursion takes one step off the chain.
+  if not relation.is_direct { return has_relative(page, chain, at, position, edit memo) }
+  node.neighbor(relation.is_sibling) is some(nearest)
+    and is_match(page, chain, at - 1, nearest, edit memo)
+}
+
+// Whether any ancestor or earlier sibling, whichever the step asks for, matches the steps before.
+fn has_relative(page: Snapshot, chain: [Step], at: Size, start: Size, edit memo: Memo) -> Bool {
+  require 0 < at < chain.size, not chain[at].relation.is_direct
+  proved require is_right(memo, page, chain)
+  claim is_right(memo, page, chain) and result == follows(page.nodes, chain, at, start)
+
   var passed = List<Size>(), position = start, is_found = false
   loop {
-    if memo.get((chain.size, position)) is some(known) {
+    invariant is_right(memo, page, chain) and not is_found
+    invariant follows(page.nodes, chain, at, position) == follows(page.nodes, chain, at, start)
+    invariant every it in passed {
+      follows(page.nodes, chain, at, it) == follows(page.nodes, chain, at, start)
+    }
+
+    if memo.get((at, position)) is some(known) {
       is_found = known
       break
     }
 
     passed.push(position)
-    is_found = ends_at(page, chain, position, edit memo)
+    position = page.nodes[position].neighbor(chain[at].relation.is_sibling) else break
+    is_found = is_match(page, chain, at - 1, position, edit memo)
     if is_found { break }
-    position = page.nodes[position].neighbor(is_sibling) else break
   }
 
-  for each in passed { memo[(chain.size, each)] = is_found }
+  for it in passed {
+    invariant is_right(memo, page, chain)
+
+    memo[(at, it)] = is_found
+  }
+
   is_found
-}
-
-fn fits(node: Node, step: Step) -> Bool {
-  step.tests.all(test => passes(node, test))
-    and not step.exclusions.any(tests => tests.all(test => passes(node, test)))
-}
-
-pub fn passes(node: Node, test: Test) -> Bool {
-  match test {
-    :tag(tag) => node.content.tag == tag
-    :has(name) => node.content.attributes.has(name)
-    :compare(name, operator, wanted) =>
-      node.content.attributes.get(name) is some(value) and compares(value, operator, wanted)
-    :nth(series) => is_in_series(node.number, series)
-    :nth_last(series) => is_in_series(node.number_from_end, series)
-    :root => node.parent is none
-  }
-}
-
-// As in CSS, nothing starts with, ends with or contains the empty text.
-fn compares(value: Str, operator: Operator, wanted: Str) -> Bool {
-  match operator {
-    :equals => value == wanted
-    :has_word => value.words().has(wanted)
-    :starts_with => wanted != "" and value.starts_with(wanted)
-    :ends_with => wanted != "" and value.ends_with(wanted)
-    :contains => wanted != "" and value.contains(wanted)
-    :has_dash_prefix => value.strip_prefix(wanted) is some(rest) and (rest == "" or rest[0] == '-')
-  }
-}
-
-fn is_in_series(number: Size, series: Series) -> Bool {
-  distance = number - series.start
-  if series.stride == 0 { return distance == 0 }
-  distance % series.stride == 0 and distance / series.stride >= 0
 }

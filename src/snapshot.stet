@@ -21,7 +21,26 @@ pub fn Node.neighbor(self, is_sibling: Bool) -> Size? {
   if is_sibling { @previous } else { @parent }
 }
 
-pub type Snapshot { pub readonly nodes: List<Node>, index: Map<Feature, List<Size>> }
+type Index = Map<Feature, List<Size>>
+
+pub type Snapshot { pub readonly nodes: List<Node>, index: Index } where is_linked(nodes)
+  claim is_index_of(@index, @nodes)
+
+// Whether the links are those of a tree in page order, as far as a search relies on that.
+pub fn is_linked(nodes: [Node]) -> Bool {
+  every position, node in nodes {
+    position < node.end <= nodes.size
+      and (if node.parent is some(up) { up < position and node.end <= nodes[up].end } else { true })
+      and (if node.previous is some(back) {
+        back < position
+          and nodes[back].end == position
+          and node.parent is not none
+          and nodes[back].parent == node.parent
+      } else {
+        true
+      })
+  }
+}
 
 // The positions of the elements that have a feature, in page order. One may be repeated.
 pub fn Snapshot.having(self, feature: Feature) -> [Size] {
@@ -59,10 +78,43 @@ pub fn Snapshot.of(tree: Tree) -> Snapshot {
   Snapshot { index: index_of(nodes), nodes }
 }
 
-fn index_of(nodes: [Node]) -> Map<Feature, List<Size>> {
-  var index = Map<Feature, List<Size>>()
+// The index lists each element under each of its features, in page order.
+spec fn is_index_of(index: Index, nodes: [Node]) -> Bool {
+  is_in_order(index, nodes.size) and lists_all(index, nodes, nodes.size)
+}
+
+spec fn is_in_order(index: Index, last: Int) -> Bool {
+  every _, positions in index {
+    positions.is_sorted() and every it in positions { it <= last }
+  }
+}
+
+spec fn lists_all(index: Index, nodes: [Node], count: Int) -> Bool {
+  every position, node in nodes {
+    every feature: Feature {
+      if position < count and node.content.has_feature(feature) { lists(index, feature, position) }
+    }
+  }
+}
+
+spec fn lists(index: Index, feature: Feature, position: Int) -> Bool {
+  index.get(feature) is some(positions) and any it in positions { it == position }
+}
+
+fn index_of(nodes: [Node]) -> Index {
+  claim is_index_of(result, nodes)
+
+  var index = Index()
   for position, node in nodes {
-    for feature in node.content.features() { index.get_or_insert(feature, []).push(position) }
+    invariant is_in_order(index, position) and lists_all(index, nodes, position)
+
+    all = node.content.features()
+    for done, feature in all {
+      invariant is_in_order(index, position) and lists_all(index, nodes, position)
+      invariant every it in all[..done] { lists(index, it, position) }
+
+      index.get_or_insert(feature, []).push(position)
+    }
   }
 
   index

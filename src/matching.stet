@@ -1,0 +1,76 @@
+// What it means for an element to match a selector. search.stet is proved to agree with this.
+import ./selector { Operator, Selector, Series, Step, Test }
+import ./snapshot { Node }
+
+pub spec fn selects(nodes: [Node], selector: Selector, position: Int) -> Bool {
+  any chain in selector.chains { matches(nodes, chain, chain.size - 1, position) }
+}
+
+// Whether the element matches the chain's steps, up to and including the one at `at`.
+pub spec fn matches(nodes: [Node], chain: [Step], at: Int, position: Int) -> Bool {
+  decreases (max(position, 0), 1)
+
+  if not (0 <= at < chain.size and 0 <= position < nodes.size) { return false }
+  fits(nodes[position], chain[at]) and (at == 0 or follows(nodes, chain, at, position))
+}
+
+// Whether the element stands, as the step at `at` asks, to one that matches the steps before.
+pub spec fn follows(nodes: [Node], chain: [Step], at: Int, position: Int) -> Bool {
+  decreases (max(position, 0), 0)
+
+  if not (0 < at < chain.size and 0 <= position < nodes.size) { return false }
+  node = nodes[position]
+  match chain[at].relation {
+    :child => node.parent is some(up) and up < position and matches(nodes, chain, at - 1, up)
+    :next_sibling =>
+      node.previous is some(back) and back < position and matches(nodes, chain, at - 1, back)
+    :descendant => node.parent is some(up)
+      and up < position
+      and (matches(nodes, chain, at - 1, up) or follows(nodes, chain, at, up))
+    :later_sibling => node.previous is some(back)
+      and back < position
+      and (matches(nodes, chain, at - 1, back) or follows(nodes, chain, at, back))
+  }
+}
+
+// Whether the element passes a step's own tests, whatever its relatives are.
+pub fn fits(node: Node, step: Step) -> Bool {
+  step.tests.all(test => passes(node, test))
+    and not step.exclusions.any(tests => tests.all(test => passes(node, test)))
+}
+
+pub fn passes(node: Node, test: Test) -> Bool {
+  match test {
+    :tag(tag) => node.content.tag == tag
+    :has(name) => node.content.attributes.has(name)
+    :compare(name, operator, wanted) =>
+      node.content.attributes.get(name) is some(value) and compares(value, operator, wanted)
+    :nth(series) => is_in_series(node.number, series)
+    :nth_last(series) => is_in_series(node.number_from_end, series)
+    :root => node.parent is none
+  }
+}
+
+// As in CSS, nothing starts with, ends with or contains the empty text.
+fn compares(value: Str, operator: Operator, wanted: Str) -> Bool {
+  match operator {
+    :equals => value == wanted
+    :has_word => has_word(value, wanted)
+    :starts_with => wanted != "" and value.starts_with(wanted)
+    :ends_with => wanted != "" and value.ends_with(wanted)
+    :contains => wanted != "" and value.contains(wanted)
+    :has_dash_prefix => value.strip_prefix(wanted) is some(rest) and (rest == "" or rest[0] == '-')
+  }
+}
+
+fn has_word(value: Str, wanted: Str) -> Bool {
+  claim result == value.words().remaining().has(wanted)
+
+  value.words().has(wanted)
+}
+
+fn is_in_series(number: Size, series: Series) -> Bool {
+  distance = number - series.start
+  if series.stride == 0 { return distance == 0 }
+  distance % series.stride == 0 and distance / series.stride >= 0
+}
