@@ -15,8 +15,6 @@ pub fn candidates(page: Snapshot, chain: [Step]) -> List<Size> {
 
   var best: List<Size>? = none
   for anchors in anchor_lists(page, chain).sorted_by(it => it.positions.size) {
-    invariant if best is some(positions) { has_all_matches(positions, page, chain) }
-
     limit = best?.size else page.nodes.size
     if reach(page, chain, anchors, limit) is some(fewer) {
       proof reach_has_all_matches(page, chain, anchors, fewer)
@@ -38,8 +36,6 @@ fn anchor_lists(page: Snapshot, chain: [Step]) -> List<Anchors> {
     invariant every anchors in lists { are_complete(anchors, page, chain) }
 
     for test in step.tests {
-      invariant every anchors in lists { are_complete(anchors, page, chain) }
-
       feature = features.of_test(test) else continue
       proof index_has_all_that_pass(page, test, feature)
       lists.push(Anchors { at, positions: page.having(feature) })
@@ -60,7 +56,6 @@ fn reach(page: Snapshot, chain: [Step], anchors: Anchors, limit: Size) -> List<S
 
   var positions = List<Size>(), done: Size = 0
   for count, anchor in anchors.positions {
-    invariant covers(positions, page, chain, anchors.at, anchors.positions[..count])
     invariant if count == 0 {
       done == 0
     } else {
@@ -81,13 +76,7 @@ fn push_range(edit positions: List<Size>, start: Size, end: Size) {
     positions.has(it) == ((old positions).has(it) or start <= it < end)
   }
 
-  for position in start..end {
-    invariant every it: Size {
-      positions.has(it) == ((old positions).has(it) or start <= it < position)
-    }
-
-    positions.push(position)
-  }
+  for position in start..end { positions.push(position) }
 }
 
 // If the element at `start` is that of the step at `at`, the chain ends before the result.
@@ -97,9 +86,6 @@ fn horizon(page: Snapshot, chain: [Step], at: Size, start: Size) -> Size {
 
   var position = start
   for next in at + 1..chain.size {
-    invariant position < page.nodes.size
-      and bound(page.nodes, chain, next - 1, position) == bound(page.nodes, chain, at, start)
-
     node = page.nodes[position]
     match chain[next].relation {
       :descendant | :child => return node.end

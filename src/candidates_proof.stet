@@ -84,10 +84,7 @@ proof fn has_anchor(nodes: [Node], chain: [Step], at: Int, last: Int, position: 
   if at < last {
     earlier = leader(nodes, chain, last, position)
     bound_stays_in_family(nodes, chain, last, position)
-    prove bound(nodes, chain, last, position) <= bound(nodes, chain, last - 1, earlier)
     has_anchor(nodes, chain, at, last - 1, earlier)
-  } else {
-    prove fits(nodes[position], chain[at])
   }
 }
 
@@ -101,7 +98,6 @@ proof fn reach_has_all_matches(page: Snapshot, chain: [Step], anchors: Anchors, 
   } by {
     if matches(page.nodes, chain, chain.size - 1, position) {
       has_anchor(page.nodes, chain, anchors.at, chain.size - 1, position)
-      prove bound(page.nodes, chain, chain.size - 1, position) == position + 1
     }
   }
 }

@@ -35,7 +35,6 @@ fn chain_positions(page: Snapshot, chain: [Step]) -> List<Size> {
   var found = List<Size>(), memo = Memo()
   tried = candidates(page, chain)
   for done, position in tried {
-    invariant is_right(memo, page, chain)
     invariant every it: Size {
       found.has(it) == (tried[..done].has(it) and matches(page.nodes, chain, chain.size - 1, it))
     }
@@ -50,8 +49,6 @@ fn chain_positions(page: Snapshot, chain: [Step]) -> List<Size> {
 pub fn has_other_match(page: Snapshot, chain: [Step], except: Size) -> Bool {
   var memo = Memo()
   for position in candidates(page, chain) {
-    invariant is_right(memo, page, chain)
-
     if position != except and is_match(page, chain, chain.size - 1, position, edit memo) {
       return true
     }

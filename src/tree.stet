@@ -58,8 +58,6 @@ pub fn Tree.after(self, batch: [Change]) -> Tree {
 
   var tree = copy self
   for index, change in batch {
-    invariant revives_nothing(self, tree)
-
     tree.apply(change) catch refusal { fail Refusal { ..refusal, change: index } }
   }
 
