@@ -235,7 +235,7 @@ test "a connection's calls go with it, and others' stay" with scenarios {
 
 test "a client hears that its calls are canceled before the server hangs up" with scenarios {
   with_server(() => {
-    for name in ["a", "b"] {
+    for name in ["a", "b", "stalled"] {
       _ = open(name)
       _ = wait_until(name, "#go", "appears")
     }
@@ -243,6 +243,11 @@ test "a client hears that its calls are canceled before the server hangs up" wit
     canceled =
       `{"type":"ended","call":1,"outcome":"canceled","handles":[],"revision":0,"time_ms":0}`
     expect send("a", "oops").lines() == [canceled, `{"type":"closing","reason":"not_json"}`]
+
+    _ = exchange("stalled", `{"op":`)
+    wait(61s)
+    expect receive("stalled").lines() == [canceled, `{"type":"closing","reason":"idle"}`]
+
     send_sigterm()
     expect receive("b").lines() == [canceled, `{"type":"closing","reason":"shutdown"}`]
   })
@@ -307,4 +312,20 @@ test "a proposal finds an element and the one that replaced it" with scenarios {
     expect error_code(send("a", both.replace("v2", "v9"))) == "no_such_version"
     expect error_code(send("a", `{"op":"propose","targets":[]}`)) == "bad_request"
   })
+}
+
+test "one change can nest 256 elements, and a deeper one is refused" with scenarios {
+  with_server(() => {
+    _ = open("a")
+    expect apply("a", [insert_nested(256)]).contains("applied")
+    expect error_code(apply("a", [insert_nested(257)])) == "bad_request"
+    expect error_code(apply("a", [insert_nested(2000)])) == "bad_request"
+  })
+}
+
+fn insert_nested(depth: Int) -> Text {
+  `{"op":"insert","parent":1,"element":`
+    + `{"tag":"a","children":[`.repeat(depth)
+    + "]}".repeat(depth)
+    + "}"
 }

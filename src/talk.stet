@@ -36,7 +36,7 @@ pub fn handle_connection(edit connection: listener.Connection) {
     connection.idle_timeout = forever
     serve_page(edit connection, member.seat) catch e {
       // These leave the connection able to send, so the client can hear that its calls are over.
-      if e is NotJson(_) | listener.EndReason(:closed | :draining | :too_long) {
+      if e is NotJson(_) | listener.EndReason(:closed | :draining | :idle | :too_long) {
         shared_state.change(Shared, (state, tx) => state.cancel_all(edit tx, member.seat))
         send_endings(edit connection, take_endings(member.seat))
         connection.mark_idle()
