@@ -10,7 +10,7 @@ import ./tree { Tree }
 pub type Footprint {
   placed: Set<Feature> = Set(),  // of those that were created, removed or moved
   edited: Set<Feature> = Set(),  // of the attributes that changed, before and after
-  around: Set<Feature> = Set(),  // of the changed ones, before and after, and of their ancestors
+  around: Set<Feature> = Set(),  // of the changed ones and their ancestors, as they are now
   is_reordered: Bool = false,    // whether any element's children changed
 }
 
@@ -28,7 +28,6 @@ pub fn Footprint.of(before: Tree, after: Tree, difference: Difference) -> Footpr
   for handle in difference.changed {
     was = before.at(handle)
     now = after.at(handle)
-    footprint.around.extend(was.content.features())
     footprint.add_edits(was.content.value, now.content.value)
     footprint.add_edits(now.content.value, was.content.value)
     if was.children != now.children { footprint.is_reordered = true }
@@ -94,7 +93,8 @@ fn Footprint.could_affect_chain(self, chain: [Link], looks_inside: Bool) -> Bool
   not @placed.is_empty() and last.needs.all(feature => @placed.has(feature))
 }
 
-// Whether something could have happened in or below an element that passes this step.
+// Whether something could have happened in or below an element that passes this step. One that has
+// just stopped passing is found through `edited`.
 fn Footprint.surrounds(self, link: Link) -> Bool {
   link.needs.all(feature => @around.has(feature) or @placed.has(feature))
 }

@@ -32,6 +32,8 @@ test "a call is affected through its elements' ancestors, siblings and contents"
   expect affects(".dark li", set(1, "class", "dark"))
   expect affects("ul:not([hidden]) li", set(2, "hidden", ""))
   expect affects("li + li", insert(2, element("hr"), before: 4))
+  expect affects("li:not(:first-child)", insert(2, element("hr"), before: 3))
+  expect affects("#todo li", set(2, "id", "old"))
   expect affects("#todo + ul", insert(1, element("hr"), before: 5))
   expect affects("li", remove(2))
   expect affects("#todo", set_text(3, "x"), looks_inside: true)
