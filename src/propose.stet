@@ -17,6 +17,7 @@ const max_drafts = 300  // of each length
 const max_finalists = 8
 const max_relatives = 32
 const max_traits = 100
+const max_trait_size = 200
 
 // The element, as it is in one version.
 pub data Target { page: Frozen<Snapshot>, handle: Handle }
@@ -154,6 +155,7 @@ fn traits(node: Node, with_positions: Bool) -> List<Test> {
 
   var tests: List<Test> = [:tag(node.content.tag)]
   tests.extend(details.keys().sorted_by(test => test.text().size).first_items(max_traits))
+  tests.retain(test => test.text().size <= max_trait_size)
   if node.parent is none {
     tests.push(:root)
   } else if with_positions {

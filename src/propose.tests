@@ -53,6 +53,12 @@ test "it uses a sibling, or a position" {
     == ":nth-child(3)"
 }
 
+test "it doesn't lean on a value or a tag that's too long to write" {
+  (twin, long) = (element("p", [element("img src=x")]), "y".repeat(5000))
+  expect propose([version([twin, element("p", [element("img src={long}")])], 5)]) == "* + * *"
+  expect propose([version([twin, element("p", [element(long)])], 5)]) == "* + * *"
+}
+
 test "it escapes what it has to" {
   expect propose([version([element("a class=w-1/2"), element("a class=w")], 2)]) == `.w-1\/2`
 }
