@@ -18,3 +18,25 @@ SPEC.md is a brief, so these are decisions that the owner may want to change.
 4. The matches that I get are those that a fresh search would find, in page order.
 5. My handle to a removed element never comes to mean another element.
 6. A selector that's proposed to me finds my element, and no other, in every version that I named.
+
+## Other rules that a user would notice
+- Handles and call numbers count up from 1 in each page. A refused request uses none up, and a
+  change can name an element that an earlier change in its batch created.
+- A moved element keeps its handle. The root can't be moved, removed or replaced.
+- The case of ASCII letters doesn't matter in tags and attributes' names, but does in values. A name
+  can't be empty, or have a space, a control character or any of `/<>=`.
+- A quiet period starts no earlier than its call. A change that its own batch undoes doesn't
+  disturb it, and nor does a move that leaves the list of matches and their insides as they were.
+- A call that settles just as its time runs out has settled. A timeout of 0 looks at the page once.
+- Calls that one request ends are ended in order of time, and then oldest first. An ending's
+  `time_ms` is when it fell due, even if the clock was advanced past that.
+- An ending comes after the reply to the request that caused it, and before the reply to any later
+  request that reaches the page. Only `appeared` and `settled` have handles.
+- A connection's calls end with it. If it can still be written to, it's sent a `canceled` for each.
+- A line that isn't JSON, is too long or stalls for a minute ends its connection, and so does a
+  minute's silence before a page is opened. The last line is then a `closing`, as at a shutdown.
+- Saving under a name that's in use replaces that version. A name has 1 to 200 bytes.
+- A proposal is short, but not always the shortest. `no_selector` means that none was found, and not
+  that none exists. It uses no part of over 200 bytes, such as a long value. In one version, an
+  element that's under 64 levels deep gets one, unless that would be too long for a selector.
+- When memory is short, requests that could add data are refused as `full`, and the others go on.
