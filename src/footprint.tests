@@ -1,7 +1,7 @@
 import random
 import ./changes { Change }
-import ./helpers { element, insert, move, remove, set, set_text }
-import ./model { Model, random_element, random_pattern }
+import ./helpers { element, insert, move, remove, set, set_text, unset }
+import ./model { Compound, Model, Part, Pattern, random_element, random_pattern }
 import ./parser
 
 fn footprint_of(before: Tree, batch: [Change]) -> Footprint {
@@ -37,6 +37,57 @@ test "a call is affected through its elements' ancestors, siblings and contents"
   expect affects("#todo + ul", insert(1, element("hr"), before: 5))
   expect affects("li", remove(2))
   expect affects("#todo", set_text(3, "x"), looks_inside: true)
+}
+
+test "every test inside `:not` counts, and not just the first" {
+  expect affects("ul > :not(li.busy)", set(3, "class", "busy"))
+  expect affects("ul > :not(hr, .busy)", set(3, "class", "busy"))
+  expect affects("ul > :not(hr):not(.busy)", set(3, "class", "busy"))
+  expect affects("li:not(li:only-child)", insert(2, element("hr")))
+}
+
+// Each place in a step where a condition can stand.
+fn steps_with(condition: Str) -> List<Part> {
+  (a, b) = (Compound { tag: "a" }, Compound { tag: "b" })
+  met = Compound { tag: "a", conditions: [condition] }
+  [
+    Part { joint: " ", compound: met },
+    Part { joint: " ", compound: a, nots: [[met]] },
+    Part { joint: " ", compound: a, nots: [[b, met]] },
+    Part { joint: " ", compound: a, nots: [[b], [met]] },
+  ]
+}
+
+// Random runs seldom meet the one change that a given condition turns on, so this tries them all.
+test "no condition is overlooked, wherever it stands in a selector" {
+  set_time_limit(120s)
+  condition = model.conditions[each(0..model.conditions.size)]
+  inner = Part { joint: ">", compound: Compound { tag: "i" } }
+  patterns = steps_with(condition)
+    .flat_map(step => [Pattern { chains: [[step]] }, Pattern { chains: [[step, inner]] }])
+
+  // The page is html 1, with a 2 (which has i 3). Elements come and go on both sides of that a.
+  var batch: List<Change> = [insert(1, element("a", [element("i")]))]
+  batch.append([insert(1, element("p")), insert(1, element("p")), insert(1, element("p"), 2)])
+  batch.append([insert(1, element("p"), 2), remove(4), remove(6), remove(5), remove(7)])
+  for name in ["id", "class", "k"] {
+    for value in model.values { batch.push(set(2, name, value)) }
+    batch.append([set(2, name, "x"), unset(2, name), set(2, name, "y"), unset(2, name)])
+  }
+
+  var tree = Tree(), page = Model {}, affected_count = 0
+  for change in batch {
+    next = page.after(change) else panic("the change is valid")
+    footprint = footprint_of(tree, [change])
+    for pattern in patterns.filter(it => next.search(it) != page.search(it)) {
+      expect footprint.could_affect(Interest.of(parser.parse(pattern.text())), looks_inside: false)
+      affected_count += 1
+    }
+
+    (tree, page) = (tree.after([change]), next)
+  }
+
+  expect affected_count > patterns.size or condition == ":root"
 }
 
 test "no call is passed over when a fresh search would find something else" (seed: u64) {

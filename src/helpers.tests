@@ -1,6 +1,6 @@
 // Short ways for tests to write elements and changes.
 import ./changes {
-  Change, Handle, Insert, Move, NewElement, Remove, Replace, SetAttribute, SetText,
+  Change, Handle, Insert, Move, NewElement, Remove, RemoveAttribute, Replace, SetAttribute, SetText,
 }
 
 // `description` is a tag and its attributes, as in "a id=home class=big+red". A + is a space.
@@ -30,6 +30,10 @@ pub fn move(handle: Handle, parent: Handle, before: Handle? = none) -> Change {
 
 pub fn set(handle: Handle, name: Str, value: Str) -> Change {
   :set_attribute(SetAttribute { handle, name, value })
+}
+
+pub fn unset(handle: Handle, name: Str) -> Change {
+  :remove_attribute(RemoveAttribute { handle, name })
 }
 
 pub fn set_text(handle: Handle, text: Str) -> Change { :set_text(SetText { handle, text }) }

@@ -1,8 +1,8 @@
 // A slow, plain page to compare the real one with, and random input for both. It's written from
 // README.md, and calls nothing of the real code's.
 import random { Rng }
-import ./changes { Change, Handle, NewElement, RemoveAttribute }
-import ./helpers { insert, move, remove, replace_with, set, set_text }
+import ./changes { Change, Handle, NewElement }
+import ./helpers { insert, move, remove, replace_with, set, set_text, unset }
 
 // The page is an indented outline, with a row for each element.
 pub data Row { handle: Handle, depth: Int, tag: Text, attributes: Map<Text, Text>, text: Text }
@@ -95,15 +95,21 @@ pub fn Model.after(self, change: Change) -> Model? {
   next
 }
 
-// `joint` is the combinator before the part, and isn't used in the first.
-pub data Part { joint: Text, tag: Text, conditions: List<Text> }
+// `joint` is the combinator before the part, and isn't used in the first. Each of `nots` is the
+// list inside one `:not(…)`.
+pub data Part { joint: Text, compound: Compound, nots: List<List<Compound>> = [] }
+pub data Compound { tag: Text = "*", conditions: List<Text> = [] }
 pub data Pattern { chains: List<List<Part>> }
 
+fn Compound.text(self) -> Text { @tag + @conditions.join("") }
+
+fn Part.text(self) -> Text {
+  nots = @nots.map(list => ":not({list.map(Compound.text).join(",")})")
+  @joint + @compound.text() + nots.join("")
+}
+
 pub fn Pattern.text(self) -> Text {
-  chains = @chains.map(
-    parts => parts.map(part => part.joint + part.tag + part.conditions.join("")).join("")
-  )
-  chains.map(chain => chain[1..]).join(",")
+  @chains.map(parts => parts.map(Part.text).join("")).map(chain => chain[1..]).join(",")
 }
 
 pub fn Model.search(self, pattern: Pattern) -> List<Handle> {
@@ -115,8 +121,8 @@ pub fn Model.search(self, pattern: Pattern) -> List<Handle> {
 
 fn Model.matches(self, parts: [Part], at: Int) -> Bool {
   part = parts[parts.size - 1]
-  if part.tag != "*" and part.tag != @rows[at].tag { return false }
-  if not part.conditions.all(condition => @meets(condition, at)) { return false }
+  if not @meets_all(part.compound, at) { return false }
+  if part.nots.any(list => list.any(compound => @meets_all(compound, at))) { return false }
 
   parts.size == 1 or List.filled_by(at, i => i).any(other => {
     is_related = match part.joint {
@@ -130,11 +136,22 @@ fn Model.matches(self, parts: [Part], at: Int) -> Bool {
   })
 }
 
-const conditions: List<Text> = [
-  ".x", ".y", "#x", "#y", "[class]", "[class=x]", "[k]", "[k~=y]", "[k^=x]", ":not(.x)", ":not(a)",
-  ":not([k])", ":first-child", ":last-child", ":nth-child(even)", ":not(:first-child)", ":root",
+fn Model.meets_all(self, compound: Compound, at: Int) -> Bool {
+  (compound.tag == "*" or compound.tag == @rows[at].tag)
+    and compound.conditions.all(condition => @meets(condition, at))
+}
+
+// There's one of every kind that README.md lists.
+pub const conditions: List<Text> = [
+  ".x", ".y", "#x", "#y", "[class]", "[class=x]", "[class^=x]", "[k]", "[k~=y]", "[k^=x]", "[k$=y]",
+  "[k*=y]", "[k|=x]", ":root", ":first-child", ":last-child", ":only-child", ":nth-child(even)",
+  ":nth-child(-n+2)", ":nth-last-child(2)", ":nth-last-child(2n+3)",
 ]
 
+pub const names: List<Text> = ["id", "class", "class", "k", "k"]
+pub const values: List<Text> = ["x", "y", "x y", "x-y", "yx", ""]
+
+// This lists which of `values` meet each condition, so it shares no slip with the real tests.
 fn Model.meets(self, condition: Str, at: Int) -> Bool {
   attributes = @rows[at].attributes
   match condition {
@@ -144,31 +161,55 @@ fn Model.meets(self, condition: Str, at: Int) -> Bool {
     "#y" => attributes.get("id") == "y"
     "[class]" => attributes.has("class")
     "[class=x]" => attributes.get("class") == "x"
+    "[class^=x]" => attributes.get("class") is some("x" | "x y" | "x-y")
     "[k]" => attributes.has("k")
     "[k~=y]" => attributes.get("k") is some("y" | "x y")
-    "[k^=x]" => attributes.get("k") is some("x" | "x y")
-    "a" => @rows[at].tag == "a"
+    "[k^=x]" => attributes.get("k") is some("x" | "x y" | "x-y")
+    "[k$=y]" => attributes.get("k") is some("y" | "x y" | "x-y")
+    "[k*=y]" => attributes.get("k") is some("y" | "x y" | "x-y" | "yx")
+    "[k|=x]" => attributes.get("k") is some("x" | "x-y")
+    ":root" => at == 0
     ":first-child" => @siblings_of(at).first() == at
     ":last-child" => @siblings_of(at).last() == at
+    ":only-child" => @siblings_of(at) == [at]
     ":nth-child(even)" => @siblings_of(at).count(other => other <= at) % 2 == 0
-    ":root" => at == 0
-    else => not @meets(condition[":not(".size..condition.size - 1], at)
+    ":nth-child(-n+2)" => @siblings_of(at).count(other => other < at) < 2
+    ":nth-last-child(2)" => @siblings_of(at).count(other => other > at) == 1
+    ":nth-last-child(2n+3)" => {
+      later = @siblings_of(at).count(other => other > at)
+      later > 0 and later % 2 == 0
+    }
+    else => panic("the model doesn't know {condition}")
   }
 }
 
-const names: List<Text> = ["id", "class", "class", "k"]
-const values: List<Text> = ["x", "y", "x y", ""]
-
 fn pick(edit rng: Rng, choices: [Text]) -> Text { choices[rng.below(choices.size)] }
 
-pub fn random_pattern(edit rng: Rng) -> Pattern {
-  chains = List.filled_by(1 + rng.below(6) / 5, _ => List.filled_by(1 + rng.below(3), _ => Part {
-    joint: pick(edit rng, [" ", " ", ">", ">", "+", "~"]),
+fn random_compound(edit rng: Rng, condition_count: Int) -> Compound {
+  Compound {
     tag: pick(edit rng, ["*", "*", "a", "b"]),
-    conditions: List.filled_by((rng.below(6) + 1) / 3, _ => pick(edit rng, conditions)),
-  }))
+    conditions: List.filled_by(condition_count, _ => pick(edit rng, conditions)),
+  }
+}
 
-  Pattern { chains }
+fn random_part(edit rng: Rng) -> Part {
+  Part {
+    joint: pick(edit rng, [" ", " ", ">", ">", "+", "~"]),
+    compound: random_compound(edit rng, (rng.below(9) + 1) / 4),
+    nots: List.filled_by(
+      rng.below(12) / 8 * (1 + rng.below(2)),
+      _ => List.filled_by(1 + rng.below(2), _ => random_compound(edit rng, (rng.below(6) + 3) / 4)),
+    ),
+  }
+}
+
+pub fn random_pattern(edit rng: Rng) -> Pattern {
+  Pattern {
+    chains: List.filled_by(
+      1 + rng.below(6) / 5,
+      _ => List.filled_by(1 + rng.below(3), _ => random_part(edit rng)),
+    ),
+  }
 }
 
 pub fn random_element(edit rng: Rng, height: Int) -> NewElement {
@@ -200,7 +241,7 @@ pub fn Model.random_change(self, edit rng: Rng) -> Change {
     1 => replace_with(handle, random_element(edit rng, 1))
     2 | 3 => move(handle, parent, before)
     4..=6 => set(handle, pick(edit rng, names), pick(edit rng, values))
-    7 => :remove_attribute(RemoveAttribute { handle, name: pick(edit rng, names) })
+    7 => unset(handle, pick(edit rng, names))
     8 => set_text(handle, pick(edit rng, values))
     else => insert(parent, random_element(edit rng, 2), before)
   }
