@@ -1,6 +1,6 @@
 import random
+import ./call_model { Action, ModelEnding, ModelPage }
 import ./helpers { element, insert, move, remove, replace_with, set, set_text }
-import ./model { Model, Pattern, Row, random_pattern }
 import ./parser
 
 // html 1, with ul 2 (which has li 3 and li 4) and p 5
@@ -55,6 +55,17 @@ test "a time of 0 looks at the page once" {
   expect page.news() == ["1 appeared [5] at 0", "2 timed_out [] at 0", "3 settled [5] at 0"]
 }
 
+test "an ending has the revision that the page was at" {
+  var page = sample()
+  page.watch("b", :appear)
+  page.watch("i", :appear, timeout: 10)
+  for _ in 0..300 { _ = page.apply([]) }
+  _ = page.apply([insert(1, element("b"))])
+  _ = page.apply([])
+  page.advance(10)
+  expect page.take_endings().map(ending => ending.verdict.revision) == [302, 303]
+}
+
 // Returns when the selector settles for 100 ms, if the batch comes at 60 ms.
 fn settles_at(selector: Str, batch: [Change]) -> Int? {
   var page = sample()
@@ -100,96 +111,42 @@ test "a page with all the versions that it may have can still replace one" {
   expect page.versions.get("v0").nodes.size == 2 and page.versions.get("v1").nodes.size == 5
 }
 
-// A call in the model. It has seen the same branches of the page ever since `since`.
-data ModelCall {
-  id: Int,
-  pattern: Pattern,
-  goal: Goal,
-  deadline: Int?,
-  seen: List<List<Row>> = [],
-  since: Int,
+fn Page.act(edit self, client: ClientId, action: Action) {
+  match action {
+    :apply(batch) => {
+      earlier = @tree.last_handle
+      created = @apply(batch)
+      expect created == List.filled_by(@tree.last_handle - earlier, i => earlier + 1 + i)
+    }
+    :wait(pattern, goal, timeout) => _ = @wait(client, parser.parse(pattern.text()), goal, timeout)
+    :advance(span) => @advance(span)
+    :cancel(id) => @cancel(client, id)
+  }
 }
 
-// Looks at every call afresh, drops those that are over, and words their endings as `news` does.
-fn poll(edit waiting: List<ModelCall>, model: Model, now: Int) -> List<Text> {
-  var news = List<Text>(), rest = List<ModelCall>()
-  for call in waiting {
-    handles = model.search(call.pattern)
-    seen = handles.map(handle => model.branch(handle))
-    since = if seen == call.seen { call.since } else { now }
-    match call.goal {
-      :appear if handles != [] => news.push("{call.id} appeared {handles} at {now}")
-      :vanish if handles == [] => news.push("{call.id} vanished [] at {now}")
-      :settle(quiet) if handles != [] and now - since >= quiet =>
-        news.push("{call.id} settled {handles} at {now}")
-      _ if call.deadline == now => news.push("{call.id} timed_out [] at {now}")
-      else => rest.push(ModelCall { ..call, seen, since })
-    }
-  }
-
-  waiting = rest
-  news
+fn as_in_model(ending: Ending) -> ModelEnding {
+  Ending { call, client, verdict: Verdict { outcome, handles, revision, time } } = ending
+  ModelEnding { call, client, outcome: outcome.name, handles: handles.value, revision, time }
 }
 
 test "calls end just as they would if each searched the page after every step" (seed: u64) {
   set_time_limit(120s)
-  var rng = random.new(seed), page = Page(), model = Model {}, waiting = List<ModelCall>()
-  var now = 0, last_id = 0
+  var rng = random.new(seed), page = Page(), model = ModelPage {}
   for _ in 0..120 {
-    var expected = List<Text>()
-    match rng.below(10) {
-      0..=3 => {
-        var batch = List<Change>(), next: Model? = model
-        for _ in 0..=rng.below(6) / 2 * rng.below(3) {
-          batch.push((next else model).random_change(edit rng))
-          next = next?.after(batch[batch.size - 1])
-        }
-
-        if next is some(after) {
-          expect page.apply(batch).size == after.last_handle - model.last_handle
-          model = after
-        } else {
-          expect page.apply(batch) fails Refusal { .. }
-        }
-      }
-      4..=7 => {
-        pattern = random_pattern(edit rng)
-        handles = model.search(pattern)
-        expect page.query(parser.parse(pattern.text())) == handles
-
-        // Most calls ask for what isn't so yet, and so have to wait.
-        goal: Goal = match rng.below(10) {
-          0..=2 => :settle(rng.below(8))
-          n => if handles.is_empty() == (n < 9) { :appear } else { :vanish }
-        }
-
-        timeout: Millis? = if rng.below(3) == 0 { rng.below(10) } else { none }
-        page.watch(pattern.text(), goal, timeout)
-        last_id += 1
-        waiting.push(ModelCall {
-          id: last_id,
-          pattern,
-          goal,
-          deadline: timeout.map(it => now + it),
-          since: now,
-        })
-      }
-      8 => {
-        span = rng.below(4)
-        page.advance(span)
-        for _ in 0..span {
-          now += 1
-          expected.append(poll(edit waiting, model, now))
-        }
-      }
-      else => if last_id > 0 {
-        id = 1 + rng.below(last_id)
-        page.cancel(1, id)
-        if waiting.any(call => call.id == id) { expected.push("{id} canceled [] at {now}") }
-        waiting.retain(call => call.id != id)
-      }
+    client = rng.below(5) / 4
+    action = model.random_action(edit rng)
+    if action is :wait(pattern, _, _) {
+      expect page.query(parser.parse(pattern.text())) == model.tree.search(pattern)
     }
 
-    expect page.news() == expected + poll(edit waiting, model, now)
+    expected = model.act(client, action)
+    if expected is none {
+      expect page.act(client, action) fails Refusal { .. }
+    } else {
+      page.act(client, action)
+    }
+
+    expect page.take_endings().map(as_in_model) == (expected else [])
+    expect page.tree.last_handle == model.tree.last_handle
   }
 }
