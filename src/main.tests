@@ -1,8 +1,10 @@
 // These tests run the real main on a simulated network and clock, so a wait takes no time and a
 // race can be repeated.
 import json
+import random
 import tasks
 import server/scenarios { checkpoint, close, send_sigterm, wait, write_bytes }
+import ./call_model { Action, ModelEnding, ModelPage }
 
 fn with_server(scenario: fn()) {
   scenarios.run(main, settings: ["--listen", "127.0.0.1:8090"], scenario)
@@ -160,6 +162,26 @@ test "a call ends when another connection's batch makes its element appear" with
 
     _ = apply("test", [add_button])
     expect receive("extension") == ""
+  })
+}
+
+test "a silent connection hears of every kind of ending that another causes" with scenarios {
+  with_server(() => {
+    page = open("test")
+    _ = apply("test", [add_button])
+    for name in ["vanish", "settle", "time-out", "bystander"] { _ = join(name, page) }
+    _ = wait_until("vanish", "#go", "vanishes")
+    _ = send("settle", `{"op":"wait","selector":"html","until":"settles","quiet_ms":10}`)
+    _ = send("time-out", `{"op":"wait","selector":"p","until":"appears","timeout_ms":20}`)
+    _ = wait_until("bystander", "p", "appears")
+
+    _ = apply("test", [`{"op":"remove","handle":2}`])
+    expect endings(receive("vanish")) == ["1 vanished []"]
+    _ = send("test", `{"op":"advance","ms":10}`)
+    expect endings(receive("settle")) == ["2 settled [1]"]
+    _ = send("test", `{"op":"advance","ms":10}`)
+    expect endings(receive("time-out")) == ["3 timed_out []"]
+    expect ["test", "vanish", "settle", "time-out", "bystander"].all(name => receive(name) == "")
   })
 }
 
@@ -328,4 +350,58 @@ fn insert_nested(depth: Int) -> Text {
     + `{"tag":"a","children":[`.repeat(depth)
     + "]}".repeat(depth)
     + "}"
+}
+
+fn request_for(action: Action) -> Text {
+  match action {
+    :apply(batch) => `{"op":"apply","changes":` + json.encode_deep(batch) + "}"
+    :wait(pattern, goal, timeout) => {
+      until = match goal {
+        :appear => `"appears"`
+        :vanish => `"vanishes"`
+        :settle(quiet) => `"settles","quiet_ms":` + "{quiet}"
+      }
+
+      limit = timeout.map(span => `,"timeout_ms":` + "{span}") else ""
+      `{"op":"wait","selector":` + json.quote(pattern.text()) + `,"until":` + until + limit + "}"
+    }
+    :advance(span) => `{"op":"advance","ms":` + "{span}}"
+    :cancel(id) => `{"op":"cancel","call":` + "{id}}"
+  }
+}
+
+fn line_for(ending: ModelEnding) -> Text {
+  ModelEnding { call, outcome, handles, revision, time, .. } = ending
+  `{"type":"ended","call":`
+    + "{call},\"outcome\":\"{outcome}\",\"handles\":{json.encode(handles)},"
+    + "\"revision\":{revision},\"time_ms\":{time}}"
+}
+
+// Clients 0 to 2 share a page. Client 3 has another, whose calls have the same numbers.
+test "each connection hears just its own endings, without asking" (seed: u64) with scenarios {
+  set_time_limit(120s)
+  with_server(() => {
+    token = open("client-0")
+    for client in 1..3 { _ = join("client-{client}", token) }
+    _ = open("client-3")
+
+    var rng = random.new(seed), models = [ModelPage {}, ModelPage {}]
+    for _ in 0..60 {
+      actor = rng.below(4)
+      action = models[actor / 3].random_action(edit rng)
+      expected = models[actor / 3].act(actor, action)
+      lines = send("client-{actor}", request_for(action)).lines().map(line => copy line)
+      if expected is some(ended) {
+        expect json.parse(lines[0]).at("ended").json() == json.encode(ended.map(it => it.call))
+      } else {
+        expect json.parse(lines[0]).at("type").text() == "error"
+      }
+
+      for client in 0..4 {
+        heard = if client == actor { lines[1..].join("\n") } else { receive("client-{client}") }
+        expect heard
+          == (expected else []).filter(it => it.client == client).map(line_for).join("\n")
+      }
+    }
+  })
 }
