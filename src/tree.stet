@@ -1,20 +1,60 @@
 // A page's elements, and how a batch changes them.
-import shared_state { Table, Visitor }
+part tree_proof
+
+import shared_state { Visitor }
 import ./changes { Change, Handle, Move, NewElement }
 import ./content { Content }
+import ./elements { Element, Elements, has_no_repeats }
 import ./refusal { Refusal }
 
 pub const root: Handle = 1
 pub const max_elements = 100_000
 
-pub data Element { content: Frozen<Content>, parent: Handle?, children: List<Handle> = [] }
-
 // Handles count up, so none is given out twice. A copy of a Tree shares its elements.
-pub type Tree { elements: Table<Handle, Element>, pub readonly last_handle: Handle }
+pub type Tree { elements: Elements, pub readonly last_handle: Handle, ranks: ProofOnly<Ranks> }
+  claim @ranks.by_handle.size == @last_handle + 1
   claim every handle: Handle {
-    if @elements.has(handle) { handle <= @last_handle }
+    if @elements.has(handle) { root <= handle <= @last_handle }
   }
+  // The page is a tree. Every element but the root has a parent, which lists it once and is the
+  // only one to list it. Ranks fall from child to parent, so going up always leads to the root.
+  claim @elements.has(root) and @elements.parent_of(root) is none
+  claim every handle: Handle {
+    if handle != root and @elements.has(handle) {
+      @elements.parent_of(handle) is some(parent)
+        and @elements.has(parent)
+        and 0 <= @ranks.of(parent) < @ranks.of(handle)
+    }
+  }
+  claim every parent: Handle {
+    every child: Handle {
+      @elements.children_of(parent).has(child) == (@elements.parent_of(child) == parent)
+    }
+  }
+  claim every parent: Handle { has_no_repeats(@elements.children_of(parent)) }
+  claim @ranks.of(root) == 0
   claim every method { revives_nothing(old self, self) }
+
+spec data Ranks { by_handle: List<Int> }
+
+spec fn Ranks.of(self, handle: Int) -> Int { @by_handle.get(handle) else 0 }
+
+// A number that's larger for an element than for its parent.
+pub spec fn Tree.rank(self, handle: Handle) -> Int { max(@ranks.of(handle), 0) }
+
+pub spec fn Tree.content_of(self, handle: Handle) -> Content? { @elements.content_of(handle) }
+
+pub spec fn Tree.parent_of(self, handle: Handle) -> Handle? { @elements.parent_of(handle) }
+
+pub spec fn Tree.children_of(self, handle: Handle) -> [Handle] { @elements.children_of(handle) }
+
+// Whether an element is `top`, or is below it.
+pub spec fn Tree.is_within(self, handle: Handle, top: Handle) -> Bool {
+  claim if result { @has(handle) and @has(top) and @rank(top) <= @rank(handle) }
+  decreases @rank(handle)
+
+  @has(handle) and (handle == top or (@parent_of(handle) is some(up) and @is_within(up, top)))
+}
 
 // Of the handles that had been given out, those that meant nothing still mean nothing.
 pub spec fn revives_nothing(before: Tree, after: Tree) -> Bool {
@@ -24,13 +64,13 @@ pub spec fn revives_nothing(before: Tree, after: Tree) -> Bool {
 }
 
 pub fn Tree.new() -> Tree {
-  var elements = Table<Handle, Element>()
+  var elements = Elements()
   html = Content("html", Map(), "") catch _ { panic("html is a valid tag") }
-  elements.put(root, Element { content: Frozen.of(html), parent: none })
-  Tree { elements, last_handle: root }
+  elements.add(root, html, none)
+  Tree { elements, last_handle: root, ranks: proof_only(Ranks { by_handle: [0, 0] }) }
 }
 
-pub fn Tree.visit_tables(edit self, edit visitor: Visitor) { @elements.visit(edit visitor) }
+pub fn Tree.visit_tables(edit self, edit visitor: Visitor) { @elements.visit_tables(edit visitor) }
 
 // Looks up a handle that a client sent.
 pub fn Tree.element(self, handle: Handle) -> read Element {
@@ -45,7 +85,9 @@ pub fn Tree.element(self, handle: Handle) -> read Element {
 pub fn Tree.has(self, handle: Handle) -> Bool { @elements.has(handle) }
 
 // Looks up a handle that came from this tree.
-pub fn Tree.at(self, handle: Handle) -> read Element { @elements.at(handle) }
+pub fn Tree.at(self, handle: Handle) -> read Element {
+  @elements.get(handle) else panic("it's in the tree")
+}
 
 // The handles that have been given out since this tree was `earlier`, in order.
 pub fn Tree.handles_since(self, earlier: Tree) -> List<Handle> {
@@ -84,6 +126,12 @@ fn Tree.apply(edit self, change: Change) {
 
 // Returns the index among the parent's children for an element that goes in front of `before`.
 fn Tree.slot(self, parent: Handle, before: Handle?) -> Size {
+  claim succeeds
+    == (@has(parent) and (before is none or (before is some(it) and @parent_of(it) == parent)))
+  claim if succeeds {
+    result <= @children_of(parent).size and @children_of(parent).get(result) == before
+  }
+
   children = @element(parent).children
   sibling = before else return children.size
   if @element(sibling).parent != parent {
@@ -93,76 +141,105 @@ fn Tree.slot(self, parent: Handle, before: Handle?) -> Size {
   children.find(sibling) else panic("a parent lists its children")
 }
 
-fn Tree.insert(edit self, element: NewElement, parent: Handle, slot: Size) {
-  handle = @create(element, parent)
-  @elements.at_to_edit(parent).children.insert(slot, handle)
+// Returns an element's parent, and its index among that one's children.
+fn Tree.place(self, handle: Handle) -> (Handle, Size) {
+  claim succeeds == (@has(handle) and handle != root)
+  claim if succeeds {
+    @parent_of(handle) == result.0 and @children_of(result.0).get(result.1) == handle
+  }
+
+  parent = @element(handle).parent else fail Refusal(:bad_place, "the root has to stay where it is")
+  (parent, @slot(parent, handle))
 }
 
 // Numbers the new elements in page order. The JSON reader limits how deep this can go.
-fn Tree.create(edit self, element: NewElement, parent: Handle) -> Handle {
-  // A new element never takes over a handle, whether its element has been removed or not.
-  claim if succeeds { result > old @last_handle }
-
+fn Tree.insert(edit self, element: NewElement, parent: Handle, slot: Size) {
   if @elements.size() >= max_elements {
     fail Refusal(:over_limit, "a page can have at most {max_elements} elements")
   }
 
-  content = Frozen.of(Content(element.tag, element.attributes, element.text))
-  @last_handle += 1
-  handle = @last_handle
-  @elements.put(handle, Element { content, parent })
+  handle = @create(Content(element.tag, element.attributes, element.text), parent, slot)
   for index, child in element.children { @insert(child, handle, index) }
+}
+
+fn Tree.create(edit self, take content: Content, parent: Handle, slot: Size) -> Handle {
+  // A new element never takes over a handle, whether its element has been removed or not.
+  claim result > old @last_handle
+
+  handle = @last_handle + 1
+  @elements.attach(parent, slot, handle)
+  @elements.add(handle, content, parent)
+  @last_handle = handle
+  @ranks = proof_only(Ranks { by_handle: @ranks.by_handle + [@ranks.of(parent) + 1] })
   handle
 }
 
 // Removes an element and all that's below it. Returns the parent and the slot that it had.
 fn Tree.remove(edit self, handle: Handle) -> (Handle, Size) {
   claim if succeeds { handle <= @last_handle and not @has(handle) }
+  claim if succeeds {
+    every it: Handle {
+      @has(it) == ((old self).has(it) and not (old self).is_within(it, handle))
+    }
+  }
 
-  place = @detach(handle)
-  for gone in @subtree(handle) { @elements.remove(gone) }
-  place
+  (parent, slot) = @place(handle)
+  gone = @subtree(handle)
+  @elements.detach(parent, slot)
+  @elements.remove_all(gone)
+  (parent, slot)
 }
 
 fn Tree.move(edit self, move: Move) {
   Move { handle, parent, before } = move
-  var ancestor: Handle? = parent
-  while ancestor is some(above) {
-    if above == handle {
-      fail Refusal(:bad_place, "element {handle} can't go inside itself")
-    }
-
-    ancestor = @element(above).parent
+  if @is_inside(parent, handle) {
+    fail Refusal(:bad_place, "element {handle} can't go inside itself")
   }
 
   slot = @slot(parent, before)
-  (old_parent, old_slot) = @detach(handle)
+  (old_parent, old_slot) = @place(handle)
   shift = if old_parent == parent and old_slot < slot { 1 } else { 0 }
-  @elements.at_to_edit(parent).children.insert(slot - shift, handle)
-  @elements.at_to_edit(handle).parent = parent
+  spec ranks = @ranks_after_move(handle, parent)
+  @elements.relink(handle, (old_parent, old_slot), (parent, slot - shift))
+  @ranks = proof_only(ranks)
 }
 
-// Takes an element out of its parent's children. Returns the parent and the slot that it had.
-fn Tree.detach(edit self, handle: Handle) -> (Handle, Size) {
-  claim if succeeds { (old self).has(handle) }
+fn Tree.is_inside(self, start: Handle, top: Handle) -> Bool {
+  claim if @has(start) { succeeds and result == @is_within(start, top) }
 
-  parent = @element(handle).parent else fail Refusal(:bad_place, "the root has to stay where it is")
-  slot = @slot(parent, handle)
-  _ = @elements.at_to_edit(parent).children.remove(slot)
-  (parent, slot)
+  var handle = start
+  while handle != top {
+    invariant if @has(start) {
+      @has(handle) and @is_within(handle, top) == @is_within(start, top)
+    }
+
+    handle = @element(handle).parent else return false
+  }
+
+  true
 }
 
 fn Tree.edit_content<E>(edit self, handle: Handle, change: nonblocking fn(edit Content) fails E) {
   _ = @element(handle)
-  @elements.at_to_edit(handle).content.edit_value(content => change(edit content))
+  @elements.edit_content(handle, change)
 }
 
 // Returns an element's handle and those of all that's below it, in no particular order.
 fn Tree.subtree(self, top: Handle) -> List<Handle> {
-  claim result.has(top)
+  proved require @has(top)
+  claim every it: Handle { result.has(it) == @is_within(it, top) } by {
+    closed_has_all_within(self, result, top, it)
+  }
 
   var found: List<Handle> = [top], done = 0
   while done < found.size {
+    invariant 0 <= done <= found.size
+      and found.has(top)
+      and every it in found { @is_within(it, top) }
+    invariant every i in 0..done {
+      every child in @children_of(found[i]) { found.has(child) }
+    }
+
     found.extend(@at(found[done]).children)
     done += 1
   }

@@ -2,8 +2,8 @@ import ./helpers { element, insert, move, remove, replace_with, set, set_text }
 
 // Writes the tree as "html1(ul2(li3 li4))", and checks that each child knows its parent.
 fn Tree.outline(self, handle: Handle = root) -> Text {
-  Element { content, children, .. } = @elements.at(handle)
-  expect children.all(child => @elements.at(child).parent == handle)
+  Element { content, children, .. } = @at(handle)
+  expect children.all(child => @at(child).parent == handle)
   inner = children.map(child => @outline(child)).join(" ")
   if inner.is_empty() { "{content.tag}{handle}" } else { "{content.tag}{handle}({inner})" }
 }

@@ -1,0 +1,29 @@
+// The steps by which a tree is proved to stay one.
+part of tree
+
+// A moved element, and all that's below it, come to rank above its new parent.
+spec fn Tree.ranks_after_move(self, moved: Handle, parent: Handle) -> Ranks {
+  claim result.by_handle.size == @ranks.by_handle.size
+  claim every it: Handle {
+    result.of(it) == @ranks.of(it) + if @is_within(it, moved) { @ranks.of(parent) + 1 } else { 0 }
+  }
+
+  Ranks {
+    by_handle: range_list(0, @ranks.by_handle.size).map(
+      it => @ranks.of(it)
+        + if 0 <= it <= @last_handle and @is_within(it, moved) { @ranks.of(parent) + 1 } else { 0 }
+    ),
+  }
+}
+
+proof fn closed_has_all_within(tree: Tree, found: [Handle], top: Handle, handle: Handle) {
+  require found.has(top),
+    every it in found {
+      every child in tree.children_of(it) { found.has(child) }
+    }
+
+  claim if tree.is_within(handle, top) { found.has(handle) }
+  decreases tree.rank(handle)
+
+  if tree.parent_of(handle) is some(parent) { closed_has_all_within(tree, found, top, parent) }
+}
