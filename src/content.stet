@@ -16,18 +16,89 @@ pub type Content {
 pub Content is Equal
 
 pub fn Content.new(tag: Str, attributes: Map<Text, Text>, take text: Text) -> Content {
-  var content = Content { tag: checked_name(tag), text }
-  for name, value in attributes { content.put_attribute(name, value) }
-  if content.attributes.size != attributes.size {
-    fail Refusal(:bad_request, "two attributes' names differ only in case")
-  }
+  claim succeeds == is_valid_content(tag, attributes)
+  claim if succeeds { result.is_made_of(tag, attributes, text) }
 
-  content
+  Content { tag: checked_name(tag), attributes: checked_attributes(attributes), text }
 }
 
-pub fn Content.set_attribute(edit self, name: Str, value: Str) { @put_attribute(name, value) }
+fn checked_attributes(attributes: Map<Text, Text>) -> Map<Text, Text> {
+  claim succeeds == are_valid(attributes.entry_list())
+  claim if succeeds {
+    result.size == attributes.size
+      and every name, value in attributes { result.get(name.lower_ascii()) == value }
+  }
+
+  var checked = Map<Text, Text>()
+  spec entries = attributes.entry_list()
+  for name, value in attributes {
+    invariant checked.size == entries.size - _rest.size() and are_valid(entries[..checked.size])
+    invariant every i in 0..checked.size {
+      checked.entry_list()[i].key == entries[i].key.lower_ascii()
+        and checked.entry_list()[i].value == entries[i].value
+    }
+
+    key = checked_name(name)
+    if checked.has(key) {
+      fail Refusal(:bad_request, "two attributes' names differ only in case")
+    }
+
+    if checked.size >= max_attributes { fail too_many_attributes() }
+    checked[key] = value
+  }
+
+  checked
+}
+
+pub spec fn is_valid_content(tag: Str, attributes: Map<Text, Text>) -> Bool {
+  is_name(tag) and are_valid(attributes.entry_list())
+}
+
+spec fn are_valid(attributes: [MapEntry<Text, Text>]) -> Bool {
+  attributes.size <= 1000 and every j in 0..attributes.size {
+    is_name(attributes[j].key) and every i in 0..j {
+      attributes[i].key.lower_ascii() != attributes[j].key.lower_ascii()
+    }
+  }
+}
+
+pub spec fn is_name(name: Str) -> Bool {
+  name.size > 0
+    and every byte in name.bytes { byte > ' ' and byte is not '/' | '<' | '>' | '=' | 0x7f }
+}
+
+pub spec fn Content.is_made_of(self, tag: Str, attributes: Map<Text, Text>, text: Str) -> Bool {
+  @tag == tag.lower_ascii()
+    and @text == text
+    and @attributes.size == attributes.size
+    and every name, value in attributes { @attributes.get(name.lower_ascii()) == value }
+}
+
+// Whether this is `earlier`, with one attribute set to a value or, for none, left out.
+pub spec fn Content.is_with(self, earlier: Content, name: Str, value: Text?) -> Bool {
+  @tag == earlier.tag and @text == earlier.text and every key: Text {
+    @attributes.get(key)
+      == if key == name.lower_ascii() { value } else { earlier.attributes.get(key) }
+  }
+}
+
+pub spec fn Content.has_room_for(self, name: Str) -> Bool {
+  @attributes.size < 1000 or @attributes.has(name.lower_ascii())
+}
+
+pub fn Content.set_attribute(edit self, name: Str, value: Str) {
+  claim succeeds == (is_name(name) and (old self).has_room_for(name))
+  claim if succeeds { @is_with(old self, name, value) }
+
+  key = checked_name(name)
+  if @attributes.size >= max_attributes and not @attributes.has(key) { fail too_many_attributes() }
+  @attributes[key] = value
+}
 
 pub fn Content.remove_attribute(edit self, name: Str) {
+  claim succeeds == is_name(name)
+  claim if succeeds { @is_with(old self, name, none) }
+
   key = checked_name(name)
   @attributes.retain((other, _) => other != key)
 }
@@ -47,17 +118,15 @@ pub fn Content.features(self) -> List<Feature> {
   all
 }
 
-fn Content.put_attribute(edit self, name: Str, value: Str) {
-  key = checked_name(name)
-  if @attributes.size >= max_attributes and not @attributes.has(key) {
-    fail Refusal(:over_limit, "an element can have at most {max_attributes} attributes")
-  }
-
-  @attributes[key] = value
+fn too_many_attributes() -> Refusal {
+  Refusal(:over_limit, "an element can have at most {max_attributes} attributes")
 }
 
 // As in HTML, the case of ASCII letters doesn't matter in a name.
 fn checked_name(name: Str) -> Text {
+  claim succeeds == is_name(name)
+  claim if succeeds { result == name.lower_ascii() }
+
   if name.is_empty() or name.find_in(not_in_names) is not none {
     fail Refusal(
       :bad_request,
