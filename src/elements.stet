@@ -119,6 +119,13 @@ pub fn Elements.relink(edit self, child: Handle, from: (Handle, Size), to: (Hand
     }
   }
 
+  spec rest = (old self).children_of(from.0).without(from.1)
+  spec others = if to.0 == from.0 { rest } else { (old self).children_of(to.0) }
+  claim to.1 <= others.size and @children_of(to.0) == others[..to.1] + [child] + others[to.1..]
+  claim every it: Handle {
+    it == to.0 or @children_of(it) == if it == from.0 { rest } else { (old self).children_of(it) }
+  }
+
   @detach(from.0, from.1)
   @attach(to.0, to.1, child)
   @set_parent(child, to.0)

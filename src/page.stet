@@ -6,6 +6,7 @@ import ./calls {
 import ./changes { Change, Handle }
 import ./difference { Difference }
 import ./footprint { Footprint, Interest }
+import ./meaning { leads_to, stops_at }
 import ./refusal { Refusal }
 import ./search
 import ./selector { Selector }
@@ -36,6 +37,19 @@ pub fn Page.visit_tables(edit self, edit visitor: Visitor) {
 pub fn Page.apply(edit self, batch: [Change]) -> List<Handle> {
   // A batch that's refused leaves no trace.
   claim if fails { identical(self, old self) }
+
+  // It's only refused for a change that can't be made, and otherwise it does all that it says.
+  claim if fails refusal {
+    refusal.change is some(index) and stops_at(@tree, batch, index)
+  }
+
+  claim if succeeds {
+    leads_to(old @tree, batch, @tree) and @revision == old @revision + 1
+  }
+
+  claim if succeeds {
+    result == range_list(old @tree.last_handle + 1, @tree.last_handle + 1)
+  }
 
   after = @tree.after(batch)
   created = after.handles_since(@tree)

@@ -5,6 +5,10 @@ import shared_state { Visitor }
 import ./changes { Change, Handle, Move, NewElement }
 import ./content { Content }
 import ./elements { Element, Elements, has_no_repeats }
+import ./meaning {
+  History, does, edits, element_count, has_room, inserts, is_allowed, is_below_root, is_built,
+  is_place, is_valid, leads_to, moves, removes, slot_in, stops_at, with_child, without_child,
+}
 import ./refusal { Refusal }
 
 pub const root: Handle = 1
@@ -41,6 +45,8 @@ spec fn Ranks.of(self, handle: Int) -> Int { @by_handle.get(handle) else 0 }
 
 // A number that's larger for an element than for its parent.
 pub spec fn Tree.rank(self, handle: Handle) -> Int { max(@ranks.of(handle), 0) }
+
+pub spec fn Tree.size(self) -> Int { @elements.size() }
 
 pub spec fn Tree.content_of(self, handle: Handle) -> Content? { @elements.content_of(handle) }
 
@@ -96,11 +102,22 @@ pub fn Tree.handles_since(self, earlier: Tree) -> List<Handle> {
 
 // Returns the tree as it is after the whole batch. Each change sees those before it.
 pub fn Tree.after(self, batch: [Change]) -> Tree {
-  claim if succeeds { revives_nothing(self, result) }
+  claim if succeeds {
+    revives_nothing(self, result) and leads_to(self, batch, result)
+  }
+
+  claim if fails refusal {
+    refusal.change is some(index) and stops_at(self, batch, index)
+  }
 
   var tree = copy self
+  spec var history = History { trees: [self] }
   for index, change in batch {
+    invariant revives_nothing(self, tree) and history.follows(self, batch[..index], tree)
+
+    prove leads_to(self, batch[..index], tree)
     tree.apply(change) catch refusal { fail Refusal { ..refusal, change: index } }
+    spec history = History { trees: history.trees + [tree] }
   }
 
   tree
@@ -109,6 +126,11 @@ pub fn Tree.after(self, batch: [Change]) -> Tree {
 fn Tree.apply(edit self, change: Change) {
   claim if succeeds and change is :remove(it) { not @has(it.handle) }
   claim if succeeds and change is :replace(it) { not @has(it.handle) }
+  claim if succeeds {
+    is_allowed(old self, change) and does(old self, change, self)
+  }
+
+  claim if is_allowed(old self, change) and has_room(old self, change) { succeeds }
 
   match change {
     :insert(insert) => @insert(insert.element, insert.parent, @slot(insert.parent, insert.before))
@@ -126,11 +148,8 @@ fn Tree.apply(edit self, change: Change) {
 
 // Returns the index among the parent's children for an element that goes in front of `before`.
 fn Tree.slot(self, parent: Handle, before: Handle?) -> Size {
-  claim succeeds
-    == (@has(parent) and (before is none or (before is some(it) and @parent_of(it) == parent)))
-  claim if succeeds {
-    result <= @children_of(parent).size and @children_of(parent).get(result) == before
-  }
+  claim succeeds == is_place(self, parent, before)
+  claim if succeeds { result == slot_in(@children_of(parent), before) }
 
   children = @element(parent).children
   sibling = before else return children.size
@@ -143,9 +162,9 @@ fn Tree.slot(self, parent: Handle, before: Handle?) -> Size {
 
 // Returns an element's parent, and its index among that one's children.
 fn Tree.place(self, handle: Handle) -> (Handle, Size) {
-  claim succeeds == (@has(handle) and handle != root)
+  claim succeeds == is_below_root(self, handle)
   claim if succeeds {
-    @parent_of(handle) == result.0 and @children_of(result.0).get(result.1) == handle
+    @parent_of(handle) == result.0 and @children_of(result.0).find(handle) == result.1
   }
 
   parent = @element(handle).parent else fail Refusal(:bad_place, "the root has to stay where it is")
@@ -154,17 +173,62 @@ fn Tree.place(self, handle: Handle) -> (Handle, Size) {
 
 // Numbers the new elements in page order. The JSON reader limits how deep this can go.
 fn Tree.insert(edit self, element: NewElement, parent: Handle, slot: Size) {
+  claim if succeeds {
+    is_valid(element) and inserts(old self, self, element, parent, slot)
+  }
+
+  claim if succeeds { @size() <= old @size() + element_count(element) }
+  claim if is_valid(element) and old @size() + element_count(element) <= max_elements { succeeds }
+
   if @elements.size() >= max_elements {
     fail Refusal(:over_limit, "a page can have at most {max_elements} elements")
   }
 
   handle = @create(Content(element.tag, element.attributes, element.text), parent, slot)
-  for index, child in element.children { @insert(child, handle, index) }
+  spec start = self
+  for index, child in element.children {
+    spec count = element.children[..index].sum(it => element_count(it))
+
+    invariant @last_handle == handle + count and @size() <= start.size() + count
+    invariant revives_nothing(start, self) and @children_of(handle).size == index
+    invariant every it: Handle {
+      if it <= handle {
+        identical(@content_of(it), start.content_of(it))
+          and @parent_of(it) == start.parent_of(it)
+          and (it == handle or @children_of(it) == start.children_of(it))
+      }
+    }
+
+    invariant every i in 0..index {
+      @children_of(handle)[i] == handle + 1 + element.children[..i].sum(it => element_count(it))
+        and is_valid(element.children[i])
+        and is_built(self, @children_of(handle)[i], element.children[i])
+    }
+
+    spec earlier = self
+    @insert(child, handle, index)
+    prove every i in 0..index {
+      is_built(self, earlier.children_of(handle)[i], element.children[i])
+    } by {
+      stays_built(earlier, self, earlier.children_of(handle)[i], element.children[i])
+    }
+  }
 }
 
 fn Tree.create(edit self, take content: Content, parent: Handle, slot: Size) -> Handle {
   // A new element never takes over a handle, whether its element has been removed or not.
   claim result > old @last_handle
+  claim result == old @last_handle + 1 and @last_handle == result and @size() <= old @size() + 1
+  claim identical(@content_of(result), some(content)) and @children_of(result).is_empty()
+  claim (old self).has(parent)
+    and @children_of(parent) == with_child((old self).children_of(parent), slot, result)
+  claim every it: Handle {
+    if it < result {
+      identical(@content_of(it), (old self).content_of(it))
+        and @parent_of(it) == (old self).parent_of(it)
+        and (it == parent or @children_of(it) == (old self).children_of(it))
+    }
+  }
 
   handle = @last_handle + 1
   @elements.attach(parent, slot, handle)
@@ -177,10 +241,11 @@ fn Tree.create(edit self, take content: Content, parent: Handle, slot: Size) -> 
 // Removes an element and all that's below it. Returns the parent and the slot that it had.
 fn Tree.remove(edit self, handle: Handle) -> (Handle, Size) {
   claim if succeeds { handle <= @last_handle and not @has(handle) }
+  claim succeeds == is_below_root(old self, handle)
+  claim if succeeds { removes(old self, self, handle) and @size() <= old @size() }
   claim if succeeds {
-    every it: Handle {
-      @has(it) == ((old self).has(it) and not (old self).is_within(it, handle))
-    }
+    (old self).parent_of(handle) == result.0
+      and (old self).children_of(result.0).find(handle) == result.1
   }
 
   (parent, slot) = @place(handle)
@@ -191,6 +256,9 @@ fn Tree.remove(edit self, handle: Handle) -> (Handle, Size) {
 }
 
 fn Tree.move(edit self, move: Move) {
+  claim succeeds == is_allowed(old self, :move(move))
+  claim if succeeds { moves(old self, self, move) }
+
   Move { handle, parent, before } = move
   if @is_inside(parent, handle) {
     fail Refusal(:bad_place, "element {handle} can't go inside itself")

@@ -27,3 +27,21 @@ proof fn closed_has_all_within(tree: Tree, found: [Handle], top: Handle, handle:
 
   if tree.parent_of(handle) is some(parent) { closed_has_all_within(tree, found, top, parent) }
 }
+
+proof fn stays_built(before: Tree, after: Tree, handle: Handle, element: NewElement) {
+  require is_built(before, handle, element),
+    every it: Handle {
+      if handle <= it <= before.last_handle {
+        identical(after.content_of(it), before.content_of(it))
+          and after.children_of(it) == before.children_of(it)
+      }
+    }
+
+  claim is_built(after, handle, element)
+
+  prove every i, child in element.children {
+    is_built(after, before.children_of(handle)[i], child)
+  } by {
+    stays_built(before, after, before.children_of(handle)[i], child)
+  }
+}

@@ -129,6 +129,8 @@ def wide_page(test):
     with part("fill one parent"):
         test.apply([insert(1, element("a"))] * (ELEMENTS - 1))
         assert test.ask(op="apply", changes=[insert(1, element("a"))])["code"] == "over_limit"
+        grow = dict(op="replace", handle=2, element=element("a", [element("a")]))
+        assert test.ask(op="apply", changes=[grow])["code"] == "over_limit"
     with part("search it"):
         assert test.query(":last-child" + " ~ a" * 63) == []
         assert test.query("a" + " + a" * 63) == list(range(65, last + 1))
@@ -137,7 +139,8 @@ def wide_page(test):
         assert test.propose([50_001]) == ":nth-child(50000)"
     with part("empty it from the middle"):
         test.ask(**wait("a", "vanishes"))
-        order = [*range(last // 2, last + 1), *range(2, last // 2)]
+        test.apply([dict(op="replace", handle=2, element=element("a"))])  # It frees its own room.
+        order = [*range(last // 2, last + 2), *range(3, last // 2)]
         assert test.apply([dict(op="remove", handle=it) for it in order])["ended"] == [1]
 
 
