@@ -17,12 +17,17 @@ pub fn Elements.has(self, handle: Handle) -> Bool { @table.has(handle) }
 
 pub fn Elements.get(self, handle: Handle) -> read Element? { @table.get(handle) }
 
-pub spec fn Elements.content_of(self, handle: Handle) -> Content? { @get(handle)?.content.value }
+// A proof's numbers have no limit, and this is defined for all of them.
+spec fn Elements.find(self, handle: Handle) -> Element? {
+  if Int.min_value() <= handle <= Int.max_value() { @get(handle) } else { none }
+}
 
-pub spec fn Elements.parent_of(self, handle: Handle) -> Handle? { @get(handle)?.parent }
+pub spec fn Elements.content_of(self, handle: Handle) -> Content? { @find(handle)?.content.value }
+
+pub spec fn Elements.parent_of(self, handle: Handle) -> Handle? { @find(handle)?.parent }
 
 pub spec fn Elements.children_of(self, handle: Handle) -> [Handle] {
-  if @get(handle) is some(element) { element.children } else { [] }
+  if @find(handle) is some(element) { element.children } else { [] }
 }
 
 pub spec fn has_no_repeats(handles: [Handle]) -> Bool {

@@ -10,7 +10,7 @@ import ./meaning { leads_to, stops_at }
 import ./refusal { Refusal }
 import ./search
 import ./selector { Selector }
-import ./snapshot { Snapshot }
+import ./snapshot { Snapshot, shows }
 import ./tree { Tree, revives_nothing }
 import ./versions { VersionName, Versions }
 
@@ -23,12 +23,16 @@ pub type Page {
   // The tree's snapshot, if one has been needed since the last batch.
   latest: Frozen<Snapshot>? = none,
 }
+  // The snapshot that's kept is never stale.
+  claim if @latest is some(kept) { shows(kept.nodes, @tree) }
   claim every method { revives_nothing(old @tree, @tree) }
 
 pub fn Page.new() -> Page { Page { tree: Tree() } }
 
 pub fn Page.visit_tables(edit self, edit visitor: Visitor) {
+  spec before = @tree
   @tree.visit_tables(edit visitor)
+  proof if @latest is some(kept) { snapshot.shows_same(kept.nodes, before, @tree) }
   @versions.visit_tables(edit visitor)
   @calls.visit_tables(edit visitor)
 }
@@ -92,6 +96,11 @@ pub fn Page.query(edit self, selector: Selector) -> List<Handle> {
 }
 
 pub fn Page.save(edit self, name: VersionName) {
+  // The version is the page as it is now.
+  claim if succeeds {
+    @versions.get(name) returns saved and shows(saved.nodes, @tree)
+  }
+
   page = @snapshot()
   @versions.save(name, page)
 }
@@ -174,6 +183,8 @@ fn Page.end(
 }
 
 fn Page.snapshot(edit self) -> Frozen<Snapshot> {
+  claim shows(result.nodes, @tree) and identical(self, Page { ..old self, latest: @latest })
+
   latest = @latest else Frozen.of(Snapshot.of(@tree))
   @latest = latest
   latest

@@ -2,7 +2,8 @@
 import ./changes { Handle }
 import ./content { Content }
 import ./features { Feature }
-import ./tree { Tree, root }
+import ./order { order_from, page_order }
+import ./tree { Tree, is_same, root }
 
 // `parent` and `previous` (the sibling just before) are positions in the snapshot. `number` is the
 // element's place among its parent's children, counted from 1, and `number_from_end` is likewise.
@@ -47,14 +48,76 @@ pub fn Snapshot.having(self, feature: Feature) -> [Size] {
   (@index.get(feature) else return [])[..]
 }
 
+// Whether these are all the tree's elements, in page order, each with its content and its place.
+pub spec fn shows(nodes: [Node], tree: Tree) -> Bool {
+  nodes.map(node => node.handle) == page_order(tree, root)
+    and every position in 0..nodes.size { is_placed(nodes, position, tree) }
+}
+
+pub spec fn is_placed(nodes: [Node], position: Int, tree: Tree) -> Bool {
+  node = nodes.get(position) else return false
+  if not identical(tree.content_of(node.handle), some(node.content.value)) { return false }
+  up = node.parent
+    else return node.handle == root
+      and node.previous is none
+      and node.number == 1
+      and node.number_from_end == 1
+
+  if up >= position { return false }
+  siblings = tree.children_of(nodes[up].handle)
+  siblings.get(node.number - 1) == node.handle
+    and node.number + node.number_from_end == siblings.size + 1
+    and if node.previous is some(back) {
+      back < position and siblings.get(node.number - 2) == nodes[back].handle
+    } else {
+      node.number == 1
+    }
+}
+
+pub proof fn shows_same(nodes: [Node], a: Tree, b: Tree) {
+  require is_same(a, b), shows(nodes, a)
+  claim shows(nodes, b)
+
+  order.same_order(a, b, root, 0)
+}
+
 // An element whose children aren't all in the snapshot yet.
-data Unfinished { position: Size, children: [Handle], done: Size = 0, previous: Size? = none }
+data Unfinished {
+  handle: Handle,
+  position: Size,
+  children: [Handle],
+  done: Size = 0,
+  previous: Size? = none,
+}
+
+spec fn Unfinished.is_right(self, nodes: [Node], tree: Tree) -> Bool {
+  @position < nodes.size
+    and nodes[@position].handle == @handle
+    and @children == tree.children_of(@handle)
+    and if @previous is some(back) {
+      back < nodes.size and @children.get(@done - 1) == nodes[back].handle
+    } else {
+      @done == 0
+    }
+}
+
+// The elements that are still to come.
+spec fn remaining(path: [Unfinished], tree: Tree) -> [Handle] {
+  last = path.last() else return []
+  order_from(tree, last.handle, last.done) + remaining(path[..path.size - 1], tree)
+}
 
 pub fn Snapshot.of(tree: Tree) -> Snapshot {
+  claim shows(result.nodes, tree)
+
   html = tree.at(root)
   var nodes: List<Node> = [Node { handle: root, content: html.content }]
-  var path: List<Unfinished> = [Unfinished { position: 0, children: html.children }]
+  var path: List<Unfinished> = [Unfinished { handle: root, position: 0, children: html.children }]
   while path.pop() is some(parent) {
+    invariant nodes.map(node => node.handle) + remaining(path, tree) == page_order(tree, root)
+    invariant every it in path { it.is_right(nodes, tree) }
+    invariant every it in 0..nodes.size { is_placed(nodes, it, tree) }
+
     handle = parent.children.get(parent.done) else {
       nodes[parent.position].end = nodes.size
       continue
@@ -72,7 +135,7 @@ pub fn Snapshot.of(tree: Tree) -> Snapshot {
     })
 
     path.push(Unfinished { ..parent, done: parent.done + 1, previous: position })
-    path.push(Unfinished { position, children: element.children })
+    path.push(Unfinished { handle, position, children: element.children })
   }
 
   Snapshot { index: index_of(nodes), nodes }

@@ -46,6 +46,13 @@ spec fn Ranks.of(self, handle: Int) -> Int { @by_handle.get(handle) else 0 }
 // A number that's larger for an element than for its parent.
 pub spec fn Tree.rank(self, handle: Handle) -> Int { max(@ranks.of(handle), 0) }
 
+// A number that's smaller for an element than for its parent.
+pub spec fn Tree.height(self, handle: Handle) -> Int {
+  claim result >= 0
+
+  @ranks.by_handle.sum(rank => max(rank, 0)) - @rank(handle)
+}
+
 pub spec fn Tree.size(self) -> Int { @elements.size() }
 
 pub spec fn Tree.content_of(self, handle: Handle) -> Content? { @elements.content_of(handle) }
@@ -76,7 +83,20 @@ pub fn Tree.new() -> Tree {
   Tree { elements, last_handle: root, ranks: proof_only(Ranks { by_handle: [0, 0] }) }
 }
 
-pub fn Tree.visit_tables(edit self, edit visitor: Visitor) { @elements.visit_tables(edit visitor) }
+pub fn Tree.visit_tables(edit self, edit visitor: Visitor) {
+  claim is_same(old self, self)
+
+  @elements.visit_tables(edit visitor)
+}
+
+// Whether two trees have the same elements, however those are stored.
+pub spec fn is_same(a: Tree, b: Tree) -> Bool {
+  every it: Handle {
+    identical(a.content_of(it), b.content_of(it))
+      and a.parent_of(it) == b.parent_of(it)
+      and a.children_of(it) == b.children_of(it)
+  }
+}
 
 // Looks up a handle that a client sent.
 pub fn Tree.element(self, handle: Handle) -> read Element {

@@ -15,6 +15,11 @@ pub fn Versions.visit_tables(edit self, edit visitor: Visitor) { @saved.visit(ed
 
 // Replaces any version that has this name.
 pub fn Versions.save(edit self, name: VersionName, take page: Frozen<Snapshot>) {
+  claim if succeeds { @get(name) returns saved and identical(saved, page) }
+  claim every other: Text {
+    other == name or identical(@saved.get(other), (old @saved).get(other))
+  }
+
   if @saved.size() >= max_versions and not @saved.has(name) {
     fail Refusal(:over_limit, "a page can have at most {max_versions} saved versions")
   }
