@@ -1,4 +1,5 @@
 // What it means for an element to match a selector. search.stet is proved to agree with this.
+import ./fresh { is_among }
 import ./selector { Operator, Selector, Series, Step, Test }
 import ./snapshot { Node }
 
@@ -52,7 +53,7 @@ pub fn passes(node: Node, test: Test) -> Bool {
 }
 
 // As in CSS, nothing starts with, ends with or contains the empty text.
-fn compares(value: Str, operator: Operator, wanted: Str) -> Bool {
+pub fn compares(value: Str, operator: Operator, wanted: Str) -> Bool {
   match operator {
     :equals => value == wanted
     :has_word => has_word(value, wanted)
@@ -70,6 +71,8 @@ fn has_word(value: Str, wanted: Str) -> Bool {
 }
 
 fn is_in_series(number: Size, series: Series) -> Bool {
+  claim result == is_among(number, series)
+
   distance = number - series.start
   if series.stride == 0 { return distance == 0 }
   distance % series.stride == 0 and distance / series.stride >= 0

@@ -6,6 +6,7 @@ import ./calls {
 import ./changes { Change, Handle }
 import ./difference { Difference }
 import ./footprint { Footprint, Interest }
+import ./fresh { found }
 import ./meaning { leads_to, stops_at }
 import ./refusal { Refusal }
 import ./search
@@ -92,6 +93,9 @@ pub fn Page.advance(edit self, by: Millis) {
 }
 
 pub fn Page.query(edit self, selector: Selector) -> List<Handle> {
+  claim result == found(@tree, selector)
+  claim identical(self, Page { ..old self, latest: @latest })
+
   search.find(@snapshot().value, selector)
 }
 
@@ -142,10 +146,11 @@ pub fn Page.take_endings(edit self) -> List<Ending> { @calls.take_endings() }
 // Searches the page for each of these calls, and ends those that have what they waited for.
 // `disturbed` has the elements in or below which something has just changed.
 fn Page.review(edit self, ids: [CallId], disturbed: Set<Handle>) {
-  var found = Map<Selector, Matches>()
+  var searched = Map<Selector, Matches>()
   for id in ids {
     Call { selector, goal, calm, .. } = copy @calls.waiting.at(id)
-    matches = copy found.get_or_insert_by(selector.value, () => Frozen.of(@query(selector.value)))
+    matches =
+      copy searched.get_or_insert_by(selector.value, () => Frozen.of(@query(selector.value)))
     is_there = not matches.value.is_empty()
     match goal {
       :appear => if is_there { @end(id, :appeared, @now, matches) }

@@ -1,15 +1,30 @@
 // Finds the elements that match a selector.
+part search_proof
+
 import ./candidates { candidates }
 import ./changes { Handle }
-import ./matching { fits, follows, matches, selects }
-import ./selector { Selector, Step }
-import ./snapshot { Snapshot }
+import ./fresh
+import ./matching { fits, follows, matches, passes, selects }
+import ./selector { Selector, Step, Test }
+import ./snapshot { Node, Snapshot, is_placed, shows }
+import ./tree { Tree }
 
 // Returns the handles of the matches, in page order.
 pub fn find(page: Snapshot, selector: Selector) -> List<Handle> {
-  claim result == positions(page, selector).map(position => page.nodes[position].handle)
+  claim every tree: Tree {
+    if shows(page.nodes, tree) { result == fresh.found(tree, selector) }
+  }
 
-  positions(page, selector).map(position => page.nodes[position].handle)
+  found = positions(page, selector)
+  prove every tree: Tree {
+    if shows(page.nodes, tree) {
+      found.map(it => page.nodes[it].handle) == fresh.found(tree, selector)
+    }
+  } by {
+    finds_what_is_in_tree(page.nodes, tree, selector, found)
+  }
+
+  found.map(position => page.nodes[position].handle)
 }
 
 fn positions(page: Snapshot, selector: Selector) -> List<Size> {

@@ -1,0 +1,94 @@
+// What a fresh search of a tree would find. This is for claims, and needs no snapshot or index.
+import ./changes { Handle }
+import ./matching { compares }
+import ./meaning { slot_in }
+import ./order { page_order }
+import ./selector { Selector, Series, Step, Test }
+import ./tree { Tree, root }
+
+pub spec fn found(tree: Tree, selector: Selector) -> [Handle] {
+  page_order(tree, root).filter(handle => selects(tree, selector, handle))
+}
+
+pub spec fn selects(tree: Tree, selector: Selector, handle: Handle) -> Bool {
+  any chain in selector.chains { matches(tree, chain, chain.size - 1, handle) }
+}
+
+// Whether the element matches the chain's steps, up to and including the one at `at`.
+pub spec fn matches(tree: Tree, chain: [Step], at: Int, handle: Handle) -> Bool {
+  decreases (max(at, 0), 1, 0)
+
+  step = chain.get(at) else return false
+  fits(tree, handle, step) and (at == 0 or follows(tree, chain, at, handle))
+}
+
+// Whether the element stands, as the step at `at` asks, to one that matches the steps before.
+pub spec fn follows(tree: Tree, chain: [Step], at: Int, handle: Handle) -> Bool {
+  decreases (max(at, 0), 0, distance(tree, chain, at, handle))
+
+  if not 0 < at < chain.size { return false }
+  relation = chain[at].relation
+  other = neighbor(tree, handle, relation.is_sibling) else return false
+  matches(tree, chain, at - 1, other)
+    or (not relation.is_direct and follows(tree, chain, at, other))
+}
+
+// The sibling just before an element, or else its parent.
+pub spec fn neighbor(tree: Tree, handle: Handle, is_sibling: Bool) -> Handle? {
+  claim if result is some(other) {
+    if is_sibling {
+      tree.parent_of(other) == tree.parent_of(handle)
+        and slot_of(tree, other) == slot_of(tree, handle) - 1
+    } else {
+      tree.rank(other) < tree.rank(handle)
+    }
+  }
+
+  parent = tree.parent_of(handle) else return none
+  if is_sibling { tree.children_of(parent).get(slot_of(tree, handle) - 1) } else { parent }
+}
+
+// This gets smaller from an element to its neighbor.
+pub spec fn distance(tree: Tree, chain: [Step], at: Int, handle: Handle) -> Int {
+  if 0 <= at < chain.size and chain[at].relation.is_sibling {
+    slot_of(tree, handle)
+  } else {
+    tree.rank(handle)
+  }
+}
+
+// An element and its siblings. The root has only itself.
+pub spec fn family(tree: Tree, handle: Handle) -> [Handle] {
+  if tree.parent_of(handle) is some(parent) { tree.children_of(parent) } else { [handle] }
+}
+
+pub spec fn slot_of(tree: Tree, handle: Handle) -> Int { slot_in(family(tree, handle), handle) }
+
+pub spec fn fits(tree: Tree, handle: Handle, step: Step) -> Bool {
+  tree.content_of(handle) is not none
+    and passes_all(tree, handle, step.tests)
+    and every tests in step.exclusions { not passes_all(tree, handle, tests) }
+}
+
+pub spec fn passes_all(tree: Tree, handle: Handle, tests: [Test]) -> Bool {
+  every test in tests { passes(tree, handle, test) }
+}
+
+pub spec fn passes(tree: Tree, handle: Handle, test: Test) -> Bool {
+  content = tree.content_of(handle) else return false
+  match test {
+    :tag(tag) => content.tag == tag
+    :has(name) => content.attributes.has(name)
+    :compare(name, operator, wanted) =>
+      content.attributes.get(name) is some(value) and compares(value, operator, wanted)
+    :nth(series) => is_among(slot_of(tree, handle) + 1, series)
+    :nth_last(series) => is_among(family(tree, handle).size - slot_of(tree, handle), series)
+    :root => handle == root
+  }
+}
+
+pub spec fn is_among(number: Int, series: Series) -> Bool {
+  opaque
+
+  any n: Int { n >= 0 and number == series.stride * n + series.start }
+}
