@@ -1,6 +1,9 @@
 // What a batch did to a tree, taken as a whole.
+part difference_proof
+
 import ./changes { Change, Handle }
-import ./tree { Tree }
+import ./meaning { History, does, is_allowed, leads_to, slot_in, with_child, without_child }
+import ./tree { Tree, revives_nothing }
 
 pub data Difference {
   // The elements that are in both trees, with other content or other children. A change that the
@@ -14,25 +17,108 @@ pub data Difference {
   arrived: Set<Handle>,
 }
 
+// Whether an element is in both trees, with other content or other children.
+pub spec fn differs(before: Tree, after: Tree, handle: Handle) -> Bool {
+  before.content_of(handle) is some(was)
+    and after.content_of(handle) is some(now)
+    and (was != now or before.children_of(handle) != after.children_of(handle))
+}
+
+// Whether something has changed in or below an element.
+pub spec fn is_disturbed(before: Tree, after: Tree, handle: Handle) -> Bool {
+  any it: Handle { differs(before, after, it) and after.is_within(it, handle) }
+}
+
+// Those of the handles that are in both trees, and haven't arrived.
+pub spec fn unmoved(
+  handles: [Handle],
+  before: Tree,
+  after: Tree,
+  arrived: Set<Handle>,
+) -> [Handle] {
+  handles.filter(it => before.has(it) and after.has(it) and not arrived.has(it))
+}
+
+// Whether this leaves out nothing in which the two trees differ.
+pub spec fn Difference.covers(self, before: Tree, after: Tree) -> Bool {
+  (every it: Handle { @changed.has(it) == differs(before, after, it) })
+    and (every it: Handle { @disturbed.has(it) == is_disturbed(before, after, it) })
+    and (every it: Handle {
+      if before.has(it) and not after.has(it) { @removed.has(it) }
+    })
+    and (every it: Handle {
+      if after.has(it) and not @arrived.has(it) {
+        before.has(it) and before.parent_of(it) == after.parent_of(it)
+      }
+    })
+    and (every it: Handle {
+      if after.parent_of(it) is some(up) and @arrived.has(up) { @arrived.has(it) }
+    })
+    and (every it: Handle {
+      if before.content_of(it) is some(was) and after.content_of(it) is some(now) {
+        was.tag == now.tag
+      }
+    })
+    and every it: Handle {
+      if before.has(it) and after.has(it) {
+        unmoved(before.children_of(it), before, after, @arrived)
+          == unmoved(after.children_of(it), before, after, @arrived)
+      }
+    }
+}
+
 pub fn Difference.of(before: Tree, after: Tree, batch: [Change]) -> Difference {
+  proved require leads_to(before, batch, after)
+  claim result.covers(before, after)
+
+  proof batch_spares(before, batch, after)
   changed = changed_elements(before, after, batch)
+  arrived = arrived_elements(before, after, batch)
+  prove every it: Handle {
+    if before.has(it) and after.has(it) {
+      unmoved(before.children_of(it), before, after, arrived)
+        == unmoved(after.children_of(it), before, after, arrived)
+    }
+  } by {
+    batch_keeps_order(before, batch, after, arrived, it)
+  }
+
   Difference {
     changed,
     disturbed: after.with_ancestors(changed),
     removed: removed_elements(before, after, changed),
-    arrived: arrived_elements(before, after, batch),
+    arrived,
   }
 }
 
 fn changed_elements(before: Tree, after: Tree, batch: [Change]) -> List<Handle> {
+  proved require spares(before, batch, after)
+  claim every it: Handle { result.has(it) == differs(before, after, it) }
+
   var suspects = Set<Handle>()
-  for change in batch {
+  for done, change in batch {
+    invariant every earlier in batch[..done] {
+      every it: Handle {
+        if is_named(before, earlier, it) { suspects.has(it) }
+      }
+    }
+
     (target, new_parent) = handles_in(change)
     if new_parent is some(parent) { suspects.add(parent) }
     if target is some(handle) and before.has(handle) {
       suspects.add(handle)
       if before.at(handle).parent is some(parent) { suspects.add(parent) }
     }
+  }
+
+  prove every it: Handle {
+    if differs(before, after, it) {
+      any change in batch { is_named(before, change, it) }
+    }
+  }
+
+  prove every it: Handle {
+    if differs(before, after, it) { suspects.has(it) }
   }
 
   suspects.keys().filter(handle => {
@@ -45,8 +131,24 @@ fn changed_elements(before: Tree, after: Tree, batch: [Change]) -> List<Handle> 
 
 // The parent of an element that has gone has either changed or gone too.
 fn removed_elements(before: Tree, after: Tree, changed: [Handle]) -> List<Handle> {
+  proved require every it: Handle {
+    if differs(before, after, it) { changed.has(it) }
+  }
+
+  claim every it: Handle {
+    if before.has(it) and not after.has(it) { result.has(it) }
+  } by {
+    all_gone_are_found(before, after, changed, result, it)
+  }
+
   var removed = List<Handle>(), parents = copy changed
   while parents.pop() is some(parent) {
+    invariant every it: Handle {
+      if changed.has(it) or removed.has(it) {
+        parents.has(it) or lists_gone_children(before, after, removed, it)
+      }
+    }
+
     gone = before.at(parent).children.filter(child => not after.has(child))
     removed.extend(gone)
     parents.extend(gone)
@@ -56,12 +158,31 @@ fn removed_elements(before: Tree, after: Tree, changed: [Handle]) -> List<Handle
 }
 
 fn arrived_elements(before: Tree, after: Tree, batch: [Change]) -> Set<Handle> {
+  claim every it: Handle {
+    if is_new_or_moved(before, after, batch, it) { result.has(it) }
+  }
+
+  claim every it: Handle {
+    if after.parent_of(it) is some(up) and result.has(up) { result.has(it) }
+  }
+
   var arrived = Set<Handle>(), pending = after.handles_since(before)
-  for change in batch {
+  for done, change in batch {
+    invariant every it: Handle {
+      if is_new_or_moved(before, after, batch[..done], it) { pending.has(it) }
+    }
+
     if change is :move(move) { pending.push(move.handle) }
   }
 
   while pending.pop() is some(handle) {
+    invariant every it: Handle {
+      if is_new_or_moved(before, after, batch, it)
+          or (after.parent_of(it) is some(up) and arrived.has(up)) {
+        arrived.has(it) or pending.has(it)
+      }
+    }
+
     if after.has(handle) and arrived.add(handle) { pending.extend(after.at(handle).children) }
   }
 

@@ -71,6 +71,8 @@ pub fn Page.apply(edit self, batch: [Change]) -> List<Handle> {
 // Returns the calls that a batch could affect, and the elements in or below which it changed
 // something.
 fn Page.effects(self, after: Tree, batch: [Change]) -> (List<CallId>, Set<Handle>) {
+  proved require leads_to(@tree, batch, after)
+
   if @calls.waiting.is_empty() { return ([], Set()) }
 
   difference = Difference.of(@tree, after, batch)

@@ -117,6 +117,11 @@ pub fn Tree.at(self, handle: Handle) -> read Element {
 
 // The handles that have been given out since this tree was `earlier`, in order.
 pub fn Tree.handles_since(self, earlier: Tree) -> List<Handle> {
+  claim result == range_list(earlier.last_handle + 1, @last_handle + 1)
+  claim every it: Handle {
+    if earlier.last_handle < it <= @last_handle { result.has(it) }
+  }
+
   List.filled_by(@last_handle - earlier.last_handle, i => earlier.last_handle + 1 + i)
 }
 
@@ -337,10 +342,43 @@ fn Tree.subtree(self, top: Handle) -> List<Handle> {
 
 // Returns these elements and all that are above them.
 pub fn Tree.with_ancestors(self, handles: [Handle]) -> Set<Handle> {
+  proved require every it in handles { @has(it) }
+  claim every top: Handle {
+    result.has(top) == any it in handles { @is_within(it, top) }
+  } by {
+    prove every it in handles {
+      if @is_within(it, top) { result.has(top) }
+    } by {
+      closed_has_all_above(self, result, it, top)
+    }
+  }
+
   var found = Set<Handle>()
-  for start in handles {
+  for done, start in handles {
+    invariant every it in handles[..done] { found.has(it) }
+    invariant every top in found {
+      any it in handles { @is_within(it, top) }
+    }
+
+    invariant every it in found {
+      if @parent_of(it) is some(up) { found.has(up) }
+    }
+
     var handle = start
-    while found.add(handle) { handle = @at(handle).parent else break }
+    while found.add(handle) {
+      invariant @is_within(start, handle) and (handle == start or found.has(start))
+      invariant every it in handles[..done] { found.has(it) }
+      invariant every top in found {
+        any it in handles { @is_within(it, top) }
+      }
+
+      invariant every it in found {
+        if @parent_of(it) is some(up) { found.has(up) or up == handle }
+      }
+
+      proof is_within_parent(self, start, handle)
+      handle = @at(handle).parent else break
+    }
   }
 
   found

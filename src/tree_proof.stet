@@ -45,3 +45,25 @@ proof fn stays_built(before: Tree, after: Tree, handle: Handle, element: NewElem
     stays_built(before, after, before.children_of(handle)[i], child)
   }
 }
+
+proof fn closed_has_all_above(tree: Tree, found: Set<Handle>, handle: Handle, top: Handle) {
+  require found.has(handle),
+    every it in found {
+      if tree.parent_of(it) is some(up) { found.has(up) }
+    }
+
+  claim if tree.is_within(handle, top) { found.has(top) }
+  decreases tree.rank(handle)
+
+  if tree.parent_of(handle) is some(parent) { closed_has_all_above(tree, found, parent, top) }
+}
+
+pub proof fn is_within_parent(tree: Tree, handle: Handle, top: Handle) {
+  claim if tree.is_within(handle, top) and tree.parent_of(top) is some(up) {
+    tree.is_within(handle, up)
+  }
+
+  decreases tree.rank(handle)
+
+  if tree.parent_of(handle) is some(parent) { is_within_parent(tree, parent, top) }
+}
