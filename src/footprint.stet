@@ -1,44 +1,62 @@
 // Works out which calls a batch could affect, so that the others needn't search the page again.
 // It may name a call that turns out to be unaffected, but must never leave out one that is.
+part footprint_proof
+
+import ./changes { Handle }
 import ./content { Content }
 import ./difference { Difference }
 import ./features { Feature }
-import ./selector { Selector, Step }
+import ./selector { Selector, Step, Test }
 import ./tree { Tree }
 
 // The features of the elements that a batch involved.
 pub type Footprint {
-  placed: Set<Feature> = Set(),  // of those that were created, removed or moved
-  edited: Set<Feature> = Set(),  // of the attributes that changed, before and after
-  around: Set<Feature> = Set(),  // of the changed ones and their ancestors, as they are now
-  is_reordered: Bool = false,    // whether any element's children changed
+  pub readonly placed: Set<Feature> = Set(),  // of those that were created, removed or moved
+  pub readonly edited: Set<Feature> = Set(),  // of the attributes that changed, before and after
+  // of the changed ones and their ancestors, as they are now
+  pub readonly around: Set<Feature> = Set(),
+  pub readonly is_reordered: Bool = false,  // whether any element's children changed
 }
 
 pub fn Footprint.of(before: Tree, after: Tree, difference: Difference) -> Footprint {
+  claim result.covers(before, after, difference)
+
   var footprint = Footprint {}
-  for handle in difference.removed {
-    footprint.placed.extend(before.at(handle).content.features())
-  }
+  add_features(edit footprint.placed, before, difference.removed)
+  add_features(edit footprint.placed, after, difference.arrived.keys())
+  add_features(edit footprint.around, after, difference.disturbed.keys())
+  for done, handle in difference.changed {
+    invariant every it in difference.changed[..done] { footprint.has_changes(before, after, it) }
 
-  for handle in difference.arrived { footprint.placed.extend(after.at(handle).content.features()) }
-  for handle in difference.disturbed {
-    footprint.around.extend(after.at(handle).content.features())
-  }
-
-  for handle in difference.changed {
     was = before.at(handle)
     now = after.at(handle)
-    footprint.add_edits(was.content.value, now.content.value)
-    footprint.add_edits(now.content.value, was.content.value)
+    add_edits(edit footprint.edited, was.content.value, now.content.value)
+    add_edits(edit footprint.edited, now.content.value, was.content.value)
     if was.children != now.children { footprint.is_reordered = true }
   }
 
   footprint
 }
 
-fn Footprint.add_edits(edit self, content: Content, other: Content) {
+fn add_features(edit set: Set<Feature>, tree: Tree, handles: [Handle]) {
+  claim every it: Feature {
+    if (old set).has(it) { set.has(it) }
+  }
+
+  claim every handle in handles { has_features(set, tree, handle) }
+
+  for handle in handles { set.extend(tree.at(handle).content.features()) }
+}
+
+fn add_edits(edit edited: Set<Feature>, content: Content, other: Content) {
+  claim every it: Feature {
+    if (old edited).has(it) { edited.has(it) }
+  }
+
+  claim has_edits(edited, content, other)
+
   for name, value in content.attributes {
-    if other.attributes.get(name) != value { @edited.extend(features.of_attribute(name, value)) }
+    if other.attributes.get(name) != value { edited.extend(features.of_attribute(name, value)) }
   }
 }
 
@@ -54,12 +72,16 @@ data Link {
 }
 
 pub fn Interest.of(selector: Selector) -> Interest {
+  claim result.is_of(selector)
+
   Interest {
     chains: selector.chains.map(chain => List.filled_by(chain.size, at => link(chain, at))),
   }
 }
 
 fn link(chain: [Step], at: Int) -> Link {
+  claim result.is_of(chain, at)
+
   step = chain[at]
   all_tests = step.tests + step.exclusions.flat_map(tests => tests)
   Link {
@@ -74,6 +96,14 @@ fn link(chain: [Step], at: Int) -> Link {
 // Whether the batch could have changed the selector's matches or their order. With `looks_inside`,
 // a change in or below a match counts too.
 pub fn Footprint.could_affect(self, interest: Interest, looks_inside: Bool) -> Bool {
+  claim every selector: Selector {
+    if not result and interest.is_of(selector) {
+      every chain in selector.chains {
+        any stop in 0..chain.size { @misses(chain, stop, looks_inside) }
+      }
+    }
+  }
+
   interest.chains.any(chain => @could_affect_chain(chain, looks_inside))
 }
 
@@ -82,7 +112,19 @@ pub fn Footprint.could_affect(self, interest: Interest, looks_inside: Bool) -> B
 // Each happens below the elements of the earlier ancestor steps. So if the batch did nothing below
 // such an element, the later steps don't matter.
 fn Footprint.could_affect_chain(self, chain: [Link], looks_inside: Bool) -> Bool {
-  for link in chain {
+  claim every steps: List<Step> {
+    if not result and are_links_of(chain, steps) {
+      any stop in 0..steps.size { @misses(steps, stop, looks_inside) }
+    }
+  }
+
+  for at, link in chain {
+    invariant every steps: List<Step> {
+      if are_links_of(chain, steps) {
+        every i in 0..at { @spares_step(steps[i]) }
+      }
+    }
+
     if link.mentions.any(feature => @edited.has(feature)) { return true }
     if link.uses_siblings and @is_reordered { return true }
     if link.is_ancestor and not @surrounds(link) { return false }

@@ -1,0 +1,107 @@
+// What a footprint and an interest are proved to hold.
+part of footprint
+
+// Whether the footprint has the features of all that the difference names.
+pub spec fn Footprint.covers(self, before: Tree, after: Tree, difference: Difference) -> Bool {
+  (every it in difference.removed { has_features(@placed, before, it) })
+    and (every it in difference.arrived { has_features(@placed, after, it) })
+    and (every it in difference.disturbed { has_features(@around, after, it) })
+    and every it in difference.changed { @has_changes(before, after, it) }
+}
+
+pub spec fn has_features(set: Set<Feature>, tree: Tree, handle: Handle) -> Bool {
+  tree.content_of(handle) is some(content) and every it: Feature {
+    if content.has_feature(it) { set.has(it) }
+  }
+}
+
+pub spec fn Footprint.has_changes(self, before: Tree, after: Tree, handle: Handle) -> Bool {
+  before.content_of(handle) is some(was)
+    and after.content_of(handle) is some(now)
+    and has_edits(@edited, was, now)
+    and has_edits(@edited, now, was)
+    and (@is_reordered or before.children_of(handle) == after.children_of(handle))
+}
+
+pub spec fn has_edits(edited: Set<Feature>, content: Content, other: Content) -> Bool {
+  every name, value in content.attributes {
+    every it: Feature {
+      if other.attributes.get(name) != value and features.is_of_attribute(it, name, value) {
+        edited.has(it)
+      }
+    }
+  }
+}
+
+pub spec fn Interest.is_of(self, selector: Selector) -> Bool {
+  @chains.size == selector.chains.size
+    and every i, chain in selector.chains { are_links_of(@chains[i], chain) }
+}
+
+spec fn are_links_of(links: [Link], chain: [Step]) -> Bool {
+  links.size == chain.size and every at, it in links { it.is_of(chain, at) }
+}
+
+spec fn Link.is_of(self, chain: [Step], at: Int) -> Bool {
+  step = chain.get(at) else return false
+  (every feature in @needs {
+    any test in step.tests { features.of_test(test) == feature }
+  })
+    and (every test in step.tests { @watches(test) })
+    and (every tests in step.exclusions {
+      every test in tests { @watches(test) }
+    })
+    and (@uses_siblings or not step.relation.is_sibling)
+    and (not @is_ancestor or (chain.get(at + 1) is some(next) and not next.relation.is_sibling))
+}
+
+spec fn Link.watches(self, test: Test) -> Bool {
+  if features.of_test(test) is some(feature) {
+    @mentions.has(feature)
+  } else {
+    test is :root or @uses_siblings
+  }
+}
+
+// Whether the batch is too far from the chain to affect it. It touched nothing that the steps up to
+// `stop` test, and either did nothing in or below an element of that step, or that step is the last
+// and no element that could pass it came, went or moved.
+pub spec fn Footprint.misses(self, chain: [Step], stop: Int, looks_inside: Bool) -> Bool {
+  0 <= stop < chain.size
+    and (every at in 0..stop + 1 { @spares_step(chain[at]) })
+    and if chain.get(stop + 1) is some(next) {
+      not next.relation.is_sibling and @is_far_from(chain[stop])
+    } else {
+      @is_far_from(chain[stop]) or (not looks_inside and @placed_none_like(chain[stop]))
+    }
+}
+
+pub spec fn Footprint.spares_step(self, step: Step) -> Bool {
+  (every test in step.tests { @spares_test(test) })
+    and (every tests in step.exclusions {
+      every test in tests { @spares_test(test) }
+    })
+    and not (step.relation.is_sibling and @is_reordered)
+}
+
+pub spec fn Footprint.spares_test(self, test: Test) -> Bool {
+  if features.of_test(test) is some(feature) {
+    not @edited.has(feature)
+  } else {
+    test is :root or not @is_reordered
+  }
+}
+
+pub spec fn Footprint.is_far_from(self, step: Step) -> Bool {
+  any test in step.tests {
+    features.of_test(test) is some(feature)
+      and not @around.has(feature)
+      and not @placed.has(feature)
+  }
+}
+
+pub spec fn Footprint.placed_none_like(self, step: Step) -> Bool {
+  @placed.is_empty() or any test in step.tests {
+    features.of_test(test) is some(feature) and not @placed.has(feature)
+  }
+}
