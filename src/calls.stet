@@ -2,7 +2,7 @@
 // page.
 import shared_state { Table, Visitor }
 import ./changes { Handle }
-import ./footprint { Interest }
+import ./footprint { Footprint, Interest }
 import ./refusal { Refusal }
 import ./selector { Selector }
 
@@ -57,8 +57,16 @@ pub type Calls {
   pub readonly ended: List<Ending> = [],
   pub readonly last_id: CallId = 0,
   taken: ProofOnly<List<CallId>> = proof_only([]),
+  waiting_ids: ProofOnly<List<CallId>> = proof_only([]),
 }
   claim @last_id >= 0
+  claim @waiting.size() == @waiting_ids.size
+  claim every id: CallId {
+    if @waiting.has(id) { @waiting_ids.has(id) }
+  }
+  claim every id: CallId {
+    if @waiting.get(id) is some(call) { call.interest.is_of(call.selector.value) }
+  }
   // A call that has been opened is waiting, or else has exactly one ending. No other has any.
   claim every id: CallId {
     ending_count = @taken.count(it => it == id) + @ended.count(it => it.call == id)
@@ -74,6 +82,7 @@ pub fn Calls.new() -> Calls { Calls {} }
 pub fn Calls.visit_tables(edit self, edit visitor: Visitor) { @waiting.visit(edit visitor) }
 
 pub fn Calls.open(edit self, take call: Call) -> CallId {
+  proved require call.interest.is_of(call.selector.value)
   claim fails == ((old @waiting).size() >= max_waiting)
   claim if succeeds { result == old @last_id + 1 and @waiting.has(result) }
 
@@ -83,6 +92,7 @@ pub fn Calls.open(edit self, take call: Call) -> CallId {
 
   @last_id += 1
   @waiting.put(@last_id, call)
+  @waiting_ids = proof_only(@waiting_ids + [@last_id])
   @last_id
 }
 
@@ -96,6 +106,7 @@ pub fn Calls.end(edit self, id: CallId, take verdict: Verdict) {
 
   @ended.push(Ending { call: id, client: @waiting.at(id).client, verdict })
   @waiting.remove(id)
+  @waiting_ids = proof_only(@waiting_ids.without(@waiting_ids.find(id) else 0))
 }
 
 pub fn Calls.set_calm(edit self, id: CallId, take calm: Calm?) {
@@ -113,4 +124,31 @@ pub fn Calls.take_endings(edit self) -> List<Ending> {
 // Returns the waiting calls that pass a test, oldest first.
 pub fn Calls.those(self, passes: fn(Call) -> Bool) -> List<CallId> {
   @waiting.keys_where((_, call) => passes(call)).sorted()
+}
+
+pub fn Calls.is_idle(self) -> Bool {
+  claim if result {
+    every id: CallId { not @waiting.has(id) }
+  }
+
+  @waiting.is_empty()
+}
+
+pub fn Calls.affected_by(self, footprint: Footprint) -> List<CallId> {
+  claim every id: CallId {
+    if @waiting.get(id) is some(call) and not result.has(id) {
+      footprint.misses_all(call.selector.value, call.goal is :settle(_))
+    }
+  }
+
+  ids = @waiting.keys_where(
+    (_, call) => footprint.could_affect(call.interest.value, looks_inside: call.goal is :settle(_))
+  )
+  prove every id: CallId {
+    if @waiting.get(id) is some(call) and not ids.has(id) {
+      not footprint.could_affect(call.interest.value, looks_inside: call.goal is :settle(_))
+    }
+  }
+
+  ids.sorted()
 }

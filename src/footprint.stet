@@ -96,12 +96,10 @@ fn link(chain: [Step], at: Int) -> Link {
 // Whether the batch could have changed the selector's matches or their order. With `looks_inside`,
 // a change in or below a match counts too.
 pub fn Footprint.could_affect(self, interest: Interest, looks_inside: Bool) -> Bool {
+  claim never panics
+  claim terminates
   claim every selector: Selector {
-    if not result and interest.is_of(selector) {
-      every chain in selector.chains {
-        any stop in 0..chain.size { @misses(chain, stop, looks_inside) }
-      }
-    }
+    if not result and interest.is_of(selector) { @misses_all(selector, looks_inside) }
   }
 
   interest.chains.any(chain => @could_affect_chain(chain, looks_inside))
@@ -130,7 +128,7 @@ fn Footprint.could_affect_chain(self, chain: [Link], looks_inside: Bool) -> Bool
     if link.is_ancestor and not @surrounds(link) { return false }
   }
 
-  last = chain[chain.size - 1]
+  last = chain.last() else return true
   if looks_inside { return @surrounds(last) }
   not @placed.is_empty() and last.needs.all(feature => @placed.has(feature))
 }

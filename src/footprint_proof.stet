@@ -63,6 +63,12 @@ spec fn Link.watches(self, test: Test) -> Bool {
   }
 }
 
+pub spec fn Footprint.misses_all(self, selector: Selector, looks_inside: Bool) -> Bool {
+  every chain in selector.chains {
+    any stop in 0..chain.size { @misses(chain, stop, looks_inside) }
+  }
+}
+
 // Whether the batch is too far from the chain to affect it. It touched nothing that the steps up to
 // `stop` test, and either did nothing in or below an element of that step, or that step is the last
 // and no element that could pass it came, went or moved.

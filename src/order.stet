@@ -4,6 +4,7 @@ import ./tree { Tree, is_same, root }
 
 // An element comes first, and then each of its children in turn, with all that's below that child.
 pub spec fn page_order(tree: Tree, top: Handle) -> [Handle] {
+  claim every it in result { it == top or 1 <= it <= tree.last_handle }
   decreases (tree.height(top), tree.children_of(top).size + 1)
 
   [top] + order_from(tree, top, 0)
@@ -11,6 +12,7 @@ pub spec fn page_order(tree: Tree, top: Handle) -> [Handle] {
 
 // The same for an element's children, from the one at `slot` on.
 pub spec fn order_from(tree: Tree, parent: Handle, slot: Int) -> [Handle] {
+  claim every it in result { 1 <= it <= tree.last_handle }
   decreases (tree.height(parent), max(tree.children_of(parent).size - max(slot, 0), 0))
 
   child = tree.children_of(parent).get(slot) else return []

@@ -4,7 +4,7 @@ import ./calls {
   Call, CallId, Calls, Calm, ClientId, Ending, Goal, Matches, Millis, Outcome, Verdict, max_time,
 }
 import ./changes { Change, Handle }
-import ./difference { Difference }
+import ./difference { Difference, is_disturbed }
 import ./footprint { Footprint, Interest }
 import ./fresh { found }
 import ./meaning { leads_to, stops_at }
@@ -13,6 +13,7 @@ import ./search
 import ./selector { Selector }
 import ./snapshot { Snapshot, shows }
 import ./tree { Tree, revives_nothing }
+import ./unaffected { Batch, changes_no_match }
 import ./versions { VersionName, Versions }
 
 pub type Page {
@@ -73,14 +74,40 @@ pub fn Page.apply(edit self, batch: [Change]) -> List<Handle> {
 fn Page.effects(self, after: Tree, batch: [Change]) -> (List<CallId>, Set<Handle>) {
   proved require leads_to(@tree, batch, after)
 
-  if @calls.waiting.is_empty() { return ([], Set()) }
+  // A batch never passes over a call that it affects.
+  claim every id: CallId {
+    if @calls.waiting.get(id) is some(call) and not result.0.has(id) {
+      is_unaffected(call, @tree, after)
+    }
+  }
+
+  if @calls.is_idle() { return ([], Set()) }
 
   difference = Difference.of(@tree, after, batch)
   footprint = Footprint.of(@tree, after, difference)
-  affected = @calls.those(
-    call => footprint.could_affect(call.interest.value, looks_inside: call.goal is :settle(_))
-  )
+  affected = @calls.affected_by(footprint)
+  prove every id: CallId {
+    if @calls.waiting.get(id) is some(call) and not affected.has(id) {
+      is_unaffected(call, @tree, after)
+    }
+  } by {
+    if @calls.waiting.get(id) is some(call) {
+      changes_no_match(
+        Batch { before: @tree, after, difference, footprint },
+        call.selector.value,
+        call.goal is :settle(_),
+      )
+    }
+  }
+
   (affected, difference.disturbed)
+}
+
+spec fn is_unaffected(call: Call, before: Tree, after: Tree) -> Bool {
+  matches = found(after, call.selector.value)
+  matches == found(before, call.selector.value) and every it: Handle {
+    if call.goal is :settle(_) and matches.has(it) { not is_disturbed(before, after, it) }
+  }
 }
 
 // Moves the clock, and ends the calls that fall due on the way, in order of time.

@@ -1,0 +1,434 @@
+// Proves that a batch can't have affected a call that its footprint passes over.
+//
+// The idea is that every match, before the batch or after it, is an element that stays where it
+// was, and that such an element matches in both trees or in neither.
+import ./changes { Handle }
+import ./difference { Difference, differs, is_disturbed, unmoved }
+import ./features { Feature }
+import ./footprint { Footprint, has_features }
+import ./fresh { distance, family, fits, follows, found, matches, neighbor, passes, selects }
+import ./order { order_from, page_order }
+import ./selector { Selector, Step, Test }
+import ./tree { Tree, root }
+
+// A batch, by the trees on both sides of it and what was worked out from them.
+pub spec data Batch { before: Tree, after: Tree, difference: Difference, footprint: Footprint }
+
+pub spec fn Batch.is_covered(self) -> Bool {
+  @difference.covers(@before, @after) and @footprint.covers(@before, @after, @difference)
+}
+
+// A fresh search finds the same elements in the same order. If the call looks inside them, nothing
+// has changed there either.
+pub proof fn changes_no_match(batch: Batch, selector: Selector, looks_inside: Bool) {
+  require batch.is_covered(), batch.footprint.misses_all(selector, looks_inside)
+  claim found(batch.before, selector) == found(batch.after, selector)
+  claim if looks_inside {
+    every it: Handle {
+      if found(batch.after, selector).has(it) { not is_disturbed(batch.before, batch.after, it) }
+    }
+  }
+
+  prove every it: Handle {
+    selects(batch.before, selector, it) == selects(batch.after, selector, it)
+      and (not selects(batch.after, selector, it) or batch.is_safe(it, looks_inside))
+  } by {
+    prove every chain in selector.chains { batch.agrees(chain, it, looks_inside) } by {
+      prove every stop in 0..chain.size {
+        if batch.footprint.misses(chain, stop, looks_inside) {
+          batch.agrees(chain, it, looks_inside)
+        }
+      } by {
+        chain_agrees(batch, chain, stop, looks_inside, it)
+      }
+    }
+  }
+
+  children_keep_order(batch, root)
+  matches_keep_order(batch, selector, root, 0, 0)
+}
+
+// Whether an element has the same ancestors in both trees, and neither it nor any of those has been
+// moved among its siblings.
+spec fn Batch.stays(self, handle: Handle) -> Bool {
+  claim if result {
+    @before.content_of(handle) is not none and @after.content_of(handle) is not none
+  }
+
+  decreases @before.rank(handle)
+
+  parent = @before.parent_of(handle) else return handle == root
+  @after.parent_of(handle) == parent
+    and (not @difference.arrived.has(handle)
+      or @before.children_of(parent) == @after.children_of(parent))
+    and @stays(parent)
+}
+
+spec fn Batch.is_calm(self, handle: Handle) -> Bool {
+  @stays(handle) and not @difference.disturbed.has(handle)
+}
+
+spec fn Batch.is_safe(self, handle: Handle, looks_inside: Bool) -> Bool {
+  if looks_inside { @is_calm(handle) } else { @stays(handle) }
+}
+
+spec fn Batch.tree(self, is_after: Bool) -> Tree {
+  if is_after { @after } else { @before }
+}
+
+spec fn Batch.agrees(self, chain: [Step], handle: Handle, looks_inside: Bool) -> Bool {
+  is_match = matches(@after, chain, chain.size - 1, handle)
+  is_match == matches(@before, chain, chain.size - 1, handle)
+    and (not is_match or @is_safe(handle, looks_inside))
+}
+
+proof fn chain_agrees(batch: Batch, chain: [Step], stop: Int, looks_inside: Bool, handle: Handle) {
+  require batch.is_covered(), batch.footprint.misses(chain, stop, looks_inside)
+  claim batch.agrees(chain, handle, looks_inside)
+
+  match_is_safe(batch, false, chain, stop, looks_inside, handle)
+  match_is_safe(batch, true, chain, stop, looks_inside, handle)
+  if batch.stays(handle) {
+    matches_in_both(batch, chain, stop, looks_inside, chain.size - 1, handle)
+  }
+}
+
+proof fn match_is_safe(
+  batch: Batch,
+  is_after: Bool,
+  chain: [Step],
+  stop: Int,
+  looks_inside: Bool,
+  handle: Handle,
+) {
+  require batch.is_covered(), batch.footprint.misses(chain, stop, looks_inside)
+  claim if matches(batch.tree(is_after), chain, chain.size - 1, handle) {
+    batch.is_safe(handle, looks_inside)
+  }
+
+  if stop < chain.size - 1 {
+    follows_in_calm(batch, is_after, chain, stop, chain.size - 1, handle)
+    child_is_calm(batch, is_after, handle)
+  } else if fits(batch.tree(is_after), handle, chain[stop]) {
+    leaves_features(batch, is_after, chain[stop], handle)
+  }
+}
+
+// An element that passes a step which the batch is far from is calm.
+proof fn leaves_features(batch: Batch, is_after: Bool, step: Step, handle: Handle) {
+  require batch.is_covered(),
+    batch.footprint.spares_step(step),
+    fits(batch.tree(is_after), handle, step)
+  claim if batch.footprint.is_far_from(step) { batch.is_calm(handle) }
+  claim if batch.footprint.placed_none_like(step) { batch.stays(handle) }
+
+  stays_unless_placed(batch, handle)
+  latest = batch.tree(batch.after.has(handle))
+  prove batch.stays(handle) or has_features(batch.footprint.placed, latest, handle)
+  prove not batch.difference.disturbed.has(handle)
+    or has_features(batch.footprint.around, batch.after, handle)
+  prove latest.content_of(handle) is some(content)
+    and content.has_feature(features.of_tag(content.tag))
+  prove every test in step.tests {
+    if features.of_test(test) is some(feature) {
+      latest.content_of(handle) is some(content) and content.has_feature(feature)
+    }
+  } by {
+    if batch.before.has(handle) and batch.after.has(handle) {
+      content_passes_in_both(batch, test, handle)
+    }
+
+    passing_has_feature(latest, test, handle)
+  }
+}
+
+proof fn stays_unless_placed(batch: Batch, handle: Handle) {
+  require batch.difference.covers(batch.before, batch.after)
+  claim if batch.after.has(handle) and not batch.difference.arrived.has(handle) {
+    batch.stays(handle)
+  }
+
+  decreases batch.after.rank(handle)
+
+  if batch.after.parent_of(handle) is some(parent) { stays_unless_placed(batch, parent) }
+}
+
+proof fn passing_has_feature(tree: Tree, test: Test, handle: Handle) {
+  claim if passes(tree, handle, test) and features.of_test(test) is some(feature) {
+    tree.content_of(handle) is some(content) and content.has_feature(feature)
+  }
+
+  claim if passes(tree, handle, test) and test is :has(name) | :compare(name, _, _) {
+    features.of_test(test) is some(feature)
+      and tree.content_of(handle) is some(content)
+      and content.attributes.get(name) is some(value)
+      and features.is_of_attribute(feature, name, value)
+  }
+
+  match test {
+    :has(name) | :compare(name, _, _) => if tree.content_of(handle) is some(content)
+        and content.attributes.get(name) is some(value)
+        and features.of_test(test) is some(feature)
+        and passes(tree, handle, test) {
+      prove features.is_of_attribute(feature, name, value)
+    }
+    else => {}
+  }
+}
+
+proof fn content_passes_in_both(batch: Batch, test: Test, handle: Handle) {
+  require batch.is_covered(),
+    batch.footprint.spares_test(test),
+    batch.before.has(handle),
+    batch.after.has(handle)
+  claim if features.of_test(test) is not none {
+    passes(batch.before, handle, test) == passes(batch.after, handle, test)
+  }
+
+  passing_has_feature(batch.before, test, handle)
+  passing_has_feature(batch.after, test, handle)
+  prove not differs(batch.before, batch.after, handle)
+    or batch.footprint.has_changes(batch.before, batch.after, handle)
+}
+
+// Nothing has changed below a calm element.
+proof fn child_is_calm(batch: Batch, is_after: Bool, handle: Handle) {
+  require batch.difference.covers(batch.before, batch.after)
+  claim if batch.tree(is_after).parent_of(handle) is some(parent) and batch.is_calm(parent) {
+    batch.is_calm(handle)
+      and not differs(batch.before, batch.after, handle)
+      and family(batch.before, handle) == family(batch.after, handle)
+  }
+
+  if batch.tree(is_after).parent_of(handle) is some(parent) and batch.is_calm(parent) {
+    prove batch.after.is_within(parent, parent)
+    prove batch.before.children_of(parent) == batch.after.children_of(parent)
+    prove batch.before.children_of(parent).has(handle)
+    prove batch.stays(handle) and batch.after.is_within(handle, handle)
+    prove every it: Handle {
+      if batch.after.is_within(it, handle) { batch.after.is_within(it, parent) }
+    } by {
+      tree.is_within_parent(batch.after, it, handle)
+    }
+  }
+}
+
+// The steps after `stop` only reach elements whose parents are calm.
+proof fn follows_in_calm(
+  batch: Batch,
+  is_after: Bool,
+  chain: [Step],
+  stop: Int,
+  at: Int,
+  handle: Handle,
+) {
+  require batch.is_covered(),
+    0 <= stop < at < chain.size,
+    batch.footprint.spares_step(chain[stop]),
+    batch.footprint.is_far_from(chain[stop]),
+    not chain[stop + 1].relation.is_sibling
+
+  spec side = batch.tree(is_after)
+  claim if follows(side, chain, at, handle) {
+    side.parent_of(handle) is some(parent) and batch.is_calm(parent)
+  }
+
+  decreases (at, distance(side, chain, at, handle))
+
+  if neighbor(side, handle, chain[at].relation.is_sibling) is some(other) {
+    follows_in_calm(batch, is_after, chain, stop, at, other)
+    child_is_calm(batch, is_after, other)
+    if at - 1 > stop {
+      follows_in_calm(batch, is_after, chain, stop, at - 1, other)
+    } else if fits(side, other, chain[stop]) {
+      leaves_features(batch, is_after, chain[stop], other)
+    }
+  }
+}
+
+proof fn matches_in_both(
+  batch: Batch,
+  chain: [Step],
+  stop: Int,
+  looks_inside: Bool,
+  at: Int,
+  handle: Handle,
+) {
+  require batch.is_covered(),
+    batch.footprint.misses(chain, stop, looks_inside),
+    batch.stays(handle),
+    0 <= at < chain.size
+  claim follows(batch.before, chain, at, handle) == follows(batch.after, chain, at, handle)
+  claim matches(batch.before, chain, at, handle) == matches(batch.after, chain, at, handle)
+  decreases (at, distance(batch.before, chain, at, handle))
+
+  if at <= stop or (batch.before.parent_of(handle) is some(parent) and batch.is_calm(parent)) {
+    if at <= stop {
+      spared_step_sees_same(batch, chain[at], handle)
+    } else {
+      calm_step_sees_same(batch, chain[at], handle)
+    }
+
+    if at > 0 and neighbor(batch.before, handle, chain[at].relation.is_sibling) is some(other) {
+      matches_in_both(batch, chain, stop, looks_inside, at - 1, other)
+      matches_in_both(batch, chain, stop, looks_inside, at, other)
+    }
+  } else {
+    follows_in_calm(batch, false, chain, stop, at, handle)
+    follows_in_calm(batch, true, chain, stop, at, handle)
+  }
+}
+
+// Whether a step gives an element the same verdict in both trees, and goes on to the same neighbor.
+spec fn Batch.looks_same(self, step: Step, handle: Handle) -> Bool {
+  other = neighbor(@before, handle, step.relation.is_sibling)
+  fits(@before, handle, step) == fits(@after, handle, step)
+    and other == neighbor(@after, handle, step.relation.is_sibling)
+    and if other is some(it) { @stays(it) } else { true }
+}
+
+proof fn spared_step_sees_same(batch: Batch, step: Step, handle: Handle) {
+  require batch.is_covered(), batch.footprint.spares_step(step), batch.stays(handle)
+  claim batch.looks_same(step, handle)
+
+  if batch.before.parent_of(handle) is some(parent) {
+    prove not differs(batch.before, batch.after, parent)
+      or batch.footprint.has_changes(batch.before, batch.after, parent)
+  }
+
+  prove batch.footprint.is_reordered or family(batch.before, handle) == family(batch.after, handle)
+  prove every test: Test {
+    if batch.footprint.spares_test(test) {
+      passes(batch.before, handle, test) == passes(batch.after, handle, test)
+    }
+  } by {
+    content_passes_in_both(batch, test, handle)
+  }
+
+  neighbor_stays(batch, step.relation.is_sibling, handle)
+}
+
+proof fn calm_step_sees_same(batch: Batch, step: Step, handle: Handle) {
+  require batch.difference.covers(batch.before, batch.after),
+    batch.before.parent_of(handle) is some(parent) and batch.is_calm(parent)
+  claim batch.looks_same(step, handle)
+
+  child_is_calm(batch, false, handle)
+  prove every test: Test {
+    passes(batch.before, handle, test) == passes(batch.after, handle, test)
+  }
+
+  neighbor_stays(batch, step.relation.is_sibling, handle)
+}
+
+proof fn neighbor_stays(batch: Batch, is_sibling: Bool, handle: Handle) {
+  require batch.stays(handle),
+    not is_sibling or family(batch.before, handle) == family(batch.after, handle)
+  claim neighbor(batch.before, handle, is_sibling) == neighbor(batch.after, handle, is_sibling)
+  claim if neighbor(batch.before, handle, is_sibling) is some(other) { batch.stays(other) }
+}
+
+spec fn Batch.staying(self, handles: [Handle]) -> [Handle] { handles.filter(it => @stays(it)) }
+
+proof fn children_keep_order(batch: Batch, parent: Handle) {
+  require batch.difference.covers(batch.before, batch.after), batch.stays(parent)
+
+  spec was = batch.before.children_of(parent)
+  spec now = batch.after.children_of(parent)
+  claim batch.staying(was) == batch.staying(now)
+
+  if was != now {
+    prove every it in was + now {
+      batch.stays(it)
+        == (batch.before.has(it) and batch.after.has(it) and not batch.difference.arrived.has(it))
+    }
+
+    prove batch.staying(was) == unmoved(was, batch.before, batch.after, batch.difference.arrived)
+    prove batch.staying(now) == unmoved(now, batch.before, batch.after, batch.difference.arrived)
+  }
+}
+
+spec fn Batch.picked(self, is_after: Bool, selector: Selector, handles: [Handle]) -> [Handle] {
+  handles.filter(it => selects(@tree(is_after), selector, it))
+}
+
+// Goes along an element's old and new children side by side, and skips those that don't stay.
+proof fn matches_keep_order(batch: Batch, selector: Selector, parent: Handle, i: Int, j: Int) {
+  spec was = batch.before.children_of(parent)
+  spec now = batch.after.children_of(parent)
+
+  require batch.difference.covers(batch.before, batch.after),
+    0 <= i <= was.size,
+    0 <= j <= now.size,
+    batch.staying(was[i..]) == batch.staying(now[j..]),
+    every it: Handle {
+      selects(batch.before, selector, it) == selects(batch.after, selector, it)
+        and (not selects(batch.after, selector, it) or batch.stays(it))
+    }
+
+  claim batch.picked(false, selector, order_from(batch.before, parent, i))
+    == batch.picked(true, selector, order_from(batch.after, parent, j))
+
+  decreases (batch.before.height(parent), was.size - i + now.size - j)
+
+  if i < was.size { takes_first(batch, was, i) }
+  if j < now.size { takes_first(batch, now, j) }
+  if i < was.size and not batch.stays(was[i]) {
+    none_stays_within(batch, false, was[i])
+    prove batch.picked(false, selector, page_order(batch.before, was[i])).is_empty()
+    picks_first(batch, false, selector, parent, i)
+    matches_keep_order(batch, selector, parent, i + 1, j)
+  } else if j < now.size and not batch.stays(now[j]) {
+    none_stays_within(batch, true, now[j])
+    prove batch.picked(true, selector, page_order(batch.after, now[j])).is_empty()
+    picks_first(batch, true, selector, parent, j)
+    matches_keep_order(batch, selector, parent, i, j + 1)
+  } else if i < was.size {
+    prove j < now.size
+      and batch.staying(was[i..])[0] == was[i]
+      and batch.staying(now[j..])[0] == now[j]
+    prove batch.staying(was[i + 1..]) == batch.staying(was[i..])[1..]
+    children_keep_order(batch, was[i])
+    matches_keep_order(batch, selector, was[i], 0, 0)
+    matches_keep_order(batch, selector, parent, i + 1, j + 1)
+    prove batch.picked(false, selector, page_order(batch.before, was[i]))
+      == batch.picked(true, selector, page_order(batch.after, now[j]))
+    picks_first(batch, false, selector, parent, i)
+    picks_first(batch, true, selector, parent, j)
+  } else {
+    prove j == now.size
+  }
+}
+
+proof fn takes_first(batch: Batch, handles: [Handle], slot: Int) {
+  require 0 <= slot < handles.size
+
+  spec rest = batch.staying(handles[slot + 1..])
+  claim batch.staying(handles[slot..])
+    == if batch.stays(handles[slot]) { [handles[slot]] + rest } else { rest }
+}
+
+proof fn picks_first(batch: Batch, is_after: Bool, selector: Selector, parent: Handle, slot: Int) {
+  spec side = batch.tree(is_after)
+
+  require 0 <= slot < side.children_of(parent).size
+
+  claim batch.picked(is_after, selector, order_from(side, parent, slot))
+    == batch.picked(is_after, selector, page_order(side, side.children_of(parent)[slot]))
+      + batch.picked(is_after, selector, order_from(side, parent, slot + 1))
+}
+
+proof fn none_stays_within(batch: Batch, is_after: Bool, top: Handle) {
+  require batch.tree(is_after).has(top), not batch.stays(top)
+  claim every it in page_order(batch.tree(is_after), top) { not batch.stays(it) } by {
+    order.counts_those_within(batch.tree(is_after), top, it)
+    ancestor_stays(batch, is_after, it, top)
+  }
+}
+
+proof fn ancestor_stays(batch: Batch, is_after: Bool, handle: Handle, top: Handle) {
+  claim if batch.stays(handle) and batch.tree(is_after).is_within(handle, top) { batch.stays(top) }
+  decreases batch.before.rank(handle)
+
+  if batch.before.parent_of(handle) is some(parent) { ancestor_stays(batch, is_after, parent, top) }
+}
