@@ -36,7 +36,7 @@ pub data Calm { matches: Matches, since: Millis }
 pub type Outcome = appeared | vanished | settled | timed_out | canceled
 
 // How a call ended, and at which revision and time of the page.
-pub data Verdict { outcome: Outcome, handles: Matches, revision: Int, time: Int }
+pub data Verdict { outcome: Outcome, handles: Matches = Frozen.of([]), revision: Int, time: Int }
 
 pub data Ending { call: CallId, client: ClientId, verdict: Verdict }
 
@@ -79,12 +79,39 @@ pub type Calls {
 
 pub fn Calls.new() -> Calls { Calls {} }
 
-pub fn Calls.visit_tables(edit self, edit visitor: Visitor) { @waiting.visit(edit visitor) }
+// Whether no call has been opened since `earlier`, and no ending has been changed or taken.
+pub spec fn Calls.follows(self, earlier: Calls) -> Bool {
+  @last_id == earlier.last_id
+    and earlier.ended.is_prefix_of(@ended)
+    and every id: CallId { earlier.waiting.has(id) or not @waiting.has(id) }
+}
+
+pub spec fn Calls.only_changes(self, earlier: Calls, id: CallId) -> Bool {
+  @follows(earlier) and every other: CallId {
+    other == id or identical(@waiting.get(other), earlier.waiting.get(other))
+  }
+}
+
+pub fn Calls.visit_tables(edit self, edit visitor: Visitor) {
+  claim identical(@ended, old @ended)
+  claim every id: CallId { identical(@waiting.get(id), (old @waiting).get(id)) }
+
+  @waiting.visit(edit visitor)
+}
 
 pub fn Calls.open(edit self, take call: Call) -> CallId {
   proved require call.interest.is_of(call.selector.value)
   claim fails == ((old @waiting).size() >= max_waiting)
   claim if succeeds { result == old @last_id + 1 and @waiting.has(result) }
+  claim if succeeds {
+    identical(@waiting.get(result), some(call)) and not (old @waiting).has(result)
+  }
+
+  claim if fails { identical(self, old self) }
+  claim identical(@ended, old @ended)
+  claim every id: CallId {
+    id == old @last_id + 1 or identical(@waiting.get(id), (old @waiting).get(id))
+  }
 
   if @waiting.size() >= max_waiting {
     fail Refusal(:over_limit, "a page can have at most {max_waiting} waiting calls")
@@ -103,6 +130,8 @@ pub fn Calls.end(edit self, id: CallId, take verdict: Verdict) {
   claim @ended.last() is some(ending)
     and ending.call == id
     and ending.client == (old @waiting).at(id).client
+    and identical(ending.verdict, verdict)
+  claim @only_changes(old self, id) and not @waiting.has(id)
 
   @ended.push(Ending { call: id, client: @waiting.at(id).client, verdict })
   @waiting.remove(id)
@@ -110,6 +139,9 @@ pub fn Calls.end(edit self, id: CallId, take verdict: Verdict) {
 }
 
 pub fn Calls.set_calm(edit self, id: CallId, take calm: Calm?) {
+  claim @only_changes(old self, id)
+  claim identical(@waiting.get(id), some(Call { ..(old @waiting).at(id), calm }))
+
   @waiting.at_to_edit(id).calm = calm
 }
 
@@ -121,17 +153,33 @@ pub fn Calls.take_endings(edit self) -> List<Ending> {
   replace(edit @ended, [])
 }
 
-// Returns the waiting calls that pass a test, oldest first.
-pub fn Calls.those(self, passes: fn(Call) -> Bool) -> List<CallId> {
-  @waiting.keys_where((_, call) => passes(call)).sorted()
-}
-
 pub fn Calls.is_idle(self) -> Bool {
   claim if result {
     every id: CallId { not @waiting.has(id) }
   }
 
   @waiting.is_empty()
+}
+
+// These three each return some of the waiting calls, oldest first.
+pub fn Calls.of_client(self, client: ClientId) -> List<CallId> {
+  claim every id: CallId {
+    if @waiting.get(id) is some(call) and call.client == client { result.has(id) }
+  }
+
+  claim every id in result { @waiting.get(id) is some(call) and call.client == client }
+
+  @waiting.keys_where((_, call) => call.client == client).sorted()
+}
+
+pub fn Calls.due_by(self, limit: Millis) -> List<CallId> {
+  claim every id: CallId {
+    if @waiting.get(id) is some(call) and call.due() is some(time) and time <= limit {
+      result.has(id)
+    }
+  }
+
+  @waiting.keys_where((_, call) => call.due() is some(time) and time <= limit).sorted()
 }
 
 pub fn Calls.affected_by(self, footprint: Footprint) -> List<CallId> {

@@ -4,7 +4,7 @@ import ./matching { compares }
 import ./meaning { slot_in }
 import ./order { page_order }
 import ./selector { Selector, Series, Step, Test }
-import ./tree { Tree, root }
+import ./tree { Tree, is_same, root }
 
 pub spec fn found(tree: Tree, selector: Selector) -> [Handle] {
   page_order(tree, root).filter(handle => selects(tree, selector, handle))
@@ -91,4 +91,45 @@ pub spec fn is_among(number: Int, series: Series) -> Bool {
   opaque
 
   any n: Int { n >= 0 and number == series.stride * n + series.start }
+}
+
+pub proof fn finds_same(a: Tree, b: Tree, selector: Selector) {
+  require is_same(a, b)
+  claim found(a, selector) == found(b, selector)
+
+  order.same_order(a, b, root, 0)
+  picks_same(a, b, selector, page_order(a, root))
+}
+
+proof fn picks_same(a: Tree, b: Tree, selector: Selector, handles: [Handle]) {
+  require is_same(a, b)
+  claim handles.filter(it => selects(a, selector, it))
+    == handles.filter(it => selects(b, selector, it))
+  decreases handles.size
+
+  if handles.last() is some(last) {
+    picks_same(a, b, selector, handles[..handles.size - 1])
+    prove every chain in selector.chains {
+      matches(a, chain, chain.size - 1, last) == matches(b, chain, chain.size - 1, last)
+    } by {
+      matches_same(a, b, chain, chain.size - 1, last)
+    }
+
+    prove selects(a, selector, last) == selects(b, selector, last)
+  }
+}
+
+proof fn matches_same(a: Tree, b: Tree, chain: [Step], at: Int, handle: Handle) {
+  require is_same(a, b)
+  claim follows(a, chain, at, handle) == follows(b, chain, at, handle)
+  claim matches(a, chain, at, handle) == matches(b, chain, at, handle)
+  decreases (max(at, 0), distance(a, chain, at, handle))
+
+  prove family(a, handle) == family(b, handle)
+  prove every test: Test { passes(a, handle, test) == passes(b, handle, test) }
+
+  if 0 < at < chain.size and neighbor(a, handle, chain[at].relation.is_sibling) is some(other) {
+    matches_same(a, b, chain, at - 1, other)
+    matches_same(a, b, chain, at, other)
+  }
 }

@@ -9,9 +9,11 @@ import ./footprint { Footprint, Interest }
 import ./fresh { found }
 import ./meaning { leads_to, stops_at }
 import ./refusal { Refusal }
+import ./review { Sight, end_all_due, review }
 import ./search
 import ./selector { Selector }
 import ./snapshot { Snapshot, shows }
+import ./timing { Look, is_pending }
 import ./tree { Tree, revives_nothing }
 import ./unaffected { Batch, changes_no_match }
 import ./versions { VersionName, Versions }
@@ -21,12 +23,16 @@ pub type Page {
   pub readonly revision: Int = 0,  // how many batches have been applied
   pub readonly now: Millis = 0,    // moves only when a test advances it
   pub versions: Versions = Versions(),
-  calls: Calls = Calls(),
+  pub readonly calls: Calls = Calls(),
   // The tree's snapshot, if one has been needed since the last batch.
   latest: Frozen<Snapshot>? = none,
 }
   // The snapshot that's kept is never stale.
   claim if @latest is some(kept) { shows(kept.nodes, @tree) }
+  // No call is left waiting once it has what it asked for, or its time is up.
+  claim every id: CallId {
+    if @calls.waiting.get(id) is some(call) { is_pending(call, @tree, @now) }
+  }
   claim every method { revives_nothing(old @tree, @tree) }
 
 pub fn Page.new() -> Page { Page { tree: Tree() } }
@@ -35,6 +41,10 @@ pub fn Page.visit_tables(edit self, edit visitor: Visitor) {
   spec before = @tree
   @tree.visit_tables(edit visitor)
   proof if @latest is some(kept) { snapshot.shows_same(kept.nodes, before, @tree) }
+  prove every selector: Selector { found(before, selector) == found(@tree, selector) } by {
+    fresh.finds_same(before, @tree, selector)
+  }
+
   @versions.visit_tables(edit visitor)
   @calls.visit_tables(edit visitor)
 }
@@ -57,15 +67,40 @@ pub fn Page.apply(edit self, batch: [Change]) -> List<Handle> {
     result == range_list(old @tree.last_handle + 1, @tree.last_handle + 1)
   }
 
+  // The calls see only the tree from after the whole batch.
+  claim if succeeds {
+    Look {
+      earlier: old @tree,
+      tree: @tree,
+      revision: @revision,
+      now: @now,
+      until: @now,
+    }.decides_all(old @calls, @calls)
+  }
+
   after = @tree.after(batch)
   created = after.handles_since(@tree)
   (affected, disturbed) = @effects(after, batch)
+  spec look = Look { earlier: @tree, tree: after, revision: @revision + 1, now: @now, until: @now }
+  prove every id: CallId {
+    if @calls.waiting.get(id) is some(call) and not affected.has(id) { look.keeps(call, call) }
+  }
+
   @tree = after
   @revision += 1
   @latest = none
 
   // Only now do the calls look at the page, so they see the batch whole.
-  @review(affected, disturbed)
+  if not affected.is_empty() {
+    page = snapshot_of(@tree, edit @latest)
+    review(
+      edit @calls,
+      affected,
+      Sight { page, disturbed, revision: @revision, now: @now },
+      proof_only(look),
+    )
+  }
+
   created
 }
 
@@ -80,6 +115,9 @@ fn Page.effects(self, after: Tree, batch: [Change]) -> (List<CallId>, Set<Handle
       is_unaffected(call, @tree, after)
     }
   }
+
+  claim result.0.is_empty()
+    or every it: Handle { result.1.has(it) == is_disturbed(@tree, after, it) }
 
   if @calls.is_idle() { return ([], Set()) }
 
@@ -112,20 +150,27 @@ spec fn is_unaffected(call: Call, before: Tree, after: Tree) -> Bool {
 
 // Moves the clock, and ends the calls that fall due on the way, in order of time.
 pub fn Page.advance(edit self, by: Millis) {
-  target = Millis.of(@now + by) else fail Refusal(:over_limit, "the clock can't pass {max_time} ms")
-  due = @calls.those(call => call.due() is some(time) and time <= target)
-  for id in due.sorted_by(id => @calls.waiting.at(id).due() else panic("it's due")) {
-    @end_if_due(id, target)
+  claim if fails { identical(self, old self) and @now + by > max_time }
+  claim if succeeds {
+    @now == old @now + by and @look(old @now).decides_all(old @calls, @calls)
   }
 
+  target = Millis.of(@now + by) else fail Refusal(:over_limit, "the clock can't pass {max_time} ms")
+  spec look = Look { ..@look(@now), until: target }
+  end_all_due(edit @calls, target, @revision, proof_only(look))
   @now = target
+}
+
+// What the calls see while the tree stays as it is, from a time until now.
+spec fn Page.look(self, since: Int) -> Look {
+  Look { earlier: none, tree: @tree, revision: @revision, now: since, until: @now }
 }
 
 pub fn Page.query(edit self, selector: Selector) -> List<Handle> {
   claim result == found(@tree, selector)
   claim identical(self, Page { ..old self, latest: @latest })
 
-  search.find(@snapshot().value, selector)
+  search.find(snapshot_of(@tree, edit @latest).value, selector)
 }
 
 pub fn Page.save(edit self, name: VersionName) {
@@ -134,7 +179,7 @@ pub fn Page.save(edit self, name: VersionName) {
     @versions.get(name) returns saved and shows(saved.nodes, @tree)
   }
 
-  page = @snapshot()
+  page = snapshot_of(@tree, edit @latest)
   @versions.save(name, page)
 }
 
@@ -146,10 +191,35 @@ pub fn Page.wait(
   goal: Goal,
   timeout: Millis?,
 ) -> CallId {
+  // The new call gets its first look, and the others are left alone.
+  claim if succeeds {
+    any call: Call {
+      call.client == client
+        and call.selector.value == selector
+        and call.goal == goal
+        and call.deadline == (if timeout is some(span) { @now + span } else { none })
+        and call.calm is none
+        and @look(@now).decides(result, call, @calls)
+    }
+  }
+
+  claim every id: CallId {
+    if (old @calls).waiting.has(id) {
+      identical(@calls.waiting.get(id), (old @calls).waiting.get(id))
+    }
+  }
+
+  spec look = @look(@now)
   deadline = timeout.map(span => @now + span)
   interest = Frozen.of(Interest.of(selector))
   id = @calls.open(Call { client, selector: Frozen.of(selector), interest, goal, deadline })
-  @review([id], Set())
+  page = snapshot_of(@tree, edit @latest)
+  review(
+    edit @calls,
+    [id],
+    Sight { page, disturbed: Set(), revision: @revision, now: @now },
+    proof_only(look),
+  )
   id
 }
 
@@ -157,14 +227,14 @@ pub fn Page.wait(
 pub fn Page.cancel(edit self, client: ClientId, id: CallId) {
   owner = @calls.waiting.get(id)?.client
   if owner == client {
-    @end(id, :canceled, @now)
+    @end_as_canceled(id)
   } else if owner is not none or not 1 <= id <= @calls.last_id {
     fail Refusal(:no_such_call, "this connection has no call {id}")
   }
 }
 
 pub fn Page.cancel_all(edit self, client: ClientId) {
-  for id in @calls.those(call => call.client == client) { @end(id, :canceled, @now) }
+  for id in @calls.of_client(client) { @end_as_canceled(id) }
 }
 
 // The calls whose endings haven't been taken yet.
@@ -172,54 +242,16 @@ pub fn Page.ended_calls(self) -> List<CallId> { @calls.ended.map(ending => endin
 
 pub fn Page.take_endings(edit self) -> List<Ending> { @calls.take_endings() }
 
-// Searches the page for each of these calls, and ends those that have what they waited for.
-// `disturbed` has the elements in or below which something has just changed.
-fn Page.review(edit self, ids: [CallId], disturbed: Set<Handle>) {
-  var searched = Map<Selector, Matches>()
-  for id in ids {
-    Call { selector, goal, calm, .. } = copy @calls.waiting.at(id)
-    matches =
-      copy searched.get_or_insert_by(selector.value, () => Frozen.of(@query(selector.value)))
-    is_there = not matches.value.is_empty()
-    match goal {
-      :appear => if is_there { @end(id, :appeared, @now, matches) }
-      :vanish => if not is_there { @end(id, :vanished, @now) }
-      :settle(_) => if calm?.matches != matches or matches.value.any(it => disturbed.has(it)) {
-        @calls.set_calm(id, if is_there { Calm { matches, since: @now } } else { none })
-      }
-    }
-
-    @end_if_due(id, @now)
-  }
+fn Page.end_as_canceled(edit self, id: CallId) {
+  @calls.end(id, Verdict { outcome: :canceled, revision: @revision, time: @now })
 }
 
-// A call that settles just as its time runs out has settled.
-fn Page.end_if_due(edit self, id: CallId, limit: Millis) {
-  call = copy @calls.waiting.get(id) else return
-  time = call.due() else return
-  if time > limit { return }
+// Makes the tree's snapshot, unless `latest` has it.
+fn snapshot_of(tree: Tree, edit latest: Frozen<Snapshot>?) -> Frozen<Snapshot> {
+  proved require if latest is some(kept) { shows(kept.nodes, tree) }
+  claim shows(result.nodes, tree) and identical(latest, some(result))
 
-  if call.calm is some(calm) and call.settles_at() == time {
-    @end(id, :settled, time, calm.matches)
-  } else {
-    @end(id, :timed_out, time)
-  }
-}
-
-fn Page.end(
-  edit self,
-  id: CallId,
-  outcome: Outcome,
-  time: Int,
-  take handles: Matches = Frozen.of([]),
-) {
-  @calls.end(id, Verdict { outcome, handles, revision: @revision, time })
-}
-
-fn Page.snapshot(edit self) -> Frozen<Snapshot> {
-  claim shows(result.nodes, @tree) and identical(self, Page { ..old self, latest: @latest })
-
-  latest = @latest else Frozen.of(Snapshot.of(@tree))
-  @latest = latest
-  latest
+  page = latest else Frozen.of(Snapshot.of(tree))
+  latest = page
+  page
 }
