@@ -3,6 +3,7 @@ import cores
 import tasks
 import ./calls { ClientId, Goal }
 import ./changes { Handle }
+import ./fresh
 import ./page { Page }
 import ./parser
 import ./propose { Target }
@@ -18,6 +19,23 @@ const max_proposal_time = 30s
 pub type Answer = ready(Message) | to_propose(List<Target>)
 
 pub fn run(edit page: Page, client: ClientId, request: Request) -> Answer {
+  // A refused request changes nothing that a client could see.
+  claim if fails {
+    identical(page.tree, old page.tree)
+      and identical(page.calls, old page.calls)
+      and identical(page.versions, old page.versions)
+      and page.revision == old page.revision
+      and page.now == old page.now
+  }
+
+  // A query's reply is what a fresh search finds.
+  claim if succeeds
+      and request is :query(query)
+      and query.version is none
+      and parser.parse(query.selector) returns selector {
+    result is :ready(:matches(reply)) and reply.handles == fresh.found(page.tree, selector)
+  }
+
   reply: Message = match request {
     // Handles belong to a page, so on another page they would mean other elements.
     :open | :join(_) => fail Refusal(:bad_request, "this connection already has a page")

@@ -14,7 +14,7 @@ import ./search
 import ./selector { Selector }
 import ./snapshot { Snapshot, shows }
 import ./timing { Look, is_pending }
-import ./tree { Tree, revives_nothing }
+import ./tree { Tree, is_same, revives_nothing }
 import ./unaffected { Batch, changes_no_match }
 import ./versions { VersionName, Versions }
 
@@ -34,10 +34,15 @@ pub type Page {
     if @calls.waiting.get(id) is some(call) { is_pending(call, @tree, @now) }
   }
   claim every method { revives_nothing(old @tree, @tree) }
+  // Only a batch changes the tree, and only `advance` moves the clock.
+  claim every method except [apply] { is_same(old @tree, @tree) and @revision == old @revision }
+  claim every method except [advance] { @now == old @now }
 
 pub fn Page.new() -> Page { Page { tree: Tree() } }
 
 pub fn Page.visit_tables(edit self, edit visitor: Visitor) {
+  claim identical(@calls.ended, old @calls.ended)
+
   spec before = @tree
   @tree.visit_tables(edit visitor)
   proof if @latest is some(kept) { snapshot.shows_same(kept.nodes, before, @tree) }
@@ -225,6 +230,13 @@ pub fn Page.wait(
 
 // It's no error if the call has ended, since its ending may still be on its way to the client.
 pub fn Page.cancel(edit self, client: ClientId, id: CallId) {
+  claim @calls.only_changes(old @calls, id)
+  claim if (old @calls).waiting.get(id)?.client == client {
+    succeeds and @has_canceled(client, id)
+  } else {
+    identical(self, old self)
+  }
+
   owner = @calls.waiting.get(id)?.client
   if owner == client {
     @end_as_canceled(id)
@@ -234,13 +246,50 @@ pub fn Page.cancel(edit self, client: ClientId, id: CallId) {
 }
 
 pub fn Page.cancel_all(edit self, client: ClientId) {
-  for id in @calls.of_client(client) { @end_as_canceled(id) }
+  claim @calls.follows(old @calls)
+  claim every id: CallId {
+    if (old @calls).waiting.get(id)?.client == client {
+      @has_canceled(client, id)
+    } else {
+      identical(@calls.waiting.get(id), (old @calls).waiting.get(id))
+    }
+  }
+
+  spec start = @calls
+  ids = @calls.of_client(client)
+  for done, id in ids {
+    invariant @calls.follows(start) and every it: CallId {
+      if ids[..done].has(it) {
+        @has_canceled(client, it)
+      } else {
+        identical(@calls.waiting.get(it), start.waiting.get(it))
+      }
+    }
+
+    @end_as_canceled(id)
+  }
+}
+
+spec fn Page.has_canceled(self, client: ClientId, id: CallId) -> Bool {
+  not @calls.waiting.has(id) and any ending in @calls.ended {
+    Verdict { outcome, handles, revision, time } = ending.verdict
+    ending.call == id
+      and ending.client == client
+      and outcome is :canceled
+      and handles.value.is_empty()
+      and revision == @revision
+      and time == @now
+  }
 }
 
 // The calls whose endings haven't been taken yet.
 pub fn Page.ended_calls(self) -> List<CallId> { @calls.ended.map(ending => ending.call) }
 
-pub fn Page.take_endings(edit self) -> List<Ending> { @calls.take_endings() }
+pub fn Page.take_endings(edit self) -> List<Ending> {
+  claim identical(result, old @calls.ended) and @calls.ended.is_empty()
+
+  @calls.take_endings()
+}
 
 fn Page.end_as_canceled(edit self, id: CallId) {
   @calls.end(id, Verdict { outcome: :canceled, revision: @revision, time: @now })
