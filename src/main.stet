@@ -7,8 +7,15 @@ import cli
 import net
 import tasks
 import server/listener
+import ./calls
+import ./outbox
 import ./state { Shared }
 import ./talk
+
+// An ending has only one way from its page to its client's outbox, and from there to a connection.
+claim never uses calls.Calls.take_endings except [state.post_endings]
+claim never uses outbox.Outbox.add except [state.post_endings]
+claim never uses outbox.Outbox.take_all except [state.State.take_endings]
 
 data Options is cli.Cli {
   listen: net.Address,  // where clients connect
