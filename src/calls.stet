@@ -147,6 +147,7 @@ pub fn Calls.set_calm(edit self, id: CallId, take calm: Calm?) {
 
 pub fn Calls.take_endings(edit self) -> List<Ending> {
   claim identical(result, old @ended) and @ended.is_empty()
+  claim identical(@waiting, old @waiting)
   claim @taken == old @taken + result.map(ending => ending.call)
 
   @taken = proof_only(@taken + @ended.map(ending => ending.call))

@@ -119,6 +119,15 @@ test "those who share a page see its changes, and others don't" with scenarios {
   })
 }
 
+test "an element's children are described in page order, and not in order of age" with scenarios {
+  with_server(() => {
+    _ = open("a")
+    _ = apply("a", [add_button, add_button, `{"op":"move","handle":3,"parent":1,"before":2}`])
+    expect send("a", `{"op":"describe","handle":1}`)
+      == `{"type":"element","handle":1,"tag":"html","attributes":{},"text":"","children":[3,2]}`
+  })
+}
+
 test "a batch with a bad change leaves no trace" with scenarios {
   with_server(() => {
     _ = open("a")
@@ -272,6 +281,33 @@ test "a client hears that its calls are canceled before the server hangs up" wit
 
     send_sigterm()
     expect receive("b").lines() == [canceled, `{"type":"closing","reason":"shutdown"}`]
+  })
+}
+
+test "each of a connection's calls is canceled when it ends, oldest first" with scenarios {
+  with_server(() => {
+    _ = join("b", open("a"))
+    for name in ["a", "b", "a", "a"] { _ = wait_until(name, "#go", "appears") }
+    expect endings(send("a", "oops")) == ["1 canceled []", "3 canceled []", "4 canceled []"]
+    expect endings(apply("b", [add_button])) == ["2 appeared [2]"]
+  })
+}
+
+// The first batch's endings are more than a socket holds, so the rest come while the server is
+// stuck.
+test "a client that's slow to read still hears each ending once, in order" with scenarios {
+  set_time_limit(120s)
+  with_server(() => {
+    _ = join("slow", open("test"))
+    for _ in 0..100 { _ = wait_until("slow", "#go", "appears") }
+    for tag in ["p", "q"] { _ = wait_until("slow", tag, "appears") }
+    _ = apply("test", List.filled(500, add_button[..]))
+    for tag in ["q", "p"] { _ = apply("test", [add_button.replace("button", tag)]) }
+
+    buttons = json.encode(List.filled_by(500, i => i + 2))
+    expect endings(receive("slow"))
+      == List.filled_by(100, i => "{i + 1} appeared {buttons}")
+        + ["102 appeared [502]", "101 appeared [503]"]
   })
 }
 

@@ -287,6 +287,7 @@ pub fn Page.ended_calls(self) -> List<CallId> { @calls.ended.map(ending => endin
 
 pub fn Page.take_endings(edit self) -> List<Ending> {
   claim identical(result, old @calls.ended) and @calls.ended.is_empty()
+  claim identical(@calls.waiting, old @calls.waiting)
 
   @calls.take_endings()
 }

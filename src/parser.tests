@@ -13,6 +13,7 @@ expect reworded(":nth-child( ODD ):nth-last-child(even)") == ":nth-child(2n+1):n
 expect reworded(":nth-child(-n + 3):nth-child(n-2):nth-child(+4)")
   == ":nth-child(-1n+3):nth-child(1n-2):nth-child(4)"
 
+expect reworded(":nth-child(3n):nth-last-child(n)") == ":nth-child(3n+0):nth-last-child(1n+0)"
 expect reworded(`.md\:flex#\31 0.\e9t\0000e9a`) == `.md\:flex#\31 0.étéa`
 expect reworded(`[a='"\'\\\a b']`) == `[a="\"'\\\a b"]`
 

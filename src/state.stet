@@ -2,7 +2,7 @@
 // state stays as it was and the other connections carry on.
 import shared_state { SharedState, Table, Tx, Visitor }
 import tasks
-import ./calls { ClientId, Ending }
+import ./calls { CallId, ClientId, Ending }
 import ./commands { Answer }
 import ./outbox { Outbox }
 import ./page { Page }
@@ -38,7 +38,7 @@ fn Room.visit_tables(edit self, edit visitor: Visitor) {
 
 fn post_endings(edit page: Page, edit outboxes: Outboxes, edit tx: Tx) {
   spec endings = old page.calls.ended
-  claim page.calls.ended.is_empty()
+  claim page.calls.ended.is_empty() and identical(page.calls.waiting, old page.calls.waiting)
 
   // Each outbox gains its own client's endings, in order, and no others.
   claim has_posted(old outboxes, outboxes, endings)
@@ -90,6 +90,8 @@ pub fn State.join(edit self, token: Str) -> Seat {
 
 // The client's calls go with it, and the page goes when its last client does.
 pub fn State.leave(edit self, edit tx: Tx, seat: Seat) {
+  claim not @has_calls(seat)
+
   @cancel_all(edit tx, seat)
   edit room = @rooms.at_to_edit(seat.page)
   room.outboxes.remove(seat.client)
@@ -104,9 +106,16 @@ pub fn State.run(edit self, edit tx: Tx, seat: Seat, request: Request) -> Answer
 }
 
 pub fn State.cancel_all(edit self, edit tx: Tx, seat: Seat) {
+  claim not @has_calls(seat)
+
   edit room = @rooms.at_to_edit(seat.page)
   room.page.cancel_all(seat.client)
   post_endings(edit room.page, edit room.outboxes, edit tx)
+}
+
+spec fn State.has_calls(self, seat: Seat) -> Bool {
+  @rooms.get(seat.page) is some(room)
+    and any id: CallId { room.page.calls.waiting.get(id)?.client == seat.client }
 }
 
 // The endings that are waiting to be sent to a seat's client.
