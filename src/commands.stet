@@ -29,11 +29,12 @@ pub fn run(edit page: Page, client: ClientId, request: Request) -> Answer {
   }
 
   // A query's reply is what a fresh search finds.
-  claim if succeeds
-      and request is :query(query)
+  claim if request is :query(query)
       and query.version is none
       and parser.parse(query.selector) returns selector {
-    result is :ready(:matches(reply)) and reply.handles == fresh.found(page.tree, selector)
+    succeeds
+      and result is :ready(:matches(reply))
+      and reply.handles == fresh.found(page.tree, selector)
   }
 
   reply: Message = match request {

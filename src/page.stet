@@ -37,6 +37,12 @@ pub type Page {
   // Only a batch changes the tree, and only `advance` moves the clock.
   claim every method except [apply] { is_same(old @tree, @tree) and @revision == old @revision }
   claim every method except [advance] { @now == old @now }
+  // Nothing else opens, changes or ends a call.
+  claim every method except [apply, advance, wait, cancel, cancel_all, end_as_canceled] {
+    every id: CallId {
+      identical(@calls.waiting.get(id), (old @calls).waiting.get(id))
+    }
+  }
 
 pub fn Page.new() -> Page { Page { tree: Tree() } }
 
@@ -196,6 +202,8 @@ pub fn Page.wait(
   goal: Goal,
   timeout: Millis?,
 ) -> CallId {
+  claim fails == ((old @calls).waiting.size() >= 10_000)
+
   // The new call gets its first look, and the others are left alone.
   claim if succeeds {
     any call: Call {
