@@ -97,10 +97,8 @@ proof fn change_keeps_order(
         kept,
       )
     }
-    :remove(it) => drops_none(children, it.handle, kept)
     :move(it) => {
       others = without_child(children, it.handle)
-      drops_none(children, it.handle, kept)
       adds_none(others, slot_in(children, it.handle), it.handle, kept)
       adds_none(others, slot_in(others, it.before), it.handle, kept)
     }
@@ -211,8 +209,6 @@ proof fn all_gone_are_found(
 
   if before.parent_of(handle) is some(parent) {
     all_gone_are_found(before, after, changed, removed, parent)
-    prove before.children_of(parent).has(handle)
-    prove if not after.has(handle) { not after.children_of(parent).has(handle) }
   }
 }
 

@@ -114,8 +114,6 @@ proof fn picks_same(a: Tree, b: Tree, selector: Selector, handles: [Handle]) {
     } by {
       matches_same(a, b, chain, chain.size - 1, last)
     }
-
-    prove selects(a, selector, last) == selects(b, selector, last)
   }
 }
 

@@ -51,7 +51,6 @@ pub fn Page.visit_tables(edit self, edit visitor: Visitor) {
 
   spec before = @tree
   @tree.visit_tables(edit visitor)
-  proof if @latest is some(kept) { snapshot.shows_same(kept.nodes, before, @tree) }
   prove every selector: Selector { found(before, selector) == found(@tree, selector) } by {
     fresh.finds_same(before, @tree, selector)
   }
@@ -93,6 +92,8 @@ pub fn Page.apply(edit self, batch: [Change]) -> List<Handle> {
   created = after.handles_since(@tree)
   (affected, disturbed) = @effects(after, batch)
   spec look = Look { earlier: @tree, tree: after, revision: @revision + 1, now: @now, until: @now }
+
+  // The calls that are passed over are right to go on waiting, just as they are.
   prove every id: CallId {
     if @calls.waiting.get(id) is some(call) and not affected.has(id) { look.keeps(call, call) }
   }

@@ -180,6 +180,5 @@ proof fn decides_one_more(
 
   if start.waiting.get(id) is some(call) and before.waiting.get(id) is some(kept) and ids.has(id) {
     prove look.met_at(kept) == look.met_at(call)
-    prove look.decides(id, call, after)
   }
 }

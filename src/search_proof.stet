@@ -36,11 +36,7 @@ proof fn picks_in_order(nodes: [Node], tree: Tree, selector: Selector, positions
   if nodes.size > 0 {
     last = nodes.size - 1
     rest = if positions.has(last) { positions[..positions.size - 1] } else { positions }
-    prove if positions.has(last) { positions[positions.size - 1] == last }
     picks_in_order(nodes[..last], tree, selector, rest)
-    prove nodes.map(node => node.handle)
-      == nodes[..last].map(node => node.handle) + [nodes[last].handle]
-    prove rest.map(it => nodes[it].handle) == rest.map(it => nodes[..last][it].handle)
   }
 }
 
@@ -80,7 +76,6 @@ proof fn fits_alike(nodes: [Node], tree: Tree, step: Step, position: Int) {
   require is_placed(nodes, position, tree)
   claim fits(nodes[position], step) == fresh.fits(tree, nodes[position].handle, step)
 
-  stands_alike(nodes, tree, position)
   prove every test: Test {
     passes(nodes[position], test) == fresh.passes(tree, nodes[position].handle, test)
   }

@@ -3,7 +3,7 @@ import ./changes { Handle }
 import ./content { Content }
 import ./features { Feature }
 import ./order { order_from, page_order }
-import ./tree { Tree, is_same, root }
+import ./tree { Tree, root }
 
 // `parent` and `previous` (the sibling just before) are positions in the snapshot. `number` is the
 // element's place among its parent's children, counted from 1, and `number_from_end` is likewise.
@@ -72,13 +72,6 @@ pub spec fn is_placed(nodes: [Node], position: Int, tree: Tree) -> Bool {
     } else {
       node.number == 1
     }
-}
-
-pub proof fn shows_same(nodes: [Node], a: Tree, b: Tree) {
-  require is_same(a, b), shows(nodes, a)
-  claim shows(nodes, b)
-
-  order.same_order(a, b, root, 0)
 }
 
 // An element whose children aren't all in the snapshot yet.

@@ -47,7 +47,6 @@ fn post_endings(edit page: Page, edit outboxes: Outboxes, edit tx: Tx) {
   claim every ending in endings { wake(_, ending.client) called }
 
   for done, ending in page.take_endings() {
-    invariant has_posted(old outboxes, outboxes, endings[..done])
     invariant every it in endings[..done] { wake(_, it.client) called }
 
     outboxes.at_to_edit(ending.client).add(ending)

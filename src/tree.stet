@@ -140,7 +140,6 @@ pub fn Tree.after(self, batch: [Change]) -> Tree {
   for index, change in batch {
     invariant revives_nothing(self, tree) and history.follows(self, batch[..index], tree)
 
-    prove leads_to(self, batch[..index], tree)
     tree.apply(change) catch refusal { fail Refusal { ..refusal, change: index } }
     spec history = History { trees: history.trees + [tree] }
   }

@@ -304,8 +304,6 @@ proof fn spared_step_sees_same(batch: Batch, step: Step, handle: Handle) {
   } by {
     content_passes_in_both(batch, test, handle)
   }
-
-  neighbor_stays(batch, step.relation.is_sibling, handle)
 }
 
 proof fn calm_step_sees_same(batch: Batch, step: Step, handle: Handle) {
@@ -317,15 +315,6 @@ proof fn calm_step_sees_same(batch: Batch, step: Step, handle: Handle) {
   prove every test: Test {
     passes(batch.before, handle, test) == passes(batch.after, handle, test)
   }
-
-  neighbor_stays(batch, step.relation.is_sibling, handle)
-}
-
-proof fn neighbor_stays(batch: Batch, is_sibling: Bool, handle: Handle) {
-  require batch.stays(handle),
-    not is_sibling or family(batch.before, handle) == family(batch.after, handle)
-  claim neighbor(batch.before, handle, is_sibling) == neighbor(batch.after, handle, is_sibling)
-  claim if neighbor(batch.before, handle, is_sibling) is some(other) { batch.stays(other) }
 }
 
 spec fn Batch.staying(self, handles: [Handle]) -> [Handle] { handles.filter(it => @stays(it)) }
