@@ -1,8 +1,6 @@
 // One page: its tree, the calls that wait on it, and its saved versions.
 import shared_state { Visitor }
-import ./calls {
-  Call, CallId, Calls, Calm, ClientId, Ending, Goal, Matches, Millis, Outcome, Verdict, max_time,
-}
+import ./calls { Call, CallId, Calls, ClientId, Ending, Goal, Millis, Verdict, max_time }
 import ./changes { Change, Handle }
 import ./difference { Difference, is_disturbed }
 import ./footprint { Footprint, Interest }
@@ -79,13 +77,7 @@ pub fn Page.apply(edit self, batch: [Change]) -> List<Handle> {
 
   // The calls see only the tree from after the whole batch.
   claim if succeeds {
-    Look {
-      earlier: old @tree,
-      tree: @tree,
-      revision: @revision,
-      now: @now,
-      until: @now,
-    }.decides_all(old @calls, @calls)
+    Look { ..@look(@now), earlier: old @tree }.decides_all(old @calls, @calls)
   }
 
   after = @tree.after(batch)

@@ -1,4 +1,6 @@
 // Ends the calls that have what they waited for, or whose time is up.
+part review_proof
+
 import ./calls { Call, CallId, Calls, Calm, Matches, Millis, Verdict }
 import ./changes { Handle }
 import ./fresh { found }
@@ -9,24 +11,6 @@ import ./timing { Look, is_pending }
 
 // `disturbed` has the elements in or below which something has just changed.
 pub data Sight { page: Frozen<Snapshot>, disturbed: Set<Handle>, revision: Int, now: Millis }
-
-pub spec fn Sight.is_of(self, look: Look) -> Bool {
-  shows(@page.nodes, look.tree)
-    and @revision == look.revision
-    and @now == look.now
-    and @now == look.until
-    and every it: Handle { @disturbed.has(it) == look.disturbs(it) }
-}
-
-// Whether the call wasn't already due, when the page was last looked at.
-pub spec fn is_in_time(call: Call, now: Int) -> Bool {
-  (call.deadline else now) >= now
-    and if call.goal is :settle(quiet) and call.calm is some(calm) {
-      calm.since <= now <= calm.since + quiet and not calm.matches.value.is_empty()
-    } else {
-      true
-    }
-}
 
 // Searches the page for each of these calls, and ends those that have what they waited for.
 pub fn review(edit calls: Calls, ids: [CallId], sight: Sight, look: ProofOnly<Look>) {
@@ -118,21 +102,12 @@ pub fn end_all_due(edit calls: Calls, limit: Millis, revision: Int, look: ProofO
 fn end_if_due(edit calls: Calls, id: CallId, limit: Millis, revision: Int) {
   claim calls.only_changes(old calls, id)
   claim if (old calls).waiting.get(id) is some(call) {
-    if due_time(call) is some(time) and time <= limit {
+    if call.due() is some(time) and time <= limit {
       not calls.waiting.has(id)
         and calls.ended.last() is some(ending)
         and ending.call == id
         and ending.client == call.client
-        and ending.verdict.time == time
-        and ending.verdict.revision == revision
-        and if call.goal is :settle(quiet)
-            and call.calm is some(calm)
-            and calm.since + quiet == time {
-              ending.verdict.outcome is :settled
-                and ending.verdict.handles.value == calm.matches.value
-            } else {
-              ending.verdict.outcome is :timed_out and ending.verdict.handles.value.is_empty()
-            }
+        and is_due_verdict(ending.verdict, call, time, revision)
     } else {
       identical(calls, old calls)
     }
@@ -146,39 +121,5 @@ fn end_if_due(edit calls: Calls, id: CallId, limit: Millis, revision: Int) {
     calls.end(id, Verdict { outcome: :settled, handles: calm.matches, revision, time })
   } else {
     calls.end(id, Verdict { outcome: :timed_out, revision, time })
-  }
-}
-
-spec fn due_time(call: Call) -> Int? { call.due() }
-
-// Whether these calls have been decided, and the others left alone.
-pub spec fn has_decided(look: Look, ids: [CallId], before: Calls, after: Calls) -> Bool {
-  after.follows(before) and every id: CallId {
-    if before.waiting.get(id) is some(call) {
-      if ids.has(id) {
-        look.decides(id, call, after)
-      } else {
-        identical(after.waiting.get(id), some(call))
-      }
-    }
-  }
-}
-
-// It does no harm to look at a call twice.
-proof fn decides_one_more(
-  look: Look,
-  ids: [CallId],
-  id: CallId,
-  start: Calls,
-  before: Calls,
-  after: Calls,
-) {
-  require has_decided(look, ids, start, before),
-    after.only_changes(before, id),
-    if before.waiting.get(id) is some(call) { look.decides(id, call, after) } else { true }
-  claim has_decided(look, ids + [id], start, after)
-
-  if start.waiting.get(id) is some(call) and before.waiting.get(id) is some(kept) and ids.has(id) {
-    prove look.met_at(kept) == look.met_at(call)
   }
 }
