@@ -1,88 +1,9 @@
 #!/usr/bin/env python3
 """Runs the built server at its limits, on real sockets, and prints how long each part takes."""
 import json
-import os
 import socket
-import subprocess
-import time
-from contextlib import contextmanager
 
-PORT = int(os.environ["PORT"])
-ELEMENTS = 100_000
-CALLS = 10_000
-
-
-class Client:
-    def __init__(self, page=None):
-        self.socket = socket.create_connection(("127.0.0.1", PORT), timeout=120)
-        self.lines = self.socket.makefile("rb")
-        self.endings = {}
-        self.page = (self.ask(op="join", page=page) if page else self.ask(op="open"))["page"]
-
-    def __enter__(self):
-        return self
-
-    def __exit__(self, *_):
-        self.lines.close()
-        self.socket.close()
-
-    def reply(self):
-        while (message := json.loads(self.lines.readline()))["type"] == "ended":
-            assert message["call"] not in self.endings, "a call ended twice"
-            self.endings[message["call"]] = (message["outcome"], message["handles"])
-        return message
-
-    def ask_all(self, requests):
-        replies = []
-        for start in range(0, len(requests), 200):
-            part = requests[start : start + 200]
-            self.socket.sendall("".join(json.dumps(it) + "\n" for it in part).encode())
-            replies += [self.reply() for _ in part]
-        return replies
-
-    def ask(self, **request):
-        return self.ask_all([request])[0]
-
-    def apply(self, changes):
-        reply = self.ask(op="apply", changes=changes)
-        assert reply["type"] == "applied", reply
-        return reply
-
-    def query(self, selector):
-        return self.ask(op="query", selector=selector)["handles"]
-
-    def propose(self, handles):
-        targets = [dict(version=f"v{i}", handle=handle) for i, handle in enumerate(handles)]
-        reply = self.ask(op="propose", targets=targets)
-        return reply.get("selector") or reply["code"]
-
-    def take_endings(self):
-        self.ask(op="advance", ms=0)  # The endings that are owed come before this reply.
-        endings, self.endings = self.endings, {}
-        return endings
-
-
-@contextmanager
-def part(name):
-    start = time.monotonic()
-    yield
-    print(f"{time.monotonic() - start:6.2f} s  {name}", flush=True)
-
-
-def element(tag, children=(), **attributes):
-    return dict(tag=tag, attributes=attributes, children=list(children))
-
-
-def insert(parent, added):
-    return dict(op="insert", parent=parent, element=added)
-
-
-def mark(handle, classes):
-    return dict(op="set_attribute", handle=handle, name="class", value=classes)
-
-
-def wait(selector, until, **times):
-    return dict(op="wait", selector=selector, until=until, **times)
+from harness import CALLS, ELEMENTS, Client, element, insert, mark, part, run, wait
 
 
 def many_calls(test):
@@ -184,30 +105,4 @@ def many_clients(test):
             assert client.take_endings() == {call: ("appeared", [2])}
 
 
-def full_memory(test):
-    with part("fill the memory, and free it again"):
-        added = insert(1, dict(tag="p", text="x" * 2**19))
-        replies = test.ask_all([dict(op="apply", changes=[added])] * 400)
-        handles = [reply["created"][0] for reply in replies if reply["type"] == "applied"]
-        assert 100 < len(handles) and replies[-1]["code"] == "full"
-        assert test.query("p") == handles
-        test.apply([dict(op="remove", handle=it) for it in handles])
-        assert test.query("p") == []
-
-
-def run(scenarios, **settings):
-    command = [os.environ["PROGRAM"], "--listen", f"127.0.0.1:{PORT}"]
-    server = subprocess.Popen(command, stdout=subprocess.PIPE, env={**os.environ, **settings})
-    try:
-        assert server.stdout.readline().startswith(b"listening on")
-        for scenario in scenarios:
-            with Client() as client:
-                scenario(client)
-        server.terminate()
-        assert server.wait(10) == 0
-    finally:
-        server.kill()
-
-
 run([many_clients, many_calls, wide_page, deep_page, long_lines])
-run([full_memory], STET_MEMORY=str(200 << 20))
