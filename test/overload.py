@@ -1,5 +1,7 @@
 #!/usr/bin/env python3
 """Asks the built server for more than it can give, on real sockets."""
+import random
+
 from harness import CALLS, ELEMENTS, Client, element, insert, mark, part, run, wait
 
 
@@ -25,6 +27,51 @@ def many_pages(_):
             assert client.query("#item-1") == [3]
 
 
+def random_request(rng, revision):
+    """Any kind of request that a page can take, from tiny to many megabytes."""
+    items = [element("li", id=f"item-{i}") for i in range(rng.choice([1, 2000, 30_000]))]
+    text = "x" * rng.choice([1, 2**19, 2**23])
+    return rng.choice([
+        dict(op="apply", changes=[insert(1, element("ul", items))]),
+        dict(op="apply", changes=[insert(1, dict(tag="p", text=text))]),
+        dict(op="apply", changes=[dict(op="set_text", handle=1, text=text)]),
+        dict(op="apply", changes=[dict(op="remove_attribute", handle=1, name="id")]),
+        dict(op="query", selector=rng.choice(["#item-0", "ul *"])),
+        dict(op="describe", handle=1),
+        dict(op="save", version=f"v{revision % 3}"),
+        dict(op="propose", targets=[dict(version=f"v{revision % 3}", handle=2)]),
+        dict(op="advance", ms=1),
+        wait("html", "settles", quiet_ms=3),
+        wait("li", "appears"),
+        wait("b", "appears"),
+    ])
+
+
+def any_requests(_):
+    """However little memory is left, a request is done or refused, and nothing else is lost."""
+    with part("random requests, long after the memory is full"):
+        rng = random.Random(1)
+        clients = [Client() for _ in range(20)]
+        revisions, times, calls = ({client: 0 for client in clients} for _ in range(3))
+        refused = 0
+        for _ in range(600):
+            client = rng.choice(clients)
+            request = random_request(rng, revisions[client])
+            reply = client.ask(**request)
+            assert reply["type"] != "closing", reply
+            refused += reply.get("code") == "full"
+            for counts, field in [(revisions, "revision"), (times, "time_ms"), (calls, "call")]:
+                if field in reply:
+                    counts[client] += 1
+                    assert reply[field] == counts[client], "a refused request left a trace"
+
+        assert refused > 50
+        for client in clients:
+            opened = range(1, calls[client] + 1)
+            client.ask_all([dict(op="cancel", call=call) for call in opened])
+            assert sorted(client.take_endings()) == list(opened)
+
+
 def long_batch(test):
     with part("a batch that would take far too long"):
         test.apply([insert(1, element("a"))] * (ELEMENTS - 1))
@@ -37,4 +84,5 @@ def long_batch(test):
 
 run([full_memory], STET_MEMORY=str(200 << 20))
 run([many_pages], STET_MEMORY=str(200 << 20))
+run([any_requests], STET_MEMORY=str(200 << 20))
 run([long_batch])
