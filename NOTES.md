@@ -40,3 +40,5 @@ SPEC.md is a brief, so these are decisions that the owner may want to change.
   that none exists. It uses no part of over 200 bytes, such as a long value. In one version, an
   element that's under 64 levels deep gets one, unless that would be too long for a selector.
 - When memory is short, requests that could add data are refused as `full`, and the others go on.
+  One that then runs out of memory is refused too. Only if that happens while its line is read, or
+  after it has taken effect, is its connection reset.

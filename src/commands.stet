@@ -1,6 +1,7 @@
 // Runs a request on a page, and words the reply.
 import cores
-import tasks
+import server/listener
+import ./budget
 import ./calls { ClientId, Goal }
 import ./changes { Handle }
 import ./fresh
@@ -83,26 +84,15 @@ pub fn run(edit page: Page, client: ClientId, request: Request) -> Answer {
   :ready(reply)
 }
 
-// Other connections are served meanwhile. Returns none if this one is canceled.
-pub fn finish(take answer: Answer) -> Message? {
+// Other connections are served meanwhile.
+pub fn finish(take answer: Answer) -> Message {
   targets = match take answer {
     :ready(reply) => return reply
     :to_propose(wanted) => wanted
   }
 
-  limits = tasks.Limits { cpu: :total(max_proposal_time) }
-  selector = tasks.isolated(
-    limits: limits,
-    () => cores.compute(() => propose.propose(targets)),
-  ) catch tasks.StopReport(report) {
-    match report.reason {
-      :cpu | :memory => fail Refusal(:over_limit, "the proposal took too much time or memory")
-      :canceled | :shutdown => return none
-      :panic => panic("a proposal panicked")
-    }
-  }
-
-  :proposal(Proposal { selector: try selector })
+  selector = budget.spend(max_proposal_time, () => cores.compute(() => propose.propose(targets)))
+  :proposal(Proposal { selector: selector else fail listener.EndReason.aborted })
 }
 
 fn goal_of(wait: Wait) -> Goal {

@@ -253,6 +253,19 @@ test "a call ends once when a cancel races with two batches" with scenarios {
   })
 }
 
+test "a call's ending follows its reply, when a batch races with the wait" with scenarios {
+  with_server(() => {
+    _ = join("b", open("a"))
+    replies = simulate(only: [], () => tasks.map_index(2, i => {
+      if i == 0 { wait_until("a", "#go", "appears") } else { apply("b", [add_button]) }
+    }))
+
+    heard = replies[0] + "\n" + receive("a")
+    expect heard.starts_with(`{"type":"accepted","call":1,`)
+    expect endings(heard) == ["1 appeared [2]"]
+  })
+}
+
 test "a connection's calls go with it, and others' stay" with scenarios {
   with_server(() => {
     _ = join("b", open("a"))

@@ -177,6 +177,13 @@ pub fn Page.query(edit self, selector: Selector) -> List<Handle> {
   search.find(snapshot_of(@tree, edit @latest).value, selector)
 }
 
+// This only frees memory. The next search makes a new one.
+pub fn Page.drop_snapshot(edit self) {
+  claim identical(self, Page { ..old self, latest: none })
+
+  @latest = none
+}
+
 pub fn Page.save(edit self, name: VersionName) {
   // The version is the page as it is now.
   claim if succeeds {

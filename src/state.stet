@@ -97,10 +97,12 @@ pub fn State.leave(edit self, edit tx: Tx, seat: Seat) {
   if room.outboxes.is_empty() { @rooms.remove(seat.page) }
 }
 
-pub fn State.run(edit self, edit tx: Tx, seat: Seat, request: Request) -> Answer {
+// Without `has_room`, no snapshot is kept, or searches alone could use up the last of the memory.
+pub fn State.run(edit self, edit tx: Tx, seat: Seat, request: Request, has_room: Bool) -> Answer {
   edit room = @rooms.at_to_edit(seat.page)
   answer = commands.run(edit room.page, seat.client, request)
   post_endings(edit room.page, edit room.outboxes, edit tx)
+  if not has_room { room.page.drop_snapshot() }
   answer
 }
 

@@ -3,21 +3,23 @@ import codec
 import net
 import shared_state
 import tasks
-import server/config
 import server/listener
+import ./budget
 import ./calls { Ending }
-import ./commands
+import ./commands { Answer }
 import ./protocol { CloseReason, Closing, Message, NotJson, Opened, Request }
 import ./refusal { Refusal }
 import ./state { Seat, Shared }
 
 const max_line_size = 16 << 20
 const write_size = 64 << 10
+const max_request_time = 10s
 
 pub const options: listener.Options = listener.Options {
   shutdown_timeout: 4s,
   read_timeout: 60s,
-  limits: tasks.Limits { cpu: :per_slice(10s), memory: 1 << 30 },
+  // A request has limits of its own, which have to stop it before these stop its connection.
+  limits: tasks.Limits { cpu: :per_slice(max_request_time * 2), memory: 1 << 30 },
 }
 
 // However the connection ends, even in a panic, its Member is dropped, and that gives up its seat.
@@ -52,9 +54,7 @@ pub fn handle_connection(edit connection: listener.Connection) {
 
 fn admit(line: [u8]) -> Request {
   request = protocol.parse_request(line)
-  if request.can_grow() and not config.has_memory_for_growth() {
-    fail Refusal(:full, "the server is short of memory")
-  }
+  if request.can_grow() and not budget.has_room() { fail budget.short_of_memory() }
 
   request
 }
@@ -89,18 +89,27 @@ fn serve_page(edit connection: listener.Connection, seat: Seat) {
     line =
       connection.read_line_or(max_line_size, seat.bell(), () => has_endings(seat)) else continue
 
-    request = admit(line) catch Refusal(refusal) {
-      connection.send(Message.error(refusal).line())
-      continue
+    (earlier, answer) = run(seat, line) catch Refusal(refusal) {
+      (take_endings(seat), :ready(:error(refusal)))
     }
 
-    // Nothing waits between this and the request's change, so the client hears of things in order.
-    earlier = take_endings(seat)
-    reply = answer(seat, request)
-
     send_endings(edit connection, earlier)
+    reply = commands.finish(answer) catch Refusal(refusal) { :error(refusal) }
     connection.send(reply.line())
   }
+}
+
+// Also takes the endings from before the request, in the same change, so that the client hears of
+// things in order.
+fn run(seat: Seat, line: [u8]) -> (List<Ending>, Answer) {
+  budget.spend(max_request_time, () => {
+    request = admit(line)
+    has_room = budget.has_room()
+    shared_state.change(Shared, (state, tx) => {
+      earlier = state.take_endings(seat)
+      (earlier, state.run(edit tx, seat, request, has_room))
+    })
+  })
 }
 
 fn has_endings(seat: Seat) -> Bool { shared_state.read(Shared, state => state.has_endings(seat)) }
@@ -119,15 +128,6 @@ fn send_endings(edit connection: listener.Connection, endings: [Ending]) {
       connection.send(text)
       text.clear()
     }
-  }
-}
-
-fn answer(seat: Seat, request: Request) -> Message {
-  {
-    started = shared_state.change(Shared, (state, tx) => state.run(edit tx, seat, request))
-    commands.finish(started) else fail listener.EndReason.aborted
-  } catch Refusal(refusal) {
-    :error(refusal)
   }
 }
 

@@ -4,6 +4,8 @@ import random
 
 from harness import CALLS, ELEMENTS, Client, element, insert, mark, part, run, wait
 
+ITEMS = [element("li", id=f"item-{i}") for i in range(30_000)]
+
 
 def full_memory(test):
     with part("fill the memory, and free it again"):
@@ -18,7 +20,7 @@ def full_memory(test):
 
 def many_pages(_):
     with part("fill the memory with pages, and search each"):
-        items = [insert(1, element("li", id=f"item-{i}")) for i in range(2000)]
+        items = [insert(1, item) for item in ITEMS[:2000]]
         clients = [Client() for _ in range(300)]
         replies = [client.ask(op="apply", changes=items) for client in clients]
         built = [client for client, reply in zip(clients, replies) if reply["type"] == "applied"]
@@ -29,7 +31,7 @@ def many_pages(_):
 
 def random_request(rng, revision):
     """Any kind of request that a page can take, from tiny to many megabytes."""
-    items = [element("li", id=f"item-{i}") for i in range(rng.choice([1, 2000, 30_000]))]
+    items = ITEMS[: rng.choice([1, 2000, 30_000])]
     text = "x" * rng.choice([1, 2**19, 2**23])
     return rng.choice([
         dict(op="apply", changes=[insert(1, element("ul", items))]),
@@ -84,5 +86,6 @@ def long_batch(test):
 
 run([full_memory], STET_MEMORY=str(200 << 20))
 run([many_pages], STET_MEMORY=str(200 << 20))
-run([any_requests], STET_MEMORY=str(200 << 20))
+for megabytes in [100, 200]:
+    run([any_requests], STET_MEMORY=str(megabytes << 20))
 run([long_batch])
