@@ -1,5 +1,6 @@
 #!/usr/bin/env python3
 """Asks the built server for more than it can give, on real sockets."""
+import json
 import random
 
 from harness import CALLS, ELEMENTS, Client, element, insert, mark, part, run, wait
@@ -84,8 +85,18 @@ def long_batch(test):
         assert test.ask(op="cancel", call=1)["ended"] == [1]
 
 
+def long_proposal(test):
+    with part("a reply doesn't wait for the proposal behind it"):
+        test.apply([insert(i, element("a")) for i in range(1, ELEMENTS)])
+        test.ask(op="save", version="v0")
+        slow = dict(op="propose", targets=[dict(version="v0", handle=64)] * 100)
+        test.socket.settimeout(15)  # The proposal uses all of its 30 s.
+        test.socket.sendall(f'{{"op":"advance","ms":1}}\n{json.dumps(slow)}\n'.encode())
+        assert test.reply()["type"] == "advanced"
+
+
 run([full_memory], STET_MEMORY=str(200 << 20))
 run([many_pages], STET_MEMORY=str(200 << 20))
 for megabytes in [100, 200]:
     run([any_requests], STET_MEMORY=str(megabytes << 20))
-run([long_batch])
+run([long_batch, long_proposal])
