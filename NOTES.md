@@ -35,6 +35,8 @@ SPEC.md is a brief, so these are decisions that the owner may want to change.
 - A connection's calls end with it. If it can still be written to, it's sent a `canceled` for each.
 - A line that isn't JSON, is too long or stalls for a minute ends its connection, and so does a
   minute's silence before a page is opened. The last line is then a `closing`, as at a shutdown.
+- While a connection's own proposal is being worked out, its endings wait for that reply. If the
+  proposal is still going 2 s into a shutdown, the connection is reset.
 - Saving under a name that's in use replaces that version. A name has 1 to 200 bytes.
 - A proposal is short, but not always the shortest. `no_selector` means that none was found, and not
   that none exists. It uses no part of over 200 bytes, such as a long value. In one version, an
