@@ -53,6 +53,30 @@ test "it uses a sibling, or a position" {
     == ":nth-child(3)"
 }
 
+// Puts the elements inside `depth` others, no two of which are alike.
+fn wrapped(take inner: List<NewElement>, depth: Int) -> List<NewElement> {
+  for i in 0..depth { inner = [element("div class=wrap-{i}", inner)] }
+  inner
+}
+
+// Builds a version in which the target is the selector's only match.
+fn version_with(children: [NewElement], selector: Str) -> Target {
+  page = version(children, 1).page
+  [handle] = search.find(page.value, parser.parse(selector)) else panic("it has one match")
+  Target { page, handle }
+}
+
+test "it finds as much deep in a page as it does near the top" {
+  depth = each(0, 25, 60)
+  targets = [["ship", "bill", "mail", "name"], ["bill", "ship", "name", "mail"]].map(order => {
+    fields = order[2..].flat_map(name => [element("label for={name}"), element("input")])
+    forms = order[..2].map(id => element("form id={id}", fields))
+    version_with(wrapped(forms, depth), "#bill [for=mail] + input")
+  })
+
+  expect propose(targets) == "#bill [for=mail] + *"
+}
+
 test "it doesn't lean on a value or a tag that's too long to write" {
   (twin, long) = (element("p", [element("img src=x")]), "y".repeat(5000))
   expect propose([version([twin, element("p", [element("img src={long}")])], 5)]) == "* + * *"
