@@ -77,6 +77,39 @@ test "it finds as much deep in a page as it does near the top" {
   expect propose(targets) == "#bill [for=mail] + *"
 }
 
+// Returns siblings, among or below which the first of `rest` stands to a new `head` as asked.
+fn related(head: Str, relation: Relation, gap: Int, rest: List<NewElement>) -> List<NewElement> {
+  match relation {
+    :descendant => [element(head, wrapped(rest, gap))]
+    :child => [element(head, rest)]
+    :later_sibling => [element(head)] + List.filled_by(gap, i => element("p class=gap-{i}")) + rest
+    :next_sibling => [element(head)] + rest
+  }
+}
+
+// Each version has the planted chain and three decoys, in another order, so a position is no help.
+test "if three steps identify the element, it finds a selector with no more" (
+  outer: Relation,
+  inner: Relation,
+  seed: u64,
+) {
+  set_time_limit(120s)
+  var rng = random.new(seed)
+  (depth, outer_gap, inner_gap) = (rng.below(40), rng.below(30), rng.below(30))
+  var branches = List<NewElement>()
+  for first in ["a", "x"] {
+    for second in ["b", "x"] {
+      rest = related("i id={second}", inner, inner_gap, [element("a")])
+      branches.push(element("div", related("b id={first}", outer, outer_gap, rest)))
+    }
+  }
+
+  targets = [branches, branches.reversed()].map(
+    it => version_with(wrapped(it, depth), "#a{outer.symbol}#b{inner.symbol}a")
+  )
+  expect parser.parse(propose(targets)).chains[0].size <= 3
+}
+
 test "it doesn't lean on a value or a tag that's too long to write" {
   (twin, long) = (element("p", [element("img src=x")]), "y".repeat(5000))
   expect propose([version([twin, element("p", [element("img src={long}")])], 5)]) == "* + * *"
