@@ -39,8 +39,11 @@ SPEC.md is a brief, so these are decisions that the owner may want to change.
   proposal is still going 2 s into a shutdown, the connection is reset.
 - Saving under a name that's in use replaces that version. A name has 1 to 200 bytes.
 - A proposal is short, but not always the shortest. `no_selector` means that none was found, and not
-  that none exists. It uses no part of over 200 bytes, such as a long value. In one version, an
-  element that's under 64 levels deep gets one, unless that would be too long for a selector.
+  that none exists. In one version, an element that's under 64 levels deep gets one, unless that
+  would be too long for a selector.
+- A proposal is made of tags, positions, and whole attributes and classes. It uses no part of over
+  200 bytes, and only an element's 100 shortest. Each step is within 32 ancestors or earlier siblings
+  of the next.
 - When memory is short, requests that could add data are refused as `full`, and the others go on.
   One that then runs out of memory is refused too. Only if that happens while its line is read, or
   after it has taken effect, is its connection reset.

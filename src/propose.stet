@@ -13,7 +13,7 @@ import ./snapshot { Node, Snapshot }
 
 // These bound the work. They can make a proposal longer, or make the search miss one.
 const max_drafted_steps = 4
-const max_drafts = 300  // of each length
+const max_longest_drafts = 300  // The shorter ones are all tried.
 const max_finalists = 8
 const max_relatives = 32
 const max_traits = 100
@@ -71,7 +71,8 @@ fn unique_drafts(spots: [Spot], with_positions: Bool) -> List<List<Step>> {
 
     var longer = List<Draft>()
     for draft in drafts {
-      if longer.size < max_drafts { longer.append(draft.extensions(with_positions)) }
+      if length + 1 == max_drafted_steps and longer.size >= max_longest_drafts { break }
+      longer.append(draft.extensions(with_positions))
     }
 
     drafts = longer
