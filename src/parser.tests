@@ -17,6 +17,11 @@ expect reworded(":nth-child(3n):nth-last-child(n)") == ":nth-child(3n+0):nth-las
 expect reworded(`.md\:flex#\31 0.\e9t\0000e9a`) == `.md\:flex#\31 0.étéa`
 expect reworded(`[a='"\'\\\a b']`) == `[a="\"'\\\a b"]`
 
+// In CSS, a backslash lets a string go on in the next line, and CR LF counts as one space.
+expect reworded("[title='two \\\nlines']") == `[title="two lines"]`
+expect reworded("#\\31\r\n0a") == `#\31 0a`
+expect parse("a\\\nb") fails Refusal { code: :bad_selector, .. }
+
 test "what isn't a selector, or isn't supported, is refused" {
   text = each(
     "",
