@@ -92,6 +92,33 @@ test "any name, value or series reads back as it was written" (
   }
 }
 
+const line_ends: List<Text> = ["\n", "\r", "\r\n", "\u{c}"]
+
+// The ways to write one character of a string, from CSS Syntax Level 3, 4.3.5 and 4.3.7.
+// Unlike in CSS, U+0000 stands for itself.
+fn spellings(char: Char) -> List<Text> {
+  var ways = ([" ", "\t"] + line_ends).flat_map(
+    space => [1, 6].map(digits => "\\{Int(char).hex(digits)}{space}")
+  )
+  if not line_ends.has("{char}") {
+    if char.to_digit(16) is none { ways.push("\\{char}") }
+    if char is not '"' | '\\' { ways.push("{char}") }
+  }
+
+  ways + line_ends.map(end => "\\{end}{ways[0]}")
+}
+
+test "a string means the same however CSS lets it be written" (parts: List<(Char, u8)>) {
+  var value = "", written = ""
+  for (char, choice) in parts.first_items(100) {
+    ways = spellings(char)
+    value.push_char(char)
+    written.add(ways[choice % ways.size])
+  }
+
+  expect parse("[a=\"{written}\"]").chains[0][0].tests == [:compare("a", :equals, value)]
+}
+
 const pieces: List<Text> = [
   "a",
   "-",
