@@ -25,6 +25,7 @@ SPEC.md is a brief, so these are decisions that the owner may want to change.
 - A moved element keeps its handle. The root can't be moved, removed or replaced.
 - The case of ASCII letters doesn't matter in tags and attributes' names, but does in values. A name
   can't be empty, or have a space, a control character or any of `/<>=`.
+- In a selector, `\0` means U+0000, where CSS has U+FFFD. An escape of no character is refused.
 - A quiet period starts no earlier than its call. A change that its own batch undoes doesn't
   disturb it, and nor does a move that leaves the list of matches and their insides as they were.
 - A call that settles just as its time runs out has settled. A timeout of 0 looks at the page once.

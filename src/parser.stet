@@ -151,6 +151,7 @@ fn parse_name(edit input: Scanner) -> Text {
   loop {
     name.add(input.eat_chars_while(is_name_char))
     if not input.eat(`\`) { return name }
+    if eat_line_end(edit input) { fail input.error("a name can't go on in the next line") }
     name.push_char(parse_escape(edit input))
   }
 }
@@ -161,7 +162,11 @@ fn parse_string(edit input: Scanner) -> Text {
   loop {
     char = input.next() else fail input.error("a string isn't closed")
     if quote == char { return text }
-    text.push_char(if char == '\\' { parse_escape(edit input) } else { char })
+    if char != '\\' {
+      text.push_char(char)
+    } else if not eat_line_end(edit input) {
+      text.push_char(parse_escape(edit input))
+    }
   }
 }
 
@@ -178,6 +183,10 @@ fn parse_escape(edit input: Scanner) -> Char {
     return input.next() else fail input.error("expected a character")
   }
 
-  if input.peek_byte() is some(byte) and spaces.has(byte) { _ = input.next() }
+  _ = eat_line_end(edit input) or input.eat(" ") or input.eat("\t")
   Char.of(u32(code)) else fail input.error_at(start, "no character has this code")
+}
+
+fn eat_line_end(edit input: Scanner) -> Bool {
+  input.eat("\r\n") or input.eat("\n") or input.eat("\r") or input.eat("\u{c}")
 }
