@@ -266,6 +266,25 @@ test "a call's ending follows its reply, when a batch races with the wait" with 
   })
 }
 
+test "an ending comes before a refusal that its batch led to" with scenarios {
+  with_server(() => {
+    _ = join("b", open("a"))
+    _ = apply("a", [add_button])
+    _ = wait_until("a", "#go", "vanishes")
+    replies = simulate(only: [], () => tasks.map_index(2, i => {
+      if i == 0 {
+        send("a", `{"op":"describe","handle":2}`)
+      } else {
+        apply("b", [`{"op":"remove","handle":2}`])
+      }
+    }))
+
+    heard = (replies[0] + "\n" + receive("a")).trim().lines()
+    kinds = heard.map(line => json.parse(line).at("type").text())
+    expect kinds == ["element", "ended"] or kinds == ["ended", "error"]
+  })
+}
+
 test "a connection's calls go with it, and others' stay" with scenarios {
   with_server(() => {
     _ = join("b", open("a"))

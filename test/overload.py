@@ -22,6 +22,8 @@ def full_memory(test):
 def many_pages(_):
     with part("fill the memory with pages, and search each"):
         items = [insert(1, item) for item in ITEMS[:2000]]
+        # With so many classes, a page's snapshot is much larger than the page.
+        items.append(mark(1, " ".join(map(str, range(10_000)))))
         clients = [Client() for _ in range(300)]
         replies = [client.ask(op="apply", changes=items) for client in clients]
         built = [client for client, reply in zip(clients, replies) if reply["type"] == "applied"]
