@@ -10,6 +10,18 @@ SPEC.md is a brief, so these are decisions that the owner may want to change.
 - **What is "one element" in several versions?** A page often replaces an element with a new one
   that plays the same part, so the caller names the element in each version by its handle there.
 - **How long does a page last?** Until its last connection ends. Nothing is saved to disk.
+- **Do the limits have to work all at once?** They don't. On a full page, thousands of calls such as
+  `a[href$=x]` can make a small batch hold up every connection for 10 s, and then be refused. And
+  each call that waits to settle keeps its own list of matches, so 3,000 with 100,000 each take
+  2.4 GB. Curing the first would take a search of only what a batch changed, and new proofs.
+- **How hard should a proposal try?** It never uses `:not` or part of a value, so there's none for
+  an `a` that swaps places with an `a.ad`. Nor is there if only an element's 101st shortest part
+  tells it apart. Trying more would be slower, and give selectors that break more easily.
+- **May a test be paused while endings are sent to it?** If they fill its socket and it reads
+  nothing for a minute, as at a breakpoint, its connection is reset. Without that limit, a stuck
+  client would keep its page for good.
+- **What about half of a surrogate pair?** JavaScript writes one for a string that's cut in an
+  emoji. The request is refused, though the half could be stored as U+FFFD.
 
 ## Rules that must always hold
 1. My batch of changes happens whole or not at all, and no call ever sees part of one.

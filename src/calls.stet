@@ -15,7 +15,7 @@ pub type Millis = Int where 0 <= it <= max_time
 pub type CallId = Int
 pub type ClientId = Int
 
-// Calls with the same selector share one list.
+// Calls with the same selector share one list, if the same request searched for them.
 pub type Matches = Frozen<List<Handle>>
 
 // `settle` holds how long the matches have to stay quiet.
