@@ -2,7 +2,7 @@
 part candidates_proof
 
 import ./features { Feature }
-import ./matching { fits, follows, matches, passes }
+import ./matching { fits, follows, matches, passes, passes_alone }
 import ./selector { Step, Test }
 import ./snapshot { Node, Snapshot, is_linked }
 

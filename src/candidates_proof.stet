@@ -12,7 +12,7 @@ spec fn are_complete(anchors: Anchors, page: Snapshot, chain: [Step]) -> Bool {
   anchors.at < chain.size
     and anchors.positions.is_sorted()
     and every position in 0..page.nodes.size {
-      if fits(page.nodes[position], chain[anchors.at]) { anchors.positions.has(position) }
+      if fits(page.nodes, position, chain[anchors.at]) { anchors.positions.has(position) }
     }
 }
 
@@ -75,7 +75,7 @@ spec fn leader(nodes: [Node], chain: [Step], at: Int, position: Int) -> Int {
 proof fn has_anchor(nodes: [Node], chain: [Step], at: Int, last: Int, position: Int) {
   require is_linked(nodes), 0 <= at <= last, matches(nodes, chain, last, position)
   claim any anchor in 0..position + 1 {
-    fits(nodes[anchor], chain[at])
+    fits(nodes, anchor, chain[at])
       and bound(nodes, chain, last, position) <= bound(nodes, chain, at, anchor)
   }
 
@@ -105,7 +105,7 @@ proof fn reach_has_all_matches(page: Snapshot, chain: [Step], anchors: Anchors, 
 proof fn index_has_all_that_pass(page: Snapshot, test: Test, feature: Feature) {
   require features.of_test(test) == feature
   claim every position in 0..page.nodes.size {
-    if passes(page.nodes[position], test) { page.having(feature).has(position) }
+    if passes(page.nodes, position, test) { page.having(feature).has(position) }
   } by {
     has_feature(page.nodes[position], test, feature)
   }
@@ -113,11 +113,11 @@ proof fn index_has_all_that_pass(page: Snapshot, test: Test, feature: Feature) {
 
 proof fn has_feature(node: Node, test: Test, feature: Feature) {
   require features.of_test(test) == feature
-  claim if passes(node, test) { node.content.has_feature(feature) }
+  claim if passes_alone(node, test) { node.content.has_feature(feature) }
 
   match test {
     :has(name) | :compare(name, _, _) => if node.content.attributes.get(name) is some(value)
-        and passes(node, test) {
+        and passes_alone(node, test) {
       prove features.is_of_attribute(feature, name, value)
     }
     else => {}

@@ -25,14 +25,14 @@ pub fn of_attribute(name: Str, value: Str) -> List<Feature> {
 }
 
 // Every element that passes the test has this feature, and it's among those of any attribute that
-// could make an element start or stop passing. A test of an element's position has none.
+// could make an element start or stop passing. Only tags and attributes are features.
 pub fn of_test(test: Test) -> Feature? {
   match test {
     :tag(tag) => of_tag(tag)
     :compare(name, :equals, value) => of_value(name, value)
     :compare("class", :has_word, word) => of_class(word)
     :has(name) | :compare(name, _, _) => of_name(name)
-    :nth(_) | :nth_last(_) | :root => none
+    :nth(_) | :nth_last(_) | :root | :empty => none
   }
 }
 

@@ -16,6 +16,7 @@ pub type Footprint {
   // of the changed ones and their ancestors, as they are now
   pub readonly around: Set<Feature> = Set(),
   pub readonly is_reordered: Bool = false,  // whether any element's children changed
+  pub readonly is_reworded: Bool = false,   // whether any element's own text changed
 }
 
 pub fn Footprint.of(before: Tree, after: Tree, difference: Difference) -> Footprint {
@@ -33,6 +34,7 @@ pub fn Footprint.of(before: Tree, after: Tree, difference: Difference) -> Footpr
     add_edits(edit footprint.edited, was.content.value, now.content.value)
     add_edits(edit footprint.edited, now.content.value, was.content.value)
     if was.children != now.children { footprint.is_reordered = true }
+    if was.content.text != now.content.text { footprint.is_reworded = true }
   }
 
   footprint
@@ -68,6 +70,7 @@ data Link {
   needs: List<Feature>,     // what an element has to have to pass
   mentions: List<Feature>,  // those, and the ones in `:not(…)`
   uses_siblings: Bool,
+  uses_text: Bool,
   is_ancestor: Bool,  // of the elements of all the later steps
 }
 
@@ -89,6 +92,7 @@ fn link(chain: [Step], at: Int) -> Link {
     mentions: all_tests.filter_map(features.of_test),
     uses_siblings: step.relation.is_sibling
       or all_tests.any(test => test is :nth(_) | :nth_last(_)),
+    uses_text: all_tests.any(test => test is :empty),
     is_ancestor: chain.get(at + 1) is some(next) and not next.relation.is_sibling,
   }
 }
@@ -105,10 +109,10 @@ pub fn Footprint.could_affect(self, interest: Interest, looks_inside: Bool) -> B
   interest.chains.any(chain => @could_affect_chain(chain, looks_inside))
 }
 
-// A match comes or goes in one of three ways. Some step's element gains or loses an attribute, or
-// its siblings change, or the match itself is created, removed or moved (perhaps with an ancestor).
-// Each happens below the elements of the earlier ancestor steps. So if the batch did nothing below
-// such an element, the later steps don't matter.
+// A match comes or goes in one of two ways. Some step's element has a change in its attributes, its
+// siblings or its text, or the match itself is created, removed or moved (perhaps with an
+// ancestor). Each happens below the elements of the earlier ancestor steps. So if the batch did
+// nothing below such an element, the later steps don't matter.
 fn Footprint.could_affect_chain(self, chain: [Link], looks_inside: Bool) -> Bool {
   claim every steps: List<Step> {
     if not result and are_links_of(chain, steps) {
@@ -125,6 +129,7 @@ fn Footprint.could_affect_chain(self, chain: [Link], looks_inside: Bool) -> Bool
 
     if link.mentions.any(feature => @edited.has(feature)) { return true }
     if link.uses_siblings and @is_reordered { return true }
+    if link.uses_text and (@is_reworded or @is_reordered) and @surrounds(link) { return true }
     if link.is_ancestor and not @surrounds(link) { return false }
   }
 

@@ -39,6 +39,14 @@ test "a call is affected through its elements' ancestors, siblings and contents"
   expect affects("#todo", set_text(3, "x"), looks_inside: true)
 }
 
+test "a call that tests for text is only affected by text or children in or below its element" {
+  expect affects("#done:empty", set_text(5, " "))
+  expect affects("#done:not(:empty) + *", move(3, 5))
+  expect not affects("#done:empty", set_text(3, "x"))
+  expect not affects("#done:empty", remove(3))
+  expect not affects("li:empty", set(3, "class", "soon"))
+}
+
 test "every test inside `:not` counts, and not just the first" {
   expect affects("ul > :not(li.busy)", set(3, "class", "busy"))
   expect affects("ul > :not(hr, .busy)", set(3, "class", "busy"))
@@ -74,6 +82,14 @@ test "no condition is overlooked, wherever it stands in a selector" {
     for value in model.values { batch.push(set(2, name, value)) }
     batch.append([set(2, name, "x"), unset(2, name), set(2, name, "y"), unset(2, name)])
   }
+
+  // Its text changes, then its child's does, and then that child leaves and comes back.
+  for handle in [2, 3] {
+    for text in model.texts { batch.push(set_text(handle, text)) }
+  }
+
+  batch.append([move(3, 1), set_text(2, " "), set_text(2, ""), move(3, 2)])
+  batch.append([set_text(3, "x"), move(3, 1), move(3, 2)])
 
   var tree = Tree(), page = Model {}, affected_count = 0
   for change in batch {

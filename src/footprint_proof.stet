@@ -21,6 +21,7 @@ pub spec fn Footprint.has_changes(self, before: Tree, after: Tree, handle: Handl
     and has_edits(@edited, was, now)
     and has_edits(@edited, now, was)
     and (@is_reordered or before.children_of(handle) == after.children_of(handle))
+    and (@is_reworded or was.text == now.text)
 }
 
 pub spec fn has_edits(edited: Set<Feature>, content: Content, other: Content) -> Bool {
@@ -59,7 +60,11 @@ spec fn Link.watches(self, test: Test) -> Bool {
   if features.of_test(test) is some(feature) {
     @mentions.has(feature)
   } else {
-    test is :root or @uses_siblings
+    match test {
+      :root => true
+      :empty => @uses_text
+      else => @uses_siblings
+    }
   }
 }
 
@@ -83,18 +88,23 @@ pub spec fn Footprint.misses(self, chain: [Step], stop: Int, looks_inside: Bool)
 }
 
 pub spec fn Footprint.spares_step(self, step: Step) -> Bool {
-  (every test in step.tests { @spares_test(test) })
+  (every test in step.tests { @spares_test(test, @is_far_from(step)) })
     and (every tests in step.exclusions {
-      every test in tests { @spares_test(test) }
+      every test in tests { @spares_test(test, @is_far_from(step)) }
     })
     and not (step.relation.is_sibling and @is_reordered)
 }
 
-pub spec fn Footprint.spares_test(self, test: Test) -> Bool {
+// `is_far` says that nothing happened in or below the elements that the test is tried on.
+pub spec fn Footprint.spares_test(self, test: Test, is_far: Bool) -> Bool {
   if features.of_test(test) is some(feature) {
     not @edited.has(feature)
   } else {
-    test is :root or not @is_reordered
+    match test {
+      :root => true
+      :empty => is_far or not (@is_reworded or @is_reordered)
+      else => not @is_reordered
+    }
   }
 }
 

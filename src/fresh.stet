@@ -84,6 +84,7 @@ pub spec fn passes(tree: Tree, handle: Handle, test: Test) -> Bool {
     :nth(series) => is_among(slot_of(tree, handle) + 1, series)
     :nth_last(series) => is_among(family(tree, handle).size - slot_of(tree, handle), series)
     :root => handle == root
+    :empty => tree.children_of(handle).is_empty() and content.text == ""
   }
 }
 

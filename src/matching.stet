@@ -1,6 +1,6 @@
 // What it means for an element to match a selector. search.stet is proved to agree with this.
 import ./fresh { is_among }
-import ./selector { Operator, Selector, Series, Step, Test }
+import ./selector { Operator, Relation, Selector, Series, Step, Test }
 import ./snapshot { Node }
 
 pub spec fn selects(nodes: [Node], selector: Selector, position: Int) -> Bool {
@@ -12,7 +12,7 @@ pub spec fn matches(nodes: [Node], chain: [Step], at: Int, position: Int) -> Boo
   decreases (max(position, 0), 1)
 
   if not (0 <= at < chain.size and 0 <= position < nodes.size) { return false }
-  fits(nodes[position], chain[at]) and (at == 0 or follows(nodes, chain, at, position))
+  fits(nodes, position, chain[at]) and (at == 0 or follows(nodes, chain, at, position))
 }
 
 // Whether the element stands, as the step at `at` asks, to one that matches the steps before.
@@ -34,13 +34,43 @@ pub spec fn follows(nodes: [Node], chain: [Step], at: Int, position: Int) -> Boo
   }
 }
 
-// Whether the element passes a step's own tests, whatever its relatives are.
-pub fn fits(node: Node, step: Step) -> Bool {
-  step.tests.all(test => passes(node, test))
-    and not step.exclusions.any(tests => tests.all(test => passes(node, test)))
+// Whether the element stands to the one at `leader` as `relation` asks.
+pub spec fn stands(nodes: [Node], position: Int, relation: Relation, leader: Int) -> Bool {
+  decreases max(position, 0)
+
+  node = nodes.get(position) else return false
+  nearest = node.neighbor(relation.is_sibling) else return false
+  nearest < position
+    and (nearest == leader or (not relation.is_direct and stands(nodes, nearest, relation, leader)))
 }
 
-pub fn passes(node: Node, test: Test) -> Bool {
+// Whether the element passes a step's own tests, whatever the other steps say.
+pub spec fn fits(nodes: [Node], position: Int, step: Step) -> Bool {
+  0 <= position < nodes.size
+    and passes_all(nodes, position, step.tests)
+    and every tests in step.exclusions { not passes_all(nodes, position, tests) }
+}
+
+pub spec fn passes_all(nodes: [Node], position: Int, tests: [Test]) -> Bool {
+  every test in tests { passes(nodes, position, test) }
+}
+
+pub spec fn passes(nodes: [Node], position: Int, test: Test) -> Bool {
+  node = nodes.get(position) else return false
+  match test {
+    :empty => node.end == position + 1 and node.content.text == ""
+    else => passes_alone(node, test)
+  }
+}
+
+// The same as `fits`, if the step is plain.
+pub fn fits_alone(node: Node, step: Step) -> Bool {
+  step.tests.all(test => passes_alone(node, test))
+    and not step.exclusions.any(tests => tests.all(test => passes_alone(node, test)))
+}
+
+// A test that isn't plain needs more than the node, so here it rules nothing out.
+pub fn passes_alone(node: Node, test: Test) -> Bool {
   match test {
     :tag(tag) => node.content.tag == tag
     :has(name) => node.content.attributes.has(name)
@@ -49,6 +79,7 @@ pub fn passes(node: Node, test: Test) -> Bool {
     :nth(series) => is_in_series(node.number, series)
     :nth_last(series) => is_in_series(node.number_from_end, series)
     :root => node.parent is none
+    :empty => true
   }
 }
 

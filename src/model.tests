@@ -145,11 +145,12 @@ fn Model.meets_all(self, compound: Compound, at: Int) -> Bool {
 pub const conditions: List<Text> = [
   ".x", ".y", "#x", "#y", "[class]", "[class=x]", "[class^=x]", "[k]", "[k~=y]", "[k^=x]", "[k$=y]",
   "[k*=y]", "[k|=x]", ":root", ":first-child", ":last-child", ":only-child", ":nth-child(even)",
-  ":nth-child(-n+2)", ":nth-last-child(2)", ":nth-last-child(2n+3)",
+  ":nth-child(-n+2)", ":nth-last-child(2)", ":nth-last-child(2n+3)", ":empty",
 ]
 
 pub const names: List<Text> = ["id", "class", "class", "k", "k"]
 pub const values: List<Text> = ["x", "y", "x y", "x-y", "yx", ""]
+pub const texts: List<Text> = ["x", "y", "x y", " ", "\tx\r\n", "\u{a0}\u{c}y", "X", ""]
 
 // This lists which of `values` meet each condition, so it shares no slip with the real tests.
 fn Model.meets(self, condition: Str, at: Int) -> Bool {
@@ -179,6 +180,7 @@ fn Model.meets(self, condition: Str, at: Int) -> Bool {
       later = @siblings_of(at).count(other => other > at)
       later > 0 and later % 2 == 0
     }
+    ":empty" => @end_of(at) == at + 1 and @rows[at].text == ""
     else => panic("the model doesn't know {condition}")
   }
 }
@@ -219,7 +221,8 @@ pub fn random_element(edit rng: Rng, height: Int) -> NewElement {
   }
 
   children = List.filled_by(rng.below(height + 1), _ => random_element(edit rng, height - 1))
-  NewElement { tag: pick(edit rng, ["a", "b"]), attributes, children }
+  text = if rng.below(2) == 0 { pick(edit rng, texts) } else { "" }
+  NewElement { tag: pick(edit rng, ["a", "b"]), attributes, text, children }
 }
 
 // Now and then it's one that was removed, or that no element has had.
@@ -242,7 +245,7 @@ pub fn Model.random_change(self, edit rng: Rng) -> Change {
     2 | 3 => move(handle, parent, before)
     4..=6 => set(handle, pick(edit rng, names), pick(edit rng, values))
     7 => unset(handle, pick(edit rng, names))
-    8 => set_text(handle, pick(edit rng, values))
+    8 => set_text(handle, pick(edit rng, texts))
     else => insert(parent, random_element(edit rng, 2), before)
   }
 }

@@ -101,6 +101,7 @@ fn parse_pseudo_class(edit input: Scanner, edit step: Step, is_in_not: Bool) {
   first = Series { start: 1 }
   match (name[..], input.eat("(")) {
     ("root", false) => step.tests.push(:root)
+    ("empty", false) => step.tests.push(:empty)
     ("first-child", false) => step.tests.push(:nth(first))
     ("last-child", false) => step.tests.push(:nth_last(first))
     ("only-child", false) => step.tests.append([:nth(first), :nth_last(first)])

@@ -7,6 +7,7 @@ expect reworded(`[ Href ^= 'http://' ][a][b="c"][id=x][class~=y][id=""]`)
 
 expect reworded(`[a$=b][a*=b][a|=b][a~=b]`) == `[a$=b][a*=b][a|=b][a~=b]`
 expect reworded("li:not( .a , b#c ):NOT(*):root") == "li:root:not(.a):not(b#c):not(*)"
+expect reworded("p:EMPTY:not(:empty)") == "p:empty:not(:empty)"
 expect reworded(":only-child") == ":first-child:last-child"
 expect reworded(":nth-child( ODD ):nth-last-child(even)") == ":nth-child(2n+1):nth-last-child(2n+0)"
 
@@ -48,6 +49,7 @@ test "what isn't a selector, or isn't supported, is refused" {
     "a::before",
     ":has(a)",
     ":root()",
+    ":empty()",
     ":not()",
     ":not(a b)",
     ":not(:not(a))",

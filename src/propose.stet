@@ -129,7 +129,7 @@ fn Draft.extensions_by(self, relation: Relation, with_positions: Bool) -> List<D
 
 fn Spot.node(self) -> read Node { @page.nodes[@position] }
 
-fn Spot.passes(self, test: Test) -> Bool { matching.passes(@node(), test) }
+fn Spot.passes(self, test: Test) -> Bool { matching.passes_alone(@node(), test) }
 
 // The elements that could come before this one in a chain, nearest first.
 fn Spot.relatives(self, relation: Relation) -> List<Spot> {

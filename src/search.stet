@@ -4,8 +4,9 @@ part search_proof
 import ./candidates { candidates }
 import ./changes { Handle }
 import ./fresh
-import ./matching { fits, follows, matches, passes, selects }
+import ./matching { fits, fits_alone, follows, matches, passes, selects }
 import ./selector { Selector, Step, Test }
+import ./sieve { sift }
 import ./snapshot { Node, Snapshot, is_placed, shows }
 import ./tree { Tree }
 
@@ -47,8 +48,10 @@ fn chain_positions(page: Snapshot, chain: [Step]) -> List<Size> {
     result.has(position) == matches(page.nodes, chain, chain.size - 1, position)
   }
 
-  var found = List<Size>(), memo = Memo()
   tried = candidates(page, chain)
+  if not chain.all(Step.is_plain) { return sift(page, tried, chain, chain.size - 1) }
+
+  var found = List<Size>(), memo = Memo()
   for done, position in tried {
     invariant every it: Size {
       found.has(it) == (tried[..done].has(it) and matches(page.nodes, chain, chain.size - 1, it))
@@ -60,7 +63,7 @@ fn chain_positions(page: Snapshot, chain: [Step]) -> List<Size> {
   found
 }
 
-// Whether the chain matches any element but the one at `except`.
+// Whether a plain chain matches any element but the one at `except`.
 pub fn has_other_match(page: Snapshot, chain: [Step], except: Size) -> Bool {
   var memo = Memo()
   for position in candidates(page, chain) {
@@ -80,13 +83,13 @@ spec fn is_right(memo: Memo, page: Snapshot, chain: [Step]) -> Bool {
   every key, known in memo { known == follows(page.nodes, chain, key.0, key.1) }
 }
 
-// Reads the chain from right to left, starting with the step at `at`.
+// Reads a plain chain from right to left, starting with the step at `at`.
 fn is_match(page: Snapshot, chain: [Step], at: Size, position: Size, edit memo: Memo) -> Bool {
   proved require is_right(memo, page, chain)
   claim is_right(memo, page, chain) and result == matches(page.nodes, chain, at, position)
 
   node = page.nodes[position]
-  if not fits(node, chain[at]) { return false }
+  if not fits_alone(node, chain[at]) { return false }
   if at == 0 { return true }
 
   relation = chain[at].relation

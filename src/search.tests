@@ -1,4 +1,4 @@
-import ./helpers { element, insert, move }
+import ./helpers { element, insert, move, set_text }
 import ./parser
 import ./tree { Tree }
 
@@ -66,6 +66,14 @@ test "positions and exclusions" {
   expect found(".list > :nth-child(n+3)") == [10, 11]
   expect found(".list > :nth-last-child(2)") == [10]
   expect found("li:not(.done)") == [8, 9] and found("li:not(.done.new, :only-child)") == [6, 9]
+}
+
+test "an element is empty if it has no children and no text, not even a space" {
+  expect found(":empty") == [3, 4, 8, 9, 10, 11]
+  tree = sample().after([set_text(3, " "), set_text(9, "x")])
+  expect found(":empty", tree) == [4, 8, 10, 11]
+  expect found("a:not(:empty), li:not(:empty) + :empty", tree) == [3, 10]
+  expect found(":not(:empty) ~ li, .done :empty", tree) == [8, 9, 11]
 }
 
 test "matches come once each, in page order and not in order of age" {

@@ -74,9 +74,9 @@ proof fn stands_alike(nodes: [Node], tree: Tree, position: Int) {
 
 proof fn fits_alike(nodes: [Node], tree: Tree, step: Step, position: Int) {
   require is_placed(nodes, position, tree)
-  claim fits(nodes[position], step) == fresh.fits(tree, nodes[position].handle, step)
+  claim fits(nodes, position, step) == fresh.fits(tree, nodes[position].handle, step)
 
   prove every test: Test {
-    passes(nodes[position], test) == fresh.passes(tree, nodes[position].handle, test)
+    passes(nodes, position, test) == fresh.passes(tree, nodes[position].handle, test)
   }
 }

@@ -27,6 +27,19 @@ pub type Test =
   | nth(Series)
   | nth_last(Series)
   | root
+  | empty
+
+// Whether it's settled by an element's tag, its attributes and its place among its siblings.
+pub fn Test.is_plain(self) -> Bool {
+  match self {
+    :tag(_) | :has(_) | :compare(_, _, _) | :nth(_) | :nth_last(_) | :root => true
+    :empty => false
+  }
+}
+
+pub fn Step.is_plain(self) -> Bool {
+  @tests.all(Test.is_plain) and @exclusions.all(tests => tests.all(Test.is_plain))
+}
 
 pub table Operator | symbol: Str {
   equals           | "="
@@ -70,6 +83,7 @@ pub fn Test.text(self) -> Text {
     :nth(series) => ":nth-child({series.text()})"
     :nth_last(series) => ":nth-last-child({series.text()})"
     :root => ":root"
+    :empty => ":empty"
   }
 }
 

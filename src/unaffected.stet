@@ -178,7 +178,7 @@ proof fn passing_has_feature(tree: Tree, test: Test, handle: Handle) {
 
 proof fn content_passes_in_both(batch: Batch, test: Test, handle: Handle) {
   require batch.is_covered(),
-    batch.footprint.spares_test(test),
+    batch.footprint.spares_test(test, true),
     batch.before.has(handle),
     batch.after.has(handle)
   claim if features.of_test(test) is not none {
@@ -298,7 +298,7 @@ proof fn spared_step_sees_same(batch: Batch, step: Step, handle: Handle) {
 
   prove batch.footprint.is_reordered or family(batch.before, handle) == family(batch.after, handle)
   prove every test: Test {
-    if batch.footprint.spares_test(test) {
+    if batch.footprint.spares_test(test, batch.footprint.is_far_from(step)) {
       passes(batch.before, handle, test) == passes(batch.after, handle, test)
     }
   } by {
