@@ -92,7 +92,7 @@ fn link(chain: [Step], at: Int) -> Link {
     mentions: all_tests.filter_map(features.of_test),
     uses_siblings: step.relation.is_sibling
       or all_tests.any(test => test is :nth(_) | :nth_last(_)),
-    uses_text: all_tests.any(test => test is :empty),
+    uses_text: all_tests.any(test => test is :empty | :text_is(_) | :text_contains(_)),
     is_ancestor: chain.get(at + 1) is some(next) and not next.relation.is_sibling,
   }
 }

@@ -45,6 +45,10 @@ test "a call that tests for text is only affected by text or children in or belo
   expect not affects("#done:empty", set_text(3, "x"))
   expect not affects("#done:empty", remove(3))
   expect not affects("li:empty", set(3, "class", "soon"))
+  expect affects("#todo:text(Done)", set_text(3, "Done"))
+  expect affects("html:contains(Done) #done", set_text(3, "Done"))
+  expect not affects("#done:text(Done)", set_text(3, "Done"))
+  expect not affects("#done > :contains(Done)", set_text(3, "Done"))
 }
 
 test "every test inside `:not` counts, and not just the first" {
@@ -89,7 +93,9 @@ test "no condition is overlooked, wherever it stands in a selector" {
   }
 
   batch.append([move(3, 1), set_text(2, " "), set_text(2, ""), move(3, 2)])
-  batch.append([set_text(3, "x"), move(3, 1), move(3, 2)])
+  for (own, below) in [("", "x"), ("x", "y"), ("y", "x")] {
+    batch.append([set_text(2, own), set_text(3, below), move(3, 1), move(3, 2)])
+  }
 
   var tree = Tree(), page = Model {}, affected_count = 0
   for change in batch {

@@ -62,7 +62,7 @@ spec fn Link.watches(self, test: Test) -> Bool {
   } else {
     match test {
       :root => true
-      :empty => @uses_text
+      :empty | :text_is(_) | :text_contains(_) => @uses_text
       else => @uses_siblings
     }
   }
@@ -102,7 +102,7 @@ pub spec fn Footprint.spares_test(self, test: Test, is_far: Bool) -> Bool {
   } else {
     match test {
       :root => true
-      :empty => is_far or not (@is_reworded or @is_reordered)
+      :empty | :text_is(_) | :text_contains(_) => is_far or not (@is_reworded or @is_reordered)
       else => not @is_reordered
     }
   }

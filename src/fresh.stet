@@ -85,7 +85,36 @@ pub spec fn passes(tree: Tree, handle: Handle, test: Test) -> Bool {
     :nth_last(series) => is_among(family(tree, handle).size - slot_of(tree, handle), series)
     :root => handle == root
     :empty => tree.children_of(handle).is_empty() and content.text == ""
+    :text_is(text) => tidied(full_text(tree, handle)) == tidied(breakable(text))
+    :text_contains(text) => tidied(full_text(tree, handle)).contains(tidied(breakable(text)))
   }
+}
+
+// An element's own text, and then that of each element below it, in page order.
+pub spec fn full_text(tree: Tree, handle: Handle) -> [u8] {
+  page_order(tree, handle).flat_map(it => own_text(tree, it))
+}
+
+pub spec fn own_text(tree: Tree, handle: Handle) -> [u8] {
+  content = tree.content_of(handle) else return []
+  breakable(content.text)
+}
+
+// A no-break space counts as any other space.
+pub spec fn breakable(text: [u8]) -> [u8] { text.replace("\u{a0}", " ") }
+
+// The text with each run of spaces made one space, and dropped at either end.
+pub spec fn tidied(text: [u8]) -> [u8] {
+  short = squeezed(text)
+  if short.last() == ' ' { short[..short.size - 1] } else { short }
+}
+
+// The same, except that a space at the end stays.
+pub spec fn squeezed(text: [u8]) -> [u8] {
+  last = text.last() else return []
+  before = squeezed(text[..text.size - 1])
+  if last is not ' ' | '\t' | '\n' | '\r' | 0x0c { return before + [last] }
+  if before.is_empty() or before.last() == ' ' { before } else { before + [' '] }
 }
 
 pub spec fn is_among(number: Int, series: Series) -> Bool {

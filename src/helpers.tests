@@ -37,3 +37,22 @@ pub fn unset(handle: Handle, name: Str) -> Change {
 }
 
 pub fn set_text(handle: Handle, text: Str) -> Change { :set_text(SetText { handle, text }) }
+
+pub fn with_text(description: Str, text: Str, take children: List<NewElement> = []) -> NewElement {
+  NewElement { ..element(description, children), text }
+}
+
+// html 1
+//   table 2
+//     tr 3, with td 4, td 5 (which has span 6) and td 7 (which has button 8)
+//     tr 9, with td 10, td 11 (which has span 12) and td 13 (which has button 14)
+//   p 15
+pub fn orders() -> List<Change> {
+  rows = [("#1041", "Paid"), ("#1042", "Not\n  Paid")].map(((number, status)) => element("tr", [
+    with_text("td", number),
+    element("td", [with_text("span class=badge", status)]),
+    element("td", [with_text("button", "Refund")]),
+  ]))
+
+  [insert(1, element("table", rows)), insert(1, element("p"))]
+}

@@ -1,5 +1,5 @@
 // What it means for an element to match a selector. search.stet is proved to agree with this.
-import ./fresh { is_among }
+import ./fresh { breakable, is_among, tidied }
 import ./selector { Operator, Relation, Selector, Series, Step, Test }
 import ./snapshot { Node }
 
@@ -59,8 +59,19 @@ pub spec fn passes(nodes: [Node], position: Int, test: Test) -> Bool {
   node = nodes.get(position) else return false
   match test {
     :empty => node.end == position + 1 and node.content.text == ""
+    :text_is(text) => tidied(text_between(nodes, position, node.end)) == tidied(breakable(text))
+    :text_contains(text) =>
+      tidied(text_between(nodes, position, node.end)).contains(tidied(breakable(text)))
     else => passes_alone(node, test)
   }
+}
+
+// The own texts of the elements from `start` up to `end`, with nothing between.
+pub spec fn text_between(nodes: [Node], start: Int, end: Int) -> [u8] {
+  decreases max(end - start, 0)
+
+  if not 0 <= start < end <= nodes.size { return [] }
+  text_between(nodes, start, end - 1) + breakable(nodes[end - 1].content.text)
 }
 
 // The same as `fits`, if the step is plain.
@@ -79,7 +90,7 @@ pub fn passes_alone(node: Node, test: Test) -> Bool {
     :nth(series) => is_in_series(node.number, series)
     :nth_last(series) => is_in_series(node.number_from_end, series)
     :root => node.parent is none
-    :empty => true
+    :empty | :text_is(_) | :text_contains(_) => true
   }
 }
 

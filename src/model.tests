@@ -143,9 +143,35 @@ fn Model.meets_all(self, compound: Compound, at: Int) -> Bool {
 
 // There's one of every kind that README.md lists.
 pub const conditions: List<Text> = [
-  ".x", ".y", "#x", "#y", "[class]", "[class=x]", "[class^=x]", "[k]", "[k~=y]", "[k^=x]", "[k$=y]",
-  "[k*=y]", "[k|=x]", ":root", ":first-child", ":last-child", ":only-child", ":nth-child(even)",
-  ":nth-child(-n+2)", ":nth-last-child(2)", ":nth-last-child(2n+3)", ":empty",
+  ".x",
+  ".y",
+  "#x",
+  "#y",
+  "[class]",
+  "[class=x]",
+  "[class^=x]",
+  "[k]",
+  "[k~=y]",
+  "[k^=x]",
+  "[k$=y]",
+  "[k*=y]",
+  "[k|=x]",
+  ":root",
+  ":first-child",
+  ":last-child",
+  ":only-child",
+  ":nth-child(even)",
+  ":nth-child(-n+2)",
+  ":nth-last-child(2)",
+  ":nth-last-child(2n+3)",
+  ":empty",
+  ":text(x)",
+  `:text("x y")`,
+  `:text("")`,
+  `:text(" xy")`,
+  ":contains(x)",
+  `:contains("x\9 y ")`,
+  ":contains(yx)",
 ]
 
 pub const names: List<Text> = ["id", "class", "class", "k", "k"]
@@ -181,8 +207,22 @@ fn Model.meets(self, condition: Str, at: Int) -> Bool {
       later > 0 and later % 2 == 0
     }
     ":empty" => @end_of(at) == at + 1 and @rows[at].text == ""
+    ":text(x)" => @full_text(at) == "x"
+    `:text("x y")` => @full_text(at) == "x y"
+    `:text("")` => @full_text(at) == ""
+    `:text(" xy")` => @full_text(at) == "xy"
+    ":contains(x)" => @full_text(at).contains("x")
+    `:contains("x\9 y ")` => @full_text(at).contains("x y")
+    ":contains(yx)" => @full_text(at).contains("yx")
     else => panic("the model doesn't know {condition}")
   }
+}
+
+// As it's compared, with single spaces between its words and none around them.
+pub fn Model.full_text(self, at: Int) -> Text {
+  var text = @rows[at..@end_of(at)].map(row => copy row.text).join("")
+  for space in ["\t", "\n", "\r", "\u{c}", "\u{a0}"] { text = text.replace(space, " ") }
+  text.split(' ').filter(word => word != "").join(" ")
 }
 
 fn pick(edit rng: Rng, choices: [Text]) -> Text { choices[rng.below(choices.size)] }

@@ -84,6 +84,11 @@ fn parse_attribute(edit input: Scanner) -> Test {
   operator = Operator.all.first_where(it => input.rest.starts_with(it.symbol))
     else fail input.error("expected ], =, ~=, ^=, $=, *= or |=")
   _ = input.eat(operator.symbol)
+  :compare(name, operator, parse_value(edit input, closer: "]"))
+}
+
+// Reads a string or a name, and the bracket after it.
+fn parse_value(edit input: Scanner, closer: Str) -> Text {
   input.skip_while(spaces)
   value = if input.peek() is some('"' | '\'') {
     parse_string(edit input)
@@ -91,8 +96,8 @@ fn parse_attribute(edit input: Scanner) -> Test {
     parse_name(edit input)
   }
 
-  input.expect_token("]")
-  :compare(name, operator, value)
+  input.expect_token(closer)
+  value
 }
 
 fn parse_pseudo_class(edit input: Scanner, edit step: Step, is_in_not: Bool) {
@@ -107,6 +112,8 @@ fn parse_pseudo_class(edit input: Scanner, edit step: Step, is_in_not: Bool) {
     ("only-child", false) => step.tests.append([:nth(first), :nth_last(first)])
     ("nth-child", true) => step.tests.push(:nth(parse_series(edit input)))
     ("nth-last-child", true) => step.tests.push(:nth_last(parse_series(edit input)))
+    ("text", true) => step.tests.push(:text_is(parse_value(edit input, closer: ")")))
+    ("contains", true) => step.tests.push(:text_contains(parse_value(edit input, closer: ")")))
     ("not", true) if not is_in_not => loop {
       step.exclusions.push(parse_step(edit input, :descendant, is_in_not: true).tests)
       if not input.eat_token(",") { return input.expect_token(")") }

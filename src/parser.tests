@@ -8,6 +8,7 @@ expect reworded(`[ Href ^= 'http://' ][a][b="c"][id=x][class~=y][id=""]`)
 expect reworded(`[a$=b][a*=b][a|=b][a~=b]`) == `[a$=b][a*=b][a|=b][a~=b]`
 expect reworded("li:not( .a , b#c ):NOT(*):root") == "li:root:not(.a):not(b#c):not(*)"
 expect reworded("p:EMPTY:not(:empty)") == "p:empty:not(:empty)"
+expect reworded(`:TEXT( Paid ):not(:contains(')"'))`) == `:text("Paid"):not(:contains(")\""))`
 expect reworded(":only-child") == ":first-child:last-child"
 expect reworded(":nth-child( ODD ):nth-last-child(even)") == ":nth-child(2n+1):nth-last-child(2n+0)"
 
@@ -50,6 +51,14 @@ test "what isn't a selector, or isn't supported, is refused" {
     ":has(a)",
     ":root()",
     ":empty()",
+    ":text",
+    ":text()",
+    ":text( )",
+    ":text(1)",
+    ":text(a b)",
+    ":text('a'",
+    ":text('a', 'b')",
+    ":contains()",
     ":not()",
     ":not(a b)",
     ":not(:not(a))",
@@ -86,7 +95,8 @@ test "any name, value or series reads back as it was written" (
   key = if name == "" { "id" } else { name.lower_ascii() }
   first = Step { tests: [:tag(key), :compare("id", :equals, value)] }
   second = Step { relation, tests: [:has(key), :compare(key, operator, value), :nth(series)] }
-  selector = Selector { chains: [[first, second]] }
+  third = Step { tests: [:text_is(value), :text_contains(name)] }
+  selector = Selector { chains: [[first, second, third]] }
   if selector.text().size > 4096 {
     expect parse(selector.text()) fails Refusal { code: :over_limit, .. }
   } else {
@@ -141,6 +151,7 @@ const pieces: List<Text> = [
   `\`,
   ":not(",
   ":nth-child(",
+  ":text(",
   ")",
 ]
 

@@ -1,4 +1,4 @@
-import ./helpers { element, insert, move, set_text }
+import ./helpers { element, insert, move, orders, set_text, with_text }
 import ./parser
 import ./tree { Tree }
 
@@ -74,6 +74,33 @@ test "an element is empty if it has no children and no text, not even a space" {
   expect found(":empty", tree) == [4, 8, 10, 11]
   expect found("a:not(:empty), li:not(:empty) + :empty", tree) == [3, 10]
   expect found(":not(:empty) ~ li, .done :empty", tree) == [8, 9, 11]
+}
+
+test "an element is found by its full text, or by a part of it" {
+  tree = Tree().after(orders())
+  expect found(`:text("Paid")`, tree) == [5, 6]
+  expect found("span:contains(Paid)", tree) == [6, 12]
+  expect found(`span:text(" Not Paid")`, tree) == [12]
+  expect found(":contains(paid)", tree) == []
+  expect found(`tr:text("#1041PaidRefund")`, tree) == [3]
+  expect found(":empty", tree) == [15]
+  expect found(`:contains("")`, tree) == found("*", tree) and found(`:text(" ")`, tree) == [15]
+  expect found(`:contains("Refund#")`, tree) == [1, 2]
+  expect found("td:not(:contains(Paid), :text(Refund))", tree) == [4, 10]
+}
+
+test "only the six kinds of space are spaces, and a run of them may span elements" {
+  space = each(" ", "\t", "\n", "\r", "\u{c}", "\u{a0}")
+  inner = [with_text("b", space), with_text("i", "{space}à{space}"), with_text("u", "c{space}")]
+  tree = Tree().after([insert(1, with_text("p", "{space}a{space}", inner))])
+  expect found(`:text("a à c")`, tree) == [1, 2]
+  expect found(":text('{space}à{space}{space}')", tree) == [4]
+  expect found(":contains('à{space}{space}c{space}')", tree) == [1, 2]
+  expect found(":text('')", tree) == [3]
+
+  other = Tree().after([set_text(1, "a\u{b}\u{2003}\u{85}b")])
+  expect found(`:contains("a b"), :text(ab)`, other) == []
+  expect found(":text('a\u{b}\u{2003}\u{85}b')", other) == [1]
 }
 
 test "matches come once each, in page order and not in order of age" {

@@ -28,12 +28,14 @@ pub type Test =
   | nth_last(Series)
   | root
   | empty
+  | text_is(Text)
+  | text_contains(Text)
 
 // Whether it's settled by an element's tag, its attributes and its place among its siblings.
 pub fn Test.is_plain(self) -> Bool {
   match self {
     :tag(_) | :has(_) | :compare(_, _, _) | :nth(_) | :nth_last(_) | :root => true
-    :empty => false
+    :empty | :text_is(_) | :text_contains(_) => false
   }
 }
 
@@ -84,6 +86,8 @@ pub fn Test.text(self) -> Text {
     :nth_last(series) => ":nth-last-child({series.text()})"
     :root => ":root"
     :empty => ":empty"
+    :text_is(text) => ":text({quoted(text)})"
+    :text_contains(text) => ":contains({quoted(text)})"
   }
 }
 
@@ -114,8 +118,10 @@ fn name_text(name: Str) -> Text {
 }
 
 fn value_text(value: Str) -> Text {
-  if value != "" and name_text(value) == value { return value }
+  if value != "" and name_text(value) == value { value } else { quoted(value) }
+}
 
+fn quoted(value: Str) -> Text {
   var text = `"`
   for char in value.chars {
     if is_control(char) {

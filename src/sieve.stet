@@ -2,6 +2,7 @@
 //
 // Such a test looks below or after an element, and to try it on one element at a time would go over
 // the same ground again and again. So each step is tried on all its elements at once.
+import ./full_text
 import ./matching { fits, follows, matches, passes, passes_all, passes_alone, stands }
 import ./selector { Relation, Step, Test }
 import ./snapshot { Snapshot }
@@ -76,6 +77,8 @@ fn passing_all(page: Snapshot, positions: [Size], tests: [Test]) -> List<Size> {
     match test {
       :empty =>
         kept.retain(it => page.nodes[it].end == it + 1 and page.nodes[it].content.text == "")
+      :text_is(text) => kept = full_text.equal_to(page, kept, text)
+      :text_contains(text) => kept = full_text.containing(page, kept, text)
       :tag(_) | :has(_) | :compare(_, _, _) | :nth(_) | :nth_last(_) | :root => {}
     }
   }

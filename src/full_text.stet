@@ -1,0 +1,117 @@
+// Compares elements' full texts, in time that doesn't grow with how deeply they're nested.
+//
+// A snapshot keeps no full texts, so a search that has no use for them doesn't pay for them.
+import ./fresh { breakable, squeezed, tidied }
+import ./matching { passes, text_between }
+import ./snapshot { Node, Snapshot }
+
+// The texts of the elements from `first` on, end to end, with each run of spaces made one. In page
+// order, an element's full text is one stretch of that. `starts` says where each element's text
+// begins, and then where the next one's will.
+type Layout { first: Size = 0, bytes: List<u8> = [], starts: List<Size> = [0] }
+
+// The position of the first element that isn't laid out yet.
+fn Layout.next(self) -> Int { @first + @starts.size - 1 }
+
+fn Layout.covers(self, page: Snapshot, position: Size) -> Bool {
+  @first <= position and page.nodes[position].end <= @next()
+}
+
+// Lays out an element and all that's below it, but stops once that's sure to be over `limit` bytes.
+// Given elements in page order, it reads each text only once.
+fn Layout.cover(edit self, page: Snapshot, position: Size, limit: Size?) {
+  if not @first <= position < @next() { self = Layout { first: position } }
+
+  start = @starts[position - @first]
+  while @next() < page.nodes[position].end {
+    // A space at either end won't count.
+    if limit is some(size) and @bytes.size - start - 2 > size { return }
+    add_squeezed(edit @bytes, page.nodes[@next()].content.text)
+    @starts.push(@bytes.size)
+  }
+}
+
+// Returns where an element's full text begins and ends in `bytes`, without a space at either end.
+fn Layout.span(self, page: Snapshot, position: Size) -> (Size, Size) {
+  var start = @starts[position - @first], end = @starts[page.nodes[position].end - @first]
+  if start < end and @bytes[start] == ' ' { start += 1 }
+  if start < end and @bytes[end - 1] == ' ' { end -= 1 }
+  (start, end)
+}
+
+fn Layout.text_of(self, page: Snapshot, position: Size) -> [u8] {
+  (start, end) = @span(page, position)
+  @bytes[start..end]
+}
+
+fn add_squeezed(edit bytes: List<u8>, text: Str) {
+  claim every earlier: List<u8> {
+    if old bytes == squeezed(earlier) { bytes == squeezed(earlier + breakable(text)) }
+  }
+
+  for byte in text.bytes.replace("\u{a0}", " ") {
+    if not byte.is_space() {
+      bytes.push(byte)
+    } else if bytes.last() is some(last) and last != ' ' {
+      bytes.push(' ')
+    }
+  }
+}
+
+fn tidy(text: Str) -> List<u8> {
+  claim result == tidied(breakable(text))
+
+  var bytes = List<u8>()
+  add_squeezed(edit bytes, text)
+  if bytes.last() == ' ' { _ = bytes.pop() }
+  bytes
+}
+
+// Returns those of the elements whose full text is `text`.
+pub fn equal_to(page: Snapshot, positions: [Size], text: Str) -> List<Size> {
+  claim every it: Size {
+    result.has(it) == (positions.has(it) and passes(page.nodes, it, :text_is(text)))
+  }
+
+  wanted = tidy(text)
+  var found = List<Size>(), layout = Layout {}
+  for position in positions {
+    layout.cover(page, position, limit: wanted.size)
+    if layout.covers(page, position) and layout.text_of(page, position) == wanted {
+      found.push(position)
+    }
+  }
+
+  found
+}
+
+// Returns those of the elements whose full text contains `text`.
+pub fn containing(page: Snapshot, positions: [Size], text: Str) -> List<Size> {
+  claim every it: Size {
+    result.has(it) == (positions.has(it) and passes(page.nodes, it, :text_contains(text)))
+  }
+
+  wanted = tidy(text)
+  var found = List<Size>(), layout = Layout {}, gap = Gap { start: 0, end: 0 }
+  for position in positions {
+    if not layout.covers(page, position) {
+      layout.cover(page, position, limit: none)
+      gap = Gap { start: layout.bytes.size, end: layout.bytes.size }
+    }
+
+    (start, end) = layout.span(page, position)
+    if not gap.start <= start <= gap.end { gap = gap_from(layout.bytes, wanted, start) }
+    if gap.end + wanted.size <= end { found.push(position) }
+  }
+
+  found
+}
+
+// From `start` on, the wanted text first occurs at `end`, or else that's where the bytes run out.
+// One search so answers for all the elements whose texts begin in between.
+data Gap { start: Size, end: Size }
+
+fn gap_from(bytes: [u8], wanted: [u8], start: Size) -> Gap {
+  distance = bytes[start..].find_bytes(wanted) else return Gap { start, end: bytes.size }
+  Gap { start, end: start + distance }
+}
