@@ -2,7 +2,7 @@
 part candidates_proof
 
 import ./features { Feature }
-import ./matching { fits, follows, matches, passes, passes_alone }
+import ./matching { fits, follows, matches, passes, passes_alone, stands }
 import ./selector { Step, Test }
 import ./snapshot { Node, Snapshot, is_linked }
 
@@ -23,6 +23,22 @@ pub fn candidates(page: Snapshot, chain: [Step]) -> List<Size> {
   }
 
   best else List.filled_by(page.nodes.size, position => position)
+}
+
+// Returns positions in page order, among which are all that fit a step of a `:has`, and stand as it
+// asks to one of `starts`.
+pub fn relatives(page: Snapshot, starts: [Size], step: Step) -> List<Size> {
+  claim every it in 0..page.nodes.size {
+    if fits(page.nodes, it, step)
+        and any start in starts { stands(page.nodes, it, step.relation, start) } {
+      result.has(it)
+    }
+  }
+
+  limit = anchor_lists(page, [step]).map(it => it.positions.size).min() else page.nodes.size
+  hop = [Step { tests: [] }, Step { relation: step.relation, tests: [] }]
+  sorted = starts.sorted()
+  reach(page, hop, Anchors { at: 0, positions: sorted }, limit) else candidates(page, [step])
 }
 
 // The elements that have one of the features that the step at `at` needs.

@@ -71,29 +71,37 @@ data Link {
   mentions: List<Feature>,  // those, and the ones in `:not(…)`
   uses_siblings: Bool,
   uses_text: Bool,
-  is_ancestor: Bool,  // of the elements of all the later steps
+  is_sibling: Bool,             // of the element of the step before
+  is_ancestor: Bool,            // of the elements of all the later steps
+  relatives: List<List<Link>>,  // the chains of each `:has`
 }
 
 pub fn Interest.of(selector: Selector) -> Interest {
   claim result.is_of(selector)
 
-  Interest {
-    chains: selector.chains.map(chain => List.filled_by(chain.size, at => link(chain, at))),
-  }
+  Interest { chains: selector.chains.map(chain => links(chain)) }
+}
+
+fn links(chain: [Step]) -> List<Link> {
+  claim are_links_of(result, chain)
+
+  List.filled_by(chain.size, at => link(chain, at))
 }
 
 fn link(chain: [Step], at: Int) -> Link {
   claim result.is_of(chain, at)
 
   step = chain[at]
-  all_tests = step.tests + step.exclusions.flat_map(tests => tests)
+  all_tests = step.all_tests()
   Link {
     needs: step.tests.filter_map(features.of_test),
     mentions: all_tests.filter_map(features.of_test),
     uses_siblings: step.relation.is_sibling
       or all_tests.any(test => test is :nth(_) | :nth_last(_)),
     uses_text: all_tests.any(test => test is :empty | :text_is(_) | :text_contains(_)),
+    is_sibling: step.relation.is_sibling,
     is_ancestor: chain.get(at + 1) is some(next) and not next.relation.is_sibling,
+    relatives: step.relative_chains().map(it => links(it)),
   }
 }
 
@@ -106,14 +114,21 @@ pub fn Footprint.could_affect(self, interest: Interest, looks_inside: Bool) -> B
     if not result and interest.is_of(selector) { @misses_all(selector, looks_inside) }
   }
 
-  interest.chains.any(chain => @could_affect_chain(chain, looks_inside))
+  interest.chains.any(
+    chain => @could_affect_chain(chain, looks_inside, link => @could_affect_has(link))
+  )
 }
 
 // A match comes or goes in one of two ways. Some step's element has a change in its attributes, its
-// siblings or its text, or the match itself is created, removed or moved (perhaps with an
+// siblings or what it holds, or the match itself is created, removed or moved (perhaps with an
 // ancestor). Each happens below the elements of the earlier ancestor steps. So if the batch did
 // nothing below such an element, the later steps don't matter.
-fn Footprint.could_affect_chain(self, chain: [Link], looks_inside: Bool) -> Bool {
+fn Footprint.could_affect_chain(
+  self,
+  chain: [Link],
+  looks_inside: Bool,
+  could_affect_has: fn(Link) -> Bool,
+) -> Bool {
   claim every steps: List<Step> {
     if not result and are_links_of(chain, steps) {
       any stop in 0..steps.size { @misses(steps, stop, looks_inside) }
@@ -130,12 +145,23 @@ fn Footprint.could_affect_chain(self, chain: [Link], looks_inside: Bool) -> Bool
     if link.mentions.any(feature => @edited.has(feature)) { return true }
     if link.uses_siblings and @is_reordered { return true }
     if link.uses_text and (@is_reworded or @is_reordered) and @surrounds(link) { return true }
+    if could_affect_has(link) { return true }
     if link.is_ancestor and not @surrounds(link) { return false }
   }
 
   last = chain.last() else return true
   if looks_inside { return @surrounds(last) }
   not @placed.is_empty() and last.needs.all(feature => @placed.has(feature))
+}
+
+// A `:has` can only give another answer if one of its chains could, as a selector of its own. And
+// unless that chain begins with a sibling, it only looks below the step's element.
+fn Footprint.could_affect_has(self, link: Link) -> Bool {
+  link.relatives.any(chain => {
+    is_out_of_sight = chain.first() is some(first) and not first.is_sibling and not @surrounds(link)
+    not is_out_of_sight
+      and @could_affect_chain(chain, false, inner => not inner.relatives.is_empty())
+  })
 }
 
 // Whether something could have happened in or below an element that passes this step. One that has

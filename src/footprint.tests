@@ -51,6 +51,19 @@ test "a call that tests for text is only affected by text or children in or belo
   expect not affects("#done > :contains(Done)", set_text(3, "Done"))
 }
 
+test "a `:has` is affected by what could change its own chains' matches, where it looks" {
+  expect affects("#todo:has(.done)", set(3, "class", "done"))
+  expect affects("ul:not(:has(li))", move(3, 5))
+  expect affects("#todo:has(+ .done)", set(5, "class", "done"))
+  expect affects("#todo:has(~ ul > li)", insert(5, element("li")))
+  expect affects("#todo:has(hr, + :empty)", set_text(5, "x"))
+  expect not affects("#done:has(.done)", set(3, "class", "done"))
+  expect not affects("#done:has(> :text(Done))", set_text(3, "Done"))
+  expect not affects("ul:has(.done)", insert(2, element("li")))
+  expect not affects(":has(#done:text(Done))", set_text(3, "Done"))
+  expect not affects("html:has(#done li)", insert(2, element("li")))
+}
+
 test "every test inside `:not` counts, and not just the first" {
   expect affects("ul > :not(li.busy)", set(3, "class", "busy"))
   expect affects("ul > :not(hr, .busy)", set(3, "class", "busy"))
@@ -75,8 +88,11 @@ test "no condition is overlooked, wherever it stands in a selector" {
   set_time_limit(120s)
   condition = model.conditions[each(0..model.conditions.size)]
   inner = Part { joint: ">", compound: Compound { tag: "i" } }
-  patterns = steps_with(condition)
+  plain = steps_with(condition)
     .flat_map(step => [Pattern { chains: [[step]] }, Pattern { chains: [[step, inner]] }])
+  patterns = plain + plain.map(it => Pattern {
+    chains: [[Part { joint: " ", compound: Compound { tag: "html", hases: [it] } }]],
+  })
 
   // The page is html 1, with a 2 (which has i 3). Elements come and go on both sides of that a.
   var batch: List<Change> = [insert(1, element("a", [element("i")]))]

@@ -39,8 +39,8 @@ pub spec fn Interest.is_of(self, selector: Selector) -> Bool {
     and every i, chain in selector.chains { are_links_of(@chains[i], chain) }
 }
 
-spec fn are_links_of(links: [Link], chain: [Step]) -> Bool {
-  links.size == chain.size and every at, it in links { it.is_of(chain, at) }
+spec fn are_links_of(all: [Link], chain: [Step]) -> Bool {
+  all.size == chain.size and every at, it in all { it.is_of(chain, at) }
 }
 
 spec fn Link.is_of(self, chain: [Step], at: Int) -> Bool {
@@ -52,6 +52,7 @@ spec fn Link.is_of(self, chain: [Step], at: Int) -> Bool {
     and (every tests in step.exclusions {
       every test in tests { @watches(test) }
     })
+    and @is_sibling == step.relation.is_sibling
     and (@uses_siblings or not step.relation.is_sibling)
     and (not @is_ancestor or (chain.get(at + 1) is some(next) and not next.relation.is_sibling))
 }
@@ -63,6 +64,9 @@ spec fn Link.watches(self, test: Test) -> Bool {
     match test {
       :root => true
       :empty | :text_is(_) | :text_contains(_) => @uses_text
+      :has_relative(chains) => every chain in chains {
+        any it in @relatives { are_links_of(it, chain) }
+      }
       else => @uses_siblings
     }
   }
@@ -103,6 +107,10 @@ pub spec fn Footprint.spares_test(self, test: Test, is_far: Bool) -> Bool {
     match test {
       :root => true
       :empty | :text_is(_) | :text_contains(_) => is_far or not (@is_reworded or @is_reordered)
+      :has_relative(chains) => every chain in chains {
+        (is_far and chain.first() is some(first) and not first.relation.is_sibling)
+          or any stop in 0..chain.size { @misses(chain, stop, false) }
+      }
       else => not @is_reordered
     }
   }

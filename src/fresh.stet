@@ -3,7 +3,7 @@ import ./changes { Handle }
 import ./matching { compares }
 import ./meaning { slot_in }
 import ./order { page_order }
-import ./selector { Selector, Series, Step, Test }
+import ./selector { Relation, Selector, Series, Step, Test }
 import ./tree { Tree, is_same, root }
 
 pub spec fn found(tree: Tree, selector: Selector) -> [Handle] {
@@ -87,7 +87,26 @@ pub spec fn passes(tree: Tree, handle: Handle, test: Test) -> Bool {
     :empty => tree.children_of(handle).is_empty() and content.text == ""
     :text_is(text) => tidied(full_text(tree, handle)) == tidied(breakable(text))
     :text_contains(text) => tidied(full_text(tree, handle)).contains(tidied(breakable(text)))
+    :has_relative(chains) => any chain in chains { leads(tree, chain, 0, handle) }
   }
+}
+
+// Whether the chain's steps, from the one at `at` on, can be followed from the element.
+pub spec fn leads(tree: Tree, chain: [Step], at: Int, handle: Handle) -> Bool {
+  if not 0 <= at < chain.size { return true }
+  any other: Handle {
+    stands(tree, other, chain[at].relation, handle)
+      and fits(tree, other, chain[at])
+      and leads(tree, chain, at + 1, other)
+  }
+}
+
+// Whether the element stands to `leader` as `relation` asks.
+pub spec fn stands(tree: Tree, handle: Handle, relation: Relation, leader: Handle) -> Bool {
+  decreases if relation.is_sibling { slot_of(tree, handle) } else { tree.rank(handle) }
+
+  nearest = neighbor(tree, handle, relation.is_sibling) else return false
+  nearest == leader or (not relation.is_direct and stands(tree, nearest, relation, leader))
 }
 
 // An element's own text, and then that of each element below it, in page order.

@@ -62,7 +62,18 @@ pub spec fn passes(nodes: [Node], position: Int, test: Test) -> Bool {
     :text_is(text) => tidied(text_between(nodes, position, node.end)) == tidied(breakable(text))
     :text_contains(text) =>
       tidied(text_between(nodes, position, node.end)).contains(tidied(breakable(text)))
+    :has_relative(chains) => any chain in chains { leads(nodes, chain, 0, position) }
     else => passes_alone(node, test)
+  }
+}
+
+// Whether the chain's steps, from the one at `at` on, can be followed from the element.
+pub spec fn leads(nodes: [Node], chain: [Step], at: Int, position: Int) -> Bool {
+  if not 0 <= at < chain.size { return true }
+  any other in 0..nodes.size {
+    stands(nodes, other, chain[at].relation, position)
+      and fits(nodes, other, chain[at])
+      and leads(nodes, chain, at + 1, other)
   }
 }
 
@@ -90,7 +101,7 @@ pub fn passes_alone(node: Node, test: Test) -> Bool {
     :nth(series) => is_in_series(node.number, series)
     :nth_last(series) => is_in_series(node.number_from_end, series)
     :root => node.parent is none
-    :empty | :text_is(_) | :text_contains(_) => true
+    :empty | :text_is(_) | :text_contains(_) | :has_relative(_) => true
   }
 }
 

@@ -95,22 +95,24 @@ pub fn Model.after(self, change: Change) -> Model? {
   next
 }
 
-// `joint` is the combinator before the part, and isn't used in the first. Each of `nots` is the
-// list inside one `:not(…)`.
+// `joint` is the combinator before the part, and in the first is only used inside a `:has`. Each
+// of `nots` is the list inside one `:not(…)`, and each of `hases` that inside one `:has(…)`.
 pub data Part { joint: Text, compound: Compound, nots: List<List<Compound>> = [] }
-pub data Compound { tag: Text = "*", conditions: List<Text> = [] }
+pub data Compound { tag: Text = "*", conditions: List<Text> = [], hases: List<Pattern> = [] }
 pub data Pattern { chains: List<List<Part>> }
 
-fn Compound.text(self) -> Text { @tag + @conditions.join("") }
+fn Compound.text(self) -> Text {
+  @tag + @conditions.join("") + @hases.map(it => ":has({it.chain_texts().join(",")})").join("")
+}
 
 fn Part.text(self) -> Text {
   nots = @nots.map(list => ":not({list.map(Compound.text).join(",")})")
   @joint + @compound.text() + nots.join("")
 }
 
-pub fn Pattern.text(self) -> Text {
-  @chains.map(parts => parts.map(Part.text).join("")).map(chain => chain[1..]).join(",")
-}
+fn Pattern.chain_texts(self) -> List<Text> { @chains.map(parts => parts.map(Part.text).join("")) }
+
+pub fn Pattern.text(self) -> Text { @chain_texts().map(chain => chain[1..]).join(",") }
 
 pub fn Model.search(self, pattern: Pattern) -> List<Handle> {
   List
@@ -119,26 +121,42 @@ pub fn Model.search(self, pattern: Pattern) -> List<Handle> {
     .map(at => @rows[at].handle)
 }
 
-fn Model.matches(self, parts: [Part], at: Int) -> Bool {
+// Inside a `:has`, `scope` is the row that's being tested.
+fn Model.matches(self, parts: [Part], at: Int, scope: Int? = none) -> Bool {
   part = parts[parts.size - 1]
   if not @meets_all(part.compound, at) { return false }
   if part.nots.any(list => list.any(compound => @meets_all(compound, at))) { return false }
 
-  parts.size == 1 or List.filled_by(at, i => i).any(other => {
-    is_related = match part.joint {
-      " " => at < @end_of(other)
-      ">" => @parent_of(at) == other
-      "~" => @parent_of(at) == @parent_of(other)
-      else => @end_of(other) == at and @rows[other].depth == @rows[at].depth
-    }
+  if parts.size == 1 { return @is_related(scope else return true, part.joint, at) }
+  List
+    .filled_by(at, i => i)
+    .any(
+      other => @is_related(other, part.joint, at)
+        and @matches(parts[..parts.size - 1], other, scope)
+    )
+}
 
-    is_related and @matches(parts[..parts.size - 1], other)
-  })
+fn Model.is_related(self, other: Int, joint: Str, at: Int) -> Bool {
+  other < at and match joint {
+    " " => at < @end_of(other)
+    ">" => @parent_of(at) == other
+    "~" => @parent_of(at) == @parent_of(other)
+    else => @end_of(other) == at and @rows[other].depth == @rows[at].depth
+  }
+}
+
+fn Model.has(self, pattern: Pattern, scope: Int) -> Bool {
+  for at in scope + 1..@rows.size {
+    if pattern.chains.any(parts => @matches(parts, at, scope)) { return true }
+  }
+
+  false
 }
 
 fn Model.meets_all(self, compound: Compound, at: Int) -> Bool {
   (compound.tag == "*" or compound.tag == @rows[at].tag)
     and compound.conditions.all(condition => @meets(condition, at))
+    and compound.hases.all(pattern => @has(pattern, at))
 }
 
 // There's one of every kind that README.md lists.
@@ -227,29 +245,36 @@ pub fn Model.full_text(self, at: Int) -> Text {
 
 fn pick(edit rng: Rng, choices: [Text]) -> Text { choices[rng.below(choices.size)] }
 
-fn random_compound(edit rng: Rng, condition_count: Int) -> Compound {
+fn random_compound(edit rng: Rng, condition_count: Int, is_in_has: Bool) -> Compound {
   Compound {
     tag: pick(edit rng, ["*", "*", "a", "b"]),
     conditions: List.filled_by(condition_count, _ => pick(edit rng, conditions)),
-  }
-}
-
-fn random_part(edit rng: Rng) -> Part {
-  Part {
-    joint: pick(edit rng, [" ", " ", ">", ">", "+", "~"]),
-    compound: random_compound(edit rng, (rng.below(9) + 1) / 4),
-    nots: List.filled_by(
-      rng.below(12) / 8 * (1 + rng.below(2)),
-      _ => List.filled_by(1 + rng.below(2), _ => random_compound(edit rng, (rng.below(6) + 3) / 4)),
+    hases: List.filled_by(
+      if is_in_has { 0 } else { rng.below(8) / 7 * (1 + rng.below(4) / 3) },
+      _ => random_pattern(edit rng, is_in_has: true),
     ),
   }
 }
 
-pub fn random_pattern(edit rng: Rng) -> Pattern {
+fn random_part(edit rng: Rng, is_in_has: Bool) -> Part {
+  Part {
+    joint: pick(edit rng, [" ", " ", ">", ">", "+", "~"]),
+    compound: random_compound(edit rng, (rng.below(9) + 1) / 4, is_in_has),
+    nots: List.filled_by(
+      rng.below(12) / 8 * (1 + rng.below(2)),
+      _ => List.filled_by(
+        1 + rng.below(2),
+        _ => random_compound(edit rng, (rng.below(6) + 3) / 4, is_in_has),
+      ),
+    ),
+  }
+}
+
+pub fn random_pattern(edit rng: Rng, is_in_has: Bool = false) -> Pattern {
   Pattern {
     chains: List.filled_by(
       1 + rng.below(6) / 5,
-      _ => List.filled_by(1 + rng.below(3), _ => random_part(edit rng)),
+      _ => List.filled_by(1 + rng.below(3), _ => random_part(edit rng, is_in_has)),
     ),
   }
 }

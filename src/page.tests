@@ -1,6 +1,6 @@
 import random
 import ./call_model { Action, ModelEnding, ModelPage }
-import ./helpers { element, insert, move, remove, replace_with, set, set_text }
+import ./helpers { element, insert, move, orders, remove, replace_with, set, set_text }
 import ./parser
 
 // html 1, with ul 2 (which has li 3 and li 4) and p 5
@@ -92,6 +92,48 @@ test "a change elsewhere, or one that its batch undoes, doesn't" {
   expect settles_at("ul", [set_text(3, "x"), set_text(3, "")]) == 100
   expect settles_at("ul", [insert(2, element("li")), remove(6), move(3, 5), move(3, 2, before: 4)])
     == 100
+}
+
+fn page_of_orders() -> Page {
+  var page = Page()
+  _ = page.apply(orders())
+  page
+}
+
+test "a change of text in another element ends a call, and leaves a saved version as it was" {
+  var page = page_of_orders()
+  page.save("a")
+  _ = page.apply([move(9, 2, before: 3)])
+  page.watch(`tr:contains("#1042"):has(:text(Paid)) button`, :appear)
+  _ = page.apply([set_text(12, "Paid"), set_text(12, "Due")])
+  expect page.news() == []
+  _ = page.apply([set_text(12, "Paid")])
+  expect page.news() == ["1 appeared [14] at 0"]
+
+  paid = parser.parse("span:text(Paid)")
+  expect page.query(paid) == [12, 6] and search.find(page.versions.get("a").value, paid) == [6]
+}
+
+test "an element vanishes when the last thing that its neighbor has to hold moves out" {
+  var page = page_of_orders()
+  page.watch("table:has(.badge) + p", :vanish)
+  _ = page.apply([remove(6)])
+  expect page.news() == []
+  _ = page.apply([move(12, 1)])
+  expect page.news() == ["1 vanished [] at 0"]
+}
+
+test "a change in what a selector reads only disturbs it in its matches, or in their list" {
+  var page = page_of_orders()
+  page.watch(`table:contains("#1041") + p`, :settle(100))
+  page.watch(`table:contains("#1041")`, :settle(100))
+  page.watch("td:contains(old) ~ * > button, p", :settle(100))
+  page.advance(60)
+  _ = page.apply([set_text(4, "#1041 (old)")])
+  page.advance(40)
+  expect page.news() == ["1 settled [15] at 100"]
+  page.advance(60)
+  expect page.news() == ["2 settled [2] at 160", "3 settled [8, 15] at 160"]
 }
 
 test "the clock has an end" {

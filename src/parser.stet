@@ -1,7 +1,7 @@
 // Reads a selector's text.
 import scan { Scanner }
 import ./refusal { Refusal }
-import ./selector { Operator, Relation, Selector, Series, Step, Test, is_name_char }
+import ./selector { Operator, Relation, Selector, Series, Step, Test, is_name_char, step_count }
 
 pub const max_selector_size = 4096
 pub const max_steps = 64
@@ -14,43 +14,53 @@ pub fn parse(text: Str) -> Selector fails Refusal {
   }
 
   var input = scan.new(text)
-  chains = parse_chains(edit input) catch e {
+  chains = parse_chains(edit input, Nesting {}) catch e {
     fail Refusal(:bad_selector, "at byte {e.offset}: {e.message}")
   }
 
-  if chains.sum(chain => chain.size) > max_steps {
+  if step_count(chains) > max_steps {
     fail Refusal(:over_limit, "a selector can describe at most {max_steps} elements")
   }
 
   Selector { chains }
 }
 
-fn parse_chains(edit input: Scanner) -> List<List<Step>> {
-  var chains: List<List<Step>> = [parse_chain(edit input)]
-  while input.eat(",") { chains.push(parse_chain(edit input)) }
+// Which brackets a step is in. A `:has` starts afresh, so it may have a `:not` of its own.
+data Nesting { is_in_has: Bool = false, is_in_not: Bool = false }
+
+fn parse_chains(edit input: Scanner, nesting: Nesting) -> List<List<Step>> {
+  var chains: List<List<Step>> = [parse_chain(edit input, nesting)]
+  while input.eat(",") { chains.push(parse_chain(edit input, nesting)) }
   chains
 }
 
-// Reads up to a comma or the end.
-fn parse_chain(edit input: Scanner) -> List<Step> {
-  var chain: List<Step> = [parse_step(edit input, :descendant, is_in_not: false)]
+// Reads up to a comma, the bracket that closes a `:has`, or the end.
+fn parse_chain(edit input: Scanner, nesting: Nesting) -> List<Step> {
+  input.skip_while(spaces)
+  first = if nesting.is_in_has { eat_combinator(edit input) } else { none }
+  var chain: List<Step> = [parse_step(edit input, first else :descendant, nesting)]
   loop {
     has_space = input.eat_while(spaces) != ""
-    if input.peek() is none | some(',') { return chain }
-
-    relation =
-      Relation.all.first_where(it => input.rest.starts_with(it.symbol.trim()) and it != :descendant)
-    if relation is some(written) {
-      _ = input.eat(written.symbol.trim())
-    } else if not has_space {
-      fail input.error("this can't continue a selector")
+    if input.peek() is none | some(',') or (nesting.is_in_has and input.peek() == ')') {
+      return chain
     }
 
-    chain.push(parse_step(edit input, relation else :descendant, is_in_not: false))
+    relation = eat_combinator(edit input)
+    if relation is none and not has_space { fail input.error("this can't continue a selector") }
+    chain.push(parse_step(edit input, relation else :descendant, nesting))
   }
 }
 
-fn parse_step(edit input: Scanner, relation: Relation, is_in_not: Bool) -> Step {
+// Reads a `>`, a `+` or a `~`.
+fn eat_combinator(edit input: Scanner) -> Relation? {
+  for relation in Relation.all {
+    if relation != :descendant and input.eat(relation.symbol.trim()) { return relation }
+  }
+
+  none
+}
+
+fn parse_step(edit input: Scanner, relation: Relation, nesting: Nesting) -> Step {
   input.skip_while(spaces)
   start = input.offset()
   var step = Step { relation, tests: [] }
@@ -66,8 +76,8 @@ fn parse_step(edit input: Scanner, relation: Relation, is_in_not: Bool) -> Step 
     } else if input.eat("[") {
       step.tests.push(parse_attribute(edit input))
     } else if input.eat(":") {
-      // allow(may-not-terminate): only `:not` recurses, and it can't be nested.
-      parse_pseudo_class(edit input, edit step, is_in_not)
+      // allow(may-not-terminate): only `:not` and `:has` recurse, and three deep at most.
+      parse_pseudo_class(edit input, edit step, nesting)
     } else if input.offset() == start {
       fail input.error("expected a tag, *, #, ., [ or :")
     } else {
@@ -100,7 +110,7 @@ fn parse_value(edit input: Scanner, closer: Str) -> Text {
   value
 }
 
-fn parse_pseudo_class(edit input: Scanner, edit step: Step, is_in_not: Bool) {
+fn parse_pseudo_class(edit input: Scanner, edit step: Step, nesting: Nesting) {
   start = input.offset()
   name = parse_name(edit input).lower_ascii()
   first = Series { start: 1 }
@@ -114,8 +124,13 @@ fn parse_pseudo_class(edit input: Scanner, edit step: Step, is_in_not: Bool) {
     ("nth-last-child", true) => step.tests.push(:nth_last(parse_series(edit input)))
     ("text", true) => step.tests.push(:text_is(parse_value(edit input, closer: ")")))
     ("contains", true) => step.tests.push(:text_contains(parse_value(edit input, closer: ")")))
-    ("not", true) if not is_in_not => loop {
-      step.exclusions.push(parse_step(edit input, :descendant, is_in_not: true).tests)
+    ("has", true) if not nesting.is_in_has => {
+      step.tests.push(:has_relative(parse_chains(edit input, Nesting { is_in_has: true })))
+      input.expect_token(")")
+    }
+    ("not", true) if not nesting.is_in_not => loop {
+      excluded = parse_step(edit input, :descendant, Nesting { ..nesting, is_in_not: true })
+      step.exclusions.push(excluded.tests)
       if not input.eat_token(",") { return input.expect_token(")") }
     }
     else => fail input.error_at(start, "this use of :{name} isn't supported")

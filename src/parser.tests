@@ -9,6 +9,8 @@ expect reworded(`[a$=b][a*=b][a|=b][a~=b]`) == `[a$=b][a*=b][a|=b][a~=b]`
 expect reworded("li:not( .a , b#c ):NOT(*):root") == "li:root:not(.a):not(b#c):not(*)"
 expect reworded("p:EMPTY:not(:empty)") == "p:empty:not(:empty)"
 expect reworded(`:TEXT( Paid ):not(:contains(')"'))`) == `:text("Paid"):not(:contains(")\""))`
+expect reworded("a:HAS( b c,>d ,+ e~f):has(~*)") == "a:has(b c, > d, + e ~ f):has(~ *)"
+expect reworded(":not(:has(a > b:not(.c)))") == "*:not(:has(a > b:not(.c)))"
 expect reworded(":only-child") == ":first-child:last-child"
 expect reworded(":nth-child( ODD ):nth-last-child(even)") == ":nth-child(2n+1):nth-last-child(2n+0)"
 
@@ -48,7 +50,22 @@ test "what isn't a selector, or isn't supported, is refused" {
     "[a!=b]",
     "a:hover",
     "a::before",
-    ":has(a)",
+    ":has",
+    ":has()",
+    ":has( )",
+    ":has(>)",
+    ":has(a,)",
+    ":has(a >)",
+    ":has(> > a)",
+    ":has(a",
+    ":has(a))",
+    "tr:has(td:has(span))",
+    "tr:has(:not(:has(a)))",
+    ":not(:has(:has(a)))",
+    ":has(:not(a b))",
+    ":has(:not(> a))",
+    ":not(:has(:not(:not(a))))",
+    ":not(:has(a):not(b))",
     ":root()",
     ":empty()",
     ":text",
@@ -82,6 +99,9 @@ expect parse("ul >> li") fails Refusal { message: "at byte 4: expected a tag, *,
 
 expect parse("a ".repeat(64)).chains[0].size == 64
 expect parse("a ".repeat(64) + ",a") fails Refusal { code: :over_limit, .. }
+expect parse(":has({"a ".repeat(62)}, b)").chains.size == 1
+expect parse(":has({"a ".repeat(62)}, b) c") fails Refusal { code: :over_limit, .. }
+expect parse(":not({":has(a)".repeat(64)})") fails Refusal { code: :over_limit, .. }
 expect parse("a".repeat(4096)).chains.size == 1
 expect parse("a".repeat(4097)) fails Refusal { code: :over_limit, .. }
 
@@ -95,7 +115,7 @@ test "any name, value or series reads back as it was written" (
   key = if name == "" { "id" } else { name.lower_ascii() }
   first = Step { tests: [:tag(key), :compare("id", :equals, value)] }
   second = Step { relation, tests: [:has(key), :compare(key, operator, value), :nth(series)] }
-  third = Step { tests: [:text_is(value), :text_contains(name)] }
+  third = Step { tests: [:text_is(value), :text_contains(name), :has_relative([[second]])] }
   selector = Selector { chains: [[first, second, third]] }
   if selector.text().size > 4096 {
     expect parse(selector.text()) fails Refusal { code: :over_limit, .. }
@@ -152,6 +172,7 @@ const pieces: List<Text> = [
   ":not(",
   ":nth-child(",
   ":text(",
+  ":has(",
   ")",
 ]
 

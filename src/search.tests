@@ -89,6 +89,19 @@ test "an element is found by its full text, or by a part of it" {
   expect found("td:not(:contains(Paid), :text(Refund))", tree) == [4, 10]
 }
 
+test "an element is found by what's below or after it" {
+  tree = Tree().after(orders())
+  expect found(`tr:has(:text("Paid")) button`, tree) == [8]
+  expect found("tr:has(+ tr)", tree) == [3]
+  expect found("tr:not(:has(.badge:not(:text(Paid))))", tree) == [3]
+  expect found("tr:has(> .badge)", tree) == [] and found("td:has(tr .badge)", tree) == []
+  expect found("td:has(~ td > button)", tree) == [4, 5, 10, 11]
+  expect found(":has(> button, + p)", tree) == [2, 7, 13]
+  expect found(":has(span):has(~ *)", tree) == [2, 3, 5, 11]
+  expect found(":has(td + td span:contains(Not))", tree) == [1, 2, 9]
+  expect found(":has(:root), tr:has(tr), p:has(*)", tree) == []
+}
+
 test "only the six kinds of space are spaces, and a run of them may span elements" {
   space = each(" ", "\t", "\n", "\r", "\u{c}", "\u{a0}")
   inner = [with_text("b", space), with_text("i", "{space}à{space}"), with_text("u", "c{space}")]
@@ -111,6 +124,8 @@ test "matches come once each, in page order and not in order of age" {
 test "a selector with many ways to fail is still quick" {
   deep = Tree().after(List.filled_by(300, i => insert(i + 1, element("a"))))
   expect found("x" + " a".repeat(40), deep) == []
+  expect found(":has({"a ".repeat(40)} x)", deep) == []
   wide = Tree().after(List.filled(300, insert(1, element("a"))))
   expect found("x" + " ~ a".repeat(40), wide) == []
+  expect found(":has({" ~ a".repeat(40)} ~ x)", wide) == []
 }

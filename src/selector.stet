@@ -4,7 +4,8 @@
 pub data Selector { chains: List<List<Step>> }
 
 // One element of a chain, such as `> li.done:not(.hidden)`. It has to pass all of `tests`, and to
-// fail at least one test of each exclusion. The first step's `relation` isn't used.
+// fail at least one test of each exclusion. The first step's `relation` is only used inside a
+// `:has`, where it's to the element that's being tested.
 pub data Step {
   relation: Relation = :descendant,
   tests: List<Test>,
@@ -30,17 +31,25 @@ pub type Test =
   | empty
   | text_is(Text)
   | text_contains(Text)
+  | has_relative(List<List<Step>>)  // `:has(…)`
 
 // Whether it's settled by an element's tag, its attributes and its place among its siblings.
 pub fn Test.is_plain(self) -> Bool {
   match self {
     :tag(_) | :has(_) | :compare(_, _, _) | :nth(_) | :nth_last(_) | :root => true
-    :empty | :text_is(_) | :text_contains(_) => false
+    :empty | :text_is(_) | :text_contains(_) | :has_relative(_) => false
   }
 }
 
 pub fn Step.is_plain(self) -> Bool {
   @tests.all(Test.is_plain) and @exclusions.all(tests => tests.all(Test.is_plain))
+}
+
+pub fn Step.all_tests(self) -> List<Test> { @tests + @exclusions.flat_map(tests => tests) }
+
+// The chains of each `:has` in the step, whether it's in a `:not` or not.
+pub fn Step.relative_chains(self) -> List<List<Step>> {
+  @all_tests().flat_map(test => if test is :has_relative(chains) { copy chains } else { [] })
 }
 
 pub table Operator | symbol: Str {
@@ -50,6 +59,11 @@ pub table Operator | symbol: Str {
   ends_with        | "$="
   contains         | "*="
   has_dash_prefix  | "|="
+}
+
+// How many steps the chains have, with those in any `:has`.
+pub fn step_count(chains: [List<Step>]) -> Int {
+  chains.sum(chain => chain.size + chain.sum(step => step_count(step.relative_chains())))
 }
 
 // The numbers `stride * n + start`, for n = 0, 1, 2 and so on.
@@ -88,7 +102,12 @@ pub fn Test.text(self) -> Text {
     :empty => ":empty"
     :text_is(text) => ":text({quoted(text)})"
     :text_contains(text) => ":contains({quoted(text)})"
+    :has_relative(chains) => ":has({chains.map(chain => relative_text(chain)).join(", ")})"
   }
+}
+
+fn relative_text(chain: [Step]) -> Text {
+  "{chain[0].relation.symbol.trim_start()}{chain_text(chain)}"
 }
 
 fn Series.text(self) -> Text {

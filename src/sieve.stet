@@ -2,8 +2,9 @@
 //
 // Such a test looks below or after an element, and to try it on one element at a time would go over
 // the same ground again and again. So each step is tried on all its elements at once.
+import ./candidates { relatives }
 import ./full_text
-import ./matching { fits, follows, matches, passes, passes_all, passes_alone, stands }
+import ./matching { fits, follows, leads, matches, passes, passes_all, passes_alone, stands }
 import ./selector { Relation, Step, Test }
 import ./snapshot { Snapshot }
 
@@ -79,9 +80,29 @@ fn passing_all(page: Snapshot, positions: [Size], tests: [Test]) -> List<Size> {
         kept.retain(it => page.nodes[it].end == it + 1 and page.nodes[it].content.text == "")
       :text_is(text) => kept = full_text.equal_to(page, kept, text)
       :text_contains(text) => kept = full_text.containing(page, kept, text)
+      :has_relative(chains) => {
+        var passed = Set<Size>()
+        for chain in chains { passed.extend(leading(page, kept, chain, 0)) }
+        kept.retain(it => passed.has(it))
+      }
       :tag(_) | :has(_) | :compare(_, _, _) | :nth(_) | :nth_last(_) | :root => {}
     }
   }
 
   kept
+}
+
+// Returns those of the elements from which the chain's steps, from `at` on, can be followed. It
+// goes out to all that could fit each step in turn, and then back from those that reached the end.
+fn leading(page: Snapshot, positions: [Size], chain: [Step], at: Size) -> List<Size> {
+  claim every it: Size {
+    result.has(it) == (positions.has(it) and leads(page.nodes, chain, at, it))
+  }
+
+  if at >= chain.size or positions.is_empty() { return positions }
+
+  step = chain[at]
+  fit = fitting(page, relatives(page, positions, step), step)
+  reached = leaders(page, leading(page, fit, chain, at + 1), step.relation)
+  positions.filter(it => reached.has(it))
 }
