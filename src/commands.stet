@@ -17,7 +17,7 @@ import ./search
 const max_proposal_time = 30s
 
 // A proposal can take long, and only reads saved versions, so it's left for after the change.
-pub type Answer = ready(Message) | to_propose(List<Target>)
+pub type Answer = ready(Message) | to_propose(targets: List<Target>, use_text: Bool)
 
 pub fn run(edit page: Page, client: ClientId, request: Request) -> Answer {
   // A refused request changes nothing that a client could see.
@@ -71,10 +71,11 @@ pub fn run(edit page: Page, client: ClientId, request: Request) -> Answer {
       page.versions.forget(forget.version)
       :forgotten
     }
-    :propose(wanted) => return :to_propose(wanted.targets.map(it => Target {
-      page: page.versions.get(it.version),
-      handle: it.handle,
-    }))
+    :propose(wanted) => {
+      targets =
+        wanted.targets.map(it => Target { page: page.versions.get(it.version), handle: it.handle })
+      return :to_propose(targets, wanted.use_text)
+    }
     :cancel(cancel) => {
       page.cancel(client, cancel.call)
       :canceled(Canceled { ended: page.ended_calls() })
@@ -86,12 +87,13 @@ pub fn run(edit page: Page, client: ClientId, request: Request) -> Answer {
 
 // Other connections are served meanwhile.
 pub fn finish(take answer: Answer) -> Message {
-  targets = match take answer {
+  (targets, use_text) = match take answer {
     :ready(reply) => return reply
-    :to_propose(wanted) => wanted
+    :to_propose(wanted, may_use_text) => (wanted, may_use_text)
   }
 
-  selector = budget.spend(max_proposal_time, () => cores.compute(() => propose.propose(targets)))
+  selector =
+    budget.spend(max_proposal_time, () => cores.compute(() => propose.propose(targets, use_text)))
   :proposal(Proposal { selector: selector else fail listener.EndReason.aborted })
 }
 

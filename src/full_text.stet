@@ -67,6 +67,21 @@ fn tidy(text: Str) -> List<u8> {
   bytes
 }
 
+// Returns each element's full text as it's compared, or none if that's over `limit` bytes.
+pub fn short_texts(page: Snapshot, limit: Size) -> List<Text?> {
+  var texts = List<Text?>(), layout = Layout {}
+  for position in 0..page.nodes.size {
+    layout.cover(page, position, limit)
+    if layout.covers(page, position) and layout.text_of(page, position).size <= limit {
+      texts.push(layout.text_of(page, position).utf8() else panic("it's cut between characters"))
+    } else {
+      texts.push(none)
+    }
+  }
+
+  texts
+}
+
 // Returns those of the elements whose full text is `text`.
 pub fn equal_to(page: Snapshot, positions: [Size], text: Str) -> List<Size> {
   claim every it: Size {

@@ -5,6 +5,7 @@ import random
 import tasks
 import server/scenarios { checkpoint, close, send_sigterm, wait, write_bytes }
 import ./call_model { Action, ModelEnding, ModelPage }
+import ./helpers { orders }
 
 fn with_server(scenario: fn()) {
   scenarios.run(main, settings: ["--listen", "127.0.0.1:8090"], scenario)
@@ -402,6 +403,30 @@ test "a proposal finds an element and the one that replaced it" with scenarios {
     expect error_code(send("a", both.replace("v2", "v9"))) == "no_such_version"
     expect error_code(send("a", `{"op":"propose","targets":[]}`)) == "bad_request"
   })
+}
+
+test "rows that differ only in text get a proposal, if it may use text" with scenarios {
+  with_server(() => {
+    _ = open("a")
+    _ = send("a", request_for(:apply(orders())))
+    _ = send("a", `{"op":"save","version":"a"}`)
+    _ = apply("a", [`{"op":"move","handle":9,"parent":2,"before":3}`])
+    _ = send("a", `{"op":"save","version":"b"}`)
+
+    expect error_code(propose_in_both(14, "")) == "no_selector"
+    expect error_code(propose_in_both(14, `,"use_text":false`)) == "no_selector"
+    expect error_code(propose_in_both(14, `,"use_text":"yes"`)) == "bad_request"
+    expect json.parse(propose_in_both(14, `,"use_text":true`)).at("selector").text()
+      == `tr:has(:text("#1042")) button`
+    for option in ["", `,"use_text":true`] {
+      expect propose_in_both(15, option) == `{"type":"proposal","selector":"p"}`
+    }
+  })
+}
+
+fn propose_in_both(handle: Int, option: Str) -> Text {
+  targets = ["a", "b"].map(it => json.object().put("version", it).put("handle", handle).finish())
+  send("a", `{"op":"propose","targets":[` + "{targets.join(",")}]{option}}")
 }
 
 test "one change can nest 256 elements, and a deeper one is refused" with scenarios {

@@ -8,8 +8,9 @@ import ./matching
 import ./parser { max_selector_size, max_steps }
 import ./refusal { Refusal }
 import ./search
-import ./selector { Relation, Series, Step, Test, chain_text }
+import ./selector { Relation, Series, Step, Test, chain_text, step_count }
 import ./snapshot { Node, Snapshot }
+import ./text_index { TextIndex }
 
 // These bound the work. They can make a proposal longer, or make the search miss one.
 const max_drafted_steps = 4
@@ -22,13 +23,14 @@ const max_trait_size = 200
 // The element, as it is in one version.
 pub data Target { page: Frozen<Snapshot>, handle: Handle }
 
-// The same, by its position.
-data Spot { page: Frozen<Snapshot>, position: Size }
+// The same, by its position. It has `texts` if the selector may use them.
+data Spot { page: Frozen<Snapshot>, position: Size, texts: Frozen<TextIndex>? = none }
 
 // A chain that matches the element in every version. `heads` says where its first step does.
 data Draft { chain: List<Step>, heads: List<Spot> }
 
-pub fn propose(targets: [Target]) -> Text {
+// Browsers don't know `:text`, so even with `use_text` it's the last thing to be tried.
+pub fn propose(targets: [Target], use_text: Bool = false) -> Text {
   require not targets.is_empty()
   claim if succeeds { identifies(result, targets) }
 
@@ -38,16 +40,33 @@ pub fn propose(targets: [Target]) -> Text {
     Spot { page: target.page, position }
   })
 
+  text = shortest(spots)
+    else (if use_text { shortest(with_texts(spots)) } else { none })
+    else fail Refusal(:no_selector, "no selector was found that picks it out in every version")
+  if not identifies(text, targets) { panic("a proposal doesn't pick out its element") }
+  text
+}
+
+fn with_texts(spots: [Spot]) -> List<Spot> {
+  var indexed = List<Spot>()
+  for i, texts in take text_index.of_versions(spots.map(it => copy it.page), max_trait_size) {
+    indexed.push(Spot { ..spots[i], texts: Frozen.of(texts) })
+  }
+
+  indexed
+}
+
+fn shortest(spots: [Spot]) -> Text? {
   // With positions, a draft is often unique by luck, before it reaches a helpful ancestor.
   var chains =
     unique_drafts(spots, with_positions: false) + unique_drafts(spots, with_positions: true)
   if chains.is_empty() and unique_path(spots) is some(path) { chains.push(path) }
 
-  texts = chains.map(chain => chain_text(shortened(chain, spots)))
-  text = texts.filter(it => it.size <= max_selector_size).min_by(it => it.size)
-    else fail Refusal(:no_selector, "no selector was found that picks it out in every version")
-  if not identifies(text, targets) { panic("a proposal doesn't pick out its element") }
-  text
+  texts = chains
+    .map(chain => shortened(chain, spots))
+    .filter(chain => step_count([chain]) <= max_steps)
+    .map(chain => chain_text(chain))
+  texts.filter(it => it.size <= max_selector_size).min_by(it => it.size)
 }
 
 // Tries the text just as a client would.
@@ -93,7 +112,7 @@ fn unique_path(spots: [Spot]) -> List<Step>? {
 }
 
 fn first_draft(spots: [Spot], with_positions: Bool) -> Draft {
-  tests = traits(spots[0].node(), with_positions).filter(test => spots.all(it => it.passes(test)))
+  tests = spots[0].traits(with_positions).filter(test => spots.all(it => it.passes(test)))
   Draft { chain: [Step { tests }], heads: spots }
 }
 
@@ -111,7 +130,7 @@ fn Draft.extensions_by(self, relation: Relation, with_positions: Bool) -> List<D
   var rest = copy @chain, drafts = List<Draft>()
   rest[0].relation = relation
   for first in relatives[0] {
-    var tests = traits(first.node(), with_positions), heads: List<Spot> = [first]
+    var tests = first.traits(with_positions), heads: List<Spot> = [first]
     for others in relatives[1..] {
       likest = others.min_by(other => tests.count(test => not other.passes(test)))
         else panic("it has relatives")
@@ -129,7 +148,9 @@ fn Draft.extensions_by(self, relation: Relation, with_positions: Bool) -> List<D
 
 fn Spot.node(self) -> read Node { @page.nodes[@position] }
 
-fn Spot.passes(self, test: Test) -> Bool { matching.passes_alone(@node(), test) }
+fn Spot.passes(self, test: Test) -> Bool {
+  matching.passes_alone(@node(), test) and (@texts?.allows(@position, test) else true)
+}
 
 // The elements that could come before this one in a chain, nearest first.
 fn Spot.relatives(self, relation: Relation) -> List<Spot> {
@@ -137,14 +158,15 @@ fn Spot.relatives(self, relation: Relation) -> List<Spot> {
   var found = List<Spot>(), position = @position
   while found.size < limit {
     position = @page.nodes[position].neighbor(relation.is_sibling) else break
-    found.push(Spot { page: @page, position })
+    found.push(Spot { ..self, position })
   }
 
   found
 }
 
 // Tests that the element passes. The tag comes first, as it has to in a selector's text.
-fn traits(node: Node, with_positions: Bool) -> List<Test> {
+fn Spot.traits(self, with_positions: Bool) -> List<Test> {
+  node = @node()
   var details = Set<Test>()
   for name, value in node.content.attributes {
     details.add(:has(name))
@@ -153,6 +175,8 @@ fn traits(node: Node, with_positions: Bool) -> List<Test> {
       for word in value.words() { details.add(:compare(name, :has_word, word)) }
     }
   }
+
+  if @texts is some(index) { details.extend(index.traits(@position, max_traits)) }
 
   var tests: List<Test> = [:tag(node.content.tag)]
   tests.extend(details.keys().sorted_by(test => test.text().size).first_items(max_traits))
@@ -169,7 +193,9 @@ fn traits(node: Node, with_positions: Bool) -> List<Test> {
 
 // The chain has to match at the spots.
 fn is_unique(chain: [Step], spots: [Spot]) -> Bool {
-  spots.all(spot => not search.has_other_match(spot.page.value, chain, spot.position))
+  spots.all(
+    spot => not search.has_other_match(spot.page.value, spot.texts?.value, chain, spot.position)
+  )
 }
 
 // Cuts down each step of a unique chain in turn, and keeps it unique.

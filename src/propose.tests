@@ -1,6 +1,6 @@
 import random
 import ./changes { NewElement }
-import ./helpers { element, insert }
+import ./helpers { element, insert, with_text }
 import ./model { Model, random_element }
 import ./selector { Selector }
 import ./tree { Tree }
@@ -130,6 +130,88 @@ test "it says so if nothing tells the element from its twin" {
   twins = [element("a"), element("a")]
   expect propose([version(twins, 2), version(twins, 3)]) fails Refusal { code: :no_selector, .. }
   expect propose([version(twins, 4)]) fails Refusal { code: :no_such_handle, .. }
+}
+
+// Two versions, in which an element and its twin have changed places.
+fn swapped(wanted: NewElement, twin: NewElement, selector: Str) -> List<Target> {
+  [[wanted, twin], [twin, wanted]].map(children => version_with(children, selector))
+}
+
+fn swapped_texts(text: Str, other: Str) -> List<Target> {
+  (wanted, twin) = (with_text("a", text), with_text("a", other))
+  [version([wanted, twin], 2), version([twin, wanted], 3)]
+}
+
+test "it uses text only if it may, and nothing else will do" {
+  targets = swapped_texts(" Say\u{a0}\n\"hi\" ", "Bye")
+  expect propose(targets) fails Refusal { code: :no_selector, .. }
+  expect propose(targets, use_text: true) == `:text("Say \"hi\"")`
+  expect propose(targets[..1], use_text: true) == propose(targets[..1])
+  expect propose(swapped_texts("", "Bye"), use_text: true) == `:text("")`
+  expect propose(swapped_texts("a b", "a  b"), use_text: true) fails Refusal {
+    code: :no_selector,
+    ..,
+  }
+}
+
+fn row(cells: [Text]) -> NewElement { element("tr", cells.map(text => with_text("td", text))) }
+
+test "it avoids a text that differs between the versions" {
+  first = version([row(["1 s", "Ann Lee"]), row(["2 s", "Bo"])], 2)
+  second = version([row(["1 s", "Bo"]), row(["2 s", "Ann Lee"])], 5)
+  expect propose([first, second], use_text: true) == `tr:has(:text("Ann Lee"))`
+}
+
+test "a part with text has at most 200 bytes, as it's written" {
+  expect propose(swapped_texts("x".repeat(191), "y"), use_text: true).size == 200
+  for text in ["x".repeat(192), `"`.repeat(96)] {
+    expect propose(swapped_texts(text, "y"), use_text: true) fails Refusal {
+      code: :no_selector,
+      ..,
+    }
+  }
+}
+
+// Rows that have `count` short texts in common, and then a longer one that tells them apart.
+fn long_rows(count: Int) -> List<Target> {
+  common = List.filled_by(count, i => "t{i}")
+  swapped(row(common + ["wanted"]), row(common + ["other"]), "tr:contains(wanted)")
+}
+
+test "only an element's 100 shortest parts are used, with text too" {
+  expect propose(long_rows(99), use_text: true) == `tr:has(:text("wanted"))`
+  expect propose(long_rows(100), use_text: true) fails Refusal { code: :no_selector, .. }
+}
+
+// Each of the row's rivals lacks just one of its texts, so it takes a `:has` for each.
+fn rivals(count: Int) -> List<Target> {
+  texts = List.filled_by(count, i => "text{i}")
+  others = texts.map(missing => row(texts.filter(it => it != missing)))
+  [version([row(texts)] + others, 2), version(others + [row(texts)], 2 + count * count)]
+}
+
+test "a proposal has no more steps than a selector may, with those in `:has`" {
+  set_time_limit(120s)
+  expect step_count(parser.parse(propose(rivals(63), use_text: true)).chains) == 64
+  expect propose(rivals(64), use_text: true) fails Refusal { code: :no_selector, .. }
+}
+
+test "rows are told apart by their text, however they're shuffled" (seed: u64) {
+  var rng = random.new(seed)
+  var rows = List.filled_by(2 + rng.below(5), i => element("tr", [
+    with_text("th", "row {i}"),
+    random_element(edit rng, 2),
+    element("td", [element("button")]),
+  ]))
+
+  targets = List.filled_by(3, _ => {
+    rng.shuffle(edit rows)
+    version_with([element("table", rows)], `tr:contains("row 1") button`)
+  })
+
+  text = propose(targets, use_text: true)
+  expect_minimal(text, targets)
+  expect text == (propose(targets) catch Refusal { code: :no_selector, .. } { return })
 }
 
 test "the last check rejects too many matches, too few, and the wrong one" {

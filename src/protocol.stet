@@ -29,7 +29,7 @@ pub type Until = appears | vanishes | settles
 pub data Cancel { call: CallId }
 pub data Advance { ms: Millis }
 pub data Version { version: VersionName }
-pub data Propose { targets: Targets }
+pub data Propose { targets: Targets, use_text: Bool = false }
 pub type Targets = List<VersionedHandle> where 1 <= it.size <= max_versions
 pub data VersionedHandle { version: VersionName, handle: Handle }
 

@@ -8,6 +8,7 @@ import ./matching { fits, fits_alone, follows, matches, passes, selects }
 import ./selector { Selector, Step, Test }
 import ./sieve { sift }
 import ./snapshot { Node, Snapshot, is_placed, shows }
+import ./text_index { TextIndex }
 import ./tree { Tree }
 
 // Returns the handles of the matches, in page order.
@@ -57,17 +58,23 @@ fn chain_positions(page: Snapshot, chain: [Step]) -> List<Size> {
       found.has(it) == (tried[..done].has(it) and matches(page.nodes, chain, chain.size - 1, it))
     }
 
-    if is_match(page, chain, chain.size - 1, position, edit memo) { found.push(position) }
+    if is_match(page, none, chain, chain.size - 1, position, edit memo) { found.push(position) }
   }
 
   found
 }
 
-// Whether a plain chain matches any element but the one at `except`.
-pub fn has_other_match(page: Snapshot, chain: [Step], except: Size) -> Bool {
+// Whether the chain matches any element but the one at `except`. Each of its tests has to be plain,
+// or one that `texts` decides.
+pub fn has_other_match(
+  page: Snapshot,
+  texts: read TextIndex?,
+  chain: [Step],
+  except: Size,
+) -> Bool {
   var memo = Memo()
   for position in candidates(page, chain) {
-    if position != except and is_match(page, chain, chain.size - 1, position, edit memo) {
+    if position != except and is_match(page, texts, chain, chain.size - 1, position, edit memo) {
       return true
     }
   }
@@ -83,25 +90,46 @@ spec fn is_right(memo: Memo, page: Snapshot, chain: [Step]) -> Bool {
   every key, known in memo { known == follows(page.nodes, chain, key.0, key.1) }
 }
 
-// Reads a plain chain from right to left, starting with the step at `at`.
-fn is_match(page: Snapshot, chain: [Step], at: Size, position: Size, edit memo: Memo) -> Bool {
+// Reads the chain from right to left, starting with the step at `at`.
+fn is_match(
+  page: Snapshot,
+  texts: read TextIndex?,
+  chain: [Step],
+  at: Size,
+  position: Size,
+  edit memo: Memo,
+) -> Bool {
   proved require is_right(memo, page, chain)
   claim is_right(memo, page, chain) and result == matches(page.nodes, chain, at, position)
 
   node = page.nodes[position]
   if not fits_alone(node, chain[at]) { return false }
+  if texts is some(index) and not chain[at].tests.all(test => index.allows(position, test)) {
+    return false
+  }
+
   if at == 0 { return true }
 
   relation = chain[at].relation
 
   // allow(may-not-terminate): each round of the recursion takes one step off the chain.
-  if not relation.is_direct { return has_relative(page, chain, at, position, edit memo) }
+  if not relation.is_direct {
+    return has_relative(page, texts, chain, at, position, edit memo)
+  }
+
   node.neighbor(relation.is_sibling) is some(nearest)
-    and is_match(page, chain, at - 1, nearest, edit memo)
+    and is_match(page, texts, chain, at - 1, nearest, edit memo)
 }
 
 // Whether any ancestor or earlier sibling, whichever the step asks for, matches the steps before.
-fn has_relative(page: Snapshot, chain: [Step], at: Size, start: Size, edit memo: Memo) -> Bool {
+fn has_relative(
+  page: Snapshot,
+  texts: read TextIndex?,
+  chain: [Step],
+  at: Size,
+  start: Size,
+  edit memo: Memo,
+) -> Bool {
   require 0 < at < chain.size, not chain[at].relation.is_direct
   proved require is_right(memo, page, chain)
   claim is_right(memo, page, chain) and result == follows(page.nodes, chain, at, start)
@@ -121,7 +149,7 @@ fn has_relative(page: Snapshot, chain: [Step], at: Size, start: Size, edit memo:
 
     passed.push(position)
     position = page.nodes[position].neighbor(chain[at].relation.is_sibling) else break
-    is_found = is_match(page, chain, at - 1, position, edit memo)
+    is_found = is_match(page, texts, chain, at - 1, position, edit memo)
     if is_found { break }
   }
 

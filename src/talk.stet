@@ -94,7 +94,7 @@ fn serve_page(edit connection: listener.Connection, seat: Seat) {
     }
 
     send_endings(edit connection, earlier)
-    if answer is :to_propose(_) { connection.flush() }  // `send` may be holding replies back.
+    if answer is :to_propose(_, _) { connection.flush() }  // `send` may be holding replies back.
     reply = commands.finish(answer) catch Refusal(refusal) { :error(refusal) }
     connection.send(reply.line())
   }

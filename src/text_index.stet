@@ -1,0 +1,70 @@
+// Looks up the short full texts of a saved version. A proposal tries the same few texts in
+// thousands of searches, and can't afford to read the page for each.
+import ./full_text { short_texts }
+import ./selector { Step, Test }
+import ./snapshot { Snapshot }
+
+// Gives a number to each text of the first version, from the shortest to write up. A text that
+// isn't in that version is of no use in the others.
+type Glossary { texts: List<Text>, numbers: Map<Text, u32> }
+
+pub type TextIndex {
+  page: Frozen<Snapshot>,
+  glossary: Frozen<Glossary>,
+  numbers: List<u32?>,       // of each element's text
+  places: List<(u32, u32)>,  // each of those with its position, sorted
+}
+
+// Returns an index for each version, of the texts that have up to `limit` bytes.
+pub fn of_versions(pages: [Frozen<Snapshot>], limit: Size) -> List<TextIndex> {
+  texts = Set.of(short_texts(pages[0].value, limit).filter_map(text => copy text))
+    .keys()
+    .map(text => (Test.text_is(text).text().size, copy text))
+    .sorted()
+    .map(((_, text)) => copy text)
+  var numbers = Map<Text, u32>()
+  for number, text in texts { numbers[text] = u32(number) }
+
+  glossary = Frozen.of(Glossary { texts, numbers })
+  pages.map(page => index_of(page, glossary, limit))
+}
+
+fn index_of(page: Frozen<Snapshot>, glossary: Frozen<Glossary>, limit: Size) -> TextIndex {
+  numbers = short_texts(page.value, limit).map(text => copy glossary.numbers.get(try text))
+  var places = List<(u32, u32)>()
+  for position, number in numbers {
+    if number is some(known) { places.push((known, u32(position))) }
+  }
+
+  places.sort()
+  TextIndex { page, glossary, numbers, places }
+}
+
+// Tests that an element passes: one for its own full text, and one for each of the `count` shortest
+// below it.
+pub fn TextIndex.traits(self, position: Size, count: Size) -> List<Test> {
+  var tests = List<Test>()
+  if @numbers[position] is some(own) { tests.push(:text_is(@glossary.texts[own])) }
+
+  var below = @numbers[position + 1..@page.nodes[position].end].filter_map(number => number)
+  below.sort()
+  below.dedup()
+  for number in below.first_items(count) {
+    tests.push(:has_relative([[Step { tests: [:text_is(@glossary.texts[number])] }]]))
+  }
+
+  tests
+}
+
+// Decides a test that came from `traits`, in any of the versions. A plain test is let through.
+pub fn TextIndex.allows(self, position: Size, test: Test) -> Bool {
+  match test {
+    :text_is(text) => @numbers[position] == @glossary.numbers[text]
+    :has_relative([[Step { tests: [:text_is(text)], .. }]]) => {
+      number = @glossary.numbers[text]
+      next = @places.partition_point(place => place <= (number, u32(position)))
+      @places.get(next) is some((found, at)) and found == number and at < @page.nodes[position].end
+    }
+    else => true
+  }
+}
