@@ -50,9 +50,9 @@ class Client:
     def query(self, selector):
         return self.ask(op="query", selector=selector)["handles"]
 
-    def propose(self, handles):
+    def propose(self, handles, **options):
         targets = [dict(version=f"v{i}", handle=handle) for i, handle in enumerate(handles)]
-        reply = self.ask(op="propose", targets=targets)
+        reply = self.ask(op="propose", targets=targets, **options)
         return reply.get("selector") or reply["code"]
 
     def take_endings(self):
@@ -70,6 +70,14 @@ def part(name):
 
 def element(tag, children=(), **attributes):
     return dict(tag=tag, attributes=attributes, children=list(children))
+
+
+def with_text(tag, text):
+    return dict(tag=tag, text=text)
+
+
+def set_text(handle, text):
+    return dict(op="set_text", handle=handle, text=text)
 
 
 def insert(parent, added):

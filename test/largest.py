@@ -2,8 +2,10 @@
 """Runs the built server at its limits, on real sockets, and prints how long each part takes."""
 import json
 import socket
+import time
 
-from harness import CALLS, ELEMENTS, Client, element, insert, mark, part, run, wait
+from harness import CALLS, ELEMENTS, Client, part, run
+from harness import element, insert, mark, set_text, wait, with_text
 
 
 def many_calls(test):
@@ -84,6 +86,74 @@ def deep_page(test):
         assert test.apply([dict(op="remove", handle=2)])["ended"] == [1]
 
 
+def expect_quickly(test, answers):
+    """Each takes some 10 ms, so the second that it's allowed leaves room for a busy machine."""
+    for selector, handles in answers.items():
+        start = time.monotonic()
+        assert test.query(selector) == list(handles), selector
+        assert time.monotonic() - start < 1, selector
+
+
+def wide_page_of_words(test):
+    last = ELEMENTS
+    test.apply([insert(1, with_text("a", f"item {i}\n  of many")) for i in range(2, last + 1)])
+    with part("search one parent by text and by relatives"):
+        expect_quickly(test, {
+            ':text("item 777 of many")': [777],
+            ':contains("m 777 o")': [1, 777],
+            ":contains(manyitem)": [1],
+            ":not(:empty)": range(1, last + 1),
+            ':has(~ :contains("item 50000"))': range(2, 50_000),
+            "a:has(+ a + :last-child)": [last - 2],
+        })
+    with part("search it with every step in a :has"):
+        assert test.query(":has(" + "~ a" * 63 + ")") == list(range(2, last - 62))
+
+
+def deep_page_of_words(test):
+    last = ELEMENTS
+    test.apply([insert(i, with_text("a", "the same words ")) for i in range(1, last)])
+    test.apply([set_text(last, "end")])
+    long = "the same words " * 270
+    with part("search one chain by text and by relatives"):
+        expect_quickly(test, {
+            ':text("the same words end")': [last - 1],
+            f':text("{long}end")': [last - 270],
+            f':contains("{long[1:]}")': range(1, last - 269),
+            f':contains("{long}x")': [],
+            ":contains(end) > :last-child": range(2, last + 1),
+            ":has(:text(end))": range(1, last),
+            ":not(:has(a a))": [last - 1, last],
+        })
+    with part("search it with every step in a :has"):
+        assert test.query(":has(" + "a " * 63 + ")") == list(range(1, last - 62))
+
+
+def many_jobs(test):
+    """Each call waits on the text of its own job, in a page that's nearly full."""
+    job, status = lambda i: 2 + 9 * i, lambda i: 3 + 9 * i
+    rest = [element("td")] * 7
+    jobs = [element("tr", [with_text("td", "Busy"), *rest], id=f"job{i}") for i in range(CALLS)]
+    test.apply([insert(1, it) for it in jobs])
+    forms = ['#job{}:text("Done")', "#job{}:contains(Done)", "#job{}:has(:text(Done))"]
+    test.ask_all([wait(forms[i % 3].format(i), "appears") for i in range(CALLS)])
+    with part("20 batches that each set one job's text"):
+        for i in range(20):
+            assert test.apply([set_text(status(i), "Done")])["ended"] == [i + 1]
+    with part("one batch that sets the rest"):
+        test.apply([set_text(status(i), "Done") for i in range(20, CALLS)])
+        assert test.take_endings() == {i + 1: ("appeared", [job(i)]) for i in range(CALLS)}
+
+    with part("propose by text, across 20 orders of the jobs"):
+        test.apply([set_text(status(i), f"Job {i}") for i in range(CALLS)])
+        test.apply([dict(op="remove_attribute", handle=job(i), name="id") for i in range(CALLS)])
+        for i in range(20):
+            test.apply([dict(op="move", handle=job(5000), parent=1, before=job(99 * i))])
+            test.ask(op="save", version=f"v{i}")
+        assert test.propose([status(5000)] * 20) == "no_selector"
+        assert test.propose([status(5000)] * 20, use_text=True) == 'td:text("Job 5000")'
+
+
 def long_lines(test):
     with part("the longest line, and one that's longer"):
         change = dict(op="set_text", handle=1, text="")
@@ -106,3 +176,4 @@ def many_clients(test):
 
 
 run([many_clients, many_calls, wide_page, deep_page, long_lines])
+run([wide_page_of_words, deep_page_of_words, many_jobs])
