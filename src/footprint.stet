@@ -85,6 +85,7 @@ pub fn Interest.of(selector: Selector) -> Interest {
 fn links(chain: [Step]) -> List<Link> {
   claim are_links_of(result, chain)
 
+  // allow(may-not-terminate): it only recurses into a `:has`, which can't be nested.
   List.filled_by(chain.size, at => link(chain, at))
 }
 

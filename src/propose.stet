@@ -192,10 +192,13 @@ fn Spot.traits(self, with_positions: Bool) -> List<Test> {
 }
 
 // The chain has to match at the spots.
-fn is_unique(chain: [Step], spots: [Spot]) -> Bool {
-  spots.all(
-    spot => not search.has_other_match(spot.page.value, spot.texts?.value, chain, spot.position)
-  )
+fn is_unique(chain: [Step], spots: [Spot]) -> Bool { not spots.any(spot => spot.has_rival(chain)) }
+
+fn Spot.has_rival(self, chain: [Step]) -> Bool {
+  texts = @texts else return search.has_other_match(@page.value, chain, @position, (_, _) => true)
+  search.has_other_match(@page.value, chain, @position, (position, step) => {
+    step.tests.all(test => texts.allows(position, test))
+  })
 }
 
 // Cuts down each step of a unique chain in turn, and keeps it unique.

@@ -8,7 +8,6 @@ import ./matching { fits, fits_alone, follows, matches, passes, selects }
 import ./selector { Selector, Step, Test }
 import ./sieve { sift }
 import ./snapshot { Node, Snapshot, is_placed, shows }
-import ./text_index { TextIndex }
 import ./tree { Tree }
 
 // Returns the handles of the matches, in page order.
@@ -58,23 +57,25 @@ fn chain_positions(page: Snapshot, chain: [Step]) -> List<Size> {
       found.has(it) == (tried[..done].has(it) and matches(page.nodes, chain, chain.size - 1, it))
     }
 
-    if is_match(page, none, chain, chain.size - 1, position, edit memo) { found.push(position) }
+    if is_match(page, chain, chain.size - 1, position, edit memo, (_, _) => true) {
+      found.push(position)
+    }
   }
 
   found
 }
 
-// Whether the chain matches any element but the one at `except`. Each of its tests has to be plain,
-// or one that `texts` decides.
+// Whether the chain matches any element but the one at `except`. `allows` has to decide each test
+// that isn't plain, and none of those may be in a `:not`.
 pub fn has_other_match(
   page: Snapshot,
-  texts: read TextIndex?,
   chain: [Step],
   except: Size,
+  allows: fn(Size, Step) -> Bool,
 ) -> Bool {
   var memo = Memo()
   for position in candidates(page, chain) {
-    if position != except and is_match(page, texts, chain, chain.size - 1, position, edit memo) {
+    if position != except and is_match(page, chain, chain.size - 1, position, edit memo, allows) {
       return true
     }
   }
@@ -90,56 +91,66 @@ spec fn is_right(memo: Memo, page: Snapshot, chain: [Step]) -> Bool {
   every key, known in memo { known == follows(page.nodes, chain, key.0, key.1) }
 }
 
+// Whether the plain tests are all that's to be decided.
+spec fn is_plain_search(chain: [Step], allows: fn(Size, Step) -> Bool) -> Bool {
+  every step in chain {
+    step.is_plain() and every position: Size { allows(position, step) }
+  }
+}
+
 // Reads the chain from right to left, starting with the step at `at`.
 fn is_match(
   page: Snapshot,
-  texts: read TextIndex?,
   chain: [Step],
   at: Size,
   position: Size,
   edit memo: Memo,
+  allows: fn(Size, Step) -> Bool,
 ) -> Bool {
-  proved require is_right(memo, page, chain)
-  claim is_right(memo, page, chain) and result == matches(page.nodes, chain, at, position)
-
-  node = page.nodes[position]
-  if not fits_alone(node, chain[at]) { return false }
-  if texts is some(index) and not chain[at].tests.all(test => index.allows(position, test)) {
-    return false
+  claim if is_plain_search(chain, allows) and is_right(old memo, page, chain) {
+    is_right(memo, page, chain) and result == matches(page.nodes, chain, at, position)
   }
 
+  node = page.nodes[position]
+  if not (fits_alone(node, chain[at]) and allows(position, chain[at])) { return false }
   if at == 0 { return true }
 
   relation = chain[at].relation
 
   // allow(may-not-terminate): each round of the recursion takes one step off the chain.
   if not relation.is_direct {
-    return has_relative(page, texts, chain, at, position, edit memo)
+    return has_relative(page, chain, at, position, edit memo, allows)
   }
 
   node.neighbor(relation.is_sibling) is some(nearest)
-    and is_match(page, texts, chain, at - 1, nearest, edit memo)
+    and is_match(page, chain, at - 1, nearest, edit memo, allows)
 }
 
 // Whether any ancestor or earlier sibling, whichever the step asks for, matches the steps before.
 fn has_relative(
   page: Snapshot,
-  texts: read TextIndex?,
   chain: [Step],
   at: Size,
   start: Size,
   edit memo: Memo,
+  allows: fn(Size, Step) -> Bool,
 ) -> Bool {
   require 0 < at < chain.size, not chain[at].relation.is_direct
-  proved require is_right(memo, page, chain)
-  claim is_right(memo, page, chain) and result == follows(page.nodes, chain, at, start)
+
+  spec is_exact = is_plain_search(chain, allows) and is_right(old memo, page, chain)
+  claim if is_exact {
+    is_right(memo, page, chain) and result == follows(page.nodes, chain, at, start)
+  }
 
   var passed = List<Size>(), position = start, is_found = false
   loop {
-    invariant is_right(memo, page, chain) and not is_found
-    invariant follows(page.nodes, chain, at, position) == follows(page.nodes, chain, at, start)
-    invariant every it in passed {
-      follows(page.nodes, chain, at, it) == follows(page.nodes, chain, at, start)
+    invariant not is_found
+    invariant if is_exact {
+      is_right(memo, page, chain)
+        and follows(page.nodes, chain, at, position) == follows(page.nodes, chain, at, start)
+        and every it in passed {
+          follows(page.nodes, chain, at, it) == follows(page.nodes, chain, at, start)
+        }
     }
 
     if memo.get((at, position)) is some(known) {
@@ -149,12 +160,12 @@ fn has_relative(
 
     passed.push(position)
     position = page.nodes[position].neighbor(chain[at].relation.is_sibling) else break
-    is_found = is_match(page, texts, chain, at - 1, position, edit memo)
+    is_found = is_match(page, chain, at - 1, position, edit memo, allows)
     if is_found { break }
   }
 
   for it in passed {
-    invariant is_right(memo, page, chain)
+    invariant if is_exact { is_right(memo, page, chain) }
 
     memo[(at, it)] = is_found
   }

@@ -63,6 +63,7 @@ pub table Operator | symbol: Str {
 
 // How many steps the chains have, with those in any `:has`.
 pub fn step_count(chains: [List<Step>]) -> Int {
+  // allow(may-not-terminate): a `:has` can't be nested.
   chains.sum(chain => chain.size + chain.sum(step => step_count(step.relative_chains())))
 }
 

@@ -58,6 +58,7 @@ fn fitting(page: Snapshot, positions: [Size], step: Step) -> List<Size> {
     result.has(it) == (positions.has(it) and fits(page.nodes, it, step))
   }
 
+  // allow(may-not-terminate): it recurses along the steps of a `:has`, which can't be nested.
   var kept = passing_all(page, positions, step.tests)
   for tests in step.exclusions {
     excluded = Set.of(passing_all(page, kept, tests))
