@@ -3,7 +3,7 @@ part candidates_proof
 
 import ./features { Feature }
 import ./matching { fits, follows, matches, passes, passes_alone, stands }
-import ./selector { Step, Test }
+import ./selector { Relation, Step, Test }
 import ./snapshot { Node, Snapshot, is_linked }
 
 // Returns positions in page order, among which are all the chain's matches.
@@ -38,6 +38,24 @@ pub fn relatives(page: Snapshot, starts: [Size], step: Step) -> List<Size> {
   limit = anchor_lists(page, [step]).map(it => it.positions.size).min() else page.nodes.size
   hop = [Step { tests: [] }, Step { relation: step.relation, tests: [] }]
   sorted = starts.sorted()
+  prove every it in 0..page.nodes.size {
+    matches(page.nodes, [step], 0, it) == fits(page.nodes, it, step)
+  }
+
+  prove every start in starts {
+    every it in 0..page.nodes.size {
+      if stands(page.nodes, it, step.relation, start) {
+        start <= it < bound(page.nodes, hop, 0, start)
+      }
+    }
+  } by {
+    if stands(page.nodes, it, step.relation, start) {
+      stands_near(page.nodes, it, step.relation, start)
+    }
+
+    unfold bound(page.nodes, hop, 0, start) 2
+  }
+
   reach(page, hop, Anchors { at: 0, positions: sorted }, limit) else candidates(page, [step])
 }
 

@@ -123,3 +123,20 @@ proof fn has_feature(node: Node, test: Test, feature: Feature) {
     else => {}
   }
 }
+
+proof fn stands_near(nodes: [Node], position: Int, relation: Relation, start: Int) {
+  require is_linked(nodes), stands(nodes, position, relation, start)
+  claim 0 <= start < position
+  claim if relation.is_sibling {
+    nodes[position].parent is not none and nodes[position].parent == nodes[start].parent
+  } else {
+    nodes[position].end <= nodes[start].end
+  }
+
+  claim if relation is :next_sibling { nodes[position].previous == start }
+  decreases max(position, 0)
+
+  if nodes[position].neighbor(relation.is_sibling) is some(nearest) and nearest != start {
+    stands_near(nodes, nearest, relation, start)
+  }
+}

@@ -6,7 +6,7 @@ import ./changes { Handle }
 import ./content { Content }
 import ./difference { Difference }
 import ./features { Feature }
-import ./selector { Selector, Step, Test }
+import ./selector { Selector, Step, Test, relative_chains }
 import ./tree { Tree }
 
 // The features of the elements that a batch involved.
@@ -94,7 +94,13 @@ fn link(chain: [Step], at: Int) -> Link {
 
   step = chain[at]
   all_tests = step.all_tests()
-  Link {
+  chains = relative_chains(all_tests)
+  relatives = chains.map(it => links(it))
+  prove every it in chains {
+    any other in relatives { are_links_of(other, it) }
+  }
+
+  made = Link {
     needs: step.tests.filter_map(features.of_test),
     mentions: all_tests.filter_map(features.of_test),
     uses_siblings: step.relation.is_sibling
@@ -102,8 +108,11 @@ fn link(chain: [Step], at: Int) -> Link {
     uses_text: all_tests.any(test => test is :empty | :text_is(_) | :text_contains(_)),
     is_sibling: step.relation.is_sibling,
     is_ancestor: chain.get(at + 1) is some(next) and not next.relation.is_sibling,
-    relatives: step.relative_chains().map(it => links(it)),
+    relatives,
   }
+
+  prove every test in all_tests { made.watches(test) } by { cases test }
+  made
 }
 
 // Whether the batch could have changed the selector's matches or their order. With `looks_inside`,
@@ -130,15 +139,16 @@ fn Footprint.could_affect_chain(
   looks_inside: Bool,
   could_affect_has: fn(Link) -> Bool,
 ) -> Bool {
+  spec is_wary = every it in chain { could_affect_has(it) or @spares_relatives(it) }
   claim every steps: List<Step> {
-    if not result and are_links_of(chain, steps) {
+    if not result and are_links_of(chain, steps) and is_wary {
       any stop in 0..steps.size { @misses(steps, stop, looks_inside) }
     }
   }
 
   for at, link in chain {
     invariant every steps: List<Step> {
-      if are_links_of(chain, steps) {
+      if are_links_of(chain, steps) and is_wary {
         every i in 0..at { @spares_step(steps[i]) }
       }
     }
@@ -147,10 +157,41 @@ fn Footprint.could_affect_chain(
     if link.uses_siblings and @is_reordered { return true }
     if link.uses_text and (@is_reworded or @is_reordered) and @surrounds(link) { return true }
     if could_affect_has(link) { return true }
+    prove every steps: List<Step> {
+      if are_links_of(chain, steps) and is_wary { @spares_step(steps[at]) }
+    } by {
+      spares_linked_step(self, link, steps, at)
+    }
+
+    prove every steps: List<Step> {
+      if are_links_of(chain, steps) and not @surrounds(link) { @is_far_from(steps[at]) }
+    }
+
+    prove every steps: List<Step> {
+      if are_links_of(chain, steps) and is_wary and link.is_ancestor and not @surrounds(link) {
+        @misses(steps, at, looks_inside)
+      }
+    }
+
     if link.is_ancestor and not @surrounds(link) { return false }
   }
 
   last = chain.last() else return true
+  prove every steps: List<Step> {
+    if are_links_of(chain, steps) and is_wary {
+      last.is_of(steps, steps.size - 1)
+        and (@surrounds(last) or @misses(steps, steps.size - 1, looks_inside))
+    }
+  }
+
+  prove every steps: List<Step> {
+    if are_links_of(chain, steps)
+        and is_wary
+        and (@placed.is_empty() or not last.needs.all(feature => @placed.has(feature))) {
+      @misses(steps, steps.size - 1, false)
+    }
+  }
+
   if looks_inside { return @surrounds(last) }
   not @placed.is_empty() and last.needs.all(feature => @placed.has(feature))
 }
@@ -158,6 +199,8 @@ fn Footprint.could_affect_chain(
 // A `:has` can only give another answer if one of its chains could, as a selector of its own. And
 // unless that chain begins with a sibling, it only looks below the step's element.
 fn Footprint.could_affect_has(self, link: Link) -> Bool {
+  claim result or @spares_relatives(link)
+
   link.relatives.any(chain => {
     is_out_of_sight = chain.first() is some(first) and not first.is_sibling and not @surrounds(link)
     not is_out_of_sight

@@ -72,6 +72,14 @@ spec fn Link.watches(self, test: Test) -> Bool {
   }
 }
 
+spec fn Footprint.spares_relatives(self, link: Link) -> Bool {
+  every chain in link.relatives {
+    every steps: List<Step> {
+      if are_links_of(chain, steps) { @spares_relative(steps, not @surrounds(link)) }
+    }
+  }
+}
+
 pub spec fn Footprint.misses_all(self, selector: Selector, looks_inside: Bool) -> Bool {
   every chain in selector.chains {
     any stop in 0..chain.size { @misses(chain, stop, looks_inside) }
@@ -107,13 +115,15 @@ pub spec fn Footprint.spares_test(self, test: Test, is_far: Bool) -> Bool {
     match test {
       :root => true
       :empty | :text_is(_) | :text_contains(_) => is_far or not (@is_reworded or @is_reordered)
-      :has_relative(chains) => every chain in chains {
-        (is_far and chain.first() is some(first) and not first.relation.is_sibling)
-          or any stop in 0..chain.size { @misses(chain, stop, false) }
-      }
+      :has_relative(chains) => every chain in chains { @spares_relative(chain, is_far) }
       else => not @is_reordered
     }
   }
+}
+
+pub spec fn Footprint.spares_relative(self, chain: [Step], is_far: Bool) -> Bool {
+  (is_far and chain.first() is some(first) and not first.relation.is_sibling)
+    or any stop in 0..chain.size { @misses(chain, stop, false) }
 }
 
 pub spec fn Footprint.is_far_from(self, step: Step) -> Bool {
@@ -127,5 +137,27 @@ pub spec fn Footprint.is_far_from(self, step: Step) -> Bool {
 pub spec fn Footprint.placed_none_like(self, step: Step) -> Bool {
   @placed.is_empty() or any test in step.tests {
     features.of_test(test) is some(feature) and not @placed.has(feature)
+  }
+}
+
+proof fn spares_linked_step(footprint: Footprint, link: Link, chain: [Step], at: Int) {
+  require link.is_of(chain, at),
+    footprint.spares_relatives(link),
+    every feature in link.mentions { not footprint.edited.has(feature) },
+    not (link.uses_siblings and footprint.is_reordered),
+    not (link.uses_text
+      and (footprint.is_reworded or footprint.is_reordered)
+      and footprint.surrounds(link))
+  claim footprint.spares_step(chain[at])
+
+  is_far = footprint.is_far_from(chain[at])
+  prove footprint.surrounds(link) or is_far
+  prove every test: Test {
+    if link.watches(test) { footprint.spares_test(test, is_far) }
+  } by {
+    if test is :has_relative(chains) {
+      prove every it in chains { footprint.spares_relative(it, not footprint.surrounds(link)) }
+      prove every it in chains { footprint.spares_relative(it, is_far) }
+    }
   }
 }

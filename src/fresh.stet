@@ -1,8 +1,10 @@
 // What a fresh search of a tree would find. This is for claims, and needs no snapshot or index.
+part fresh_proof
+
 import ./changes { Handle }
 import ./matching { compares }
 import ./meaning { slot_in }
-import ./order { page_order }
+import ./order { order_from, page_order }
 import ./selector { Relation, Selector, Series, Step, Test }
 import ./tree { Tree, is_same, root }
 
@@ -111,7 +113,12 @@ pub spec fn stands(tree: Tree, handle: Handle, relation: Relation, leader: Handl
 
 // An element's own text, and then that of each element below it, in page order.
 pub spec fn full_text(tree: Tree, handle: Handle) -> [u8] {
-  page_order(tree, handle).flat_map(it => own_text(tree, it))
+  own_texts(tree, page_order(tree, handle))
+}
+
+pub spec fn own_texts(tree: Tree, handles: [Handle]) -> [u8] {
+  last = handles.last() else return []
+  own_texts(tree, handles[..handles.size - 1]) + own_text(tree, last)
 }
 
 pub spec fn own_text(tree: Tree, handle: Handle) -> [u8] {
@@ -140,43 +147,4 @@ pub spec fn is_among(number: Int, series: Series) -> Bool {
   opaque
 
   any n: Int { n >= 0 and number == series.stride * n + series.start }
-}
-
-pub proof fn finds_same(a: Tree, b: Tree, selector: Selector) {
-  require is_same(a, b)
-  claim found(a, selector) == found(b, selector)
-
-  order.same_order(a, b, root, 0)
-  picks_same(a, b, selector, page_order(a, root))
-}
-
-proof fn picks_same(a: Tree, b: Tree, selector: Selector, handles: [Handle]) {
-  require is_same(a, b)
-  claim handles.filter(it => selects(a, selector, it))
-    == handles.filter(it => selects(b, selector, it))
-  decreases handles.size
-
-  if handles.last() is some(last) {
-    picks_same(a, b, selector, handles[..handles.size - 1])
-    prove every chain in selector.chains {
-      matches(a, chain, chain.size - 1, last) == matches(b, chain, chain.size - 1, last)
-    } by {
-      matches_same(a, b, chain, chain.size - 1, last)
-    }
-  }
-}
-
-proof fn matches_same(a: Tree, b: Tree, chain: [Step], at: Int, handle: Handle) {
-  require is_same(a, b)
-  claim follows(a, chain, at, handle) == follows(b, chain, at, handle)
-  claim matches(a, chain, at, handle) == matches(b, chain, at, handle)
-  decreases (max(at, 0), distance(a, chain, at, handle))
-
-  prove family(a, handle) == family(b, handle)
-  prove every test: Test { passes(a, handle, test) == passes(b, handle, test) }
-
-  if 0 < at < chain.size and neighbor(a, handle, chain[at].relation.is_sibling) is some(other) {
-    matches_same(a, b, chain, at - 1, other)
-    matches_same(a, b, chain, at, other)
-  }
 }

@@ -1,6 +1,8 @@
 // Compares elements' full texts, in time that doesn't grow with how deeply they're nested.
 //
 // A snapshot keeps no full texts, so a search that has no use for them doesn't pay for them.
+part full_text_proof
+
 import ./fresh { breakable, squeezed, tidied }
 import ./matching { passes, text_between }
 import ./snapshot { Node, Snapshot }
@@ -14,18 +16,33 @@ type Layout { first: Size = 0, bytes: List<u8> = [], starts: List<Size> = [0] }
 fn Layout.next(self) -> Int { @first + @starts.size - 1 }
 
 fn Layout.covers(self, page: Snapshot, position: Size) -> Bool {
-  @first <= position and page.nodes[position].end <= @next()
+  page.nodes[position].end <= @next() and @first <= position
 }
 
 // Lays out an element and all that's below it, but stops once that's sure to be over `limit` bytes.
 // Given elements in page order, it reads each text only once.
 fn Layout.cover(edit self, page: Snapshot, position: Size, limit: Size?) {
+  proved require @is_of(page.nodes)
+  claim @is_of(page.nodes) and position < page.nodes.size
+  claim @covers(page, position)
+    or (limit is some(size) and compared(page.nodes, position).size > size)
+
+  end = page.nodes[position].end
   if not @first <= position < @next() { self = Layout { first: position } }
 
   start = @starts[position - @first]
-  while @next() < page.nodes[position].end {
+  while @next() < end {
+    invariant @is_of(page.nodes)
+      and @first <= position <= @next()
+      and start == @starts[position - @first]
+
     // A space at either end won't count.
+    proof only_grows(self, page.nodes, position)
     if limit is some(size) and @bytes.size - start - 2 > size { return }
+    proof squeezes_in_turn(
+      text_between(page.nodes, @first, @next()),
+      breakable(page.nodes[@next()].content.text),
+    )
     add_squeezed(edit @bytes, page.nodes[@next()].content.text)
     @starts.push(@bytes.size)
   }
@@ -33,6 +50,11 @@ fn Layout.cover(edit self, page: Snapshot, position: Size, limit: Size?) {
 
 // Returns where an element's full text begins and ends in `bytes`, without a space at either end.
 fn Layout.span(self, page: Snapshot, position: Size) -> (Size, Size) {
+  proved require @is_of(page.nodes), position < page.nodes.size, @covers(page, position)
+  claim result.0 <= result.1 <= @bytes.size
+    and @bytes[result.0..result.1] == compared(page.nodes, position)
+
+  proof has_stretch(self, page.nodes, position, page.nodes[position].end)
   var start = @starts[position - @first], end = @starts[page.nodes[position].end - @first]
   if start < end and @bytes[start] == ' ' { start += 1 }
   if start < end and @bytes[end - 1] == ' ' { end -= 1 }
@@ -40,16 +62,20 @@ fn Layout.span(self, page: Snapshot, position: Size) -> (Size, Size) {
 }
 
 fn Layout.text_of(self, page: Snapshot, position: Size) -> [u8] {
+  proved require @is_of(page.nodes), position < page.nodes.size, @covers(page, position)
+  claim result == compared(page.nodes, position)
+
   (start, end) = @span(page, position)
   @bytes[start..end]
 }
 
 fn add_squeezed(edit bytes: List<u8>, text: Str) {
-  claim every earlier: List<u8> {
-    if old bytes == squeezed(earlier) { bytes == squeezed(earlier + breakable(text)) }
-  }
+  claim bytes == squeezed_onto(old bytes, breakable(text))
 
-  for byte in text.bytes.replace("\u{a0}", " ") {
+  plain = text.bytes.replace("\u{a0}", " ")
+  for done, byte in plain {
+    invariant bytes == squeezed_onto(old bytes, plain[..done])
+
     if not byte.is_space() {
       bytes.push(byte)
     } else if bytes.last() is some(last) and last != ' ' {
@@ -62,6 +88,7 @@ fn tidy(text: Str) -> List<u8> {
   claim result == tidied(breakable(text))
 
   var bytes = List<u8>()
+  proof squeezes_in_turn([], breakable(text))
   add_squeezed(edit bytes, text)
   if bytes.last() == ' ' { _ = bytes.pop() }
   bytes
@@ -71,6 +98,8 @@ fn tidy(text: Str) -> List<u8> {
 pub fn short_texts(page: Snapshot, limit: Size) -> List<Text?> {
   var texts = List<Text?>(), layout = Layout {}
   for position in 0..page.nodes.size {
+    invariant layout.is_of(page.nodes)
+
     layout.cover(page, position, limit)
     if layout.covers(page, position) and layout.text_of(page, position).size <= limit {
       texts.push(layout.text_of(page, position).utf8() else panic("it's cut between characters"))
@@ -90,7 +119,14 @@ pub fn equal_to(page: Snapshot, positions: [Size], text: Str) -> List<Size> {
 
   wanted = tidy(text)
   var found = List<Size>(), layout = Layout {}
-  for position in positions {
+  for done, position in positions {
+    invariant layout.is_of(page.nodes) and every it: Size {
+      found.has(it)
+        == (positions[..done].has(it)
+          and it < page.nodes.size
+          and compared(page.nodes, it) == wanted)
+    }
+
     layout.cover(page, position, limit: wanted.size)
     if layout.covers(page, position) and layout.text_of(page, position) == wanted {
       found.push(position)
@@ -108,7 +144,15 @@ pub fn containing(page: Snapshot, positions: [Size], text: Str) -> List<Size> {
 
   wanted = tidy(text)
   var found = List<Size>(), layout = Layout {}, gap = Gap { start: 0, end: 0 }
-  for position in positions {
+  for done, position in positions {
+    invariant layout.is_of(page.nodes) and gap.is_of(layout.bytes, wanted)
+    invariant every it: Size {
+      found.has(it)
+        == (positions[..done].has(it)
+          and it < page.nodes.size
+          and compared(page.nodes, it).contains(wanted))
+    }
+
     if not layout.covers(page, position) {
       layout.cover(page, position, limit: none)
       gap = Gap { start: layout.bytes.size, end: layout.bytes.size }
@@ -116,6 +160,7 @@ pub fn containing(page: Snapshot, positions: [Size], text: Str) -> List<Size> {
 
     (start, end) = layout.span(page, position)
     if not gap.start <= start <= gap.end { gap = gap_from(layout.bytes, wanted, start) }
+    proof gap_decides(gap, layout.bytes, wanted, start, end)
     if gap.end + wanted.size <= end { found.push(position) }
   }
 
@@ -127,6 +172,12 @@ pub fn containing(page: Snapshot, positions: [Size], text: Str) -> List<Size> {
 data Gap { start: Size, end: Size }
 
 fn gap_from(bytes: [u8], wanted: [u8], start: Size) -> Gap {
+  claim result.start == start and result.is_of(bytes, wanted)
+
+  prove every at in start..bytes.size {
+    appears_at(bytes, wanted, at) == appears_at(bytes[start..], wanted, at - start)
+  }
+
   distance = bytes[start..].find_bytes(wanted) else return Gap { start, end: bytes.size }
   Gap { start, end: start + distance }
 }

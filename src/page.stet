@@ -6,6 +6,7 @@ import ./difference { Difference, is_disturbed }
 import ./footprint { Footprint, Interest }
 import ./fresh { found }
 import ./meaning { leads_to, stops_at }
+import ./order
 import ./refusal { Refusal }
 import ./review { Sight, end_all_due, review }
 import ./search
@@ -51,6 +52,12 @@ pub fn Page.visit_tables(edit self, edit visitor: Visitor) {
   @tree.visit_tables(edit visitor)
   prove every selector: Selector { found(before, selector) == found(@tree, selector) } by {
     fresh.finds_same(before, @tree, selector)
+  }
+
+  prove every top: Handle {
+    order.page_order(before, top) == order.page_order(@tree, top)
+  } by {
+    order.same_order(before, @tree, top, 0)
   }
 
   @versions.visit_tables(edit visitor)

@@ -4,11 +4,14 @@ part search_proof
 import ./candidates { candidates }
 import ./changes { Handle }
 import ./fresh
-import ./matching { fits, fits_alone, follows, matches, passes, selects }
-import ./selector { Selector, Step, Test }
+import ./matching {
+  fits, fits_alone, follows, leads, matches, passes, selects, stands, text_between,
+}
+import ./order { page_order }
+import ./selector { Relation, Selector, Step, Test }
 import ./sieve { sift }
-import ./snapshot { Node, Snapshot, is_placed, shows }
-import ./tree { Tree }
+import ./snapshot { Node, Snapshot, is_placed, shows, spans }
+import ./tree { Tree, root }
 
 // Returns the handles of the matches, in page order.
 pub fn find(page: Snapshot, selector: Selector) -> List<Handle> {

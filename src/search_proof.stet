@@ -51,7 +51,7 @@ proof fn matches_alike(nodes: [Node], tree: Tree, chain: [Step], at: Int, positi
 
   if 0 <= at < chain.size {
     fits_alike(nodes, tree, chain[at], position)
-    stands_alike(nodes, tree, position)
+    is_placed_alike(nodes, tree, position)
     if nodes[position].neighbor(chain[at].relation.is_sibling) is some(other) {
       matches_alike(nodes, tree, chain, at - 1, other)
       matches_alike(nodes, tree, chain, at, other)
@@ -59,7 +59,7 @@ proof fn matches_alike(nodes: [Node], tree: Tree, chain: [Step], at: Int, positi
   }
 }
 
-proof fn stands_alike(nodes: [Node], tree: Tree, position: Int) {
+proof fn is_placed_alike(nodes: [Node], tree: Tree, position: Int) {
   require is_placed(nodes, position, tree)
 
   spec node = nodes[position]
@@ -73,10 +73,126 @@ proof fn stands_alike(nodes: [Node], tree: Tree, position: Int) {
 }
 
 proof fn fits_alike(nodes: [Node], tree: Tree, step: Step, position: Int) {
-  require is_placed(nodes, position, tree)
-  claim fits(nodes, position, step) == fresh.fits(tree, nodes[position].handle, step)
+  require shows(nodes, tree), 0 <= position < nodes.size
 
-  prove every test: Test {
-    passes(nodes, position, test) == fresh.passes(tree, nodes[position].handle, test)
+  spec handle = nodes[position].handle
+  claim fits(nodes, position, step) == fresh.fits(tree, handle, step)
+
+  prove is_placed(nodes, position, tree)
+  prove every test in step.tests {
+    passes(nodes, position, test) == fresh.passes(tree, handle, test)
+  } by {
+    passes_alike(nodes, tree, test, position)
   }
+
+  prove every tests in step.exclusions {
+    matching.passes_all(nodes, position, tests) == fresh.passes_all(tree, handle, tests)
+  } by {
+    prove every test in tests {
+      passes(nodes, position, test) == fresh.passes(tree, handle, test)
+    } by {
+      passes_alike(nodes, tree, test, position)
+    }
+  }
+}
+
+proof fn passes_alike(nodes: [Node], tree: Tree, test: Test, position: Int) {
+  require shows(nodes, tree), 0 <= position < nodes.size
+
+  spec handle = nodes[position].handle
+  claim passes(nodes, position, test) == fresh.passes(tree, handle, test)
+
+  prove is_placed(nodes, position, tree) and spans(nodes[position], position, tree)
+  match test {
+    :empty => {
+      prove nodes[position].end - position == page_order(tree, handle).size
+      unfold page_order(tree, handle) 3
+    }
+    :text_is(_) | :text_contains(_) => texts_alike(nodes, tree, position, nodes[position].end)
+    :has_relative(chains) => prove every chain in chains {
+      leads(nodes, chain, 0, position) == fresh.leads(tree, chain, 0, handle)
+    } by {
+      leads_alike(nodes, tree, chain, 0, position)
+    }
+    else => is_placed_alike(nodes, tree, position)
+  }
+}
+
+proof fn texts_alike(nodes: [Node], tree: Tree, start: Int, end: Int) {
+  require shows(nodes, tree), 0 <= start <= end <= nodes.size
+  claim text_between(nodes, start, end) == fresh.own_texts(tree, page_order(tree, root)[start..end])
+  decreases end - start
+
+  if start < end {
+    texts_alike(nodes, tree, start, end - 1)
+    prove is_placed(nodes, end - 1, tree)
+      and page_order(tree, root)[end - 1] == nodes[end - 1].handle
+    prove page_order(tree, root)[start..end][..end - 1 - start]
+      == page_order(tree, root)[start..end - 1]
+  }
+}
+
+proof fn leads_alike(nodes: [Node], tree: Tree, chain: [Step], at: Int, position: Int) {
+  require shows(nodes, tree), 0 <= position < nodes.size
+
+  spec handle = nodes[position].handle
+  claim leads(nodes, chain, at, position) == fresh.leads(tree, chain, at, handle)
+
+  if 0 <= at < chain.size {
+    relation = chain[at].relation
+    prove every other in 0..nodes.size {
+      stands(nodes, other, relation, position)
+          == fresh.stands(tree, nodes[other].handle, relation, handle)
+        and fits(nodes, other, chain[at]) == fresh.fits(tree, nodes[other].handle, chain[at])
+        and leads(nodes, chain, at + 1, other)
+          == fresh.leads(tree, chain, at + 1, nodes[other].handle)
+    } by {
+      stands_alike(nodes, tree, other, relation, position)
+      fits_alike(nodes, tree, chain[at], other)
+      leads_alike(nodes, tree, chain, at + 1, other)
+    }
+
+    prove every it: Handle {
+      if fresh.fits(tree, it, chain[at]) {
+        any other in 0..nodes.size { nodes[other].handle == it }
+      }
+    } by {
+      has_position(nodes, tree, it)
+    }
+  }
+}
+
+proof fn stands_alike(nodes: [Node], tree: Tree, position: Int, relation: Relation, leader: Int) {
+  require shows(nodes, tree), 0 <= position < nodes.size, 0 <= leader < nodes.size
+  claim stands(nodes, position, relation, leader)
+    == fresh.stands(tree, nodes[position].handle, relation, nodes[leader].handle)
+  decreases position
+
+  is_placed_alike(nodes, tree, position)
+  if nodes[position].neighbor(relation.is_sibling) is some(nearest) {
+    stands_alike(nodes, tree, nearest, relation, leader)
+    has_one_position(nodes, tree, min(nearest, leader), max(nearest, leader))
+  }
+}
+
+proof fn has_position(nodes: [Node], tree: Tree, handle: Handle) {
+  require shows(nodes, tree), tree.has(handle)
+  claim any position in 0..nodes.size { nodes[position].handle == handle }
+
+  order.lists_each_once(tree, handle)
+  if page_order(tree, root).find(handle) is some(position) {
+    prove nodes[position].handle == handle
+  }
+}
+
+proof fn has_one_position(nodes: [Node], tree: Tree, i: Int, j: Int) {
+  require shows(nodes, tree), 0 <= i <= j < nodes.size
+  claim i == j or nodes[i].handle != nodes[j].handle
+
+  all = page_order(tree, root)
+  order.lists_each_once(tree, nodes[i].handle)
+  prove all[i] == nodes[i].handle and all[j] == nodes[j].handle
+  prove all == all[..j] + all[j..]
+  prove if i < j { all[..j].count_of(all[i]) >= 1 }
+  prove all[j..].count_of(all[j]) >= 1
 }

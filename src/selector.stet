@@ -45,11 +45,29 @@ pub fn Step.is_plain(self) -> Bool {
   @tests.all(Test.is_plain) and @exclusions.all(tests => tests.all(Test.is_plain))
 }
 
-pub fn Step.all_tests(self) -> List<Test> { @tests + @exclusions.flat_map(tests => tests) }
+pub fn Step.all_tests(self) -> List<Test> {
+  claim every test in @tests { result.has(test) }
+  claim every tests in @exclusions {
+    every test in tests { result.has(test) }
+  }
 
-// The chains of each `:has` in the step, whether it's in a `:not` or not.
-pub fn Step.relative_chains(self) -> List<List<Step>> {
-  @all_tests().flat_map(test => if test is :has_relative(chains) { copy chains } else { [] })
+  @tests + @exclusions.flat_map(tests => tests)
+}
+
+// The chains of each `:has` among the tests.
+pub fn relative_chains(tests: [Test]) -> List<List<Step>> {
+  claim every test in tests {
+    if test is :has_relative(chains) {
+      every chain in chains { result.has(chain) }
+    }
+  }
+
+  var all = List<List<Step>>()
+  for test in tests {
+    if test is :has_relative(chains) { all.extend(chains) }
+  }
+
+  all
 }
 
 pub table Operator | symbol: Str {
@@ -64,7 +82,7 @@ pub table Operator | symbol: Str {
 // How many steps the chains have, with those in any `:has`.
 pub fn step_count(chains: [List<Step>]) -> Int {
   // allow(may-not-terminate): a `:has` can't be nested.
-  chains.sum(chain => chain.size + chain.sum(step => step_count(step.relative_chains())))
+  chains.sum(chain => chain.size + chain.sum(step => step_count(relative_chains(step.all_tests()))))
 }
 
 // The numbers `stride * n + start`, for n = 0, 1, 2 and so on.

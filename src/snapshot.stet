@@ -52,6 +52,13 @@ pub fn Snapshot.having(self, feature: Feature) -> [Size] {
 pub spec fn shows(nodes: [Node], tree: Tree) -> Bool {
   nodes.map(node => node.handle) == page_order(tree, root)
     and every position in 0..nodes.size { is_placed(nodes, position, tree) }
+    and every position, node in nodes { spans(node, position, tree) }
+}
+
+// Whether the element and all that's below it lie from `position` up to its `end`.
+pub spec fn spans(node: Node, position: Int, tree: Tree) -> Bool {
+  all = page_order(tree, root)
+  0 <= position <= node.end <= all.size and all[position..node.end] == page_order(tree, node.handle)
 }
 
 pub spec fn is_placed(nodes: [Node], position: Int, tree: Tree) -> Bool {
@@ -100,6 +107,17 @@ spec fn remaining(path: [Unfinished], tree: Tree) -> [Handle] {
   order_from(tree, last.handle, last.done) + remaining(path[..path.size - 1], tree)
 }
 
+// Whether each element on the path is followed by what's below it, and then by what's still to come
+// of those further up.
+spec fn is_nested(path: [Unfinished], tree: Tree) -> Bool {
+  last = path.last() else return true
+  all = page_order(tree, root)
+  above = path[..path.size - 1]
+  last.position <= all.size
+    and all[last.position..] == page_order(tree, last.handle) + remaining(above, tree)
+    and is_nested(above, tree)
+}
+
 pub fn Snapshot.of(tree: Tree) -> Snapshot {
   claim shows(result.nodes, tree)
 
@@ -110,9 +128,15 @@ pub fn Snapshot.of(tree: Tree) -> Snapshot {
     invariant nodes.map(node => node.handle) + remaining(path, tree) == page_order(tree, root)
     invariant every it in path { it.is_right(nodes, tree) }
     invariant every it in 0..nodes.size { is_placed(nodes, it, tree) }
+    invariant is_nested(path, tree)
+    invariant every at, node in nodes {
+      spans(node, at, tree) or any it in path { it.position == at }
+    }
 
     handle = parent.children.get(parent.done) else {
+      prove nodes.size + remaining(path, tree).size == page_order(tree, root).size
       nodes[parent.position].end = nodes.size
+      prove spans(nodes[parent.position], parent.position, tree)
       continue
     }
 

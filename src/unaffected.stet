@@ -6,9 +6,13 @@ import ./changes { Handle }
 import ./difference { Difference, differs, is_disturbed, unmoved }
 import ./features { Feature }
 import ./footprint { Footprint, has_features }
-import ./fresh { distance, family, fits, follows, found, matches, neighbor, passes, selects }
+import ./fresh {
+  distance, family, fits, follows, found, leads, matches, neighbor, passes, passes_all, selects,
+  slot_of, stands,
+}
+import ./matching { compares }
 import ./order { order_from, page_order }
-import ./selector { Selector, Step, Test }
+import ./selector { Operator, Relation, Selector, Step, Test }
 import ./tree { Tree, root }
 
 // A batch, by the trees on both sides of it and what was worked out from them.
@@ -170,10 +174,20 @@ proof fn passing_has_feature(tree: Tree, test: Test, handle: Handle) {
         and content.attributes.get(name) is some(value)
         and features.of_test(test) is some(feature)
         and passes(tree, handle, test) {
+      if test is :compare(_, operator, wanted) {
+        compared_has_feature(name, operator, wanted, value)
+      }
+
       prove features.is_of_attribute(feature, name, value)
     }
     else => {}
   }
+}
+
+proof fn compared_has_feature(name: Text, operator: Operator, wanted: Text, value: Text) {
+  require compares(value, operator, wanted)
+  claim features.of_test(:compare(name, operator, wanted)) is some(feature)
+    and features.is_of_attribute(feature, name, value)
 }
 
 proof fn content_passes_in_both(batch: Batch, test: Test, handle: Handle) {
@@ -281,15 +295,25 @@ proof fn matches_in_both(
 
 // Whether a step gives an element the same verdict in both trees, and goes on to the same neighbor.
 spec fn Batch.looks_same(self, step: Step, handle: Handle) -> Bool {
-  other = neighbor(@before, handle, step.relation.is_sibling)
   fits(@before, handle, step) == fits(@after, handle, step)
-    and other == neighbor(@after, handle, step.relation.is_sibling)
+    and @keeps_neighbor(handle, step.relation)
+}
+
+spec fn Batch.keeps_neighbor(self, handle: Handle, relation: Relation) -> Bool {
+  other = neighbor(@before, handle, relation.is_sibling)
+  other == neighbor(@after, handle, relation.is_sibling)
     and if other is some(it) { @stays(it) } else { true }
 }
 
-proof fn spared_step_sees_same(batch: Batch, step: Step, handle: Handle) {
-  require batch.is_covered(), batch.footprint.spares_step(step), batch.stays(handle)
-  claim batch.looks_same(step, handle)
+spec fn Batch.passes_same(self, test: Test, handle: Handle) -> Bool {
+  passes(@before, handle, test) == passes(@after, handle, test)
+}
+
+proof fn spared_family_is_same(batch: Batch, relation: Relation, handle: Handle) {
+  require batch.is_covered(), batch.stays(handle)
+  claim batch.footprint.is_reordered or family(batch.before, handle) == family(batch.after, handle)
+  claim (relation.is_sibling and batch.footprint.is_reordered)
+    or batch.keeps_neighbor(handle, relation)
 
   if batch.before.parent_of(handle) is some(parent) {
     prove not differs(batch.before, batch.after, parent)
@@ -297,23 +321,258 @@ proof fn spared_step_sees_same(batch: Batch, step: Step, handle: Handle) {
   }
 
   prove batch.footprint.is_reordered or family(batch.before, handle) == family(batch.after, handle)
-  prove every test: Test {
-    if batch.footprint.spares_test(test, batch.footprint.is_far_from(step)) {
-      passes(batch.before, handle, test) == passes(batch.after, handle, test)
+}
+
+proof fn spared_step_sees_same(batch: Batch, step: Step, handle: Handle) {
+  require batch.is_covered(), batch.footprint.spares_step(step), batch.stays(handle)
+  claim batch.looks_same(step, handle)
+
+  spared_family_is_same(batch, step.relation, handle)
+  if fits(batch.before, handle, step) or fits(batch.after, handle, step) {
+    leaves_features(batch, fits(batch.after, handle, step), step, handle)
+    is_far = batch.footprint.is_far_from(step)
+    prove every test in step.tests { batch.passes_same(test, handle) } by {
+      spared_test_sees_same(batch, test, is_far, handle)
     }
-  } by {
-    content_passes_in_both(batch, test, handle)
+
+    prove every tests in step.exclusions {
+      passes_all(batch.before, handle, tests) == passes_all(batch.after, handle, tests)
+    } by {
+      prove every test in tests { batch.passes_same(test, handle) } by {
+        spared_test_sees_same(batch, test, is_far, handle)
+      }
+    }
   }
 }
 
+proof fn spared_test_sees_same(batch: Batch, test: Test, is_far: Bool, handle: Handle) {
+  require batch.is_covered(),
+    batch.footprint.spares_test(test, is_far),
+    batch.is_safe(handle, is_far)
+  claim batch.passes_same(test, handle)
+
+  match test {
+    :tag(_) | :has(_) | :compare(_, _, _) => content_passes_in_both(batch, test, handle)
+    :nth(_) | :nth_last(_) | :root => spared_family_is_same(batch, :child, handle)
+    :empty | :text_is(_) | :text_contains(_) => if is_far {
+      calm_text_is_same(batch, handle)
+    } else {
+      spared_text_is_same(batch, handle)
+    }
+    :has_relative(chains) => prove every chain in chains {
+      leads(batch.before, chain, 0, handle) == leads(batch.after, chain, 0, handle)
+    } by {
+      if is_far and chain.first() is some(first) and not first.relation.is_sibling {
+        calm_chain_leads(batch, false, chain, 0, handle)
+        calm_chain_leads(batch, true, chain, 0, handle)
+      } else {
+        prove every stop in 0..chain.size {
+          if batch.footprint.misses(chain, stop, false) {
+            leads(batch.before, chain, 0, handle) == leads(batch.after, chain, 0, handle)
+          }
+        } by {
+          missed_chain_leads(batch, false, chain, stop, 0, handle)
+          missed_chain_leads(batch, true, chain, stop, 0, handle)
+        }
+      }
+    }
+  }
+}
+
+// Whether all that a test of text reads is the same in both trees.
+spec fn Batch.reads_same(self, handle: Handle) -> Bool {
+  @before.content_of(handle) is some(was)
+    and @after.content_of(handle) is some(now)
+    and was.text == now.text
+    and @before.children_of(handle) == @after.children_of(handle)
+    and fresh.full_text(@before, handle) == fresh.full_text(@after, handle)
+}
+
+proof fn spared_text_is_same(batch: Batch, handle: Handle) {
+  require batch.is_covered(),
+    batch.stays(handle),
+    not batch.footprint.is_reworded,
+    not batch.footprint.is_reordered
+  claim batch.reads_same(handle)
+
+  prove every it: Handle {
+    not differs(batch.before, batch.after, it)
+      or batch.footprint.has_changes(batch.before, batch.after, it)
+  }
+
+  fresh.reads_same(batch.after, batch.before, handle)
+}
+
+proof fn calm_text_is_same(batch: Batch, handle: Handle) {
+  require batch.difference.covers(batch.before, batch.after), batch.is_calm(handle)
+  claim batch.reads_same(handle)
+
+  prove batch.after.is_within(handle, handle)
+  prove every it: Handle {
+    if batch.after.is_within(it, handle) { not differs(batch.before, batch.after, it) }
+  }
+
+  fresh.reads_same(batch.after, batch.before, handle)
+}
+
+// If a missed chain can be followed in one tree, the same elements will do in the other.
+proof fn missed_chain_leads(
+  batch: Batch,
+  is_after: Bool,
+  chain: [Step],
+  stop: Int,
+  at: Int,
+  handle: Handle,
+) {
+  require batch.is_covered(), batch.footprint.misses(chain, stop, false), 0 <= at <= stop
+
+  spec side = batch.tree(is_after)
+  spec other_side = batch.tree(not is_after)
+  claim if leads(side, chain, at, handle) {
+    batch.stays(handle) and leads(other_side, chain, at, handle)
+  }
+
+  prove every other: Handle {
+    if stands(side, other, chain[at].relation, handle)
+        and fits(side, other, chain[at])
+        and leads(side, chain, at + 1, other) {
+      batch.stays(handle)
+        and stands(other_side, other, chain[at].relation, handle)
+        and fits(other_side, other, chain[at])
+        and leads(other_side, chain, at + 1, other)
+    }
+  } by {
+    if at < stop {
+      missed_chain_leads(batch, is_after, chain, stop, at + 1, other)
+    } else {
+      leaves_features(batch, is_after, chain[at], other)
+      if at + 1 < chain.size { calm_chain_leads(batch, is_after, chain, at + 1, other) }
+    }
+
+    spared_step_sees_same(batch, chain[at], other)
+    spared_relative_stands(batch, is_after, other, chain[at].relation, handle)
+  }
+}
+
+proof fn spared_relative_stands(
+  batch: Batch,
+  is_after: Bool,
+  handle: Handle,
+  relation: Relation,
+  leader: Handle,
+) {
+  spec side = batch.tree(is_after)
+
+  require batch.is_covered(),
+    batch.stays(handle),
+    not (relation.is_sibling and batch.footprint.is_reordered),
+    stands(side, handle, relation, leader)
+
+  claim batch.stays(leader) and stands(batch.tree(not is_after), handle, relation, leader)
+
+  decreases if relation.is_sibling { slot_of(side, handle) } else { side.rank(handle) }
+
+  spared_family_is_same(batch, relation, handle)
+  if neighbor(side, handle, relation.is_sibling) is some(nearest) and nearest != leader {
+    spared_relative_stands(batch, is_after, nearest, relation, leader)
+  }
+}
+
+spec fn Batch.has_calm_parent(self, handle: Handle) -> Bool {
+  @before.parent_of(handle) is some(parent) and @is_calm(parent)
+}
+
+// Whether nothing has changed where `relation` leads from the element.
+spec fn Batch.is_calm_toward(self, relation: Relation, handle: Handle) -> Bool {
+  if relation.is_sibling { @has_calm_parent(handle) } else { @is_calm(handle) }
+}
+
 proof fn calm_step_sees_same(batch: Batch, step: Step, handle: Handle) {
-  require batch.difference.covers(batch.before, batch.after),
-    batch.before.parent_of(handle) is some(parent) and batch.is_calm(parent)
+  require batch.difference.covers(batch.before, batch.after), batch.has_calm_parent(handle)
   claim batch.looks_same(step, handle)
 
   child_is_calm(batch, false, handle)
-  prove every test: Test {
-    passes(batch.before, handle, test) == passes(batch.after, handle, test)
+  prove every test in step.tests { batch.passes_same(test, handle) } by {
+    calm_test_sees_same(batch, test, handle)
+  }
+
+  prove every tests in step.exclusions {
+    passes_all(batch.before, handle, tests) == passes_all(batch.after, handle, tests)
+  } by {
+    prove every test in tests { batch.passes_same(test, handle) } by {
+      calm_test_sees_same(batch, test, handle)
+    }
+  }
+}
+
+proof fn calm_test_sees_same(batch: Batch, test: Test, handle: Handle) {
+  require batch.difference.covers(batch.before, batch.after), batch.has_calm_parent(handle)
+  claim batch.passes_same(test, handle)
+
+  child_is_calm(batch, false, handle)
+  calm_text_is_same(batch, handle)
+  if test is :has_relative(chains) {
+    prove every chain in chains {
+      leads(batch.before, chain, 0, handle) == leads(batch.after, chain, 0, handle)
+    } by {
+      calm_chain_leads(batch, false, chain, 0, handle)
+      calm_chain_leads(batch, true, chain, 0, handle)
+    }
+  }
+}
+
+proof fn calm_chain_leads(batch: Batch, is_after: Bool, chain: [Step], at: Int, handle: Handle) {
+  require batch.difference.covers(batch.before, batch.after),
+    if chain.get(at) is some(step) { batch.is_calm_toward(step.relation, handle) } else { true }
+
+  spec side = batch.tree(is_after)
+  spec other_side = batch.tree(not is_after)
+  claim if leads(side, chain, at, handle) { leads(other_side, chain, at, handle) }
+
+  if 0 <= at < chain.size {
+    prove every other: Handle {
+      if stands(side, other, chain[at].relation, handle)
+          and fits(side, other, chain[at])
+          and leads(side, chain, at + 1, other) {
+        stands(other_side, other, chain[at].relation, handle)
+          and fits(other_side, other, chain[at])
+          and leads(other_side, chain, at + 1, other)
+      }
+    } by {
+      calm_relative_stands(batch, is_after, other, chain[at].relation, handle)
+      calm_step_sees_same(batch, chain[at], other)
+      calm_chain_leads(batch, is_after, chain, at + 1, other)
+    }
+  }
+}
+
+proof fn calm_relative_stands(
+  batch: Batch,
+  is_after: Bool,
+  handle: Handle,
+  relation: Relation,
+  leader: Handle,
+) {
+  spec side = batch.tree(is_after)
+
+  require batch.difference.covers(batch.before, batch.after),
+    batch.is_calm_toward(relation, leader),
+    stands(side, handle, relation, leader)
+
+  claim batch.has_calm_parent(handle) and batch.is_calm(handle)
+  claim stands(batch.tree(not is_after), handle, relation, leader)
+
+  decreases if relation.is_sibling { slot_of(side, handle) } else { side.rank(handle) }
+
+  if neighbor(side, handle, relation.is_sibling) is some(nearest) {
+    if nearest != leader {
+      calm_relative_stands(batch, is_after, nearest, relation, leader)
+    }
+
+    child_is_calm(batch, false, nearest)
+    prove side.parent_of(handle) is some(parent) and batch.is_calm(parent)
+    child_is_calm(batch, is_after, handle)
+    prove neighbor(batch.tree(not is_after), handle, relation.is_sibling) == nearest
   }
 }
 
