@@ -190,14 +190,20 @@ pub fn Calls.affected_by(self, footprint: Footprint) -> List<CallId> {
     }
   }
 
-  ids = @waiting.keys_where(
-    (_, call) => footprint.could_affect(call.interest.value, looks_inside: call.goal is :settle(_))
-  )
+  ids = @waiting.keys_where((_, call) => call.is_affected_by(footprint))
   prove every id: CallId {
-    if @waiting.get(id) is some(call) and not ids.has(id) {
-      not footprint.could_affect(call.interest.value, looks_inside: call.goal is :settle(_))
-    }
+    if @waiting.get(id) is some(call) and not ids.has(id) { not call.is_affected_by(footprint) }
   }
 
   ids.sorted()
+}
+
+fn Call.is_affected_by(self, footprint: Footprint) -> Bool {
+  claim never panics
+  claim terminates
+  claim if not result and @interest.is_of(@selector.value) {
+    footprint.misses_all(@selector.value, @goal is :settle(_))
+  }
+
+  footprint.could_affect(@interest.value, looks_inside: @goal is :settle(_))
 }
