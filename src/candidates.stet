@@ -37,10 +37,6 @@ pub fn relatives(page: Snapshot, starts: [Size], step: Step) -> List<Size> {
 
   limit = anchor_lists(page, [step]).map(it => it.positions.size).min() else page.nodes.size
   hop = [Step { tests: [] }, Step { relation: step.relation, tests: [] }]
-  sorted = starts.sorted()
-  prove every it in 0..page.nodes.size {
-    matches(page.nodes, [step], 0, it) == fits(page.nodes, it, step)
-  }
 
   prove every start in starts {
     every it in 0..page.nodes.size {
@@ -52,11 +48,10 @@ pub fn relatives(page: Snapshot, starts: [Size], step: Step) -> List<Size> {
     if stands(page.nodes, it, step.relation, start) {
       stands_near(page.nodes, it, step.relation, start)
     }
-
-    unfold bound(page.nodes, hop, 0, start) 2
   }
 
-  reach(page, hop, Anchors { at: 0, positions: sorted }, limit) else candidates(page, [step])
+  reach(page, hop, Anchors { at: 0, positions: starts.sorted() }, limit)
+    else candidates(page, [step])
 }
 
 // The elements that have one of the features that the step at `at` needs.
@@ -67,8 +62,6 @@ fn anchor_lists(page: Snapshot, chain: [Step]) -> List<Anchors> {
 
   var lists = List<Anchors>()
   for at, step in chain {
-    invariant every anchors in lists { are_complete(anchors, page, chain) }
-
     for test in step.tests {
       feature = features.of_test(test) else continue
       proof index_has_all_that_pass(page, test, feature)

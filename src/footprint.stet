@@ -70,7 +70,7 @@ data Link {
   needs: List<Feature>,     // what an element has to have to pass
   mentions: List<Feature>,  // those, and the ones in `:not(…)`
   uses_siblings: Bool,
-  uses_text: Bool,
+  uses_text: Bool,              // through `:text`, `:contains` or `:empty`
   is_sibling: Bool,             // of the element of the step before
   is_ancestor: Bool,            // of the elements of all the later steps
   relatives: List<List<Link>>,  // the chains of each `:has`
@@ -100,7 +100,7 @@ fn link(chain: [Step], at: Int) -> Link {
     any other in relatives { are_links_of(other, it) }
   }
 
-  made = Link {
+  Link {
     needs: step.tests.filter_map(features.of_test),
     mentions: all_tests.filter_map(features.of_test),
     uses_siblings: step.relation.is_sibling
@@ -110,9 +110,6 @@ fn link(chain: [Step], at: Int) -> Link {
     is_ancestor: chain.get(at + 1) is some(next) and not next.relation.is_sibling,
     relatives,
   }
-
-  prove every test in all_tests { made.watches(test) } by { cases test }
-  made
 }
 
 // Whether the batch could have changed the selector's matches or their order. With `looks_inside`,
@@ -163,34 +160,10 @@ fn Footprint.could_affect_chain(
       spares_linked_step(self, link, steps, at)
     }
 
-    prove every steps: List<Step> {
-      if are_links_of(chain, steps) and not @surrounds(link) { @is_far_from(steps[at]) }
-    }
-
-    prove every steps: List<Step> {
-      if are_links_of(chain, steps) and is_wary and link.is_ancestor and not @surrounds(link) {
-        @misses(steps, at, looks_inside)
-      }
-    }
-
     if link.is_ancestor and not @surrounds(link) { return false }
   }
 
   last = chain.last() else return true
-  prove every steps: List<Step> {
-    if are_links_of(chain, steps) and is_wary {
-      last.is_of(steps, steps.size - 1)
-        and (@surrounds(last) or @misses(steps, steps.size - 1, looks_inside))
-    }
-  }
-
-  prove every steps: List<Step> {
-    if are_links_of(chain, steps)
-        and is_wary
-        and (@placed.is_empty() or not last.needs.all(feature => @placed.has(feature))) {
-      @misses(steps, steps.size - 1, false)
-    }
-  }
 
   if looks_inside { return @surrounds(last) }
   not @placed.is_empty() and last.needs.all(feature => @placed.has(feature))

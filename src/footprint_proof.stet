@@ -149,15 +149,4 @@ proof fn spares_linked_step(footprint: Footprint, link: Link, chain: [Step], at:
       and (footprint.is_reworded or footprint.is_reordered)
       and footprint.surrounds(link))
   claim footprint.spares_step(chain[at])
-
-  is_far = footprint.is_far_from(chain[at])
-  prove footprint.surrounds(link) or is_far
-  prove every test: Test {
-    if link.watches(test) { footprint.spares_test(test, is_far) }
-  } by {
-    if test is :has_relative(chains) {
-      prove every it in chains { footprint.spares_relative(it, not footprint.surrounds(link)) }
-      prove every it in chains { footprint.spares_relative(it, is_far) }
-    }
-  }
 }

@@ -51,18 +51,12 @@ proof fn fits_same(a: Tree, b: Tree, step: Step, handle: Handle) {
 
   prove every tests in step.exclusions {
     passes_all(a, handle, tests) == passes_all(b, handle, tests)
-  } by {
-    prove every test in tests { passes(a, handle, test) == passes(b, handle, test) } by {
-      passes_same(a, b, test, handle)
-    }
   }
 }
 
 proof fn passes_same(a: Tree, b: Tree, test: Test, handle: Handle) {
   require is_same(a, b)
   claim passes(a, handle, test) == passes(b, handle, test)
-
-  prove family(a, handle) == family(b, handle)
 
   if a.content_of(handle) is not none { reads_same(a, b, handle) }
   if test is :has_relative(chains) {
@@ -113,8 +107,6 @@ pub spec fn has_same_inside(a: Tree, b: Tree, top: Handle) -> Bool {
 pub proof fn reads_same(a: Tree, b: Tree, top: Handle) {
   require has_same_inside(a, b, top)
   claim full_text(a, top) == full_text(b, top)
-
-  prove a.is_within(top, top)
 
   lists_same_below(a, b, top, 0)
   joins_same(a, b, page_order(a, top))

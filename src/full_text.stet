@@ -32,12 +32,9 @@ fn Layout.cover(edit self, page: Snapshot, position: Size, limit: Size?) {
 
   start = @starts[position - @first]
   while @next() < end {
-    invariant @is_of(page.nodes)
-      and @first <= position <= @next()
-      and start == @starts[position - @first]
+    proof only_grows(self, page.nodes, position)
 
     // A space at either end won't count.
-    proof only_grows(self, page.nodes, position)
     if limit is some(size) and @bytes.size - start - 2 > size { return }
     proof squeezes_in_turn(
       text_between(page.nodes, @first, @next()),
@@ -73,9 +70,7 @@ fn add_squeezed(edit bytes: List<u8>, text: Str) {
   claim bytes == squeezed_onto(old bytes, breakable(text))
 
   plain = text.bytes.replace("\u{a0}", " ")
-  for done, byte in plain {
-    invariant bytes == squeezed_onto(old bytes, plain[..done])
-
+  for byte in plain {
     if not byte.is_space() {
       bytes.push(byte)
     } else if bytes.last() is some(last) and last != ' ' {
@@ -98,8 +93,6 @@ fn tidy(text: Str) -> List<u8> {
 pub fn short_texts(page: Snapshot, limit: Size) -> List<Text?> {
   var texts = List<Text?>(), layout = Layout {}
   for position in 0..page.nodes.size {
-    invariant layout.is_of(page.nodes)
-
     layout.cover(page, position, limit)
     if layout.covers(page, position) and layout.text_of(page, position).size <= limit {
       texts.push(layout.text_of(page, position).utf8() else panic("it's cut between characters"))
@@ -119,14 +112,7 @@ pub fn equal_to(page: Snapshot, positions: [Size], text: Str) -> List<Size> {
 
   wanted = tidy(text)
   var found = List<Size>(), layout = Layout {}
-  for done, position in positions {
-    invariant layout.is_of(page.nodes) and every it: Size {
-      found.has(it)
-        == (positions[..done].has(it)
-          and it < page.nodes.size
-          and compared(page.nodes, it) == wanted)
-    }
-
+  for position in positions {
     layout.cover(page, position, limit: wanted.size)
     if layout.covers(page, position) and layout.text_of(page, position) == wanted {
       found.push(position)
@@ -144,15 +130,7 @@ pub fn containing(page: Snapshot, positions: [Size], text: Str) -> List<Size> {
 
   wanted = tidy(text)
   var found = List<Size>(), layout = Layout {}, gap = Gap { start: 0, end: 0 }
-  for done, position in positions {
-    invariant layout.is_of(page.nodes) and gap.is_of(layout.bytes, wanted)
-    invariant every it: Size {
-      found.has(it)
-        == (positions[..done].has(it)
-          and it < page.nodes.size
-          and compared(page.nodes, it).contains(wanted))
-    }
-
+  for position in positions {
     if not layout.covers(page, position) {
       layout.cover(page, position, limit: none)
       gap = Gap { start: layout.bytes.size, end: layout.bytes.size }
@@ -173,10 +151,6 @@ data Gap { start: Size, end: Size }
 
 fn gap_from(bytes: [u8], wanted: [u8], start: Size) -> Gap {
   claim result.start == start and result.is_of(bytes, wanted)
-
-  prove every at in start..bytes.size {
-    appears_at(bytes, wanted, at) == appears_at(bytes[start..], wanted, at - start)
-  }
 
   distance = bytes[start..].find_bytes(wanted) else return Gap { start, end: bytes.size }
   Gap { start, end: start + distance }

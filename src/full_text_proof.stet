@@ -28,10 +28,7 @@ proof fn squeezes_in_turn(a: [u8], b: [u8]) {
   claim squeezed(a + b) == squeezed_onto(squeezed(a), b)
   decreases b.size
 
-  if b.size > 0 {
-    squeezes_in_turn(a, b[..b.size - 1])
-    prove (a + b)[..a.size + b.size - 1] == a + b[..b.size - 1]
-  }
+  if b.size > 0 { squeezes_in_turn(a, b[..b.size - 1]) }
 }
 
 proof fn squeezes_apart(a: [u8], b: [u8]) {
@@ -40,10 +37,7 @@ proof fn squeezes_apart(a: [u8], b: [u8]) {
   claim squeezed(b).first() != ' '
   decreases b.size
 
-  if b.size > 0 {
-    squeezes_apart(a, b[..b.size - 1])
-    prove (a + b)[..a.size + b.size - 1] == a + b[..b.size - 1]
-  }
+  if b.size > 0 { squeezes_apart(a, b[..b.size - 1]) }
 }
 
 proof fn texts_join(nodes: [Node], start: Int, middle: Int, end: Int) {
@@ -70,7 +64,6 @@ proof fn has_stretch(layout: Layout, nodes: [Node], start: Int, end: Int) {
   texts_join(nodes, layout.first, end, next)
   squeezes_apart(text_between(nodes, layout.first, start), text_between(nodes, start, end))
   squeezes_apart(text_between(nodes, layout.first, end), text_between(nodes, end, next))
-  prove layout.bytes[..high] == squeezed(text_between(nodes, layout.first, end))
 }
 
 // The part of an element's text that's laid out so far is at most two spaces longer than all of it.
@@ -102,9 +95,4 @@ spec fn Gap.is_of(self, bytes: [u8], wanted: [u8]) -> Bool {
 proof fn gap_decides(gap: Gap, bytes: [u8], wanted: [u8], start: Int, end: Int) {
   require gap.is_of(bytes, wanted), gap.start <= start <= gap.end, start <= end <= bytes.size
   claim bytes[start..end].contains(wanted) == (gap.end + wanted.size <= end)
-
-  if gap.end + wanted.size <= end { prove appears_at(bytes[start..end], wanted, gap.end - start) }
-  prove every at in 0..end - start + 1 {
-    if appears_at(bytes[start..end], wanted, at) { appears_at(bytes, wanted, start + at) }
-  }
 }

@@ -167,11 +167,7 @@ fn has_relative(
     if is_found { break }
   }
 
-  for it in passed {
-    invariant if is_exact { is_right(memo, page, chain) }
-
-    memo[(at, it)] = is_found
-  }
+  for it in passed { memo[(at, it)] = is_found }
 
   is_found
 }

@@ -78,21 +78,10 @@ proof fn fits_alike(nodes: [Node], tree: Tree, step: Step, position: Int) {
   spec handle = nodes[position].handle
   claim fits(nodes, position, step) == fresh.fits(tree, handle, step)
 
-  prove is_placed(nodes, position, tree)
   prove every test in step.tests {
     passes(nodes, position, test) == fresh.passes(tree, handle, test)
   } by {
     passes_alike(nodes, tree, test, position)
-  }
-
-  prove every tests in step.exclusions {
-    matching.passes_all(nodes, position, tests) == fresh.passes_all(tree, handle, tests)
-  } by {
-    prove every test in tests {
-      passes(nodes, position, test) == fresh.passes(tree, handle, test)
-    } by {
-      passes_alike(nodes, tree, test, position)
-    }
   }
 }
 
@@ -104,10 +93,7 @@ proof fn passes_alike(nodes: [Node], tree: Tree, test: Test, position: Int) {
 
   prove is_placed(nodes, position, tree) and spans(nodes[position], position, tree)
   match test {
-    :empty => {
-      prove nodes[position].end - position == page_order(tree, handle).size
-      unfold page_order(tree, handle) 3
-    }
+    :empty => {}
     :text_is(_) | :text_contains(_) => texts_alike(nodes, tree, position, nodes[position].end)
     :has_relative(chains) => prove every chain in chains {
       leads(nodes, chain, 0, position) == fresh.leads(tree, chain, 0, handle)
@@ -123,13 +109,7 @@ proof fn texts_alike(nodes: [Node], tree: Tree, start: Int, end: Int) {
   claim text_between(nodes, start, end) == fresh.own_texts(tree, page_order(tree, root)[start..end])
   decreases end - start
 
-  if start < end {
-    texts_alike(nodes, tree, start, end - 1)
-    prove is_placed(nodes, end - 1, tree)
-      and page_order(tree, root)[end - 1] == nodes[end - 1].handle
-    prove page_order(tree, root)[start..end][..end - 1 - start]
-      == page_order(tree, root)[start..end - 1]
-  }
+  if start < end { texts_alike(nodes, tree, start, end - 1) }
 }
 
 proof fn leads_alike(nodes: [Node], tree: Tree, chain: [Step], at: Int, position: Int) {
@@ -180,9 +160,6 @@ proof fn has_position(nodes: [Node], tree: Tree, handle: Handle) {
   claim any position in 0..nodes.size { nodes[position].handle == handle }
 
   order.lists_each_once(tree, handle)
-  if page_order(tree, root).find(handle) is some(position) {
-    prove nodes[position].handle == handle
-  }
 }
 
 proof fn has_one_position(nodes: [Node], tree: Tree, i: Int, j: Int) {
@@ -194,5 +171,4 @@ proof fn has_one_position(nodes: [Node], tree: Tree, i: Int, j: Int) {
   prove all[i] == nodes[i].handle and all[j] == nodes[j].handle
   prove all == all[..j] + all[j..]
   prove if i < j { all[..j].count_of(all[i]) >= 1 }
-  prove all[j..].count_of(all[j]) >= 1
 }

@@ -25,6 +25,8 @@ pub fn sift(page: Snapshot, positions: [Size], chain: [Step], at: Size) -> List<
 
   // allow(may-not-terminate): each round of the recursion takes one step off the chain.
   var reached = Set.of(sift(page, earlier, chain, at - 1))
+
+  // An element passes a match on from its neighbor, which comes before it in the page.
   if not relation.is_direct {
     for done, position in earlier {
       invariant every it in before {
@@ -196,6 +198,5 @@ fn leading(page: Snapshot, positions: [Size], chain: [Step], at: Size) -> List<S
   fit = fitting(page, relatives(page, positions, step), step)
   onward = leading(page, fit, chain, at + 1)
   reached = leaders(page, onward, step.relation)
-  prove every it in positions { reached.has(it) == leads(page.nodes, chain, at, it) }
   positions.filter(it => reached.has(it))
 }

@@ -319,8 +319,6 @@ proof fn spared_family_is_same(batch: Batch, relation: Relation, handle: Handle)
     prove not differs(batch.before, batch.after, parent)
       or batch.footprint.has_changes(batch.before, batch.after, parent)
   }
-
-  prove batch.footprint.is_reordered or family(batch.before, handle) == family(batch.after, handle)
 }
 
 proof fn spared_step_sees_same(batch: Batch, step: Step, handle: Handle) {
@@ -516,7 +514,6 @@ proof fn calm_test_sees_same(batch: Batch, test: Test, handle: Handle) {
       leads(batch.before, chain, 0, handle) == leads(batch.after, chain, 0, handle)
     } by {
       calm_chain_leads(batch, false, chain, 0, handle)
-      calm_chain_leads(batch, true, chain, 0, handle)
     }
   }
 }
@@ -572,7 +569,6 @@ proof fn calm_relative_stands(
     child_is_calm(batch, false, nearest)
     prove side.parent_of(handle) is some(parent) and batch.is_calm(parent)
     child_is_calm(batch, is_after, handle)
-    prove neighbor(batch.tree(not is_after), handle, relation.is_sibling) == nearest
   }
 }
 
