@@ -53,11 +53,13 @@ There are none.
 - A proposal is made of tags, positions, and whole attributes and classes, and never uses `:not` or
   part of a value. With `use_text`, and only if those give none, it may also use `:text("…")` and
   `:has(:text("…"))`. Each step is within 32 ancestors or earlier siblings of the next.
+- A proposal writes a text as it's compared, and always in quotes. It may use `:text("")`.
 - A proposal uses no part of over 200 bytes as it's written, and only an element's 100 shortest in
   the first version that's named. Where it uses text, those 100 are of attributes and texts together.
 - The limits don't all hold at once. On a full page, thousands of calls such as `a[href$=x]` can make
-  a small batch hold up every connection for 10 s, and then be refused. Each call that waits to
-  settle keeps its own list of matches, so 3,000 with 100,000 each take 2.4 GB.
+  a small batch hold up every connection for 10 s, and then be refused. So can thousands such as
+  `li:text("Job 7")`, which name nothing rare. Each call that waits to settle keeps its own list of
+  matches, so 3,000 with 100,000 each take 2.4 GB.
 - When memory is short, requests that could add data are refused as `full`, and the others go on.
   One that then runs out of memory is refused too. Only if that happens while its line is read, or
   after it has taken effect, is its connection reset.
