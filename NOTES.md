@@ -1,10 +1,15 @@
 # Notes
 
 ## Open questions
-There are none.
+- Should an element that was removed since a save get its old handle back in a restore? The ticket
+  only promises a handle to one that has been in the page ever since. For now it gets a new one, so
+  that a removed element's handle goes on finding nothing.
+- Should an element that one restore brought back keep its new handle in the next restore of that
+  version? For now it's replaced again, since it was added after the save. That disturbs a call that
+  waits for it to settle, though the page looks the same. Saving again after the restore avoids it.
 
 ## Rules that must always hold
-1. My batch of changes happens whole or not at all, and no call ever sees part of one.
+1. My batch of changes, or my restore, happens whole or not at all, and no call ever sees part of one.
 2. Each call that I open ends exactly once.
 3. My call ends as soon as its element has appeared, vanished or settled, and never before, also
    when the cause is a change of text or a change to some other element.
@@ -12,6 +17,8 @@ There are none.
    saved version is searched with the text that it had when it was saved.
 5. My handle to a removed element never comes to mean another element.
 6. A selector that's proposed to me finds my element, and no other, in every version that I named.
+7. After a restore, the page has just the tags, attributes and texts that it had when I saved it, in
+   the same places and order.
 
 ## Other rules that a user would notice
 - A page lasts until its last connection ends. Nothing is saved to disk.
@@ -45,6 +52,10 @@ There are none.
 - While a connection's own proposal is being worked out, its endings wait for that reply. If the
   proposal is still going 2 s into a shutdown, the connection is reset.
 - Saving under a name that's in use replaces that version. A name has 1 to 200 bytes.
+- A restore counts as one batch, even if nothing differs. It moves no clock, and changes no version.
+- In a restore, an element that has been in the page ever since the save keeps its handle. The others
+  get new ones, in page order. A version keeps the handles that it was saved with, so a query or a
+  proposal that names it still uses those.
 - A page may replace an element with one that plays the same part, so a proposal's caller names the
   element in each version by its handle there.
 - A proposal is short, but not always the shortest. `no_selector` means that none was found, and not
@@ -60,6 +71,6 @@ There are none.
   a small batch hold up every connection for 10 s, and then be refused. So can thousands such as
   `li:text("Job 7")`, which name nothing rare. Each call that waits to settle keeps its own list of
   matches, so 3,000 with 100,000 each take 2.4 GB.
-- When memory is short, requests that could add data are refused as `full`, and the others go on.
-  One that then runs out of memory is refused too. Only if that happens while its line is read, or
-  after it has taken effect, is its connection reset.
+- When memory is short, requests that could add data, as any restore could, are refused as `full`,
+  and the others go on. One that then runs out of memory is refused too. Only if that happens while
+  its line is read, or after it has taken effect, is its connection reset.
