@@ -52,8 +52,8 @@ pub fn Elements.visit_tables(edit self, edit visitor: Visitor) {
   @table.visit(edit visitor)
 }
 
-pub fn Elements.add(edit self, handle: Handle, take content: Content, parent: Handle?) {
-  claim @has(handle) and identical(@content_of(handle), some(content))
+pub fn Elements.add(edit self, handle: Handle, take content: Frozen<Content>, parent: Handle?) {
+  claim @has(handle) and identical(@content_of(handle), some(content.value))
   claim @parent_of(handle) == parent and @children_of(handle).is_empty()
   claim every other: Handle {
     other == handle or identical(@get(other), (old self).get(other))
@@ -61,7 +61,7 @@ pub fn Elements.add(edit self, handle: Handle, take content: Content, parent: Ha
 
   claim @size() <= old @size() + 1
 
-  @table.put(handle, Element { content: Frozen.of(content), parent })
+  @table.put(handle, Element { content, parent })
 }
 
 pub fn Elements.remove_all(edit self, handles: [Handle]) {

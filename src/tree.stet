@@ -1,5 +1,5 @@
 // A page's elements, and how a batch changes them.
-part tree_proof
+part restoring, tree_proof
 
 import shared_state { Visitor }
 import ./changes { Change, Handle, Move, NewElement }
@@ -10,6 +10,7 @@ import ./meaning {
   is_place, is_valid, leads_to, moves, removes, slot_in, stops_at, with_child, without_child,
 }
 import ./refusal { Refusal }
+import ./snapshot { Node }
 
 pub const root: Handle = 1
 pub const max_elements = 100_000
@@ -77,10 +78,18 @@ pub spec fn revives_nothing(before: Tree, after: Tree) -> Bool {
 }
 
 pub fn Tree.new() -> Tree {
-  var elements = Elements()
   html = Content("html", Map(), "") catch _ { panic("html is a valid tag") }
+  bare_tree(Frozen.of(html), last_handle: root)
+}
+
+// A tree that has only its root.
+fn bare_tree(take html: Frozen<Content>, last_handle: Handle) -> Tree {
+  require last_handle >= root
+
+  var elements = Elements()
   elements.add(root, html, none)
-  Tree { elements, last_handle: root, ranks: proof_only(Ranks { by_handle: [0, 0] }) }
+  spec ranks = Ranks { by_handle: range_list(0, last_handle + 1).map(_ => 0) }
+  Tree { elements, last_handle, ranks: proof_only(ranks) }
 }
 
 pub fn Tree.visit_tables(edit self, edit visitor: Visitor) {
@@ -256,7 +265,7 @@ fn Tree.create(edit self, take content: Content, parent: Handle, slot: Size) -> 
 
   handle = @last_handle + 1
   @elements.attach(parent, slot, handle)
-  @elements.add(handle, content, parent)
+  @elements.add(handle, Frozen.of(content), parent)
   @last_handle = handle
   @ranks = proof_only(Ranks { by_handle: @ranks.by_handle + [@ranks.of(parent) + 1] })
   handle

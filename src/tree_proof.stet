@@ -16,6 +16,13 @@ spec fn Tree.ranks_after_move(self, moved: Handle, parent: Handle) -> Ranks {
   }
 }
 
+spec fn Tree.ranks_after_adding(self, added: Handle, parent: Handle) -> Ranks {
+  Ranks {
+    by_handle: range_list(0, @ranks.by_handle.size)
+      .map(it => if it == added { @ranks.of(parent) + 1 } else { @ranks.of(it) }),
+  }
+}
+
 proof fn closed_has_all_within(tree: Tree, found: [Handle], top: Handle, handle: Handle) {
   require found.has(top),
     every it in found {
