@@ -1,9 +1,9 @@
-// What a batch did to a tree, taken as a whole.
+// What a batch or a restore did to a tree, taken as a whole.
 part difference_proof
 
 import ./changes { Change, Handle }
 import ./meaning { History, does, is_allowed, leads_to, slot_in, with_child, without_child }
-import ./tree { Tree, revives_nothing }
+import ./tree { Tree, revives_nothing, root }
 
 pub data Difference {
   // The elements that are in both trees, with other content or other children. A change that the
@@ -13,7 +13,7 @@ pub data Difference {
   disturbed: Set<Handle>,
   // The elements that are only in the old tree.
   removed: List<Handle>,
-  // The elements that are only in the new tree, or that the batch moved, alone or with an ancestor.
+  // The elements that are only in the new tree, or that may have moved, alone or with an ancestor.
   arrived: Set<Handle>,
 }
 
@@ -91,6 +91,17 @@ pub fn Difference.of(before: Tree, after: Tree, batch: [Change]) -> Difference {
   }
 }
 
+// A restore has no changes to say where to look, so this compares every element.
+pub fn Difference.between(before: Tree, after: Tree) -> Difference {
+  changed = differing(before, after, after.subtree(root))
+  Difference {
+    changed,
+    disturbed: after.with_ancestors(changed),
+    removed: removed_elements(before, after, changed),
+    arrived: with_descendants(after, changed.flat_map(it => arrived_children(before, after, it))),
+  }
+}
+
 fn changed_elements(before: Tree, after: Tree, batch: [Change]) -> List<Handle> {
   proved require spares(before, batch, after)
   claim every it: Handle { result.has(it) == differs(before, after, it) }
@@ -121,7 +132,15 @@ fn changed_elements(before: Tree, after: Tree, batch: [Change]) -> List<Handle> 
     if differs(before, after, it) { suspects.has(it) }
   }
 
-  suspects.keys().filter(handle => {
+  differing(before, after, suspects.keys())
+}
+
+fn differing(before: Tree, after: Tree, suspects: [Handle]) -> List<Handle> {
+  claim every it: Handle {
+    result.has(it) == (suspects.has(it) and differs(before, after, it))
+  }
+
+  suspects.filter(handle => {
     if not before.has(handle) or not after.has(handle) { return false }
     was = before.at(handle)
     now = after.at(handle)
@@ -166,27 +185,52 @@ fn arrived_elements(before: Tree, after: Tree, batch: [Change]) -> Set<Handle> {
     if after.parent_of(it) is some(up) and result.has(up) { result.has(it) }
   }
 
-  var arrived = Set<Handle>(), pending = after.handles_since(before)
+  var tops = after.handles_since(before)
   for done, change in batch {
     invariant every it: Handle {
-      if is_new_or_moved(before, after, batch[..done], it) { pending.has(it) }
+      if is_new_or_moved(before, after, batch[..done], it) { tops.has(it) }
     }
 
-    if change is :move(move) { pending.push(move.handle) }
+    if change is :move(move) { tops.push(move.handle) }
   }
 
+  with_descendants(after, tops)
+}
+
+// The children that are new to a parent. If the others have changed their order, any of them may be
+// one that moved, so they all count.
+fn arrived_children(before: Tree, after: Tree, parent: Handle) -> List<Handle> {
+  was = before.at(parent).children
+  now = after.at(parent).children
+  if was.filter(it => after.is_child(it, parent)) != now.filter(it => before.is_child(it, parent)) {
+    return now
+  }
+
+  now.filter(it => not before.is_child(it, parent))
+}
+
+// Returns those of `tops` that are in the tree, and all that's below them.
+fn with_descendants(tree: Tree, tops: [Handle]) -> Set<Handle> {
+  claim every it: Handle {
+    if tree.has(it) and tops.has(it) { result.has(it) }
+  }
+
+  claim every it: Handle {
+    if tree.parent_of(it) is some(up) and result.has(up) { result.has(it) }
+  }
+
+  var found = Set<Handle>(), pending = copy tops
   while pending.pop() is some(handle) {
     invariant every it: Handle {
-      if is_new_or_moved(before, after, batch, it)
-          or (after.parent_of(it) is some(up) and arrived.has(up)) {
-        arrived.has(it) or pending.has(it)
+      if (tree.has(it) and tops.has(it)) or (tree.parent_of(it) is some(up) and found.has(up)) {
+        found.has(it) or pending.has(it)
       }
     }
 
-    if after.has(handle) and arrived.add(handle) { pending.extend(after.at(handle).children) }
+    if tree.has(handle) and found.add(handle) { pending.extend(tree.at(handle).children) }
   }
 
-  arrived
+  found
 }
 
 // Returns the element that a change acts on, and the one that it gives a child.

@@ -3,6 +3,7 @@ import ./changes { Change }
 import ./helpers { element, insert, move, remove, set, set_text, unset }
 import ./model { Compound, Model, Part, Pattern, random_element, random_pattern }
 import ./parser
+import ./snapshot { Snapshot }
 
 fn footprint_of(before: Tree, batch: [Change]) -> Footprint {
   after = before.after(batch)
@@ -10,10 +11,21 @@ fn footprint_of(before: Tree, batch: [Change]) -> Footprint {
 }
 
 // The page is html 1, with ul#todo 2 (which has li 3 and li 4) and ul#done 5.
-fn affects(selector: Str, change: Change, looks_inside: Bool = false) -> Bool {
+fn lists() -> Tree {
   todo = element("ul id=todo", [element("li"), element("li")])
-  tree = Tree().after([insert(1, todo), insert(1, element("ul id=done"))])
-  footprint_of(tree, [change]).could_affect(Interest.of(parser.parse(selector)), looks_inside)
+  Tree().after([insert(1, todo), insert(1, element("ul id=done"))])
+}
+
+fn affects(selector: Str, change: Change, looks_inside: Bool = false) -> Bool {
+  footprint_of(lists(), [change]).could_affect(Interest.of(parser.parse(selector)), looks_inside)
+}
+
+// The same for a restore that undoes the change.
+fn undoing_affects(selector: Str, change: Change, looks_inside: Bool = false) -> Bool {
+  before = lists().after([change])
+  after = before.restored(Snapshot.of(lists()).nodes)
+  footprint = Footprint.of(before, after, Difference.between(before, after))
+  footprint.could_affect(Interest.of(parser.parse(selector)), looks_inside)
 }
 
 test "a call is left alone by a change that has nothing to do with it" {
@@ -69,6 +81,24 @@ test "every test inside `:not` counts, and not just the first" {
   expect affects("ul > :not(hr, .busy)", set(3, "class", "busy"))
   expect affects("ul > :not(hr):not(.busy)", set(3, "class", "busy"))
   expect affects("li:not(li:only-child)", insert(2, element("hr")))
+}
+
+test "a call is left alone by a restore that has nothing to do with it" {
+  expect not undoing_affects("html", set_text(3, ""), looks_inside: true)
+  expect not undoing_affects("#done", set_text(3, "x"), looks_inside: true)
+  expect not undoing_affects("li", insert(1, element("hr"), before: 2))
+  expect not undoing_affects("li", remove(5))
+  expect not undoing_affects("ul", move(4, 2, before: 3))
+}
+
+test "a restore affects a call through what it removes, brings back, moves or edits" {
+  expect undoing_affects("hr", insert(2, element("p", [element("hr")])))
+  expect undoing_affects("li", remove(2))
+  expect undoing_affects("li", move(4, 2, before: 3))
+  expect undoing_affects("li", move(5, 1, before: 2))
+  expect undoing_affects("#done li", move(2, 5))
+  expect undoing_affects(".dark li", set(1, "class", "dark"))
+  expect undoing_affects("#todo", set_text(3, "x"), looks_inside: true)
 }
 
 // Each place in a step where a condition can stand.

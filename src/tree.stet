@@ -119,6 +119,10 @@ pub fn Tree.element(self, handle: Handle) -> read Element {
 
 pub fn Tree.has(self, handle: Handle) -> Bool { @elements.has(handle) }
 
+pub fn Tree.is_child(self, handle: Handle, parent: Handle) -> Bool {
+  @elements.get(handle)?.parent == parent
+}
+
 // Looks up a handle that came from this tree.
 pub fn Tree.at(self, handle: Handle) -> read Element {
   @elements.get(handle) else panic("it's in the tree")
@@ -326,7 +330,7 @@ fn Tree.edit_content<E>(edit self, handle: Handle, change: nonblocking fn(edit C
 }
 
 // Returns an element's handle and those of all that's below it, in no particular order.
-fn Tree.subtree(self, top: Handle) -> List<Handle> {
+pub fn Tree.subtree(self, top: Handle) -> List<Handle> {
   proved require @has(top)
   claim every it: Handle { result.has(it) == @is_within(it, top) } by {
     closed_has_all_within(self, result, top, it)
