@@ -9,7 +9,8 @@ import ./page { Page }
 import ./parser
 import ./propose { Target }
 import ./protocol {
-  Accepted, Advanced, Applied, Canceled, Description, Matches, Message, Proposal, Request, Wait,
+  Accepted, Advanced, Applied, Canceled, Description, Matches, Message, Proposal, Request, Restored,
+  Wait,
 }
 import ./refusal { Refusal }
 import ./search
@@ -66,6 +67,10 @@ pub fn run(edit page: Page, client: ClientId, request: Request) -> Answer {
     :save(save) => {
       page.save(save.version)
       :saved
+    }
+    :restore(restore) => {
+      page.restore(restore.version)
+      :restored(Restored { revision: page.revision, ended: page.ended_calls() })
     }
     :forget(forget) => {
       page.versions.forget(forget.version)

@@ -5,7 +5,8 @@ import random
 import tasks
 import server/scenarios { checkpoint, close, send_sigterm, wait, write_bytes }
 import ./call_model { Action, ModelEnding, ModelPage }
-import ./helpers { orders }
+import ./changes { Change }
+import ./helpers { element, insert, move, orders, set, set_text, unset, with_text }
 
 fn with_server(scenario: fn()) {
   scenarios.run(main, settings: ["--listen", "127.0.0.1:8090"], scenario)
@@ -386,6 +387,107 @@ test "a saved version stays as it was" with scenarios {
     expect query("a", "#go") == `{"type":"matches","handles":[3]}`
     expect send("a", `{"op":"forget","version":"v1"}`) == `{"type":"forgotten"}`
     expect error_code(send("a", in_v1)) == "no_such_version"
+  })
+}
+
+fn save(connection: Str, version: Str) {
+  expect send(connection, `{"op":"save","version":` + json.quote(version) + "}")
+    == `{"type":"saved"}`
+}
+
+fn restore(connection: Str, version: Str) -> Text {
+  send(connection, `{"op":"restore","version":` + json.quote(version) + "}")
+}
+
+fn change(connection: Str, take batch: List<Change>) {
+  expect send(connection, request_for(:apply(batch))).starts_with(`{"type":"applied"`)
+}
+
+fn found(connection: Str, selector: Str) -> Text {
+  json.parse(query(connection, selector)).at("handles").json()
+}
+
+test "a page goes back and forth between its versions, and its calls look on" with scenarios {
+  with_server(() => {
+    _ = join("b", open("a"))
+    jobs = element("ul id=jobs", [with_text("li", "Queued"), with_text("li", "Queued")])
+    change("a", [insert(1, jobs), insert(1, with_text("p class=status", "Idle"))])
+    save("a", "start")
+
+    // Text, attributes and order all go back.
+    change("a", [set_text(3, "Done"), set(4, "class", "late"), unset(5, "class"), move(4, 2, 3)])
+    expect restore("a", "start") == `{"type":"restored","revision":3,"ended":[]}`
+    expect found("a", "li") == "[3,4]" and found("a", ".status") == "[5]"
+    expect found("a", ":text(Done), .late") == "[]"
+
+    // It ends calls on every connection.
+    change("a", [set_text(5, "Busy")])
+    save("a", "busy")
+    _ = wait_until("a", "p:text(Idle)", "appears")
+    _ = wait_until("b", ":text(Busy)", "vanishes")
+    expect restore("a", "start").lines() == [
+      `{"type":"restored","revision":5,"ended":[1,2]}`,
+      `{"type":"ended","call":1,"outcome":"appeared","handles":[5],"revision":5,"time_ms":0}`,
+    ]
+    expect endings(receive("b")) == ["2 vanished []"]
+    _ = restore("a", "busy")
+    expect found("a", "p:text(Busy)") == "[5]"
+
+    // It only disturbs the calls whose matches it changes.
+    _ = send("a", `{"op":"wait","selector":"#jobs","until":"settles","quiet_ms":100}`)
+    _ = send("a", `{"op":"wait","selector":"p","until":"settles","quiet_ms":100}`)
+    _ = send("a", `{"op":"advance","ms":60}`)
+    expect restore("a", "start") == `{"type":"restored","revision":7,"ended":[]}`
+    expect send("a", `{"op":"advance","ms":40}`).lines() == [
+      `{"type":"advanced","time_ms":100,"ended":[3]}`,
+      `{"type":"ended","call":3,"outcome":"settled","handles":[2],"revision":7,"time_ms":100}`,
+    ]
+    expect send("a", `{"op":"advance","ms":60}`).lines() == [
+      `{"type":"advanced","time_ms":160,"ended":[4]}`,
+      `{"type":"ended","call":4,"outcome":"settled","handles":[5],"revision":7,"time_ms":160}`,
+    ]
+
+    // It counts even if nothing differs, but not if it's refused.
+    expect restore("a", "start") == `{"type":"restored","revision":8,"ended":[]}`
+    expect error_code(restore("a", "other")) == "no_such_version"
+    expect error_code(send("a", `{"op":"restore"}`)) == "bad_request"
+
+    // An element can go back above one that it's now below.
+    change("a", [move(2, 5)])
+    save("a", "inside")
+    change("a", [move(2, 1), move(5, 3)])
+    expect restore("a", "inside") == `{"type":"restored","revision":11,"ended":[]}`
+    expect found("a", "p > ul > li") == "[3,4]"
+    _ = restore("a", "start")
+    expect found("a", "html > *") == "[2,5]"
+
+    // What was added since is gone.
+    change("a", [insert(1, element("div"))])
+    _ = wait_until("a", "div", "vanishes")
+    expect restore("a", "start").lines() == [
+      `{"type":"restored","revision":14,"ended":[5]}`,
+      `{"type":"ended","call":5,"outcome":"vanished","handles":[],"revision":14,"time_ms":160}`,
+    ]
+  })
+}
+
+test "an element comes back with a new handle, and its version keeps the old one" with scenarios {
+  with_server(() => {
+    _ = open("a")
+    _ = apply("a", [add_button])
+    save("a", "v1")
+    _ = apply("a", [`{"op":"remove","handle":2}`])
+    _ = wait_until("a", "#go", "appears")
+    expect endings(restore("a", "v1")) == ["1 appeared [3]"]
+    expect error_code(send("a", `{"op":"describe","handle":2}`)) == "removed"
+    expect send("a", `{"op":"query","selector":"#go","version":"v1"}`)
+      == `{"type":"matches","handles":[2]}`
+
+    _ = restore("a", "v1")
+    expect found("a", "#go") == "[4]"
+    _ = send("a", `{"op":"forget","version":"v1"}`)
+    expect error_code(restore("a", "v1")) == "no_such_version"
+    expect apply("a", [add_button]) == `{"type":"applied","revision":5,"created":[5],"ended":[]}`
   })
 }
 

@@ -19,7 +19,7 @@ import ./versions { VersionName, Versions }
 
 pub type Page {
   pub readonly tree: Tree,
-  pub readonly revision: Int = 0,  // how many batches have been applied
+  pub readonly revision: Int = 0,  // how many batches and restores there have been
   pub readonly now: Millis = 0,    // moves only when a test advances it
   pub versions: Versions = Versions(),
   pub readonly calls: Calls = Calls(),
@@ -33,11 +33,22 @@ pub type Page {
     if @calls.waiting.get(id) is some(call) { is_pending(call, @tree, @now) }
   }
   claim every method { revives_nothing(old @tree, @tree) }
-  // Only a batch changes the tree, and only `advance` moves the clock.
-  claim every method except [apply] { is_same(old @tree, @tree) and @revision == old @revision }
+  // Only a batch or a restore changes the tree, and only `advance` moves the clock.
+  claim every method except [apply, restore, change_to] {
+    is_same(old @tree, @tree) and @revision == old @revision
+  }
   claim every method except [advance] { @now == old @now }
   // Nothing else opens, changes or ends a call.
-  claim every method except [apply, advance, wait, cancel, cancel_all, end_as_canceled] {
+  claim every method except [
+    apply,
+    restore,
+    change_to,
+    advance,
+    wait,
+    cancel,
+    cancel_all,
+    end_as_canceled,
+  ] {
     every id: CallId {
       identical(@calls.waiting.get(id), (old @calls).waiting.get(id))
     }
@@ -89,6 +100,17 @@ pub fn Page.apply(edit self, batch: [Change]) -> List<Handle> {
 
   after = @tree.after(batch)
   created = after.handles_since(@tree)
+  @change_to(after, batch)
+  created
+}
+
+// Puts the page back as it was when a version was saved. To the calls, that's one batch.
+pub fn Page.restore(edit self, name: VersionName) {
+  @change_to(@tree.restored(@versions.get(name).nodes), batch: none)
+}
+
+// Makes `after` the next revision. `batch` is what led to it, unless it was restored.
+fn Page.change_to(edit self, take after: Tree, batch: [Change]?) {
   (affected, disturbed) = @effects(after, batch)
   spec look = Look { earlier: @tree, tree: after, revision: @revision + 1, now: @now, until: @now }
 
@@ -111,14 +133,12 @@ pub fn Page.apply(edit self, batch: [Change]) -> List<Handle> {
       proof_only(look),
     )
   }
-
-  created
 }
 
 // Returns the calls that a batch could affect, and the elements in or below which it changed
 // something.
-fn Page.effects(self, after: Tree, batch: [Change]) -> (List<CallId>, Set<Handle>) {
-  proved require leads_to(@tree, batch, after)
+fn Page.effects(self, after: Tree, batch: [Change]?) -> (List<CallId>, Set<Handle>) {
+  proved require if batch is some(changes) { leads_to(@tree, changes, after) }
 
   // A batch never passes over a call that it affects.
   claim every id: CallId {
@@ -132,7 +152,11 @@ fn Page.effects(self, after: Tree, batch: [Change]) -> (List<CallId>, Set<Handle
 
   if @calls.is_idle() { return ([], Set()) }
 
-  difference = Difference.of(@tree, after, batch)
+  difference = match batch {
+    some(changes) => Difference.of(@tree, after, changes)
+    none => Difference.between(@tree, after)
+  }
+
   footprint = Footprint.of(@tree, after, difference)
   affected = @calls.affected_by(footprint)
   prove every id: CallId {

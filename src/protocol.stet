@@ -15,6 +15,7 @@ pub type Request =
   | cancel(Cancel)
   | advance(Advance)
   | save(Version)
+  | restore(Version)
   | forget(Version)
   | propose(Propose)
 
@@ -43,6 +44,7 @@ pub type Message =
   | canceled(Canceled)
   | advanced(Advanced)
   | saved
+  | restored(Restored)
   | forgotten
   | proposal(Proposal)
   | error(Refusal)
@@ -57,6 +59,7 @@ pub data Proposal { selector: Text }
 
 // In these replies, `ended` lists the calls that the request ended, whoever opened them.
 pub data Applied { revision: Int, created: List<Handle>, ended: List<CallId> }
+pub data Restored { revision: Int, ended: List<CallId> }
 pub data Accepted { call: CallId, ended: List<CallId> }
 pub data Canceled { ended: List<CallId> }
 pub data Advanced { time_ms: Millis, ended: List<CallId> }
@@ -93,7 +96,7 @@ pub fn parse_request(line: [u8]) -> Request fails Refusal | NotJson {
 // Whether the request can make the server hold more. The others go ahead even when it's full.
 pub fn Request.can_grow(self) -> Bool {
   match self {
-    :open | :wait(_) | :save(_) => true
+    :open | :wait(_) | :save(_) | :restore(_) => true
     :apply(apply) => not apply.changes.all(change => change is :remove(_) | :remove_attribute(_))
     :join(_) | :describe(_) | :query(_) | :cancel(_) | :advance(_) | :forget(_) | :propose(_) =>
       false

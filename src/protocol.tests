@@ -3,6 +3,7 @@ fn can_grow(line: Str) -> Bool { parse_request(line).can_grow() }
 test "when memory is short, only the requests that could add data are held back" {
   expect can_grow(`{"op":"open"}`)
   expect can_grow(`{"op":"save","version":"v"}`)
+  expect can_grow(`{"op":"restore","version":"v"}`)
   expect can_grow(`{"op":"wait","selector":"p","until":"appears"}`)
   expect can_grow(
     `{"op":"apply","changes":[{"op":"remove","handle":2},{"op":"set_text","handle":1,"text":"x"}]}`
