@@ -3,13 +3,16 @@
 import random { Rng }
 import ./calls { Goal, Millis }
 import ./changes { Change, Handle }
-import ./model { Model, Pattern, Row, random_pattern }
+import ./model { Model, Pattern, Row, SavedModel, random_pattern }
+import ./versions { VersionName }
 
 pub type Action =
   | apply(List<Change>)
   | wait(pattern: Pattern, goal: Goal, timeout: Millis?)
   | advance(Millis)
   | cancel(Int)
+  | save(VersionName)
+  | restore(VersionName)
 
 pub data ModelEnding {
   call: Int,
@@ -37,6 +40,7 @@ pub data ModelPage {
   now: Int = 0,
   last_id: Int = 0,
   waiting: List<ModelCall> = [],
+  versions: Map<Text, SavedModel> = Map(),
 }
 
 // Returns the endings that the action causes, in order, or none if it's refused.
@@ -63,8 +67,14 @@ pub fn ModelPage.act(edit self, client: Int, action: Action) -> List<ModelEnding
       endings = @waiting.filter(it => it.id == id).map(call => @ending(call, "canceled", []))
       @waiting.retain(call => call.id != id)
     }
+    :save(name) => @versions[name] = @tree.saved()
+    :restore(name) => {
+      @tree.restore(try @versions.get(name))
+      @revision += 1
+    }
   }
 
+  for _, edit version in @versions { version.note_removals(@tree) }
   endings + @poll()
 }
 
@@ -101,7 +111,7 @@ fn ModelPage.poll(edit self) -> List<ModelEnding> {
 }
 
 pub fn ModelPage.random_action(self, edit rng: Rng) -> Action {
-  match rng.below(10) {
+  match rng.below(12) {
     0..=3 => {
       var batch = List<Change>(), next: Model? = @tree
       for _ in 0..=rng.below(6) / 2 * rng.below(3) {
@@ -123,6 +133,8 @@ pub fn ModelPage.random_action(self, edit rng: Rng) -> Action {
       :wait(pattern, goal, if rng.below(3) == 0 { rng.below(10) } else { none })
     }
     8 => :advance(rng.below(4))
-    else => :cancel(1 + rng.below(@last_id + 1))
+    9 => :cancel(1 + rng.below(@last_id + 1))
+    10 => :save(if rng.below(4) == 0 { "rare" } else { "common" })
+    else => :restore(if rng.below(3) == 0 { "rare" } else { "common" })
   }
 }

@@ -179,12 +179,51 @@ test "no call is passed over when a fresh search would find something else" (see
 
     footprint = footprint_of(tree, batch)
     tree = tree.after(batch)
-    for i, pattern in patterns {
-      if footprint.could_affect(interests[i], looks_inside: false) { continue }
-      handles = before.search(pattern)
-      expect model.search(pattern) == handles
-      if footprint.could_affect(interests[i], looks_inside: true) { continue }
-      expect handles.all(handle => model.branch(handle) == before.branch(handle))
+    expect_no_call_missed(footprint, patterns, interests, before, model)
+  }
+}
+
+test "nor is one passed over by a restore" (seed: u64) {
+  set_time_limit(120s)
+  var rng = random.new(seed), tree = Tree(), model = Model {}
+  patterns = List.filled_by(40, _ => random_pattern(edit rng))
+  interests = patterns.map(pattern => Interest.of(parser.parse(pattern.text())))
+  for _ in 0..3 {
+    change = insert(1, random_element(edit rng, 3))
+    (tree, model) = (tree.after([change]), model.after(change) else panic("it's valid"))
+  }
+
+  for _ in 0..15 {
+    snapshot = Snapshot.of(tree)
+    var saved = model.saved()
+    for _ in 0..=rng.below(4) {
+      change = model.random_change(edit rng)
+      model = model.after(change) else continue
+      tree = tree.after([change])
+      saved.note_removals(model)
     }
+
+    before = copy model
+    model.restore(saved)
+    restored = tree.restored(snapshot.nodes)
+    footprint = Footprint.of(tree, restored, Difference.between(tree, restored))
+    tree = restored
+    expect_no_call_missed(footprint, patterns, interests, before, model)
+  }
+}
+
+fn expect_no_call_missed(
+  footprint: Footprint,
+  patterns: [Pattern],
+  interests: [Interest],
+  before: Model,
+  after: Model,
+) {
+  for i, pattern in patterns {
+    if footprint.could_affect(interests[i], looks_inside: false) { continue }
+    handles = before.search(pattern)
+    expect after.search(pattern) == handles
+    if footprint.could_affect(interests[i], looks_inside: true) { continue }
+    expect handles.all(handle => after.branch(handle) == before.branch(handle))
   }
 }

@@ -491,6 +491,32 @@ test "an element comes back with a new handle, and its version keeps the old one
   })
 }
 
+test "nobody sees part of a restore, when two race with a query" with scenarios {
+  with_server(() => {
+    page = open("waiter")
+    for i in 0..3 { _ = join("client-{i}", page) }
+    change("waiter", [insert(1, element("a")), insert(1, element("b"))])
+    save("waiter", "v0")
+    change("waiter", [move(2, 3)])
+    save("waiter", "v1")
+    change("waiter", [move(2, 1), move(3, 2)])
+
+    // Every revision has both elements, and only v1 has the a inside the b.
+    _ = wait_until("waiter", "html:has(a):has(b)", "vanishes")
+    _ = wait_until("waiter", "b > a", "appears")
+    replies = simulate(only: [], () => tasks.map_index(3, i => {
+      if i < 2 { restore("client-{i}", "v{i}") } else { found("client-2", "html > *") }
+    }))
+
+    revisions = replies[..2].map(reply => json.parse(reply).at("revision").int())
+    expect revisions.sorted() == [4, 5]
+    expect replies[0].ends_with(`"ended":[]}`) and replies[1].ends_with(`"ended":[2]}`)
+    expect replies[2] is "[2]" | "[2,3]" | "[3]"
+    expect endings(receive("waiter")) == ["2 appeared [2]"]
+    expect found("waiter", "html > *") == if revisions[0] == 5 { "[2,3]" } else { "[3]" }
+  })
+}
+
 test "a proposal finds an element and the one that replaced it" with scenarios {
   with_server(() => {
     _ = open("a")
@@ -562,6 +588,8 @@ fn request_for(action: Action) -> Text {
     }
     :advance(span) => `{"op":"advance","ms":` + "{span}}"
     :cancel(id) => `{"op":"cancel","call":` + "{id}}"
+    :save(name) => `{"op":"save","version":` + json.quote(name) + "}"
+    :restore(name) => `{"op":"restore","version":` + json.quote(name) + "}"
   }
 }
 
@@ -581,12 +609,14 @@ test "each connection hears just its own endings, without asking" (seed: u64) wi
     _ = open("client-3")
 
     var rng = random.new(seed), models = [ModelPage {}, ModelPage {}]
-    for _ in 0..60 {
+    for _ in 0..72 {
       actor = rng.below(4)
       action = models[actor / 3].random_action(edit rng)
       expected = models[actor / 3].act(actor, action)
       lines = send("client-{actor}", request_for(action)).lines().map(line => copy line)
-      if expected is some(ended) {
+      if action is :save(_) {
+        expect lines[0] == `{"type":"saved"}`
+      } else if expected is some(ended) {
         expect json.parse(lines[0]).at("ended").json() == json.encode(ended.map(it => it.call))
       } else {
         expect json.parse(lines[0]).at("type").text() == "error"

@@ -95,6 +95,26 @@ pub fn Model.after(self, change: Change) -> Model? {
   next
 }
 
+// `stayed` has the elements that have been in the page ever since these rows were saved.
+pub data SavedModel { rows: List<Row>, stayed: List<Handle> }
+
+pub fn Model.saved(self) -> SavedModel {
+  SavedModel { rows: @rows, stayed: @rows.map(row => row.handle) }
+}
+
+pub fn SavedModel.note_removals(edit self, page: Model) {
+  @stayed.retain(handle => page.index_of(handle) is not none)
+}
+
+pub fn Model.restore(edit self, saved: SavedModel) {
+  @rows = saved.rows
+  for edit row in @rows {
+    if saved.stayed.has(row.handle) { continue }
+    @last_handle += 1
+    row.handle = @last_handle
+  }
+}
+
 // `joint` is the combinator before the part, and in the first is only used inside a `:has`. Each
 // of `nots` is the list inside one `:not(…)`, and each of `hases` that inside one `:has(…)`.
 pub data Part { joint: Text, compound: Compound, nots: List<List<Compound>> = [] }

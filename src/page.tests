@@ -1,6 +1,7 @@
 import random
 import ./call_model { Action, ModelEnding, ModelPage }
 import ./helpers { element, insert, move, orders, remove, replace_with, set, set_text }
+import ./model { Row }
 import ./parser
 
 // html 1, with ul 2 (which has li 3 and li 4) and p 5
@@ -163,7 +164,22 @@ fn Page.act(edit self, client: ClientId, action: Action) {
     :wait(pattern, goal, timeout) => _ = @wait(client, parser.parse(pattern.text()), goal, timeout)
     :advance(span) => @advance(span)
     :cancel(id) => @cancel(client, id)
+    :save(name) => @save(name)
+    :restore(name) => @restore(name)
   }
+}
+
+fn rows_of(tree: Tree, handle: Handle = 1, depth: Int = 0) -> List<Row> {
+  at = tree.at(handle)
+  row = Row {
+    handle,
+    depth,
+    tag: at.content.tag,
+    attributes: at.content.attributes,
+    text: at.content.text,
+  }
+
+  [row] + at.children.flat_map(child => rows_of(tree, child, depth + 1))
 }
 
 fn as_in_model(ending: Ending) -> ModelEnding {
@@ -174,7 +190,7 @@ fn as_in_model(ending: Ending) -> ModelEnding {
 test "calls end just as they would if each searched the page after every step" (seed: u64) {
   set_time_limit(120s)
   var rng = random.new(seed), page = Page(), model = ModelPage {}
-  for _ in 0..120 {
+  for _ in 0..144 {
     client = rng.below(5) / 4
     action = model.random_action(edit rng)
     if action is :wait(pattern, _, _) {
@@ -189,6 +205,7 @@ test "calls end just as they would if each searched the page after every step" (
     }
 
     expect page.take_endings().map(as_in_model) == (expected else [])
-    expect page.tree.last_handle == model.tree.last_handle
+    expect page.tree.last_handle == model.tree.last_handle and page.revision == model.revision
+    expect rows_of(page.tree) == model.tree.rows
   }
 }
