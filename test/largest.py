@@ -154,6 +154,48 @@ def many_jobs(test):
         assert test.propose([status(5000)] * 20, use_text=True) == 'td:text("Job 5000")'
 
 
+def restore_quickly(test, version):
+    """The ticket allows a second, with no calls waiting."""
+    start = time.monotonic()
+    assert test.ask(op="restore", version=version)["type"] == "restored"
+    assert time.monotonic() - start < 1, version
+
+
+def full_versions(test):
+    last = ELEMENTS
+    test.apply([insert(1, element("a", id=f"a{i}")) for i in range(2, last + 1)])
+    test.ask(op="save", version="wide")
+    test.apply([dict(op="move", handle=i, parent=i + 1) for i in range(2, last)])
+    test.ask(op="save", version="deep")
+    with part("restore one parent and one chain, of the same elements"):
+        restore_quickly(test, "wide")
+        assert test.query("html > a") == list(range(2, last + 1))
+        restore_quickly(test, "deep")
+        assert test.query("a:only-child") == list(range(last, 1, -1))
+
+    test.apply([dict(op="remove", handle=last)] + [insert(1, element("b"))] * (last - 1))
+    with part("restore each over a full page of other elements"):
+        restore_quickly(test, "deep")
+        assert test.query("a:only-child") == list(range(2 * last, 3 * last - 1))
+        restore_quickly(test, "wide")
+        assert test.query("html > a") == list(range(3 * last - 1, 4 * last - 2))
+
+
+def restores_with_calls(test):
+    """Each call waits for its own list to go back to how it was saved."""
+    first_item = lambda i: 3 + 9 * i
+    test.apply([insert(1, element("ul", [element("li")] * 8, id=f"list-{i}")) for i in range(CALLS)])
+    test.ask(op="save", version="start")
+    test.apply([mark(first_item(i), "busy") for i in range(CALLS)])
+    test.ask(op="save", version="busy")
+    test.ask_all([wait(f"#list-{i} > .busy", "vanishes") for i in range(CALLS)])
+    with part("a restore that affects no call"):
+        assert test.ask(op="restore", version="busy")["ended"] == []
+    with part("one that ends them all"):
+        assert test.ask(op="restore", version="start")["ended"] == list(range(1, CALLS + 1))
+        assert test.take_endings() == {i + 1: ("vanished", []) for i in range(CALLS)}
+
+
 def long_lines(test):
     with part("the longest line, and one that's longer"):
         change = dict(op="set_text", handle=1, text="")
@@ -177,3 +219,4 @@ def many_clients(test):
 
 run([many_clients, many_calls, wide_page, deep_page, long_lines])
 run([wide_page_of_words, deep_page_of_words, many_jobs])
+run([full_versions, restores_with_calls])

@@ -44,6 +44,7 @@ def random_request(rng, revision):
         dict(op="query", selector=rng.choice(["#item-0", "ul *"])),
         dict(op="describe", handle=1),
         dict(op="save", version=f"v{revision % 3}"),
+        dict(op="restore", version=f"v{rng.randrange(3)}"),
         dict(op="propose", targets=[dict(version=f"v{revision % 3}", handle=2)]),
         dict(op="advance", ms=1),
         wait("html", "settles", quiet_ms=3),
@@ -59,7 +60,7 @@ def any_requests(_):
         clients = [Client() for _ in range(20)]
         revisions, times, calls = ({client: 0 for client in clients} for _ in range(3))
         refused = 0
-        for _ in range(600):
+        for _ in range(650):
             client = rng.choice(clients)
             request = random_request(rng, revisions[client])
             reply = client.ask(**request)
@@ -79,12 +80,19 @@ def any_requests(_):
 
 def long_batch(test):
     with part("a batch that would take far too long"):
-        test.apply([insert(1, element("a"))] * (ELEMENTS - 1))
+        test.apply([insert(1, element("a"))] * (ELEMENTS - 1) + [mark(1, "on")])
+        test.ask(op="save", version="on")
+        test.apply([dict(op="remove_attribute", handle=1, name="class")])
         slow = [wait(f".on > :not(a, .n{i})" + " + a" * 60, "appears") for i in range(CALLS)]
         test.ask_all(slow)
         assert test.ask(op="apply", changes=[mark(1, "on")])["code"] == "over_limit"
         assert test.query(".on") == []
         assert test.ask(op="cancel", call=1)["ended"] == [1]
+    with part("a restore that would too"):
+        assert test.ask(op="restore", version="on")["code"] == "over_limit"
+        assert test.query(".on") == []
+        assert test.ask(op="cancel", call=2)["ended"] == [2]
+        assert test.apply([])["revision"] == 3
 
 
 def long_proposal(test):
