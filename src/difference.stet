@@ -2,7 +2,10 @@
 part difference_proof
 
 import ./changes { Change, Handle }
-import ./meaning { History, does, is_allowed, leads_to, slot_in, with_child, without_child }
+import ./meaning {
+  History, does, is_allowed, keeps_tags, leads_to, slot_in, with_child, without_child,
+}
+import ./order
 import ./tree { Tree, revives_nothing, root }
 
 pub data Difference {
@@ -93,12 +96,39 @@ pub fn Difference.of(before: Tree, after: Tree, batch: [Change]) -> Difference {
 
 // A restore has no changes to say where to look, so this compares every element.
 pub fn Difference.between(before: Tree, after: Tree) -> Difference {
-  changed = differing(before, after, after.subtree(root))
+  proved require keeps_tags(before, after)
+  claim result.covers(before, after)
+
+  all = after.subtree(root)
+  prove every it: Handle { all.has(it) == after.has(it) } by { order.is_within_root(after, it) }
+  changed = differing(before, after, all)
+  arrived = with_descendants(after, changed.flat_map(it => arrived_children(before, after, it)))
+  prove every it: Handle {
+    if differs(before, after, it) { has_arrivals(before, after, it, arrived) }
+  }
+
+  prove every it: Handle {
+    if after.has(it) and not arrived.has(it) {
+      before.has(it) and before.parent_of(it) == after.parent_of(it)
+    }
+  } by {
+    has_stayed(before, after, arrived, it)
+  }
+
+  prove every it: Handle {
+    if before.has(it) and after.has(it) {
+      unmoved(before.children_of(it), before, after, arrived)
+        == unmoved(after.children_of(it), before, after, arrived)
+    }
+  } by {
+    others_keep_order(before, after, arrived, it)
+  }
+
   Difference {
     changed,
     disturbed: after.with_ancestors(changed),
     removed: removed_elements(before, after, changed),
-    arrived: with_descendants(after, changed.flat_map(it => arrived_children(before, after, it))),
+    arrived,
   }
 }
 
@@ -200,8 +230,14 @@ fn arrived_elements(before: Tree, after: Tree, batch: [Change]) -> Set<Handle> {
 // The children that are new to a parent. If the others have changed their order, any of them may be
 // one that moved, so they all count.
 fn arrived_children(before: Tree, after: Tree, parent: Handle) -> List<Handle> {
+  claim every it in after.children_of(parent) {
+    result.has(it) or (before.parent_of(it) == parent and keeps_order(before, after, parent))
+  }
+
   was = before.at(parent).children
   now = after.at(parent).children
+  proof filter_same(was, it => after.is_child(it, parent), it => after.parent_of(it) == parent)
+  proof filter_same(now, it => before.is_child(it, parent), it => before.parent_of(it) == parent)
   if was.filter(it => after.is_child(it, parent)) != now.filter(it => before.is_child(it, parent)) {
     return now
   }

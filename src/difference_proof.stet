@@ -1,4 +1,5 @@
-// Why looking near the handles that a batch names is enough to find all that it did.
+// Why looking near the handles that a batch names is enough to find all that it did, and why
+// comparing each element's children finds all that a restore moved.
 part of difference
 
 // Whether a change names this element, or one of its children.
@@ -214,4 +215,81 @@ proof fn all_gone_are_found(
 
 spec fn lists_gone_children(before: Tree, after: Tree, removed: [Handle], parent: Handle) -> Bool {
   every child in before.children_of(parent) { after.has(child) or removed.has(child) }
+}
+
+// Whether the children that an element has in both trees are in the same order.
+spec fn keeps_order(before: Tree, after: Tree, parent: Handle) -> Bool {
+  before.children_of(parent).filter(it => after.parent_of(it) == parent)
+    == after.children_of(parent).filter(it => before.parent_of(it) == parent)
+}
+
+spec fn has_arrivals(before: Tree, after: Tree, parent: Handle, arrived: Set<Handle>) -> Bool {
+  every it in after.children_of(parent) {
+    arrived.has(it) or (before.parent_of(it) == parent and keeps_order(before, after, parent))
+  }
+}
+
+proof fn has_stayed(before: Tree, after: Tree, arrived: Set<Handle>, handle: Handle) {
+  require every it: Handle {
+    if differs(before, after, it) { has_arrivals(before, after, it, arrived) }
+  },
+    every it: Handle {
+      if after.parent_of(it) is some(up) and arrived.has(up) { arrived.has(it) }
+    }
+
+  claim if after.has(handle) and not arrived.has(handle) {
+    before.has(handle) and before.parent_of(handle) == after.parent_of(handle)
+  }
+
+  decreases after.rank(handle)
+
+  if after.parent_of(handle) is some(parent) {
+    has_stayed(before, after, arrived, parent)
+    prove after.children_of(parent).has(handle)
+  }
+}
+
+proof fn others_keep_order(before: Tree, after: Tree, arrived: Set<Handle>, parent: Handle) {
+  require before.has(parent),
+    after.has(parent),
+    if differs(before, after, parent) {
+      has_arrivals(before, after, parent, arrived)
+    } else {
+      true
+    },
+    every it: Handle {
+      if after.has(it) and not arrived.has(it) { before.parent_of(it) == after.parent_of(it) }
+    }
+
+  spec was = before.children_of(parent)
+  spec now = after.children_of(parent)
+  claim unmoved(was, before, after, arrived) == unmoved(now, before, after, arrived)
+
+  if was != now {
+    if keeps_order(before, after, parent) {
+      keeps_unmoved(was, before, after, arrived, after, parent)
+      keeps_unmoved(now, before, after, arrived, before, parent)
+    } else {
+      prove every it in now { arrived.has(it) }
+      prove every it in was { arrived.has(it) or not after.has(it) }
+      prove unmoved(was, before, after, arrived).is_empty()
+      prove unmoved(now, before, after, arrived).is_empty()
+    }
+  }
+}
+
+proof fn keeps_unmoved(
+  handles: [Handle],
+  before: Tree,
+  after: Tree,
+  arrived: Set<Handle>,
+  tree: Tree,
+  parent: Handle,
+) {
+  require every it in handles {
+    if after.has(it) and not arrived.has(it) { tree.parent_of(it) == parent }
+  }
+
+  claim unmoved(handles, before, after, arrived)
+    == unmoved(handles.filter(it => tree.parent_of(it) == parent), before, after, arrived)
 }

@@ -1,4 +1,5 @@
-// Which changes a page accepts, and what each one does. tree.stet is proved to agree with this.
+// Which changes a page accepts, and what each one does, or a restore. tree.stet is proved to agree
+// with this.
 import ./changes { Change, Handle, Move, NewElement }
 import ./content { Content, is_name, is_valid_content }
 import ./tree { Tree, root }
@@ -198,5 +199,28 @@ pub spec fn edits(before: Tree, after: Tree, handle: Handle) -> Bool {
     (it == handle or identical(after.content_of(it), before.content_of(it)))
       and after.parent_of(it) == before.parent_of(it)
       and after.children_of(it) == before.children_of(it)
+  }
+}
+
+// A restore, by the tree that was saved and those on both sides of the restore.
+pub spec data Restore { saved: Tree, before: Tree, after: Tree }
+
+// Whether the element that was saved as `was` is back as `now`, with the same content, and with its
+// children back in the same order. It keeps its handle if it stayed, and otherwise has a new one.
+pub spec fn Restore.puts_back(self, was: Handle, now: Handle) -> Bool {
+  decreases @saved.height(was)
+
+  children = @after.children_of(now)
+  identical(@after.content_of(now), @saved.content_of(was))
+    and (if @before.has(was) { now == was } else { now > @before.last_handle })
+    and children.size == @saved.children_of(was).size
+    and every i, child in @saved.children_of(was) { @puts_back(child, children[i]) }
+}
+
+pub spec fn keeps_tags(before: Tree, after: Tree) -> Bool {
+  every it: Handle {
+    if before.content_of(it) is some(was) and after.content_of(it) is some(now) {
+      was.tag == now.tag
+    }
   }
 }

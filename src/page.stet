@@ -5,7 +5,7 @@ import ./changes { Change, Handle }
 import ./difference { Difference, is_disturbed }
 import ./footprint { Footprint, Interest }
 import ./fresh { found }
-import ./meaning { leads_to, stops_at }
+import ./meaning { Restore, keeps_tags, leads_to, stops_at }
 import ./order
 import ./refusal { Refusal }
 import ./review { Sight, end_all_due, review }
@@ -13,7 +13,7 @@ import ./search
 import ./selector { Selector }
 import ./snapshot { Snapshot, shows }
 import ./timing { Look, is_pending }
-import ./tree { Tree, is_same, revives_nothing }
+import ./tree { Tree, is_same, revives_nothing, root }
 import ./unaffected { Batch, changes_no_match }
 import ./versions { VersionName, Versions }
 
@@ -106,11 +106,35 @@ pub fn Page.apply(edit self, batch: [Change]) -> List<Handle> {
 
 // Puts the page back as it was when a version was saved. To the calls, that's one batch.
 pub fn Page.restore(edit self, name: VersionName) {
+  // It's only refused for a name that isn't saved, and then leaves no trace.
+  claim succeeds == ((old @versions).get(name) returns _)
+  claim if fails { identical(self, old self) }
+
+  // The page is as it was in that version, and all the versions stay.
+  claim every saved: Tree {
+    if (old @versions).get(name) returns version and shows(version.nodes, saved) {
+      Restore { saved, before: old @tree, after: @tree }.puts_back(root, root)
+    }
+  }
+
+  claim identical(@versions, old @versions)
+
+  // The calls see only the tree from after the whole restore.
+  claim if succeeds {
+    @revision == old @revision + 1
+      and Look { ..@look(@now), earlier: old @tree }.decides_all(old @calls, @calls)
+  }
+
   @change_to(@tree.restored(@versions.get(name).nodes), batch: none)
 }
 
 // Makes `after` the next revision. `batch` is what led to it, unless it was restored.
 fn Page.change_to(edit self, take after: Tree, batch: [Change]?) {
+  proved require revives_nothing(@tree, after) and is_next(@tree, batch, after)
+  claim identical(@tree, after) and @revision == old @revision + 1
+  claim identical(@versions, old @versions)
+  claim Look { ..@look(@now), earlier: old @tree }.decides_all(old @calls, @calls)
+
   (affected, disturbed) = @effects(after, batch)
   spec look = Look { earlier: @tree, tree: after, revision: @revision + 1, now: @now, until: @now }
 
@@ -138,7 +162,7 @@ fn Page.change_to(edit self, take after: Tree, batch: [Change]?) {
 // Returns the calls that a batch could affect, and the elements in or below which it changed
 // something.
 fn Page.effects(self, after: Tree, batch: [Change]?) -> (List<CallId>, Set<Handle>) {
-  proved require if batch is some(changes) { leads_to(@tree, changes, after) }
+  proved require is_next(@tree, batch, after)
 
   // A batch never passes over a call that it affects.
   claim every id: CallId {
@@ -174,6 +198,10 @@ fn Page.effects(self, after: Tree, batch: [Change]?) -> (List<CallId>, Set<Handl
   }
 
   (affected, difference.disturbed)
+}
+
+spec fn is_next(before: Tree, batch: [Change]?, after: Tree) -> Bool {
+  if batch is some(changes) { leads_to(before, changes, after) } else { keeps_tags(before, after) }
 }
 
 spec fn is_unaffected(call: Call, before: Tree, after: Tree) -> Bool {

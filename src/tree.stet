@@ -1,16 +1,18 @@
 // A page's elements, and how a batch changes them.
-part restoring, tree_proof
+part restoring, restoring_proof, tree_proof
 
 import shared_state { Visitor }
 import ./changes { Change, Handle, Move, NewElement }
 import ./content { Content }
 import ./elements { Element, Elements, has_no_repeats }
 import ./meaning {
-  History, does, edits, element_count, has_room, inserts, is_allowed, is_below_root, is_built,
-  is_place, is_valid, leads_to, moves, removes, slot_in, stops_at, with_child, without_child,
+  History, Restore, does, edits, element_count, has_room, inserts, is_allowed, is_below_root,
+  is_built, is_place, is_valid, keeps_tags, leads_to, moves, removes, slot_in, stops_at, with_child,
+  without_child,
 }
+import ./order
 import ./refusal { Refusal }
-import ./snapshot { Node }
+import ./snapshot { Node, is_linked, is_placed, shows }
 
 pub const root: Handle = 1
 pub const max_elements = 100_000
@@ -85,6 +87,9 @@ pub fn Tree.new() -> Tree {
 // A tree that has only its root.
 fn bare_tree(take html: Frozen<Content>, last_handle: Handle) -> Tree {
   require last_handle >= root
+  claim result.last_handle == last_handle and result.children_of(root).is_empty()
+  claim identical(result.content_of(root), some(html.value))
+  claim every it: Handle { result.has(it) == (it == root) }
 
   var elements = Elements()
   elements.add(root, html, none)
