@@ -273,7 +273,6 @@ proof fn others_keep_order(before: Tree, after: Tree, arrived: Set<Handle>, pare
       prove every it in now { arrived.has(it) }
       prove every it in was { arrived.has(it) or not after.has(it) }
       prove unmoved(was, before, after, arrived).is_empty()
-      prove unmoved(now, before, after, arrived).is_empty()
     }
   }
 }

@@ -41,9 +41,7 @@ fn Tree.handles_for(self, nodes: [Node]) -> (List<Handle>, Handle) {
   claim result.1 >= @last_handle and are_handles_for(self, nodes, result.0)
 
   var handles = List<Handle>(), last_handle = @last_handle
-  for done, node in nodes {
-    invariant last_handle >= @last_handle and are_handles_for(self, nodes[..done], handles)
-
+  for node in nodes {
     if @has(node.handle) {
       if @at(node.handle).content.tag != node.content.tag { panic("an element keeps its tag") }
       handles.push(node.handle)

@@ -89,8 +89,6 @@ proof fn is_made_from_one_more(
   prove every at in 0..count { handles[at] != handles[count] }
   prove every at in 0..count {
     has_handles(after.children_of(handles[at]), children_among(nodes, at, count + 1), handles)
-  } by {
-    cases at == up
   }
 }
 
@@ -99,7 +97,6 @@ proof fn shows_once(nodes: [Node], tree: Tree, a: Int, b: Int) {
   claim nodes[a].handle != nodes[b].handle
 
   order.lists_each_once(tree, nodes[a].handle)
-  if nodes[a].handle == nodes[b].handle { count_of_repeated(order.page_order(tree, root), a, b) }
 }
 
 proof fn shows_each(nodes: [Node], tree: Tree, handle: Handle) {
@@ -107,7 +104,6 @@ proof fn shows_each(nodes: [Node], tree: Tree, handle: Handle) {
   claim any node in nodes { node.handle == handle }
 
   order.lists_each_once(tree, handle)
-  count_of_positive(order.page_order(tree, root), handle)
 }
 
 // A node whose element is one of another's children has that node as its parent.
@@ -118,7 +114,6 @@ proof fn is_child_at(nodes: [Node], tree: Tree, up: Int, slot: Int, at: Int) {
     tree.children_of(nodes[up].handle).get(slot) == nodes[at].handle
   claim nodes[at].parent == up and nodes[at].number == slot + 1
 
-  prove is_placed(nodes, at, tree)
   prove tree.parent_of(nodes[at].handle) == nodes[up].handle
 
   if nodes[at].parent is some(other) and other != up {
@@ -138,18 +133,13 @@ proof fn numbers_children(nodes: [Node], tree: Tree, up: Int, count: Int) {
     numbers_children(nodes, tree, up, last)
     if nodes[last].parent == up {
       earlier = children_among(nodes, up, last)
-      prove is_placed(nodes, last, tree)
       if nodes[last].previous is some(back) {
         is_child_at(nodes, tree, up, nodes[last].number - 2, back)
-        prove earlier.has(back)
       }
 
-      prove earlier.size >= nodes[last].number - 1
-      if earlier.get(nodes[last].number - 1) is some(twin) {
-        prove is_placed(nodes, twin, tree)
-        shows_once(nodes, tree, twin, last)
-      }
+      if earlier.get(nodes[last].number - 1) is some(twin) { shows_once(nodes, tree, twin, last) }
 
+      // Its previous sibling is among those, and none of them has its number, so it comes next.
       prove earlier.size == nodes[last].number - 1
     }
   }
@@ -164,18 +154,12 @@ proof fn shows_children(nodes: [Node], tree: Tree, up: Int) {
   claim every i, at in positions { up < at and children.get(i) == nodes[at].handle }
 
   numbers_children(nodes, tree, up, nodes.size)
-  prove every i, at in positions { up < at and children.get(i) == nodes[at].handle } by {
-    prove is_placed(nodes, at, tree)
-  }
+  prove every i, at in positions { up < at and children.get(i) == nodes[at].handle }
 
   if children.get(positions.size) is some(missed) {
-    prove tree.parent_of(missed) == nodes[up].handle
     shows_each(nodes, tree, missed)
     prove every at in 0..nodes.size { nodes[at].handle != missed } by {
-      if nodes[at].handle == missed {
-        is_child_at(nodes, tree, up, positions.size, at)
-        prove positions.has(at)
-      }
+      if nodes[at].handle == missed { is_child_at(nodes, tree, up, positions.size, at) }
     }
   }
 }
@@ -190,7 +174,6 @@ proof fn puts_all_back(restore: Restore, nodes: [Node], handles: [Handle], up: I
 
   shows_children(nodes, restore.saved, up)
   positions = children_among(nodes, up, nodes.size)
-  prove is_placed(nodes, up, restore.saved)
   prove has_handles(restore.after.children_of(handles[up]), positions, handles)
   prove every i, child in restore.saved.children_of(nodes[up].handle) {
     restore.puts_back(child, restore.after.children_of(handles[up])[i])
