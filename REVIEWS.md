@@ -51,3 +51,63 @@ from `stet build` on four cores, so a faster machine may need a larger input.
   socket, over a minute's silence, a stranger, a shutdown and a restart.
 - Pages of 100,000 elements: restores with 5 to 100 attributes on each, 200 restores in a row with no
   growth in memory, and proposals in tables, feeds and trees.
+
+## 2027-01-09, a second review, of b1eb3e6
+One bug: a panic when memory runs short, which loses pages and can leave the server full with no
+client connected. I saw no wrong answer. The first review's findings still stand, as no code has changed.
+
+### Bug
+**Removing attributes after a save makes the server panic, where it should refuse as `full`.**
+- Input: start it with `STET_MEMORY=209715200` (200 MB). In 800 batches, insert a `p` under the root
+  with a text of 100,000 `x`s and the attribute `hidden`. Save as `v`. All that is accepted. Then
+  send one batch for each `p` in turn, with a `remove_attribute` of `hidden`.
+- Right answer: `applied` for each, or else a refusal that leaves the connection and its page as they
+  were. NOTES.md says that a request which runs out of memory is refused, and that its connection is
+  only reset while its line is read or after it has taken effect. README.md lists that as tested.
+- What it did: at about the 600th `p`, in every try, it logged a panic, "the shared state can't grow,
+  because the process is near its memory limit". The connection was reset with no reply, and the page
+  and its version were lost.
+
+Two variants are worse:
+- **It takes other tests' pages with it.** Use `STET_MEMORY=1048576000` and 5,000 `p`s, and let a second
+  connection join the page and open one call. A third has a page of its own, with one `p` and a
+  waiting call. After the reset, near the 2,000th `p`, the third sends a query for `p`. It should get
+  `[2]`, since NOTES.md says that when memory is short, such requests go on. In all three tries it was
+  reset too, its call got no ending, and its page was gone.
+- **The server stays full after everyone has left.** Use 200 MB and 700 `p`s, and first let a second
+  connection join and open 10,000 calls, until `#w0` to `#w9999` appear. After the reset, near the
+  660th `p`, close the second connection too. The page should go, since it only lasts until its last
+  connection ends. In all three tries, two minutes later and with no client connected, the server
+  still held 147 MB, refused `open` as `full`, and reset a `join` of the old page.
+
+I only tried this under `STET_MEMORY`, and didn't fill the machine's own memory.
+
+### For the owner to decide
+- **A proposal can miss an unchanged `id`, depending on the order of its targets.** Insert
+  `div#cart.card.p-4 > button` (2 and 3) and `div#saved.card.p-4 > button`, and save as `a`. Move 3 into
+  a new `div.card.p-4` inside 2, remove the class of 2, insert `div#ad.card.p-4 > button` before 2, and
+  save as `b`. A proposal for 3 in `a` and `b` is refused as `no_selector`. For `b` and `a`, it's
+  `#cart button`, which is right in both. If only 3 says "Buy", `use_text` gives `button:text("Buy")`,
+  which a browser can't use. NOTES.md allows a miss, but this page has only eight elements.
+- **Waiting for a growing list to settle turns half a second into two minutes.** Wait until `ul#feed`
+  settles, and add an `li` with two children in each batch. 5,000 batches took 4 s, 10,000 took 22 s
+  and 20,000 took 120 s. With no call waiting, 20,000 took 0.45 s. README.md gives the cost of one
+  such batch, but not what that adds up to.
+- **A reply can wait for slow requests that were sent after it.** An `advance`, written together with
+  three batches that each ran into the 10 s limit, was answered after 30 s. A proposal doesn't hold
+  back earlier replies in this way.
+- **A client that hangs up during its proposal still counts until that's done.** Forty did so, each
+  with 2 s of work. Half a second later, another connection's batch listed their calls as `ended`, and
+  a tiny proposal on another page then took 8 s.
+
+### What I tried
+- Memory limits of 100 MB to 1 GB, with each kind of request that goes on when the server is full:
+  searches, proposals, a `describe` of 15 MB, removals, cancels, `forget` and hanging up.
+- 360 proposals on made-up pages of 2,000 to 10,000 elements with utility classes, across 2 to 100
+  versions with wrappers, moves and new classes. All were right, and took under 0.6 s. Also shuffled
+  tables with `use_text`, and 40 proposals at once while their version was forgotten.
+- 9,000 connections on 4,500 pages, and 20,000 that opened a page and were reset, with no growth in
+  memory. One page with 100 versions of 100,000 different elements each, which took 6 GB.
+- A line that trickles in for 75 s, one that stalls while an ending goes out, and 70 s of slow
+  requests with other clients in between. Repeated keys, `null`s, odd numbers and bytes in JSON, and
+  `:contains` and `*=` on 15 MB of one letter.
