@@ -3,6 +3,8 @@ import json
 import os
 import socket
 import subprocess
+import sys
+import tempfile
 import time
 from contextlib import contextmanager
 
@@ -22,6 +24,9 @@ class Client:
         return self
 
     def __exit__(self, *_):
+        self.close()
+
+    def close(self):
         self.lines.close()
         self.socket.close()
 
@@ -88,13 +93,23 @@ def mark(handle, classes):
     return dict(op="set_attribute", handle=handle, name="class", value=classes)
 
 
+def unset(handle, name):
+    return dict(op="remove_attribute", handle=handle, name=name)
+
+
+def batch(*changes):
+    return dict(op="apply", changes=changes)
+
+
 def wait(selector, until, **times):
     return dict(op="wait", selector=selector, until=until, **times)
 
 
 def run(scenarios, **settings):
     command = [os.environ["PROGRAM"], "--listen", f"127.0.0.1:{PORT}"]
-    server = subprocess.Popen(command, stdout=subprocess.PIPE, env={**os.environ, **settings})
+    log = tempfile.TemporaryFile()
+    env = {**os.environ, **settings}
+    server = subprocess.Popen(command, stdout=subprocess.PIPE, stderr=log, env=env)
     try:
         assert server.stdout.readline().startswith(b"listening on")
         for scenario in scenarios:
@@ -104,3 +119,8 @@ def run(scenarios, **settings):
         assert server.wait(10) == 0
     finally:
         server.kill()
+        server.wait()
+        log.seek(0)
+        logged = log.read().decode()
+        sys.stderr.write(logged)
+    assert "Panic" not in logged
