@@ -1,11 +1,12 @@
 #!/usr/bin/env python3
 """Runs the built server short of memory, and checks that nobody loses a page or an ending."""
 import json
+import random
 import socket
 import time
 
 from harness import CALLS, PORT, Client, part, run
-from harness import batch, element, insert, unset, wait
+from harness import batch, element, insert, mark, unset, wait
 
 
 def first_reply(**request):
@@ -69,6 +70,72 @@ def page_goes(test):
         assert first_reply(op="open") == "opened"
 
 
+def any_growth(test, megabytes, kind, rng):
+    """A few bytes of a request can make the server hold far more. However that comes about, and in
+    steps of any size, the request is done or refused, and every connection can carry on."""
+    gates = [element("b", [element("i")], id=f"g{i}") for i in range(100)]
+    test.apply([insert(1, it) for it in gates + [element("ul", [element("li")] * 10_000)]])
+    bulk = "x" * 100_000
+    heavy = [dict(tag="p", attributes=dict(hidden=""), text=bulk), element("p", hidden="", src=bulk)]
+    heavies = [test.apply([insert(1, rng.choice(heavy))])["created"][0] for _ in range(megabytes * 3)]
+    assert test.ask(op="save", version="v")["type"] == "saved"
+
+    # With its gate empty, each of these calls keeps its own list of all the items.
+    watcher, other = Client(test.page), Client()
+    lists = [f"#g{i % 100}:empty ~ ul > :not(.n{i})" for i in range(megabytes * 15)]
+    waits = [wait(it, "settles", quiet_ms=9) for it in lists]
+    waits += [wait(f"#w{i}", "appears") for i in range(CALLS - len(waits))]
+    assert all(map(is_done, watcher.ask_all(waits)))
+    other.ask(**wait("b", "appears"))
+
+    # Each change comes with the element that the probe will then find.
+    probe, changes = {
+        "unset": ("p:not([hidden])", [(unset(it, "hidden"), it) for it in heavies]),
+        "set": ("p.seen", [(mark(it, "seen"), it) for it in heavies]),
+        "remove": ("b:empty", [(dict(op="remove", handle=it + 1), it) for it in range(2, 202, 2)]),
+    }[kind]
+
+    def carry_on():
+        assert other.query("*") == [1]
+        assert first_reply(op="join", page=test.page) in ["opened", "full"]
+
+    # Another page takes nearly all that it may, so this one has to grow into what's left.
+    filler, added, done = Client(), [], []
+    while is_done(reply := filler.ask(**batch(insert(1, heavy[0])))):
+        added += reply["created"]
+    filler.apply([dict(op="remove", handle=it) for it in added[: rng.choice([0, 10])]])
+    for size in [len(changes), *sorted(rng.sample(range(2, len(changes)), 5), reverse=True), 1]:
+        while changes and is_done(test.ask(**batch(*[it for it, _ in changes[:size]]))):
+            done, changes = done + [it for _, it in changes[:size]], changes[size:]
+            carry_on()
+        carry_on()
+
+    assert test.ask(op="query", selector="[hidden]", version="v")["handles"] == heavies
+    assert other.ask(op="cancel", call=1)["ended"] == [1]
+    assert other.take_endings() == {1: ("canceled", [])}
+    if rng.random() < 0.5:
+        watcher.socket.shutdown(socket.SHUT_WR)
+        assert [json.loads(it)["call"] for it in watcher.lines] == list(range(1, CALLS + 1))
+    for client in [watcher, other, filler]:
+        client.close()
+
+    eventually(lambda: test.ask(op="query", selector=probe).get("handles") == done)
+    test.close()
+    expect_gone(test.page)
+    with Client() as fresh:
+        fresh.apply([insert(1, dict(tag="p", text=bulk))] * 100)
+
+
+def drawn_growth(megabytes, kind, seed):
+    def scenario(test):
+        with part(f"grow by {kind} under {megabytes} MB, with seed {seed}"):
+            any_growth(test, megabytes, kind, random.Random(seed))
+
+    run([scenario], STET_MEMORY=str(megabytes << 20))
+
+
 run([own_page_stays], STET_MEMORY=str(200 << 20))
 run([other_page_stays], STET_MEMORY=str(1000 << 20))
 run([page_goes], STET_MEMORY=str(200 << 20))
+for seed, kind in enumerate(["unset", "set", "remove"] * 3):
+    drawn_growth(200 + 50 * (seed // 3), kind, seed)
