@@ -19,6 +19,8 @@
 6. A selector that's proposed to me finds my element, and no other, in every version that I named.
 7. After a restore, the page has just the tags, attributes and texts that it had when I saved it, in
    the same places and order.
+8. When memory is short, my calls still end exactly once, and my page lasts until its last connection
+   ends, and no longer.
 
 ## Other rules that a user would notice
 - A page lasts until its last connection ends. Nothing is saved to disk.
@@ -71,6 +73,7 @@
   a small batch hold up every connection for 10 s, and then be refused. So can thousands such as
   `li:text("Job 7")`, which name nothing rare. Each call that waits to settle keeps its own list of
   matches, so 3,000 with 100,000 each take 2.4 GB.
-- When memory is short, requests that could add data, as any restore could, are refused as `full`,
-  and the others go on. One that then runs out of memory is refused too. Only if that happens while
-  its line is read, or after it has taken effect, is its connection reset.
+- A request that runs out of memory is refused as `full`, or as `over_limit` if the server held under
+  a quarter of its limit. Only if that happens while its line is read, or while its reply or endings
+  are written, is its connection reset. Hundreds of clients that leave large replies unread on a full
+  server can cause that.

@@ -1,5 +1,6 @@
 // What travels over a connection: one JSON object on each line.
 import json { Json }
+import ./budget { Growth }
 import ./calls { CallId, Ending, Millis, Outcome, Verdict }
 import ./changes { Change, Handle }
 import ./refusal { Refusal }
@@ -93,13 +94,14 @@ pub fn parse_request(line: [u8]) -> Request fails Refusal | NotJson {
   }
 }
 
-// Whether the request can make the server hold more. The others go ahead even when it's full.
-pub fn Request.can_grow(self) -> Bool {
+pub fn Request.growth(self) -> Growth {
   match self {
-    :open | :wait(_) | :save(_) | :restore(_) => true
-    :apply(apply) => not apply.changes.all(change => change is :remove(_) | :remove_attribute(_))
-    :join(_) | :describe(_) | :query(_) | :cancel(_) | :advance(_) | :forget(_) | :propose(_) =>
-      false
+    :open | :wait(_) | :save(_) | :restore(_) => :adds
+    :apply(apply) if apply.changes.all(it => it is :remove(_)) => :follows
+    :apply(apply) if apply.changes.all(it => it is :remove(_) | :remove_attribute(_)) => :copies
+    :apply(_) => :adds
+    :join(_) => :follows
+    :describe(_) | :query(_) | :cancel(_) | :advance(_) | :forget(_) | :propose(_) => :nothing
   }
 }
 

@@ -1,18 +1,19 @@
-fn can_grow(line: Str) -> Bool { parse_request(line).can_grow() }
+fn growth(line: Str) -> Growth { parse_request(line).growth() }
 
-test "when memory is short, only the requests that could add data are held back" {
-  expect can_grow(`{"op":"open"}`)
-  expect can_grow(`{"op":"save","version":"v"}`)
-  expect can_grow(`{"op":"restore","version":"v"}`)
-  expect can_grow(`{"op":"wait","selector":"p","until":"appears"}`)
-  expect can_grow(
+test "when memory is short, the requests that could add data are held back first" {
+  expect growth(`{"op":"open"}`) is :adds
+  expect growth(`{"op":"save","version":"v"}`) is :adds
+  expect growth(`{"op":"restore","version":"v"}`) is :adds
+  expect growth(`{"op":"wait","selector":"p","until":"appears"}`) is :adds
+  expect growth(
     `{"op":"apply","changes":[{"op":"remove","handle":2},{"op":"set_text","handle":1,"text":"x"}]}`
-  )
+  ) is :adds
 
-  expect not can_grow(`{"op":"apply","changes":[{"op":"remove","handle":2}]}`)
-  expect not can_grow(`{"op":"apply","changes":[{"op":"remove_attribute","handle":2,"name":"a"}]}`)
-  expect not can_grow(`{"op":"forget","version":"v"}`)
-  expect not can_grow(`{"op":"cancel","call":1}`)
-  expect not can_grow(`{"op":"advance","ms":1}`)
-  expect not can_grow(`{"op":"query","selector":"p"}`)
+  expect growth(`{"op":"apply","changes":[{"op":"remove_attribute","handle":2,"name":"a"}]}`)
+    is :copies
+  expect growth(`{"op":"apply","changes":[{"op":"remove","handle":2}]}`) is :follows
+  expect growth(`{"op":"forget","version":"v"}`) is :nothing
+  expect growth(`{"op":"cancel","call":1}`) is :nothing
+  expect growth(`{"op":"advance","ms":1}`) is :nothing
+  expect growth(`{"op":"query","selector":"p"}`) is :nothing
 }

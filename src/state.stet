@@ -97,13 +97,15 @@ pub fn State.leave(edit self, edit tx: Tx, seat: Seat) {
   if room.outboxes.is_empty() { @rooms.remove(seat.page) }
 }
 
-// Without `has_room`, no snapshot is kept, or searches alone could use up the last of the memory.
-pub fn State.run(edit self, edit tx: Tx, seat: Seat, request: Request, has_room: Bool) -> Answer {
+pub fn State.run(edit self, edit tx: Tx, seat: Seat, request: Request) -> Answer {
   edit room = @rooms.at_to_edit(seat.page)
   answer = commands.run(edit room.page, seat.client, request)
   post_endings(edit room.page, edit room.outboxes, edit tx)
-  if not has_room { room.page.drop_snapshot() }
   answer
+}
+
+pub fn State.drop_snapshot(edit self, seat: Seat) {
+  @rooms.at_to_edit(seat.page).page.drop_snapshot()
 }
 
 pub fn State.cancel_all(edit self, edit tx: Tx, seat: Seat) {

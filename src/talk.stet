@@ -4,7 +4,7 @@ import net
 import shared_state
 import tasks
 import server/listener
-import ./budget
+import ./budget { Growth }
 import ./calls { Ending }
 import ./commands { Answer }
 import ./protocol { CloseReason, Closing, Message, NotJson, Opened, Request }
@@ -52,19 +52,12 @@ pub fn handle_connection(edit connection: listener.Connection) {
   }
 }
 
-fn admit(line: [u8]) -> Request {
-  request = protocol.parse_request(line)
-  if request.can_grow() and not budget.has_room() { fail budget.short_of_memory() }
-
-  request
-}
-
 // Reads requests until one of them opens or joins a page.
 fn take_seat(edit connection: listener.Connection) -> Seat {
   loop {
     connection.mark_idle()
     line = connection.read_line(max_line_size)
-    return seat_for(admit(line)) catch Refusal(refusal) {
+    return seat_for(protocol.parse_request(line)) catch Refusal(refusal) {
       connection.send(Message.error(refusal).line())
       continue
     }
@@ -72,6 +65,8 @@ fn take_seat(edit connection: listener.Connection) -> Seat {
 }
 
 fn seat_for(request: Request) -> Seat {
+  if not request.growth().has_room() { fail budget.short_of_memory() }
+
   match request {
     :open => {
       token = codec.hex(Random.bytes(16))
@@ -103,14 +98,20 @@ fn serve_page(edit connection: listener.Connection, seat: Seat) {
 // Also takes the endings from before the request, in the same change, so that the client hears of
 // things in order.
 fn run(seat: Seat, line: [u8]) -> (List<Ending>, Answer) {
-  budget.spend(max_request_time, () => {
-    request = admit(line)
-    has_room = budget.has_room()
-    shared_state.change(Shared, (state, tx) => {
+  outcome = budget.spend(max_request_time, () => {
+    request = protocol.parse_request(line)
+    budget.within(request.growth(), () => shared_state.change(Shared, (state, tx) => {
       earlier = state.take_endings(seat)
-      (earlier, state.run(edit tx, seat, request, has_room))
-    })
+      (earlier, state.run(edit tx, seat, request))
+    }))
   })
+
+  // Otherwise searches alone could use up the last of the memory.
+  if not Growth.adds.has_room() {
+    shared_state.change(Shared, (state, _) => state.drop_snapshot(seat))
+  }
+
+  outcome
 }
 
 fn has_endings(seat: Seat) -> Bool { shared_state.read(Shared, state => state.has_endings(seat)) }
