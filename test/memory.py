@@ -70,6 +70,18 @@ def page_goes(test):
         assert first_reply(op="open") == "opened"
 
 
+def back_to_empty(test):
+    with part("restore the empty page, on a full server"):
+        test.ask(op="save", version="empty")
+        added, refused = batch(insert(1, dict(tag="p", text="x" * 10_000))), 0
+        while refused < 20:
+            refused += not is_done(test.ask(**added))
+        assert test.ask(op="restore", version="other")["code"] == "no_such_version"
+        assert test.ask(op="restore", version="empty")["type"] == "restored"
+        assert test.query("*") == [1]
+        eventually(lambda: is_done(test.ask(**added)))
+
+
 def any_growth(test, megabytes, kind, rng):
     """A few bytes of a request can make the server hold far more. However that comes about, and in
     steps of any size, the request is done or refused, and every connection can carry on."""
@@ -137,5 +149,6 @@ def drawn_growth(megabytes, kind, seed):
 run([own_page_stays], STET_MEMORY=str(200 << 20))
 run([other_page_stays], STET_MEMORY=str(1000 << 20))
 run([page_goes], STET_MEMORY=str(200 << 20))
+run([back_to_empty], STET_MEMORY=str(200 << 20))
 for seed, kind in enumerate(["unset", "set", "remove"] * 3):
     drawn_growth(200 + 50 * (seed // 3), kind, seed)
