@@ -82,6 +82,35 @@ def back_to_empty(test):
         eventually(lambda: is_done(test.ask(**added)))
 
 
+def any_way_back(test):
+    """However the page has grown since a save, and however full the server is, it can go back."""
+    rng = random.Random(1)
+    with part("restore each earlier version of a page that only grew, on a full server"):
+        handles, saved = [1], []
+        for count in [0, 1, 300, 5000, 80_000]:
+            items = [insert(rng.choice(handles), element("li", id=str(i))) for i in range(count)]
+            handles += test.apply(items)["created"]
+            assert test.ask(op="save", version=f"v{len(saved)}")["type"] == "saved"
+            saved.append(test.query("*"))
+
+        call = test.ask(**wait("html", "settles", quiet_ms=1))["call"]
+        with Client() as other:
+            for number, expected in reversed(list(enumerate(saved))):
+                for client, parents in [(test, expected), (other, [1])]:
+                    bulk = lambda: dict(tag="p", text="x" * rng.choice([10_000, 1_000_000]))
+                    while is_done(client.ask(**batch(insert(rng.choice(parents), bulk())))):
+                        pass
+                assert test.ask(op="restore", version="other")["code"] == "no_such_version"
+                assert test.ask(op="restore", version=f"v{number}")["type"] == "restored"
+                assert test.query("*") == expected
+
+            # What would add elements is held back, as it is in a batch.
+            while is_done(other.ask(**batch(insert(1, bulk())))):
+                pass
+            assert not is_done(test.ask(op="restore", version="v4")) and test.query("*") == [1]
+            assert test.ask(op="advance", ms=1)["ended"] == [call]
+
+
 def any_growth(test, megabytes, kind, rng):
     """A few bytes of a request can make the server hold far more. However that comes about, and in
     steps of any size, the request is done or refused, and every connection can carry on."""
@@ -150,5 +179,6 @@ run([own_page_stays], STET_MEMORY=str(200 << 20))
 run([other_page_stays], STET_MEMORY=str(1000 << 20))
 run([page_goes], STET_MEMORY=str(200 << 20))
 run([back_to_empty], STET_MEMORY=str(200 << 20))
+run([any_way_back], STET_MEMORY=str(200 << 20))
 for seed, kind in enumerate(["unset", "set", "remove"] * 3):
     drawn_growth(200 + 50 * (seed // 3), kind, seed)
