@@ -1,13 +1,5 @@
 # Notes
 
-## Open questions
-- Should an element that was removed since a save get its old handle back in a restore? The ticket
-  only promises a handle to one that has been in the page ever since. For now it gets a new one, so
-  that a removed element's handle goes on finding nothing.
-- Should an element that one restore brought back keep its new handle in the next restore of that
-  version? For now it's replaced again, since it was added after the save. That disturbs a call that
-  waits for it to settle, though the page looks the same. Saving again after the restore avoids it.
-
 ## Rules that must always hold
 1. My batch of changes, or my restore, happens whole or not at all, and no call ever sees part of one.
 2. Each call that I open ends exactly once.
@@ -56,7 +48,7 @@
 - Saving under a name that's in use replaces that version. A name has 1 to 200 bytes.
 - A restore counts as one batch, even if nothing differs. It moves no clock, and changes no version.
 - In a restore, an element that has been in the page ever since the save keeps its handle. The others
-  get new ones, in page order. A version keeps the handles that it was saved with, so a query or a
+  get new ones, in page order, and again at each later restore of that version. A version keeps the handles that it was saved with, so a query or a
   proposal that names it still uses those.
 - A page may replace an element with one that plays the same part, so a proposal's caller names the
   element in each version by its handle there.
@@ -73,6 +65,7 @@
   a small batch hold up every connection for 10 s, and then be refused. So can thousands such as
   `li:text("Job 7")`, which name nothing rare. Each call that waits to settle keeps its own list of
   matches, so 3,000 with 100,000 each take 2.4 GB.
+- When memory is short, a restore is refused just if its version has more elements than the page.
 - A request that runs out of memory is refused as `full`, or as `over_limit` if the server held under
   a quarter of its limit. Only if that happens while its line is read, or while its reply or endings
   are written, is its connection reset. Hundreds of clients that leave large replies unread on a full

@@ -94,6 +94,7 @@ pub fn parse_request(line: [u8]) -> Request fails Refusal | NotJson {
   }
 }
 
+// The most that the request could cause, on any page.
 pub fn Request.growth(self) -> Growth {
   match self {
     :open | :wait(_) | :save(_) | :restore(_) => :adds

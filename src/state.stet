@@ -2,6 +2,7 @@
 // state stays as it was and the other connections carry on.
 import shared_state { SharedState, Table, Tx, Visitor }
 import tasks
+import ./budget { Growth }
 import ./calls { CallId, ClientId, Ending }
 import ./commands { Answer }
 import ./outbox { Outbox }
@@ -95,6 +96,13 @@ pub fn State.leave(edit self, edit tx: Tx, seat: Seat) {
   edit room = @rooms.at_to_edit(seat.page)
   room.outboxes.remove(seat.client)
   if room.outboxes.is_empty() { @rooms.remove(seat.page) }
+}
+
+// A restore shares its version's contents, so it only adds data if it leaves more elements.
+pub fn State.growth(self, seat: Seat, request: Request) -> Growth {
+  :restore(restore) = request else return request.growth()
+  page = @rooms.at(seat.page).page
+  if page.versions.get(restore.version).nodes.size > page.tree.size() { :adds } else { :follows }
 }
 
 pub fn State.run(edit self, edit tx: Tx, seat: Seat, request: Request) -> Answer {

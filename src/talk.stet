@@ -100,7 +100,8 @@ fn serve_page(edit connection: listener.Connection, seat: Seat) {
 fn run(seat: Seat, line: [u8]) -> (List<Ending>, Answer) {
   outcome = budget.spend(max_request_time, () => {
     request = protocol.parse_request(line)
-    budget.within(request.growth(), () => shared_state.change(Shared, (state, tx) => {
+    growth = shared_state.read(Shared, state => state.growth(seat, request))
+    budget.within(growth, () => shared_state.change(Shared, (state, tx) => {
       earlier = state.take_endings(seat)
       (earlier, state.run(edit tx, seat, request))
     }))

@@ -56,7 +56,7 @@ pub spec fn Tree.height(self, handle: Handle) -> Int {
   @ranks.by_handle.sum(rank => max(rank, 0)) - @rank(handle)
 }
 
-pub spec fn Tree.size(self) -> Int { @elements.size() }
+pub fn Tree.size(self) -> Int { @elements.size() }
 
 pub spec fn Tree.content_of(self, handle: Handle) -> Content? { @elements.content_of(handle) }
 
