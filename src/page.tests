@@ -95,6 +95,22 @@ test "a change elsewhere, or one that its batch undoes, doesn't" {
     == 100
 }
 
+test "a match that appears inside another joins the list that settles" {
+  var page = Page()
+  _ = page.apply([insert(1, element("ul"))])
+  page.watch("ul", :settle(100))
+  for change in [insert(2, element("li")), insert(3, element("ul")), insert(1, element("p"))] {
+    page.advance(60)
+    _ = page.apply([change])
+  }
+
+  page.advance(39)
+  expect page.news() == []
+  page.advance(1)
+  expect page.calls.ended.map(ending => ending.verdict.revision) == [4]
+  expect page.news() == ["1 settled [2, 4] at 220"]
+}
+
 fn page_of_orders() -> Page {
   var page = Page()
   _ = page.apply(orders())

@@ -5,7 +5,7 @@ import socket
 import time
 
 from harness import CALLS, ELEMENTS, Client, part, run
-from harness import element, insert, mark, set_text, wait, with_text
+from harness import batch, element, insert, mark, set_text, wait, with_text
 
 
 def many_calls(test):
@@ -196,6 +196,22 @@ def restores_with_calls(test):
         assert test.take_endings() == {i + 1: ("vanished", []) for i in range(CALLS)}
 
 
+def growing_feed(test):
+    test.apply([insert(1, element("ul", id="feed"))])
+    test.ask(**wait("ul#feed", "settles", quiet_ms=100))
+    with part("add 20,000 items to a feed that a call waits on"):
+        hundred = [batch(insert(2, element("li", [element("a"), element("span")])))] * 100
+        start = time.monotonic()
+        for _ in range(200):
+            assert all(reply["ended"] == [] for reply in test.ask_all(hundred))
+            assert time.monotonic() - start < 5
+
+    assert test.ask(op="advance", ms=99)["ended"] == []
+    assert test.ask(op="advance", ms=1)["ended"] == [1]
+    ending = dict(call=1, outcome="settled", handles=[2], revision=20_001, time_ms=100)
+    assert json.loads(test.lines.readline()) == dict(type="ended", **ending)
+
+
 def long_lines(test):
     with part("the longest line, and one that's longer"):
         change = dict(op="set_text", handle=1, text="")
@@ -220,3 +236,4 @@ def many_clients(test):
 run([many_clients, many_calls, wide_page, deep_page, long_lines])
 run([wide_page_of_words, deep_page_of_words, many_jobs])
 run([full_versions, restores_with_calls])
+run([growing_feed])
