@@ -5,7 +5,7 @@ import socket
 import time
 
 from harness import CALLS, ELEMENTS, Client, part, run
-from harness import batch, element, insert, mark, set_text, wait, with_text
+from harness import batch, element, insert, mark, set_text, unset, wait, with_text
 
 
 def many_calls(test):
@@ -212,6 +212,44 @@ def growing_feed(test):
     assert json.loads(test.lines.readline()) == dict(type="ended", **ending)
 
 
+def small_batches(test):
+    """None of the batches' own elements could match, though some have part of what's asked for."""
+    selectors = ["ul#feed", "main > .feed", "ul:not(.new)", "[class*=fee]", "ul[hidden], li.old"]
+    selectors += ["main :not(ul, .new, a, b)", "span", "html", "main:has(> ul#feed)"]
+
+    def seconds(client, selector):
+        call = client.ask(**wait(selector, "settles", quiet_ms=2))["call"]
+        client.ask(op="advance", ms=1)
+        times = []
+        for _ in range(5):
+            item = client.apply([insert(5, element("a"))])["created"][0]
+            requests = []
+            for new in range(item + 1, item + 121, 3):
+                inside = [element("ul", **{"class": "new"}), element("b", id="feed", hidden="")]
+                requests += [
+                    batch(insert(3, element("li", inside, **{"class": "new"}))),
+                    batch(mark(new + 2, "new old"), unset(new + 2, "hidden"), set_text(item, str(new))),
+                    batch(dict(op="move", handle=new, parent=5)),
+                    batch(dict(op="remove", handle=new)),
+                ]
+            start = time.monotonic()
+            assert all(reply["ended"] == [] for reply in client.ask_all(requests))
+            times.append(time.monotonic() - start)
+
+        assert client.ask(op="advance", ms=1)["ended"] == []
+        assert client.ask(op="advance", ms=1)["ended"] == [call]
+        return min(times)
+
+    with part("small batches inside a match, on a small page and a large one"), Client() as large:
+        # The page is html 1, main 2 and ul 3, whose first li is 4 and that one's first span 5.
+        for client, count in [(test, 1), (large, 5000)]:
+            items = [element("li", [element("span")] * 18, **{"class": "old"})] * count
+            feed = element("ul", items, id="feed", **{"class": "feed"})
+            client.apply([insert(1, element("main", [feed]))])
+        for selector in selectors:
+            assert seconds(large, selector) < 4 * seconds(test, selector), selector
+
+
 def long_lines(test):
     with part("the longest line, and one that's longer"):
         change = dict(op="set_text", handle=1, text="")
@@ -236,4 +274,4 @@ def many_clients(test):
 run([many_clients, many_calls, wide_page, deep_page, long_lines])
 run([wide_page_of_words, deep_page_of_words, many_jobs])
 run([full_versions, restores_with_calls])
-run([growing_feed])
+run([small_batches, growing_feed])
