@@ -15,9 +15,6 @@ pub type Millis = Int where 0 <= it <= max_time
 pub type CallId = Int
 pub type ClientId = Int
 
-// Calls with the same selector share one list, if the same request searched for them.
-pub type Matches = Frozen<List<Handle>>
-
 // `settle` holds how long the matches have to stay quiet.
 pub type Goal = appear | vanish | settle(Millis)
 
@@ -30,8 +27,32 @@ pub data Call {
   calm: Calm? = none,  // only for a call that waits to settle, while it has matches
 }
 
-// Nothing in or below these matches has changed since this time.
-pub data Calm { matches: Matches, since: Millis }
+// Calls with the same selector share one list, if the same request searched for them.
+pub type Matches = Frozen<List<Handle>>
+
+// Nothing in or below these matches has changed since this time. `sorted` has them by handle, and
+// is the same list unless that differs from page order.
+pub type Calm { pub readonly matches: Matches, sorted: Matches, pub readonly since: Millis }
+  claim @sorted.value.is_sorted()
+  claim every it: Handle { @sorted.value.has(it) == @matches.value.has(it) }
+
+pub fn Calm.new(take matches: Matches, since: Millis) -> Calm {
+  claim identical(result.matches, matches) and result.since == since
+
+  sorted = if matches.value.is_sorted() { copy matches } else { Frozen.of(matches.value.sorted()) }
+  Calm { matches, sorted, since }
+}
+
+pub fn Calm.restarted(self, since: Millis) -> Calm { Calm { ..self, since } }
+
+// It goes through whichever has fewer, so that a small batch costs little however many match.
+pub fn Calm.has_any(self, handles: Set<Handle>) -> Bool {
+  claim result == any it in @matches.value { handles.has(it) }
+
+  sorted = @sorted.value
+  if sorted.size <= handles.size { return sorted.any(it => handles.has(it)) }
+  handles.any(handle => sorted.get(sorted.partition_point(it => it < handle)) == handle)
+}
 
 pub type Outcome = appeared | vanished | settled | timed_out | canceled
 
@@ -183,27 +204,32 @@ pub fn Calls.due_by(self, limit: Millis) -> List<CallId> {
   @waiting.keys_where((_, call) => call.due() is some(time) and time <= limit).sorted()
 }
 
-pub fn Calls.affected_by(self, footprint: Footprint) -> List<CallId> {
+// Returns those whose matches a batch could have changed, and then the others that wait to settle
+// and that it could have disturbed.
+pub fn Calls.affected_by(self, footprint: Footprint) -> (List<CallId>, List<CallId>) {
   claim every id: CallId {
-    if @waiting.get(id) is some(call) and not result.has(id) {
-      footprint.misses_all(call.selector.value, call.goal is :settle(_))
+    if @waiting.get(id) is some(call) and not result.0.has(id) {
+      footprint.misses_all(call.selector.value, call.goal is :settle(_) and not result.1.has(id))
     }
   }
 
-  ids = @waiting.keys_where((_, call) => call.is_affected_by(footprint))
-  prove every id: CallId {
-    if @waiting.get(id) is some(call) and not ids.has(id) { not call.is_affected_by(footprint) }
-  }
+  claim every id in result.1 { @waiting.has(id) and not result.0.has(id) }
 
-  ids.sorted()
+  ids = @waiting
+    .keys_where((_, call) => call.is_affected_by(footprint, call.goal is :settle(_)))
+    .sorted()
+  (
+    ids.filter(id => @waiting.at(id).is_affected_by(footprint, looks_inside: false)),
+    ids.filter(id => not @waiting.at(id).is_affected_by(footprint, looks_inside: false)),
+  )
 }
 
-fn Call.is_affected_by(self, footprint: Footprint) -> Bool {
+fn Call.is_affected_by(self, footprint: Footprint, looks_inside: Bool) -> Bool {
   claim never panics
   claim terminates
   claim if not result and @interest.is_of(@selector.value) {
-    footprint.misses_all(@selector.value, @goal is :settle(_))
+    footprint.misses_all(@selector.value, looks_inside)
   }
 
-  footprint.could_affect(@interest.value, looks_inside: @goal is :settle(_))
+  footprint.could_affect(@interest.value, looks_inside)
 }

@@ -89,7 +89,7 @@ pub fn Difference.of(before: Tree, after: Tree, batch: [Change]) -> Difference {
   Difference {
     changed,
     disturbed: after.with_ancestors(changed),
-    removed: removed_elements(before, after, changed),
+    removed: removed_elements(before, after, batch.filter_map(change => handles_in(change).0)),
     arrived,
   }
 }
@@ -127,7 +127,7 @@ pub fn Difference.between(before: Tree, after: Tree) -> Difference {
   Difference {
     changed,
     disturbed: after.with_ancestors(changed),
-    removed: removed_elements(before, after, changed),
+    removed: removed_elements(before, after, changed.flat_map(it => copy before.at(it).children)),
     arrived,
   }
 }
@@ -178,32 +178,34 @@ fn differing(before: Tree, after: Tree, suspects: [Handle]) -> List<Handle> {
   })
 }
 
-// The parent of an element that has gone has either changed or gone too.
-fn removed_elements(before: Tree, after: Tree, changed: [Handle]) -> List<Handle> {
+// Returns those of `suspects` that have gone, and all that has gone from below them.
+fn removed_elements(before: Tree, after: Tree, suspects: [Handle]) -> List<Handle> {
   proved require every it: Handle {
-    if differs(before, after, it) { changed.has(it) }
+    if is_taken_out(before, after, it) { suspects.has(it) }
   }
 
   claim every it: Handle {
     if before.has(it) and not after.has(it) { result.has(it) }
   } by {
-    all_gone_are_found(before, after, changed, result, it)
+    all_gone_are_found(before, after, result, it)
   }
 
-  var removed = List<Handle>(), parents = copy changed
-  while parents.pop() is some(parent) {
+  var removed = Set<Handle>(), pending = copy suspects
+  while pending.pop() is some(handle) {
     invariant every it: Handle {
-      if changed.has(it) or removed.has(it) {
-        parents.has(it) or lists_gone_children(before, after, removed, it)
+      if before.parent_of(it) is some(up)
+          and not after.has(it)
+          and (after.has(up) or removed.has(up)) {
+        removed.has(it) or pending.has(it)
       }
     }
 
-    gone = before.at(parent).children.filter(child => not after.has(child))
-    removed.extend(gone)
-    parents.extend(gone)
+    if before.has(handle) and not after.has(handle) and removed.add(handle) {
+      pending.extend(before.at(handle).children)
+    }
   }
 
-  removed
+  removed.keys()
 }
 
 fn arrived_elements(before: Tree, after: Tree, batch: [Change]) -> Set<Handle> {

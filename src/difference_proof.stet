@@ -18,22 +18,39 @@ spec fn is_new_or_moved(before: Tree, after: Tree, batch: [Change], handle: Hand
     and (handle > before.last_handle or any change in batch { is_moved(change, handle) })
 }
 
-// What a batch leaves alone, in the elements that are in both trees.
+// Whether an element has gone, though its parent hasn't.
+spec fn is_taken_out(before: Tree, after: Tree, handle: Handle) -> Bool {
+  before.parent_of(handle) is some(up) and after.has(up) and not after.has(handle)
+}
+
+// What a batch leaves alone.
 spec fn spares(before: Tree, batch: [Change], after: Tree) -> Bool {
-  revives_nothing(before, after) and every it: Handle {
-    if before.content_of(it) is some(was) and after.content_of(it) is some(now) {
-      was.tag == now.tag
-        and (before.parent_of(it) == after.parent_of(it)
-          or any change in batch { is_moved(change, it) })
-        and ((identical(was, now) and before.children_of(it) == after.children_of(it))
-          or any change in batch { is_named(before, change, it) })
+  revives_nothing(before, after)
+    and (every it: Handle {
+      if is_taken_out(before, after, it) {
+        any change in batch { handles_in(change).0 == it }
+      }
+    })
+    and every it: Handle {
+      if before.content_of(it) is some(was) and after.content_of(it) is some(now) {
+        was.tag == now.tag
+          and (before.parent_of(it) == after.parent_of(it)
+            or any change in batch { is_moved(change, it) })
+          and ((identical(was, now) and before.children_of(it) == after.children_of(it))
+            or any change in batch { is_named(before, change, it) })
+      }
     }
-  }
 }
 
 proof fn change_spares(before: Tree, change: Change, after: Tree) {
   require is_allowed(before, change), does(before, change, after)
   claim revives_nothing(before, after)
+  claim every it: Handle {
+    if is_taken_out(before, after, it) { handles_in(change).0 == it }
+  } by {
+    cases change
+  }
+
   claim every it: Handle {
     if before.content_of(it) is some(was) and after.content_of(it) is some(now) {
       was.tag == now.tag
@@ -189,32 +206,19 @@ proof fn batch_keeps_order(
     == unmoved(after.children_of(parent), before, after, arrived)
 }
 
-proof fn all_gone_are_found(
-  before: Tree,
-  after: Tree,
-  changed: [Handle],
-  removed: [Handle],
-  handle: Handle,
-) {
+proof fn all_gone_are_found(before: Tree, after: Tree, removed: [Handle], handle: Handle) {
   require every it: Handle {
-    if differs(before, after, it) { changed.has(it) }
-  },
-    every parent: Handle {
-      if changed.has(parent) or removed.has(parent) {
-        lists_gone_children(before, after, removed, parent)
-      }
+    if before.parent_of(it) is some(up)
+        and not after.has(it)
+        and (after.has(up) or removed.has(up)) {
+      removed.has(it)
     }
+  }
 
   claim if before.has(handle) and not after.has(handle) { removed.has(handle) }
   decreases before.rank(handle)
 
-  if before.parent_of(handle) is some(parent) {
-    all_gone_are_found(before, after, changed, removed, parent)
-  }
-}
-
-spec fn lists_gone_children(before: Tree, after: Tree, removed: [Handle], parent: Handle) -> Bool {
-  every child in before.children_of(parent) { after.has(child) or removed.has(child) }
+  if before.parent_of(handle) is some(parent) { all_gone_are_found(before, after, removed, parent) }
 }
 
 // Whether the children that an element has in both trees are in the same order.

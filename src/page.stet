@@ -8,7 +8,7 @@ import ./fresh { found }
 import ./meaning { Restore, keeps_tags, leads_to, stops_at }
 import ./order
 import ./refusal { Refusal }
-import ./review { Sight, end_all_due, review }
+import ./review { Sight, end_all_due, restart_disturbed, review }
 import ./search
 import ./selector { Selector }
 import ./snapshot { Snapshot, shows }
@@ -135,12 +135,14 @@ fn Page.change_to(edit self, take after: Tree, batch: [Change]?) {
   claim identical(@versions, old @versions)
   claim Look { ..@look(@now), earlier: old @tree }.decides_all(old @calls, @calls)
 
-  (affected, disturbed) = @effects(after, batch)
+  Effects { affected, stirred, disturbed } = @effects(after, batch)
   spec look = Look { earlier: @tree, tree: after, revision: @revision + 1, now: @now, until: @now }
 
   // The calls that are passed over are right to go on waiting, just as they are.
   prove every id: CallId {
-    if @calls.waiting.get(id) is some(call) and not affected.has(id) { look.keeps(call, call) }
+    if @calls.waiting.get(id) is some(call) and not affected.has(id) and not stirred.has(id) {
+      look.keeps(call, call)
+    }
   }
 
   @tree = after
@@ -148,6 +150,7 @@ fn Page.change_to(edit self, take after: Tree, batch: [Change]?) {
   @latest = none
 
   // Only now do the calls look at the page, so they see the batch whole.
+  restart_disturbed(edit @calls, stirred, disturbed, @now, proof_only(look))
   if not affected.is_empty() {
     page = snapshot_of(@tree, edit @latest)
     review(
@@ -159,22 +162,27 @@ fn Page.change_to(edit self, take after: Tree, batch: [Change]?) {
   }
 }
 
-// Returns the calls that a batch could affect, and the elements in or below which it changed
-// something.
-fn Page.effects(self, after: Tree, batch: [Change]?) -> (List<CallId>, Set<Handle>) {
+data Effects {
+  affected: List<CallId> = [],     // the calls whose matches a batch could have changed
+  stirred: List<CallId> = [],      // the others that it could have disturbed
+  disturbed: Set<Handle> = Set(),  // the elements in or below which it changed something
+}
+
+fn Page.effects(self, after: Tree, batch: [Change]?) -> Effects {
   proved require is_next(@tree, batch, after)
 
   // A batch never passes over a call that it affects.
   claim every id: CallId {
-    if @calls.waiting.get(id) is some(call) and not result.0.has(id) {
-      is_unaffected(call, @tree, after)
+    if @calls.waiting.get(id) is some(call) and not result.affected.has(id) {
+      is_unaffected(call, @tree, after, not result.stirred.has(id))
     }
   }
 
-  claim result.0.is_empty()
-    or every it: Handle { result.1.has(it) == is_disturbed(@tree, after, it) }
+  claim every id in result.stirred { @calls.waiting.has(id) and not result.affected.has(id) }
+  claim (result.affected.is_empty() and result.stirred.is_empty())
+    or every it: Handle { result.disturbed.has(it) == is_disturbed(@tree, after, it) }
 
-  if @calls.is_idle() { return ([], Set()) }
+  if @calls.is_idle() { return Effects {} }
 
   difference = match batch {
     some(changes) => Difference.of(@tree, after, changes)
@@ -182,32 +190,34 @@ fn Page.effects(self, after: Tree, batch: [Change]?) -> (List<CallId>, Set<Handl
   }
 
   footprint = Footprint.of(@tree, after, difference)
-  affected = @calls.affected_by(footprint)
+  (affected, stirred) = @calls.affected_by(footprint)
   prove every id: CallId {
     if @calls.waiting.get(id) is some(call) and not affected.has(id) {
-      is_unaffected(call, @tree, after)
+      is_unaffected(call, @tree, after, not stirred.has(id))
     }
   } by {
     if @calls.waiting.get(id) is some(call) {
       changes_no_match(
         Batch { before: @tree, after, difference, footprint },
         call.selector.value,
-        call.goal is :settle(_),
+        call.goal is :settle(_) and not stirred.has(id),
       )
     }
   }
 
-  (affected, difference.disturbed)
+  Effects { affected, stirred, disturbed: difference.disturbed }
 }
 
 spec fn is_next(before: Tree, batch: [Change]?, after: Tree) -> Bool {
   if batch is some(changes) { leads_to(before, changes, after) } else { keeps_tags(before, after) }
 }
 
-spec fn is_unaffected(call: Call, before: Tree, after: Tree) -> Bool {
+spec fn is_unaffected(call: Call, before: Tree, after: Tree, looks_inside: Bool) -> Bool {
   matches = found(after, call.selector.value)
   matches == found(before, call.selector.value) and every it: Handle {
-    if call.goal is :settle(_) and matches.has(it) { not is_disturbed(before, after, it) }
+    if looks_inside and call.goal is :settle(_) and matches.has(it) {
+      not is_disturbed(before, after, it)
+    }
   }
 }
 

@@ -1,7 +1,7 @@
 // Ends the calls that have what they waited for, or whose time is up.
 part review_proof
 
-import ./calls { Call, CallId, Calls, Calm, Matches, Millis, Verdict }
+import ./calls { Call, CallId, Calls, Calm, Millis, Verdict }
 import ./changes { Handle }
 import ./fresh { found }
 import ./search
@@ -22,37 +22,35 @@ pub fn review(edit calls: Calls, ids: [CallId], sight: Sight, look: ProofOnly<Lo
   claim has_decided(look, ids, old calls, calls)
 
   spec start = calls
-  var searched = Map<Selector, Matches>()
+  var searched = Map<Selector, Calm>()
   for done, id in ids {
     invariant has_decided(look, ids[..done], start, calls)
-    invariant every selector, known in searched { known.value == found(look.tree, selector) }
+    invariant every selector, known in searched {
+      known.matches.value == found(look.tree, selector) and known.since == sight.now
+    }
 
     selector = copy calls.waiting.at(id).selector
-    matches = copy searched.get_or_insert_by(
+    seen = copy searched.get_or_insert_by(
       selector.value,
-      () => Frozen.of(search.find(sight.page.value, selector.value)),
+      () => Calm(Frozen.of(search.find(sight.page.value, selector.value)), sight.now),
     )
     spec before = calls
-    review_one(edit calls, id, matches, sight, look)
+    review_one(edit calls, id, seen, sight, look)
     proof decides_one_more(look, ids[..done], id, start, before, calls)
   }
 }
 
-fn review_one(
-  edit calls: Calls,
-  id: CallId,
-  take matches: Matches,
-  sight: Sight,
-  look: ProofOnly<Look>,
-) {
+fn review_one(edit calls: Calls, id: CallId, take seen: Calm, sight: Sight, look: ProofOnly<Look>) {
   proved require sight.is_of(look)
   proved require calls.waiting.get(id) is some(call)
     and is_in_time(call, sight.now)
-    and matches.value == found(look.tree, call.selector.value)
+    and seen.matches.value == found(look.tree, call.selector.value)
+    and seen.since == sight.now
   claim calls.only_changes(old calls, id) and look.decides(id, (old calls).waiting.at(id), calls)
 
   Call { goal, calm, .. } = copy calls.waiting.at(id)
   Sight { disturbed, revision, now, .. } = sight
+  matches = copy seen.matches
   is_there = not matches.value.is_empty()
   match goal {
     :appear => if is_there {
@@ -61,12 +59,45 @@ fn review_one(
     :vanish => if not is_there {
       return calls.end(id, Verdict { outcome: :vanished, revision, time: now })
     }
-    :settle(_) => if calm?.matches != matches or matches.value.any(it => disturbed.has(it)) {
-      calls.set_calm(id, if is_there { Calm { matches, since: now } } else { none })
+    :settle(_) => if calm?.matches != matches or seen.has_any(disturbed) {
+      calls.set_calm(id, if is_there { seen } else { none })
     }
   }
 
   end_if_due(edit calls, id, now, revision)
+}
+
+// Starts the quiet period again for each of these calls that has a disturbed match. Their lists of
+// matches are as they were, so this needs no search, and none of them can end.
+pub fn restart_disturbed(
+  edit calls: Calls,
+  ids: [CallId],
+  disturbed: Set<Handle>,
+  now: Millis,
+  look: ProofOnly<Look>,
+) {
+  proved require look.now == now and look.until == now
+  proved require ids.is_empty() or every it: Handle { disturbed.has(it) == look.disturbs(it) }
+  proved require every id in ids {
+    calls.waiting.get(id) is some(call) and is_pending(call, look.tree, now)
+  }
+
+  claim has_decided(look, ids, old calls, calls)
+
+  spec start = calls
+  for done, id in ids {
+    invariant has_decided(look, ids[..done], start, calls)
+    invariant every it in ids {
+      calls.waiting.get(it) is some(call) and is_pending(call, look.tree, now)
+    }
+
+    spec before = calls
+    if calls.waiting.at(id).calm is some(calm) and calm.has_any(disturbed) {
+      calls.set_calm(id, calm.restarted(now))
+    }
+
+    proof decides_one_more(look, ids[..done], id, start, before, calls)
+  }
 }
 
 // Ends the calls that fall due up to `limit`, in order of time.
