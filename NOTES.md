@@ -61,10 +61,10 @@
 - A proposal writes a text as it's compared, and always in quotes. It may use `:text("")`.
 - A proposal uses no part of over 200 bytes as it's written, and only an element's 100 shortest in
   the first version that's named. Where it uses text, those 100 are of attributes and texts together.
-- The limits don't all hold at once. On a full page, thousands of calls such as `a[href$=x]` can make
-  a small batch hold up every connection for 10 s, and then be refused. So can thousands such as
-  `li:text("Job 7")`, which name nothing rare. Each call that waits to settle keeps its own list of
-  matches, so 3,000 with 100,000 each take 2.4 GB.
+- The limits don't all hold at once. On a full page, thousands of calls such as `li:text("Job 7")`,
+  which name nothing rare, can make a small batch hold up every connection for 10 s, and then be
+  refused. Each call that waits to settle keeps its own list of matches, so 3,000 with 100,000 each
+  take 2.4 GB, and twice that if page order isn't the order of their handles.
 - When memory is short, a restore is refused just if its version has more elements than the page.
 - A request that runs out of memory is refused as `full`, or as `over_limit` if the server held under
   a quarter of its limit. Only if that happens while its line is read, or while its reply or endings

@@ -215,13 +215,33 @@ pub fn Calls.affected_by(self, footprint: Footprint) -> (List<CallId>, List<Call
 
   claim every id in result.1 { @waiting.has(id) and not result.0.has(id) }
 
-  ids = @waiting
-    .keys_where((_, call) => call.is_affected_by(footprint, call.goal is :settle(_)))
-    .sorted()
-  (
-    ids.filter(id => @waiting.at(id).is_affected_by(footprint, looks_inside: false)),
-    ids.filter(id => not @waiting.at(id).is_affected_by(footprint, looks_inside: false)),
-  )
+  ids = @waiting.keys_where((_, call) => call.is_affected_by(footprint, call.goal is :settle(_)))
+  prove every id: CallId {
+    if @waiting.get(id) is some(call) and not ids.has(id) {
+      footprint.misses_all(call.selector.value, call.goal is :settle(_))
+    }
+  }
+
+  var affected = List<CallId>(), stirred = List<CallId>()
+  oldest_first = ids.sorted()
+  for done, id in oldest_first {
+    invariant every it in oldest_first[..done] { affected.has(it) or stirred.has(it) }
+    invariant every it in stirred {
+      @waiting.get(it) is some(call) and not call.is_affected_by(footprint, false)
+    }
+
+    invariant every it in affected {
+      @waiting.get(it) is some(call) and call.is_affected_by(footprint, false)
+    }
+
+    if @waiting.at(id).is_affected_by(footprint, looks_inside: false) {
+      affected.push(id)
+    } else {
+      stirred.push(id)
+    }
+  }
+
+  (affected, stirred)
 }
 
 fn Call.is_affected_by(self, footprint: Footprint, looks_inside: Bool) -> Bool {

@@ -6,8 +6,12 @@ import ./changes { Handle }
 import ./content { Content }
 import ./difference { Difference }
 import ./features { Feature }
+import ./matching { could_fit }
 import ./selector { Selector, Step, Test, relative_chains }
 import ./tree { Tree }
+
+// Every call may have to try each of these, so a larger batch goes by its features alone.
+const max_touched = 1000
 
 // The features of the elements that a batch involved.
 pub type Footprint {
@@ -17,12 +21,15 @@ pub type Footprint {
   pub readonly around: Set<Feature> = Set(),
   pub readonly is_reordered: Bool = false,  // whether any element's children changed
   pub readonly is_reworded: Bool = false,   // whether any element's own text changed
+  // The features don't say which go together, so a small batch also has the contents themselves:
+  // of those that were placed, and of those whose attributes changed, before and after.
+  pub readonly touched: List<Frozen<Content>>?,
 }
 
 pub fn Footprint.of(before: Tree, after: Tree, difference: Difference) -> Footprint {
   claim result.covers(before, after, difference)
 
-  var footprint = Footprint {}
+  var footprint = Footprint { touched: touched_contents(before, after, difference) }
   add_features(edit footprint.placed, before, difference.removed)
   add_features(edit footprint.placed, after, difference.arrived.keys())
   add_features(edit footprint.around, after, difference.disturbed.keys())
@@ -38,6 +45,17 @@ pub fn Footprint.of(before: Tree, after: Tree, difference: Difference) -> Footpr
   }
 
   footprint
+}
+
+fn touched_contents(before: Tree, after: Tree, difference: Difference) -> List<Frozen<Content>>? {
+  claim if result is some(contents) { has_touched(contents, before, after, difference) }
+
+  Difference { changed, removed, arrived, .. } = difference
+  if changed.size + removed.size + arrived.size > max_touched { return none }
+
+  edited = changed.filter(it => before.at(it).content.attributes != after.at(it).content.attributes)
+  (removed + edited).map(it => copy before.at(it).content)
+    + (arrived.keys() + edited).map(it => copy after.at(it).content)
 }
 
 fn add_features(edit set: Set<Feature>, tree: Tree, handles: [Handle]) {
@@ -67,6 +85,7 @@ pub type Interest { chains: List<List<Link>> }
 
 // The same for one of its steps.
 data Link {
+  step: Step,
   needs: List<Feature>,     // what an element has to have to pass
   mentions: List<Feature>,  // those, and the ones in `:not(…)`
   uses_siblings: Bool,
@@ -101,6 +120,7 @@ fn link(chain: [Step], at: Int) -> Link {
   }
 
   Link {
+    step,
     needs: step.tests.filter_map(features.of_test),
     mentions: all_tests.filter_map(features.of_test),
     uses_siblings: step.relation.is_sibling
@@ -150,7 +170,10 @@ fn Footprint.could_affect_chain(
       }
     }
 
-    if link.mentions.any(feature => @edited.has(feature)) { return true }
+    if link.mentions.any(feature => @edited.has(feature)) and not @is_clear_of(link.step) {
+      return true
+    }
+
     if link.uses_siblings and @is_reordered { return true }
     if link.uses_text and (@is_reworded or @is_reordered) and @surrounds(link) { return true }
     if could_affect_has(link) { return true }
@@ -166,7 +189,9 @@ fn Footprint.could_affect_chain(
   last = chain.last() else return true
 
   if looks_inside { return @surrounds(last) }
-  not @placed.is_empty() and last.needs.all(feature => @placed.has(feature))
+  not @placed.is_empty()
+    and last.needs.all(feature => @placed.has(feature))
+    and not @is_clear_of(last.step)
 }
 
 // A `:has` can only give another answer if one of its chains could, as a selector of its own. And
@@ -179,6 +204,11 @@ fn Footprint.could_affect_has(self, link: Link) -> Bool {
     not is_out_of_sight
       and @could_affect_chain(chain, false, inner => not inner.relatives.is_empty())
   })
+}
+
+// Whether no element that the batch placed or edited could pass the step, before it or after.
+pub fn Footprint.is_clear_of(self, step: Step) -> Bool {
+  @touched is some(contents) and not contents.any(content => could_fit(content.value, step))
 }
 
 // Whether something could have happened in or below an element that passes this step. One that has

@@ -38,6 +38,20 @@ test "a call is left alone by a change that has nothing to do with it" {
   expect not affects("#done", set_text(3, "x"), looks_inside: true)
 }
 
+test "nor by elements that only have between them what it asks for" {
+  expect not affects("ul.new", insert(2, element("li class=new", [element("ul")])))
+  expect not affects("ul[hidden]", set(3, "hidden", ""))
+  expect not affects("[id^=to]", insert(2, element("li id=item")))
+  expect not affects("li:not(.ad)", insert(2, element("li class=ad")))
+  expect affects("li:not(.ad:first-child)", insert(2, element("li class=ad")))
+}
+
+test "a batch of any size affects a call through its last element" {
+  batch = List.filled(max_touched + each(-3, -2, -1, 0), insert(2, element("li")))
+    + [insert(2, element("hr"))]
+  expect footprint_of(lists(), batch).could_affect(Interest.of(parser.parse("hr")), false)
+}
+
 test "a call is affected through its elements' ancestors, siblings and contents" {
   expect affects("#done > li", move(3, 5))
   expect affects("#todo > li", move(3, 5))

@@ -6,7 +6,30 @@ pub spec fn Footprint.covers(self, before: Tree, after: Tree, difference: Differ
   (every it in difference.removed { has_features(@placed, before, it) })
     and (every it in difference.arrived { has_features(@placed, after, it) })
     and (every it in difference.disturbed { has_features(@around, after, it) })
-    and every it in difference.changed { @has_changes(before, after, it) }
+    and (every it in difference.changed { @has_changes(before, after, it) })
+    and if @touched is some(contents) {
+      has_touched(contents, before, after, difference)
+    } else {
+      true
+    }
+}
+
+pub spec fn has_touched(
+  contents: [Frozen<Content>],
+  before: Tree,
+  after: Tree,
+  difference: Difference,
+) -> Bool {
+  (every it in difference.removed { has_content(contents, before, it) })
+    and (every it in difference.arrived { has_content(contents, after, it) })
+    and every it in difference.changed {
+      before.content_of(it)?.attributes == after.content_of(it)?.attributes
+        or (has_content(contents, before, it) and has_content(contents, after, it))
+    }
+}
+
+pub spec fn has_content(contents: [Frozen<Content>], tree: Tree, handle: Handle) -> Bool {
+  any it in contents { identical(tree.content_of(handle), some(it.value)) }
 }
 
 pub spec fn has_features(set: Set<Feature>, tree: Tree, handle: Handle) -> Bool {
@@ -45,9 +68,10 @@ spec fn are_links_of(all: [Link], chain: [Step]) -> Bool {
 
 spec fn Link.is_of(self, chain: [Step], at: Int) -> Bool {
   step = chain.get(at) else return false
-  (every feature in @needs {
-    any test in step.tests { features.of_test(test) == feature }
-  })
+  identical(@step, step)
+    and (every feature in @needs {
+      any test in step.tests { features.of_test(test) == feature }
+    })
     and (every test in step.tests { @watches(test) })
     and (every tests in step.exclusions {
       every test in tests { @watches(test) }
@@ -100,11 +124,15 @@ pub spec fn Footprint.misses(self, chain: [Step], stop: Int, looks_inside: Bool)
 }
 
 pub spec fn Footprint.spares_step(self, step: Step) -> Bool {
-  (every test in step.tests { @spares_test(test, @is_far_from(step)) })
+  (every test in step.tests { @spares_test_in(step, test) })
     and (every tests in step.exclusions {
-      every test in tests { @spares_test(test, @is_far_from(step)) }
+      every test in tests { @spares_test_in(step, test) }
     })
     and not (step.relation.is_sibling and @is_reordered)
+}
+
+pub spec fn Footprint.spares_test_in(self, step: Step, test: Test) -> Bool {
+  (test.is_of_content() and @is_clear_of(step)) or @spares_test(test, @is_far_from(step))
 }
 
 // `is_far` says that nothing happened in or below the elements that the test is tried on.
@@ -135,7 +163,7 @@ pub spec fn Footprint.is_far_from(self, step: Step) -> Bool {
 }
 
 pub spec fn Footprint.placed_none_like(self, step: Step) -> Bool {
-  @placed.is_empty() or any test in step.tests {
+  @placed.is_empty() or @is_clear_of(step) or any test in step.tests {
     features.of_test(test) is some(feature) and not @placed.has(feature)
   }
 }
@@ -143,7 +171,8 @@ pub spec fn Footprint.placed_none_like(self, step: Step) -> Bool {
 proof fn spares_linked_step(footprint: Footprint, link: Link, chain: [Step], at: Int) {
   require link.is_of(chain, at),
     footprint.spares_relatives(link),
-    every feature in link.mentions { not footprint.edited.has(feature) },
+    footprint.is_clear_of(link.step)
+      or every feature in link.mentions { not footprint.edited.has(feature) },
     not (link.uses_siblings and footprint.is_reordered),
     not (link.uses_text
       and (footprint.is_reworded or footprint.is_reordered)

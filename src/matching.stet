@@ -1,4 +1,5 @@
 // What it means for an element to match a selector. search.stet is proved to agree with this.
+import ./content { Content }
 import ./fresh { breakable, is_among, tidied }
 import ./selector { Operator, Relation, Selector, Series, Step, Test }
 import ./snapshot { Node }
@@ -94,14 +95,30 @@ pub fn fits_alone(node: Node, step: Step) -> Bool {
 // A test that isn't plain needs more than the node, so here it rules nothing out.
 pub fn passes_alone(node: Node, test: Test) -> Bool {
   match test {
-    :tag(tag) => node.content.tag == tag
-    :has(name) => node.content.attributes.has(name)
-    :compare(name, operator, wanted) =>
-      node.content.attributes.get(name) is some(value) and compares(value, operator, wanted)
+    :tag(_) | :has(_) | :compare(_, _, _) => content_passes(node.content.value, test)
     :nth(series) => is_in_series(node.number, series)
     :nth_last(series) => is_in_series(node.number_from_end, series)
     :root => node.parent is none
     :empty | :text_is(_) | :text_contains(_) | :has_relative(_) => true
+  }
+}
+
+// Whether an element with this tag and these attributes could pass the step, in some place.
+pub fn could_fit(content: Content, step: Step) -> Bool {
+  step.tests.all(test => content_passes(content, test))
+    and not step.exclusions.any(
+      tests => tests.all(test => test.is_of_content() and content_passes(content, test))
+    )
+}
+
+// Here a test that needs more than the content rules nothing out.
+pub fn content_passes(content: Content, test: Test) -> Bool {
+  match test {
+    :tag(tag) => content.tag == tag
+    :has(name) => content.attributes.has(name)
+    :compare(name, operator, wanted) =>
+      content.attributes.get(name) is some(value) and compares(value, operator, wanted)
+    else => true
   }
 }
 

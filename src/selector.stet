@@ -41,6 +41,9 @@ pub fn Test.is_plain(self) -> Bool {
   }
 }
 
+// Whether it's settled by an element's tag and attributes alone.
+pub fn Test.is_of_content(self) -> Bool { self is :tag(_) | :has(_) | :compare(_, _, _) }
+
 pub fn Step.is_plain(self) -> Bool {
   @tests.all(Test.is_plain) and @exclusions.all(tests => tests.all(Test.is_plain))
 }

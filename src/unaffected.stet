@@ -3,14 +3,15 @@
 // The idea is that every match, before the batch or after it, is an element that stays where it
 // was, and that such an element matches in both trees or in neither.
 import ./changes { Handle }
+import ./content { Content }
 import ./difference { Difference, differs, is_disturbed, unmoved }
 import ./features { Feature }
-import ./footprint { Footprint, has_features }
+import ./footprint { Footprint, has_content, has_features }
 import ./fresh {
   distance, family, fits, follows, found, leads, matches, neighbor, passes, passes_all, selects,
   slot_of, stands,
 }
-import ./matching { compares }
+import ./matching { compares, content_passes, could_fit }
 import ./order { order_from, page_order }
 import ./selector { Operator, Relation, Selector, Step, Test }
 import ./tree { Tree, root }
@@ -127,6 +128,7 @@ proof fn leaves_features(batch: Batch, is_after: Bool, step: Step, handle: Handl
   claim if batch.footprint.placed_none_like(step) { batch.stays(handle) }
 
   stays_unless_placed(batch, handle)
+  if batch.footprint.is_clear_of(step) { is_untouched(batch, is_after, step, handle) }
   latest = batch.tree(batch.after.has(handle))
   prove batch.stays(handle) or has_features(batch.footprint.placed, latest, handle)
   prove not batch.difference.disturbed.has(handle)
@@ -138,12 +140,46 @@ proof fn leaves_features(batch: Batch, is_after: Bool, step: Step, handle: Handl
       latest.content_of(handle) is some(content) and content.has_feature(feature)
     }
   } by {
-    if batch.before.has(handle) and batch.after.has(handle) {
+    if batch.before.has(handle)
+        and batch.after.has(handle)
+        and not batch.footprint.is_clear_of(step) {
       content_passes_in_both(batch, test, handle)
     }
 
     passing_has_feature(latest, test, handle)
   }
+}
+
+// An element that passes a step which the batch is clear of was neither placed nor edited.
+proof fn is_untouched(batch: Batch, is_after: Bool, step: Step, handle: Handle) {
+  require batch.is_covered(),
+    batch.footprint.is_clear_of(step),
+    fits(batch.tree(is_after), handle, step)
+  claim batch.stays(handle)
+  claim every test: Test {
+    if test.is_of_content() { batch.passes_same(test, handle) }
+  }
+
+  stays_unless_placed(batch, handle)
+  prove batch.tree(is_after).content_of(handle) is some(content) and could_fit(content, step)
+  prove not has_content(batch.footprint.touched else [], batch.tree(is_after), handle)
+  if batch.before.content_of(handle) is some(was) and batch.after.content_of(handle) is some(now) {
+    prove was.attributes == now.attributes by {
+      prove was == now or batch.difference.changed.has(handle)
+    }
+
+    passes_alike(was, now, step)
+    prove not has_content(batch.footprint.touched else [], batch.after, handle)
+  }
+}
+
+proof fn passes_alike(was: Content, now: Content, step: Step) {
+  require was.tag == now.tag, was.attributes == now.attributes
+  claim every test: Test { content_passes(was, test) == content_passes(now, test) }
+  claim could_fit(was, step) == could_fit(now, step)
+
+  prove every name: Text { was.attributes.get(name) == now.attributes.get(name) }
+  prove every test: Test { content_passes(was, test) == content_passes(now, test) }
 }
 
 proof fn stays_unless_placed(batch: Batch, handle: Handle) {
@@ -328,16 +364,24 @@ proof fn spared_step_sees_same(batch: Batch, step: Step, handle: Handle) {
   spared_family_is_same(batch, step.relation, handle)
   if fits(batch.before, handle, step) or fits(batch.after, handle, step) {
     leaves_features(batch, fits(batch.after, handle, step), step, handle)
+    if batch.footprint.is_clear_of(step) {
+      is_untouched(batch, fits(batch.after, handle, step), step, handle)
+    }
+
     is_far = batch.footprint.is_far_from(step)
     prove every test in step.tests { batch.passes_same(test, handle) } by {
-      spared_test_sees_same(batch, test, is_far, handle)
+      if batch.footprint.spares_test(test, is_far) {
+        spared_test_sees_same(batch, test, is_far, handle)
+      }
     }
 
     prove every tests in step.exclusions {
       passes_all(batch.before, handle, tests) == passes_all(batch.after, handle, tests)
     } by {
       prove every test in tests { batch.passes_same(test, handle) } by {
-        spared_test_sees_same(batch, test, is_far, handle)
+        if batch.footprint.spares_test(test, is_far) {
+          spared_test_sees_same(batch, test, is_far, handle)
+        }
       }
     }
   }
