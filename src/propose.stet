@@ -7,6 +7,7 @@ import ./changes { Handle }
 import ./matching
 import ./parser { max_selector_size, max_steps }
 import ./refusal { Refusal }
+import ./rivals { Rivals }
 import ./search
 import ./selector { Relation, Series, Step, Test, chain_text, step_count }
 import ./snapshot { Node, Snapshot }
@@ -57,13 +58,15 @@ fn with_texts(spots: [Spot]) -> List<Spot> {
 }
 
 fn shortest(spots: [Spot]) -> Text? {
+  var rivals = spots.map(spot => Rivals(spot.page, spot.position, spot.texts))
+
   // With positions, a draft is often unique by luck, before it reaches a helpful ancestor.
-  var chains =
-    unique_drafts(spots, with_positions: false) + unique_drafts(spots, with_positions: true)
-  if chains.is_empty() and unique_path(spots) is some(path) { chains.push(path) }
+  var chains = unique_drafts(spots, edit rivals, with_positions: false)
+  chains.append(unique_drafts(spots, edit rivals, with_positions: true))
+  if chains.is_empty() and unique_path(spots, edit rivals) is some(path) { chains.push(path) }
 
   texts = chains
-    .map(chain => shortened(chain, spots))
+    .map(chain => shortened(chain, edit rivals))
     .filter(chain => step_count([chain]) <= max_steps)
     .map(chain => chain_text(chain))
   texts.filter(it => it.size <= max_selector_size).min_by(it => it.size)
@@ -76,12 +79,12 @@ pub fn identifies(text: Str, targets: [Target]) -> Bool {
 }
 
 // Returns some drafts that match nothing else, with as few steps as any that it finds.
-fn unique_drafts(spots: [Spot], with_positions: Bool) -> List<List<Step>> {
+fn unique_drafts(spots: [Spot], edit rivals: [Rivals], with_positions: Bool) -> List<List<Step>> {
   var drafts: List<Draft> = [first_draft(spots, with_positions)]
   for length in 1..=max_drafted_steps {
     var finalists = List<List<Step>>()
     for draft in drafts {
-      if finalists.size < max_finalists and is_unique(draft.chain, spots) {
+      if finalists.size < max_finalists and is_unique(draft.chain, edit rivals) {
         finalists.push(draft.chain)
       }
     }
@@ -101,9 +104,9 @@ fn unique_drafts(spots: [Spot], with_positions: Bool) -> List<List<Step>> {
 }
 
 // The last resort is to name each parent in turn, which in a single version always works.
-fn unique_path(spots: [Spot]) -> List<Step>? {
+fn unique_path(spots: [Spot], edit rivals: [Rivals]) -> List<Step>? {
   var draft = first_draft(spots, with_positions: true)
-  while not is_unique(draft.chain, spots) {
+  while not is_unique(draft.chain, edit rivals) {
     if draft.chain.size == max_steps { return none }
     draft = try draft.extensions_by(:child, with_positions: true).first()
   }
@@ -191,23 +194,25 @@ fn Spot.traits(self, with_positions: Bool) -> List<Test> {
   tests
 }
 
-// The chain has to match at the spots.
-fn is_unique(chain: [Step], spots: [Spot]) -> Bool { not spots.any(spot => spot.has_rival(chain)) }
+// The chain has to match the wanted element in each version.
+fn is_unique(chain: [Step], edit rivals: [Rivals]) -> Bool {
+  for edit version in rivals {
+    if version.any_passes(version.places_for(chain, 0), chain[0].tests) { return false }
+  }
 
-fn Spot.has_rival(self, chain: [Step]) -> Bool {
-  texts = @texts else return search.has_other_match(@page.value, chain, @position, (_, _) => true)
-  search.has_other_match(@page.value, chain, @position, (position, step) => {
-    step.tests.all(test => texts.allows(position, test))
-  })
+  true
 }
 
 // Cuts down each step of a unique chain in turn, and keeps it unique.
-fn shortened(take chain: List<Step>, spots: [Spot]) -> List<Step> {
+fn shortened(take chain: List<Step>, edit rivals: [Rivals]) -> List<Step> {
   for at in 0..chain.size {
+    places = List.filled_by(rivals.size, i => rivals[i].places_for(chain, at))
     chain[at].tests = fewest_tests(chain[at].tests, tests => {
-      var trial = copy chain
-      trial[at].tests = tests
-      is_unique(trial, spots)
+      for i, edit version in rivals {
+        if version.any_passes(places[i], tests) { return false }
+      }
+
+      true
     })
   }
 

@@ -60,30 +60,10 @@ fn chain_positions(page: Snapshot, chain: [Step]) -> List<Size> {
       found.has(it) == (tried[..done].has(it) and matches(page.nodes, chain, chain.size - 1, it))
     }
 
-    if is_match(page, chain, chain.size - 1, position, edit memo, (_, _) => true) {
-      found.push(position)
-    }
+    if is_match(page, chain, chain.size - 1, position, edit memo) { found.push(position) }
   }
 
   found
-}
-
-// Whether the chain matches any element but the one at `except`. `allows` has to decide each test
-// that isn't plain, and none of those may be in a `:not`.
-pub fn has_other_match(
-  page: Snapshot,
-  chain: [Step],
-  except: Size,
-  allows: fn(Size, Step) -> Bool,
-) -> Bool {
-  var memo = Memo()
-  for position in candidates(page, chain) {
-    if position != except and is_match(page, chain, chain.size - 1, position, edit memo, allows) {
-      return true
-    }
-  }
-
-  false
 }
 
 // What `has_relative` has found, by step and position. Without it, a selector such as `x a a a a`
@@ -94,53 +74,34 @@ spec fn is_right(memo: Memo, page: Snapshot, chain: [Step]) -> Bool {
   every key, known in memo { known == follows(page.nodes, chain, key.0, key.1) }
 }
 
-// Whether the plain tests are all that's to be decided.
-spec fn is_plain_search(chain: [Step], allows: fn(Size, Step) -> Bool) -> Bool {
-  every step in chain {
-    step.is_plain() and every position: Size { allows(position, step) }
-  }
+spec fn is_plain(chain: [Step]) -> Bool {
+  every step in chain { step.is_plain() }
 }
 
 // Reads the chain from right to left, starting with the step at `at`.
-fn is_match(
-  page: Snapshot,
-  chain: [Step],
-  at: Size,
-  position: Size,
-  edit memo: Memo,
-  allows: fn(Size, Step) -> Bool,
-) -> Bool {
-  claim if is_plain_search(chain, allows) and is_right(old memo, page, chain) {
+fn is_match(page: Snapshot, chain: [Step], at: Size, position: Size, edit memo: Memo) -> Bool {
+  claim if is_plain(chain) and is_right(old memo, page, chain) {
     is_right(memo, page, chain) and result == matches(page.nodes, chain, at, position)
   }
 
   node = page.nodes[position]
-  if not (fits_alone(node, chain[at]) and allows(position, chain[at])) { return false }
+  if not fits_alone(node, chain[at]) { return false }
   if at == 0 { return true }
 
   relation = chain[at].relation
 
   // allow(may-not-terminate): each round of the recursion takes one step off the chain.
-  if not relation.is_direct {
-    return has_relative(page, chain, at, position, edit memo, allows)
-  }
+  if not relation.is_direct { return has_relative(page, chain, at, position, edit memo) }
 
   node.neighbor(relation.is_sibling) is some(nearest)
-    and is_match(page, chain, at - 1, nearest, edit memo, allows)
+    and is_match(page, chain, at - 1, nearest, edit memo)
 }
 
 // Whether any ancestor or earlier sibling, whichever the step asks for, matches the steps before.
-fn has_relative(
-  page: Snapshot,
-  chain: [Step],
-  at: Size,
-  start: Size,
-  edit memo: Memo,
-  allows: fn(Size, Step) -> Bool,
-) -> Bool {
+fn has_relative(page: Snapshot, chain: [Step], at: Size, start: Size, edit memo: Memo) -> Bool {
   require 0 < at < chain.size, not chain[at].relation.is_direct
 
-  spec is_exact = is_plain_search(chain, allows) and is_right(old memo, page, chain)
+  spec is_exact = is_plain(chain) and is_right(old memo, page, chain)
   claim if is_exact {
     is_right(memo, page, chain) and result == follows(page.nodes, chain, at, start)
   }
@@ -163,7 +124,7 @@ fn has_relative(
 
     passed.push(position)
     position = page.nodes[position].neighbor(chain[at].relation.is_sibling) else break
-    is_found = is_match(page, chain, at - 1, position, edit memo, allows)
+    is_found = is_match(page, chain, at - 1, position, edit memo)
     if is_found { break }
   }
 

@@ -56,6 +56,14 @@ pub fn TextIndex.traits(self, position: Size, count: Size) -> List<Test> {
   tests
 }
 
+// The positions of the elements that have one of the glossary's texts.
+pub fn TextIndex.having(self, text: Str) -> List<Size> {
+  number = @glossary.numbers[text]
+  start = @places.partition_point(place => place.0 < number)
+  end = @places.partition_point(place => place.0 <= number)
+  @places[start..end].map(place => Size(place.1))
+}
+
 // Decides a test that came from `traits`, in any of the versions. A plain test is let through.
 pub fn TextIndex.allows(self, position: Size, test: Test) -> Bool {
   match test {

@@ -2,6 +2,7 @@
 """Asks the built server for more than it can give, on real sockets."""
 import json
 import random
+import time
 
 from harness import CALLS, ELEMENTS, Client, element, insert, mark, part, run, wait
 
@@ -99,10 +100,13 @@ def long_proposal(test):
     with part("a reply doesn't wait for the proposal behind it"):
         test.apply([insert(i, element("a")) for i in range(1, ELEMENTS)])
         test.ask(op="save", version="v0")
-        slow = dict(op="propose", targets=[dict(version="v0", handle=64)] * 100)
-        test.socket.settimeout(15)  # The proposal uses all of its 30 s.
-        test.socket.sendall(f'{{"op":"advance","ms":1}}\n{json.dumps(slow)}\n'.encode())
+        slow = dict(op="propose", targets=[dict(version="v0", handle=64)] * 50)
+        start = time.monotonic()
+        test.socket.sendall(('{"op":"advance","ms":1}\n' + f"{json.dumps(slow)}\n" * 2).encode())
         assert test.reply()["type"] == "advanced"
+        waited = time.monotonic() - start
+        assert test.reply()["type"] == "proposal"  # The server is stopped during the second.
+        assert waited < (time.monotonic() - start) / 2
 
 
 run([full_memory], STET_MEMORY=str(200 << 20))

@@ -1,0 +1,136 @@
+// Finds out whether a chain would match any element of a version but the wanted one.
+//
+// A proposal tries thousands of chains that differ in one step, and on a page of like elements a
+// search for each would read all of it. So this works out, as a set, where that step would have to
+// be in a rival's match. Trying the step is then an intersection.
+import bitset { BitSet }
+import ./features
+import ./matching { passes_alone }
+import ./selector { Relation, Step, Test }
+import ./snapshot { Snapshot }
+import ./text_index { TextIndex }
+
+// Positions in the snapshot.
+pub type Places = BitSet
+
+pub type Rivals {
+  page: Frozen<Snapshot>,
+  wanted: Size,
+  texts: Frozen<TextIndex>?,
+  // The elements that pass each test, where that's slow to work out again.
+  known: Map<Test, Places> = Map(),
+  // The steps of a recent chain from right to left, each with the places for the step before it.
+  trail: List<(Step, Places)> = [],
+}
+
+pub fn Rivals.new(
+  take page: Frozen<Snapshot>,
+  wanted: Size,
+  take texts: Frozen<TextIndex>?,
+) -> Rivals {
+  Rivals { page, wanted, texts }
+}
+
+// The chain has a rival just if an element in one of these places passes its step at `at`.
+pub fn Rivals.places_for(edit self, chain: [Step], at: Size) -> Places {
+  var reached = @everywhere()
+  for i in 0..at {
+    reached = @followers(@passing(reached, chain[i].tests), chain[i + 1].relation)
+  }
+
+  reached.retain_all(@places_before(chain[at + 1..]))
+  reached
+}
+
+pub fn Rivals.any_passes(edit self, places: Places, tests: [Test]) -> Bool {
+  not @passing(places, tests).is_empty()
+}
+
+fn Rivals.everywhere(self) -> Places { Places().complement(@page.nodes.size) }
+
+// The places from which these steps lead to a rival.
+fn Rivals.places_before(edit self, steps: [Step]) -> Places {
+  var places = @everywhere()
+  places.remove(@wanted)
+  for depth in 0..steps.size {
+    step = steps[steps.size - 1 - depth]
+    if @trail.get(depth)?.0 != step {
+      @trail.truncate(depth)
+      @trail.push((step, @leaders(@passing(places, step.tests), step.relation)))
+    }
+
+    places = @trail[depth].1
+  }
+
+  places
+}
+
+fn Rivals.passing(edit self, take places: Places, tests: [Test]) -> Places {
+  for test in tests {
+    if places.is_empty() { break }
+    if @known.get(test) is some(known) {
+      places.retain_all(known)
+      continue
+    }
+
+    all = @all_passing(test)
+    places.retain_all(all)
+
+    // There may be a great many rare tests, and an index has each one's few elements at hand.
+    is_rare = all.count() * 64 < @page.nodes.size
+    if not is_rare or test is :nth(_) | :nth_last(_) | :root { @known[test] = all }
+  }
+
+  places
+}
+
+// If two features have the same hash, this can have too many. That only makes a proposal longer.
+fn Rivals.all_passing(self, test: Test) -> Places {
+  if features.of_test(test) is some(feature) { return Places.of(@page.having(feature)) }
+
+  match test {
+    :text_is(text) => Places.of((@texts else panic("text is in use")).having(text))
+    :has_relative([[step]]) => @leaders(@all_passing(step.tests[0]), step.relation)
+    else => {
+      var all = Places()
+      for position, node in @page.nodes {
+        if passes_alone(node, test) { all.add(position) }
+      }
+
+      all
+    }
+  }
+}
+
+// The elements to which any of these stands as `relation` asks.
+fn Rivals.leaders(self, places: Places, relation: Relation) -> Places {
+  var found = Places()
+  for start in places.iter() {
+    var position = start
+    loop {
+      position = @page.nodes[position].neighbor(relation.is_sibling) else break
+      if not found.add(position) or relation.is_direct { break }
+    }
+  }
+
+  found
+}
+
+// The elements that stand to any of these as `relation` asks.
+fn Rivals.followers(self, places: Places, relation: Relation) -> Places {
+  nodes = @page.nodes
+  var found = Places()
+  for start in places.iter() {
+    if not relation.is_direct and found.has(start) { continue }
+
+    var next = if relation.is_sibling { nodes[start].end } else { start + 1 }
+    end = nodes[if relation.is_sibling { nodes[start].parent else start } else { start }].end
+    while next < end {
+      found.add(next)
+      if relation is :next_sibling { break }
+      next = if relation is :descendant { next + 1 } else { nodes[next].end }
+    }
+  }
+
+  found
+}
