@@ -552,8 +552,33 @@ test "rows that differ only in text get a proposal, if it may use text" with sce
   })
 }
 
-fn propose_in_both(handle: Int, option: Str) -> Text {
-  targets = ["a", "b"].map(it => json.object().put("version", it).put("handle", handle).finish())
+test "an id that stays is found behind new wrappers, in either order" with scenarios {
+  with_server(() => {
+    _ = open("a")
+    change("a", [
+      insert(1, element("div id=cart class=card+p-4", [with_text("button", "Buy")])),
+      insert(1, element("div id=saved class=card+p-4", [element("button")])),
+    ])
+    save("a", "a")
+    ad = element("div id=ad class=card+p-4", [element("button")])
+    change("a", [
+      insert(2, element("div class=card+p-4")),
+      move(3, 6),
+      unset(2, "class"),
+      insert(1, ad, before: 2),
+    ])
+    save("a", "b")
+
+    for option in ["", `,"use_text":true`] {
+      for order in [["a", "b"], ["b", "a"]] {
+        expect propose_in_both(3, option, order) == `{"type":"proposal","selector":"#cart button"}`
+      }
+    }
+  })
+}
+
+fn propose_in_both(handle: Int, option: Str, order: [Str; 2] = ["a", "b"]) -> Text {
+  targets = order.map(it => json.object().put("version", it).put("handle", handle).finish())
   send("a", `{"op":"propose","targets":[` + "{targets.join(",")}]{option}}")
 }
 
