@@ -8,7 +8,8 @@
 4. The matches that I get are those that a fresh search would find, once each, in page order. A
    saved version is searched with the text that it had when it was saved.
 5. My handle to a removed element never comes to mean another element.
-6. A selector that's proposed to me finds my element, and no other, in every version that I named.
+6. A selector that's proposed to me finds my element, and no other, in every version that I named,
+   and is the same in whatever order I name them.
 7. After a restore, the page has just the tags, attributes and texts that it had when I saved it, in
    the same places and order.
 8. When memory is short, my calls still end exactly once, and my page lasts until its last connection
@@ -53,14 +54,12 @@
 - A page may replace an element with one that plays the same part, so a proposal's caller names the
   element in each version by its handle there.
 - A proposal is short, but not always the shortest. `no_selector` means that none was found, and not
-  that none exists. In one version, an element that's under 64 levels deep gets one, unless that
-  would be too long for a selector.
+  that none exists. Which one is found can depend on how the versions' names sort.
 - A proposal is made of tags, positions, and whole attributes and classes, and never uses `:not` or
   part of a value. With `use_text`, and only if those give none, it may also use `:text("…")` and
   `:has(:text("…"))`. Each step is within 32 ancestors or earlier siblings of the next.
 - A proposal writes a text as it's compared, and always in quotes. It may use `:text("")`.
-- A proposal uses no part of over 200 bytes as it's written, and only an element's 100 shortest in
-  the first version that's named. Where it uses text, those 100 are of attributes and texts together.
+- Where a proposal uses text, an element's 100 shortest parts are of attributes and texts together.
 - The limits don't all hold at once. On a full page, thousands of calls such as `li:text("Job 7")`,
   which name nothing rare, can make a small batch hold up every connection for 10 s, and then be
   refused. Each call that waits to settle keeps its own list of matches, so 3,000 with 100,000 each

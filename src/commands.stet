@@ -77,8 +77,10 @@ pub fn run(edit page: Page, client: ClientId, request: Request) -> Answer {
       :forgotten
     }
     :propose(wanted) => {
-      targets =
-        wanted.targets.map(it => Target { page: page.versions.get(it.version), handle: it.handle })
+      // Which selector is found depends on their order, so that mustn't be the caller's.
+      targets = wanted.targets
+        .sorted_by(it => (it.version[..], it.handle))
+        .map(it => Target { page: page.versions.get(it.version), handle: it.handle })
       return :to_propose(targets, wanted.use_text)
     }
     :cancel(cancel) => {

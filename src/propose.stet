@@ -16,6 +16,7 @@ import ./text_index { TextIndex }
 // These bound the work. They can make a proposal longer, or make the search miss one.
 const max_drafted_steps = 4
 const max_longest_drafts = 300  // The shorter ones are all tried.
+const max_versions_read = 16    // over all the tries, if there's more than one
 const max_finalists = 8
 const max_relatives = 32
 const max_traits = 100
@@ -57,14 +58,26 @@ fn with_texts(spots: [Spot]) -> List<Spot> {
   indexed
 }
 
+// The drafts follow the first version's relatives, so if that leads nowhere, another goes first.
 fn shortest(spots: [Spot]) -> Text? {
   var rivals = spots.map(spot => Rivals(spot.page, spot.position, spot.texts))
+  for lead in 0..(max_versions_read / spots.size).clamp(1, spots.size) {
+    led = spots[lead..] + spots[..lead]
 
-  // With positions, a draft is often unique by luck, before it reaches a helpful ancestor.
-  var chains = unique_drafts(spots, edit rivals, with_positions: false)
-  chains.append(unique_drafts(spots, edit rivals, with_positions: true))
-  if chains.is_empty() and unique_path(spots, edit rivals) is some(path) { chains.push(path) }
+    // With positions, a draft is often unique by luck, before it reaches a helpful ancestor.
+    var chains = unique_drafts(led, edit rivals, with_positions: false)
+    chains.append(unique_drafts(led, edit rivals, with_positions: true))
+    if chains.is_empty() and unique_path(led, edit rivals) is some(path) { chains.push(path) }
 
+    text =
+      shortest_of(chains, edit rivals) else shortest_of(unique_by_id(led, edit rivals), edit rivals)
+    if text is not none { return text }
+  }
+
+  none
+}
+
+fn shortest_of(chains: [List<Step>], edit rivals: [Rivals]) -> Text? {
   texts = chains
     .map(chain => shortened(chain, edit rivals))
     .filter(chain => step_count([chain]) <= max_steps)
@@ -112,6 +125,21 @@ fn unique_path(spots: [Spot], edit rivals: [Rivals]) -> List<Step>? {
   }
 
   draft.chain
+}
+
+// The chains like `#id tag` that match nothing else. A draft can miss one, by pairing that ancestor
+// with another that only looks more like it.
+fn unique_by_id(spots: [Spot], edit rivals: [Rivals]) -> List<List<Step>> {
+  tag = Test.tag(spots[0].node().content.tag)
+  if tag.text().size > max_trait_size or not spots.all(spot => spot.passes(tag)) { return [] }
+
+  ancestors = spots.map(spot => spot.relatives(:descendant))
+  ancestors[0]
+    .filter_map(it => Test.compare("id", :equals, try it.node().content.attributes.get("id")))
+    .filter(id => id.text().size <= max_trait_size)
+    .filter(id => ancestors.all(above => above.any(it => it.passes(id))))
+    .map(id => [Step { tests: [id] }, Step { tests: [copy tag] }].list())
+    .filter(chain => is_unique(chain, edit rivals))
 }
 
 fn first_draft(spots: [Spot], with_positions: Bool) -> Draft {

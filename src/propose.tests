@@ -43,6 +43,13 @@ test "it uses an ancestor, even if the wrappers between them change" {
   expect propose([first, second]) == "#bill input"
 }
 
+test "it tries another version first, if the first one's ancestors are paired up wrongly" {
+  (field, wrapper) = (element("input"), element("p class=card+wide", [element("input")]))
+  first = version([element("p class=bill+card+wide", [field]), wrapper], 3)
+  second = version([wrapper, element("p class=bill", [wrapper])], 6)
+  expect propose([first, second]) == ".bill input" and propose([second, first]) == ".bill input"
+}
+
 test "it uses a sibling, or a position" {
   field = element("input")
   (mail, name) = (element("label for=mail"), element("label for=name"))
