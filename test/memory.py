@@ -2,6 +2,7 @@
 """Runs the built server short of memory, and checks that nobody loses a page or an ending."""
 import json
 import random
+import select
 import socket
 import time
 
@@ -111,6 +112,23 @@ def any_way_back(test):
             assert test.ask(op="advance", ms=1)["ended"] == [call]
 
 
+def beside_proposal(test):
+    """Its index of the texts in each version is as large as all that the server holds."""
+    with part("carry on beside a proposal by text"), Client() as other:
+        test.apply([insert(1, dict(tag="p", text=str(i))) for i in range(50_000)])
+        test.ask(op="save", version="v")
+        while is_done(other.ask(**batch(insert(1, dict(tag="p", text="x" * 100_000))))):
+            pass
+
+        targets = [dict(version="v", handle=10 + i) for i in range(90)]
+        request = dict(op="propose", targets=targets, use_text=True)
+        test.socket.sendall(json.dumps(request).encode() + b"\n")
+        while not select.select([test.socket], [], [], 0.005)[0]:
+            assert other.query(":root") == [1]
+        assert test.reply()["code"] in ["no_selector", "full", "over_limit"]
+        assert test.query(":root") == [1]
+
+
 def any_growth(test, megabytes, kind, rng):
     """A few bytes of a request can make the server hold far more. However that comes about, and in
     steps of any size, the request is done or refused, and every connection can carry on."""
@@ -180,5 +198,6 @@ run([other_page_stays], STET_MEMORY=str(1000 << 20))
 run([page_goes], STET_MEMORY=str(200 << 20))
 run([back_to_empty], STET_MEMORY=str(200 << 20))
 run([any_way_back], STET_MEMORY=str(200 << 20))
+run([beside_proposal], STET_MEMORY=str(200 << 20))
 for seed, kind in enumerate(["unset", "set", "remove"] * 3):
     drawn_growth(200 + 50 * (seed // 3), kind, seed)
