@@ -11,7 +11,7 @@ import ./rivals { Rivals }
 import ./search
 import ./selector { Relation, Series, Step, Test, chain_text, step_count }
 import ./snapshot { Node, Snapshot }
-import ./text_index { TextIndex }
+import ./text_index { Glossary, TextIndex }
 
 // These bound the work. They can make a proposal longer, or make the search miss one.
 const max_drafted_steps = 4
@@ -26,10 +26,10 @@ const max_trait_size = 200
 pub data Target { page: Frozen<Snapshot>, handle: Handle }
 
 // The same, by its position. It has `texts` if the selector may use them.
-data Spot { page: Frozen<Snapshot>, position: Size, texts: Frozen<TextIndex>? = none }
+data Spot { page: Frozen<Snapshot>, position: Size, texts: read TextIndex? = none }
 
 // A chain that matches the element in every version. `heads` says where its first step does.
-data Draft { chain: List<Step>, heads: List<Spot> }
+data Draft { chain: List<Step>, heads: List<Size> }
 
 // Browsers don't know `:text`, so even with `use_text` it's the last thing to be tried.
 pub fn propose(targets: [Target], use_text: Bool = false) -> Text {
@@ -43,19 +43,16 @@ pub fn propose(targets: [Target], use_text: Bool = false) -> Text {
   })
 
   text = shortest(spots)
-    else (if use_text { shortest(with_texts(spots)) } else { none })
+    else (if use_text { shortest_with_text(spots) } else { none })
     else fail Refusal(:no_selector, "no selector was found that picks it out in every version")
   if not identifies(text, targets) { panic("a proposal doesn't pick out its element") }
   text
 }
 
-fn with_texts(spots: [Spot]) -> List<Spot> {
-  var indexed = List<Spot>()
-  for i, texts in take text_index.of_versions(spots.map(it => copy it.page), max_trait_size) {
-    indexed.push(Spot { ..spots[i], texts: Frozen.of(texts) })
-  }
-
-  indexed
+fn shortest_with_text(spots: [Spot]) -> Text? {
+  glossary = Glossary(spots[0].page.value, max_trait_size)
+  indexes = spots.map(spot => TextIndex(spot.page, glossary))
+  shortest(List.filled_by(spots.size, i => Spot { ..spots[i], texts: indexes[i] }))
 }
 
 // The drafts follow the first version's relatives, so if that leads nowhere, another goes first.
@@ -107,7 +104,7 @@ fn unique_drafts(spots: [Spot], edit rivals: [Rivals], with_positions: Bool) -> 
     var longer = List<Draft>()
     for draft in drafts {
       if length + 1 == max_drafted_steps and longer.size >= max_longest_drafts { break }
-      longer.append(draft.extensions(with_positions))
+      longer.append(draft.extensions(spots, with_positions))
     }
 
     drafts = longer
@@ -121,7 +118,7 @@ fn unique_path(spots: [Spot], edit rivals: [Rivals]) -> List<Step>? {
   var draft = first_draft(spots, with_positions: true)
   while not is_unique(draft.chain, edit rivals) {
     if draft.chain.size == max_steps { return none }
-    draft = try draft.extensions_by(:child, with_positions: true).first()
+    draft = try draft.extensions_by(spots, :child, with_positions: true).first()
   }
 
   draft.chain
@@ -133,7 +130,7 @@ fn unique_by_id(spots: [Spot], edit rivals: [Rivals]) -> List<List<Step>> {
   tag = Test.tag(spots[0].node().content.tag)
   if tag.text().size > max_trait_size or not spots.all(spot => spot.passes(tag)) { return [] }
 
-  ancestors = spots.map(spot => spot.relatives(:descendant))
+  ancestors = spots.map(spot => spot.relatives_of(spot.position, :descendant))
   ancestors[0]
     .filter_map(it => Test.compare("id", :equals, try it.node().content.attributes.get("id")))
     .filter(id => id.text().size <= max_trait_size)
@@ -144,29 +141,34 @@ fn unique_by_id(spots: [Spot], edit rivals: [Rivals]) -> List<List<Step>> {
 
 fn first_draft(spots: [Spot], with_positions: Bool) -> Draft {
   tests = spots[0].traits(with_positions).filter(test => spots.all(it => it.passes(test)))
-  Draft { chain: [Step { tests }], heads: spots }
+  Draft { chain: [Step { tests }], heads: spots.map(spot => spot.position) }
 }
 
 // The drafts that have one more step in front.
-fn Draft.extensions(self, with_positions: Bool) -> List<Draft> {
+fn Draft.extensions(self, spots: [Spot], with_positions: Bool) -> List<Draft> {
   relations: [Relation; 4] = [:descendant, :child, :next_sibling, :later_sibling]
-  relations.flat_map(relation => @extensions_by(relation, with_positions))
+  relations.flat_map(relation => @extensions_by(spots, relation, with_positions))
 }
 
 // Each relative in the first version is paired with the one that's most like it in each other.
-fn Draft.extensions_by(self, relation: Relation, with_positions: Bool) -> List<Draft> {
-  relatives = @heads.map(head => head.relatives(relation))
-  if relatives.any(spots => spots.is_empty()) { return [] }
+fn Draft.extensions_by(
+  self,
+  spots: [Spot],
+  relation: Relation,
+  with_positions: Bool,
+) -> List<Draft> {
+  relatives = List.filled_by(spots.size, i => spots[i].relatives_of(@heads[i], relation))
+  if relatives.any(it => it.is_empty()) { return [] }
 
   var rest = copy @chain, drafts = List<Draft>()
   rest[0].relation = relation
   for first in relatives[0] {
-    var tests = first.traits(with_positions), heads: List<Spot> = [first]
+    var tests = first.traits(with_positions), heads: List<Size> = [first.position]
     for others in relatives[1..] {
       likest = others.min_by(other => tests.count(test => not other.passes(test)))
         else panic("it has relatives")
       tests.retain(test => likest.passes(test))
-      heads.push(likest)
+      heads.push(likest.position)
     }
 
     if not drafts.any(draft => draft.chain[0].tests == tests) {
@@ -183,10 +185,10 @@ fn Spot.passes(self, test: Test) -> Bool {
   matching.passes_alone(@node(), test) and (@texts?.allows(@position, test) else true)
 }
 
-// The elements that could come before this one in a chain, nearest first.
-fn Spot.relatives(self, relation: Relation) -> List<Spot> {
+// The elements that could come before one of this version's in a chain, nearest first.
+fn Spot.relatives_of(self, start: Size, relation: Relation) -> List<Spot> {
   limit = if relation.is_direct { 1 } else { max_relatives }
-  var found = List<Spot>(), position = @position
+  var found = List<Spot>(), position = start
   while found.size < limit {
     position = @page.nodes[position].neighbor(relation.is_sibling) else break
     found.push(Spot { ..self, position })

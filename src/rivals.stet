@@ -16,18 +16,14 @@ pub type Places = BitSet
 pub type Rivals {
   page: Frozen<Snapshot>,
   wanted: Size,
-  texts: Frozen<TextIndex>?,
+  texts: read TextIndex?,
   // The elements that pass each test, where that's slow to work out again.
   known: Map<Test, Places> = Map(),
   // The steps of a recent chain from right to left, each with the places for the step before it.
   trail: List<(Step, Places)> = [],
 }
 
-pub fn Rivals.new(
-  take page: Frozen<Snapshot>,
-  wanted: Size,
-  take texts: Frozen<TextIndex>?,
-) -> Rivals {
+pub fn Rivals.new(take page: Frozen<Snapshot>, wanted: Size, texts: read TextIndex?) -> Rivals {
   Rivals { page, wanted, texts }
 }
 
@@ -84,7 +80,7 @@ fn Rivals.passing(edit self, take places: Places, tests: [Test]) -> Places {
   places
 }
 
-// If two features have the same hash, this can have too many. That only makes a proposal longer.
+// If two features have the same hash, this can have too many. That can only hide a selector.
 fn Rivals.all_passing(self, test: Test) -> Places {
   if features.of_test(test) is some(feature) { return Places.of(@page.having(feature)) }
 

@@ -1,23 +1,26 @@
 // Looks up the short full texts of a saved version. A proposal tries the same few texts in
-// thousands of searches, and can't afford to read the page for each.
+// thousands of drafts, and can't afford to read the page for each.
+//
+// Nothing here is Frozen, because that would count as memory that the server holds, and leave less
+// for other connections' requests.
 import ./full_text { short_texts }
 import ./selector { Step, Test }
 import ./snapshot { Snapshot }
 
 // Gives a number to each text of the first version, from the shortest to write up. A text that
 // isn't in that version is of no use in the others.
-type Glossary { texts: List<Text>, numbers: Map<Text, u32> }
+pub type Glossary { texts: List<Text>, numbers: Map<Text, u32>, limit: Size }
 
 pub type TextIndex {
   page: Frozen<Snapshot>,
-  glossary: Frozen<Glossary>,
+  glossary: read Glossary,
   numbers: List<u32?>,       // of each element's text
   places: List<(u32, u32)>,  // each of those with its position, sorted
 }
 
-// Returns an index for each version, of the texts that have up to `limit` bytes.
-pub fn of_versions(pages: [Frozen<Snapshot>], limit: Size) -> List<TextIndex> {
-  texts = Set.of(short_texts(pages[0].value, limit).filter_map(text => copy text))
+// It has the texts of up to `limit` bytes.
+pub fn Glossary.new(page: Snapshot, limit: Size) -> Glossary {
+  texts = Set.of(short_texts(page, limit).filter_map(text => copy text))
     .keys()
     .map(text => (Test.text_is(text).text().size, copy text))
     .sorted()
@@ -25,12 +28,11 @@ pub fn of_versions(pages: [Frozen<Snapshot>], limit: Size) -> List<TextIndex> {
   var numbers = Map<Text, u32>()
   for number, text in texts { numbers[text] = u32(number) }
 
-  glossary = Frozen.of(Glossary { texts, numbers })
-  pages.map(page => index_of(page, glossary, limit))
+  Glossary { texts, numbers, limit }
 }
 
-fn index_of(page: Frozen<Snapshot>, glossary: Frozen<Glossary>, limit: Size) -> TextIndex {
-  numbers = short_texts(page.value, limit).map(text => copy glossary.numbers.get(try text))
+pub fn TextIndex.new(page: Frozen<Snapshot>, glossary: Glossary) -> TextIndex {
+  numbers = short_texts(page.value, glossary.limit).map(text => copy glossary.numbers.get(try text))
   var places = List<(u32, u32)>()
   for position, number in numbers {
     if number is some(known) { places.push((known, u32(position))) }
