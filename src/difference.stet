@@ -124,10 +124,20 @@ pub fn Difference.between(before: Tree, after: Tree) -> Difference {
     others_keep_order(before, after, arrived, it)
   }
 
+  children = changed.flat_map(it => copy before.at(it).children)
+  prove every it: Handle {
+    if is_taken_out(before, after, it) { children.has(it) }
+  } by {
+    if before.parent_of(it) is some(up) and is_taken_out(before, after, it) {
+      prove before.children_of(up).has(it) and not after.children_of(up).has(it)
+      prove changed.has(up)
+    }
+  }
+
   Difference {
     changed,
     disturbed: after.with_ancestors(changed),
-    removed: removed_elements(before, after, changed.flat_map(it => copy before.at(it).children)),
+    removed: removed_elements(before, after, children),
     arrived,
   }
 }
