@@ -47,9 +47,7 @@ fn post_endings(edit page: Page, edit outboxes: Outboxes, edit tx: Tx) {
   // Whatever the outcome, that client is woken.
   claim every ending in endings { wake(_, ending.client) called }
 
-  for done, ending in page.take_endings() {
-    invariant every it in endings[..done] { wake(_, it.client) called }
-
+  for ending in page.take_endings() {
     outboxes.at_to_edit(ending.client).add(ending)
     wake(edit tx, ending.client)
   }

@@ -131,6 +131,8 @@ proof fn leaves_features(batch: Batch, is_after: Bool, step: Step, handle: Handl
   if batch.footprint.is_clear_of(step) { is_untouched(batch, is_after, step, handle) }
   latest = batch.tree(batch.after.has(handle))
   prove batch.stays(handle) or has_features(batch.footprint.placed, latest, handle)
+
+  // A disturbed element has left its features too, so the step can't be far from it either.
   prove not batch.difference.disturbed.has(handle)
     or has_features(batch.footprint.around, batch.after, handle)
   prove latest.content_of(handle) is some(content)
@@ -177,9 +179,6 @@ proof fn passes_alike(was: Content, now: Content, step: Step) {
   require was.tag == now.tag, was.attributes == now.attributes
   claim every test: Test { content_passes(was, test) == content_passes(now, test) }
   claim could_fit(was, step) == could_fit(now, step)
-
-  prove every name: Text { was.attributes.get(name) == now.attributes.get(name) }
-  prove every test: Test { content_passes(was, test) == content_passes(now, test) }
 }
 
 proof fn stays_unless_placed(batch: Batch, handle: Handle) {
