@@ -1,5 +1,12 @@
 # Notes
 
+## Open questions
+- A small batch inside a match should be cheap if it has no element that the selector could match.
+  Does that cover selectors such as `h2 + ul`, `ul:first-child` or `ul:not(:empty)`? For now it
+  doesn't. A new child shifts its siblings and changes its ancestors' text, so those count as the
+  batch's elements, and the page is searched again. Avoiding that would take an index that every
+  batch keeps up to date.
+
 ## Rules that must always hold
 1. My batch of changes, or my restore, happens whole or not at all, and no call ever sees part of one.
 2. Each call that I open ends exactly once.
@@ -49,8 +56,8 @@
 - Saving under a name that's in use replaces that version. A name has 1 to 200 bytes.
 - A restore counts as one batch, even if nothing differs. It moves no clock, and changes no version.
 - In a restore, an element that has been in the page ever since the save keeps its handle. The others
-  get new ones, in page order, and again at each later restore of that version. A version keeps the handles that it was saved with, so a query or a
-  proposal that names it still uses those.
+  get new ones, in page order, and again at each later restore of that version. A version keeps the
+  handles that it was saved with, so a query or a proposal that names it still uses those.
 - A page may replace an element with one that plays the same part, so a proposal's caller names the
   element in each version by its handle there.
 - A proposal is short, but not always the shortest. `no_selector` means that none was found, and not
@@ -64,8 +71,8 @@
   which name nothing rare, can make a small batch hold up every connection for 10 s, and then be
   refused. Each call that waits to settle keeps its own list of matches, so 3,000 with 100,000 each
   take 2.4 GB, and twice that if page order isn't the order of their handles.
-- When memory is short, a restore is refused just if its version has more elements than the page.
-- A request that runs out of memory is refused as `full`, or as `over_limit` if the server held under
-  a quarter of its limit. Only if that happens while its line is read, or while its reply or endings
-  are written, is its connection reset. Hundreds of clients that leave large replies unread on a full
-  server can cause that.
+- When memory is short, a restore is held back just if its version has more elements than the page.
+- A request that runs out of memory is refused as `full`, or as `over_limit` if it's too large by
+  itself. Only if that happens while its line is read, or while its reply or endings are written, is
+  its connection reset. Hundreds of clients that leave large replies unread on a full server can
+  cause that.
