@@ -30,6 +30,10 @@ class Client:
         self.lines.close()
         self.socket.close()
 
+    def send(self, *requests):
+        """Writes them all at once, and doesn't wait for a reply."""
+        self.socket.sendall("".join(json.dumps(it) + "\n" for it in requests).encode())
+
     def reply(self):
         while (message := json.loads(self.lines.readline()))["type"] == "ended":
             assert message["call"] not in self.endings, "a call ended twice"
@@ -40,7 +44,7 @@ class Client:
         replies = []
         for start in range(0, len(requests), 200):
             part = requests[start : start + 200]
-            self.socket.sendall("".join(json.dumps(it) + "\n" for it in part).encode())
+            self.send(*part)
             replies += [self.reply() for _ in part]
         return replies
 
@@ -105,22 +109,30 @@ def wait(selector, until, **times):
     return dict(op="wait", selector=selector, until=until, **times)
 
 
-def run(scenarios, **settings):
+@contextmanager
+def server(**settings):
+    """Yields the running program, which then has to stop cleanly and to have logged no panic."""
     command = [os.environ["PROGRAM"], "--listen", f"127.0.0.1:{PORT}"]
     log = tempfile.TemporaryFile()
     env = {**os.environ, **settings}
-    server = subprocess.Popen(command, stdout=subprocess.PIPE, stderr=log, env=env)
+    process = subprocess.Popen(command, stdout=subprocess.PIPE, stderr=log, env=env)
     try:
-        assert server.stdout.readline().startswith(b"listening on")
-        for scenario in scenarios:
-            with Client() as client:
-                scenario(client)
-        server.terminate()
-        assert server.wait(10) == 0
+        assert process.stdout.readline().startswith(b"listening on")
+        yield process
+        process.terminate()
+        assert process.wait(10) == 0
     finally:
-        server.kill()
-        server.wait()
+        process.kill()
+        process.wait()
         log.seek(0)
         logged = log.read().decode()
         sys.stderr.write(logged)
     assert "Panic" not in logged
+
+
+def run(scenarios, **settings):
+    """Runs the scenarios in turn on one server, each with a new page."""
+    with server(**settings):
+        for scenario in scenarios:
+            with Client() as client:
+                scenario(client)

@@ -1,6 +1,5 @@
 #!/usr/bin/env python3
 """Asks the built server for more than it can give, on real sockets."""
-import json
 import random
 import time
 
@@ -102,10 +101,10 @@ def long_proposal(test):
         test.ask(op="save", version="v0")
         slow = dict(op="propose", targets=[dict(version="v0", handle=64)] * 50)
         start = time.monotonic()
-        test.socket.sendall(('{"op":"advance","ms":1}\n' + f"{json.dumps(slow)}\n" * 2).encode())
+        test.send(dict(op="advance", ms=1), slow, slow)
         assert test.reply()["type"] == "advanced"
         waited = time.monotonic() - start
-        assert test.reply()["type"] == "proposal"  # The server is stopped during the second.
+        assert test.reply()["type"] == "proposal"
         assert waited < (time.monotonic() - start) / 2
 
 

@@ -1,0 +1,25 @@
+#!/usr/bin/env python3
+"""Ends the built server's connections in the ways that a simulated network and clock can't."""
+import time
+from unittest import TestCase
+
+from harness import ELEMENTS, Client, element, insert, part, server
+
+
+def cut_off_proposal():
+    with part("a shutdown cuts off a proposal"), server() as process, Client() as test:
+        link = element("a", **{"class": " ".join(f"c{i}" for i in range(60))})
+        for start in range(1, ELEMENTS, 5000):
+            test.apply([insert(i, link) for i in range(start, min(start + 5000, ELEMENTS))])
+        assert test.ask(op="save", version="v0")["type"] == "saved"
+
+        # This is some 17 s of work, and a shutdown gives it about 3.5 s.
+        test.send(dict(op="propose", targets=[dict(version="v0", handle=64)] * 100))
+        time.sleep(0.1)
+        process.terminate()
+        assert process.wait(10) == 0
+        with TestCase().assertRaises(ConnectionResetError):
+            test.lines.read(1)
+
+
+cut_off_proposal()
