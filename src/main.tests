@@ -94,6 +94,33 @@ test "a bad request is refused, and a line that isn't JSON ends the connection" 
   })
 }
 
+test "a line may end in CR LF, and an empty one ends the connection" with scenarios {
+  with_server(() => {
+    _ = open("a")
+    _ = wait_until("a", "p", "appears")
+    request = `{"op":"query","selector":"html"}`
+    expect exchange("a", "{request}\r\n\n{request}\n").lines() == [
+      `{"type":"matches","handles":[1]}`,
+      `{"type":"ended","call":1,"outcome":"canceled","handles":[],"revision":0,"time_ms":0}`,
+      `{"type":"closing","reason":"not_json"}`,
+    ]
+  })
+}
+
+test "half of a surrogate pair is refused, and a whole one is a character" with scenarios {
+  with_server(() => {
+    _ = open("a")
+    add_p = `{"op":"insert","parent":1,"element":{"tag":"p"}}`
+    refusal = apply("a", [add_p, `{"op":"set_text","handle":2,"text":"\ud83d"}`])
+    expect error_code(refusal) == "bad_request" and not refusal.contains(`"change":`)
+    expect found("a", "*") == "[1]"
+
+    expect apply("a", [add_p, `{"op":"set_text","handle":2,"text":"\ud83d\ude00"}`])
+      == `{"type":"applied","revision":1,"created":[2],"ended":[]}`
+    expect json.parse(send("a", `{"op":"describe","handle":2}`)).at("text").text() == "😀"
+  })
+}
+
 test "a shutdown doesn't wait for an idle client" with scenarios {
   with_server(() => {
     _ = open("a")
@@ -360,6 +387,25 @@ test "only the page's own clock times a call out or lets it settle" with scenari
   })
 }
 
+test "a call on a sibling settles with one on its match, whatever comes after it" with scenarios {
+  with_server(() => {
+    _ = open("a")
+    change("a", [insert(1, element("h2")), insert(1, element("ul"))])
+    _ = send("a", `{"op":"wait","selector":"h2 + ul","until":"settles","quiet_ms":100}`)
+    _ = send("a", `{"op":"wait","selector":"ul","until":"settles","quiet_ms":100}`)
+    _ = send("a", `{"op":"advance","ms":60}`)
+    change("a", [insert(3, element("li"))])
+    _ = send("a", `{"op":"advance","ms":60}`)
+    change("a", [insert(1, element("p"))])
+    expect send("a", `{"op":"advance","ms":39}`) == `{"type":"advanced","time_ms":159,"ended":[]}`
+    expect send("a", `{"op":"advance","ms":1}`).lines() == [
+      `{"type":"advanced","time_ms":160,"ended":[1,2]}`,
+      `{"type":"ended","call":1,"outcome":"settled","handles":[3],"revision":3,"time_ms":160}`,
+      `{"type":"ended","call":2,"outcome":"settled","handles":[3],"revision":3,"time_ms":160}`,
+    ]
+  })
+}
+
 test "a time that's missing, misplaced or out of range is refused" with scenarios {
   with_server(() => {
     _ = open("a")
@@ -387,6 +433,22 @@ test "a saved version stays as it was" with scenarios {
     expect query("a", "#go") == `{"type":"matches","handles":[3]}`
     expect send("a", `{"op":"forget","version":"v1"}`) == `{"type":"forgotten"}`
     expect error_code(send("a", in_v1)) == "no_such_version"
+  })
+}
+
+test "a version's name has 1 to 200 bytes" with scenarios {
+  with_server(() => {
+    _ = open("a")
+    change("a", [insert(1, with_text("p", "😀"))])
+    longest = "é".repeat(100)
+    save("a", longest)
+    expect send("a", `{"op":"query","selector":"p","version":` + json.quote(longest) + "}")
+      == `{"type":"matches","handles":[2]}`
+
+    for name in ["{longest}x", ""] {
+      expect error_code(send("a", `{"op":"save","version":` + json.quote(name) + "}"))
+        == "bad_request"
+    }
   })
 }
 
@@ -573,6 +635,24 @@ test "an id that stays is found behind new wrappers, in either order" with scena
       for order in [["a", "b"], ["b", "a"]] {
         expect propose_in_both(3, option, order) == `{"type":"proposal","selector":"#cart button"}`
       }
+    }
+  })
+}
+
+test "a proposal uses an id of 199 bytes, and none that's longer" with scenarios {
+  id = "x".repeat(each(199, 200))
+  with_server(() => {
+    _ = open("a")
+    change("a", [id[..], "other"].map(it => insert(1, element("div id={it}", [element("button")]))))
+    save("a", "a")
+    change("a", [move(2, 1)])
+    save("a", "b")
+
+    reply = propose_in_both(3, "")
+    if id.size == 199 {
+      expect json.parse(reply).at("selector").text() == "#{id} *"
+    } else {
+      expect error_code(reply) == "no_selector"
     }
   })
 }

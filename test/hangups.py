@@ -1,9 +1,20 @@
 #!/usr/bin/env python3
 """Ends the built server's connections in the ways that a simulated network and clock can't."""
+import json
+import socket
 import time
 from unittest import TestCase
 
-from harness import ELEMENTS, Client, element, insert, part, server
+from harness import ELEMENTS, Client, element, insert, part, run, server, wait
+
+
+def unfinished_line(test):
+    with part("hang up the sending side, after a request with no line end"):
+        test.ask(**wait("p", "appears"))
+        test.socket.sendall(b'{"op":"query","selector":"html"}')
+        test.socket.shutdown(socket.SHUT_WR)
+        ending = dict(call=1, outcome="canceled", handles=[], revision=0, time_ms=0)
+        assert [json.loads(line) for line in test.lines] == [dict(type="ended", **ending)]
 
 
 def cut_off_proposal():
@@ -22,4 +33,5 @@ def cut_off_proposal():
             test.lines.read(1)
 
 
+run([unfinished_line])
 cut_off_proposal()
