@@ -76,13 +76,8 @@ pub fn run(edit page: Page, client: ClientId, request: Request) -> Answer {
       page.versions.forget(forget.version)
       :forgotten
     }
-    :propose(wanted) => {
-      // Which selector is found depends on their order, so that mustn't be the caller's.
-      targets = wanted.targets
-        .sorted_by(it => (it.version[..], it.handle))
-        .map(it => Target { page: page.versions.get(it.version), handle: it.handle })
-      return :to_propose(targets, wanted.use_text)
-    }
+    :propose(wanted) =>
+      return :to_propose(propose.targets_in(page.versions, wanted.targets), wanted.use_text)
     :cancel(cancel) => {
       page.cancel(client, cancel.call)
       :canceled(Canceled { ended: page.ended_calls() })

@@ -12,6 +12,7 @@ import ./search
 import ./selector { Relation, Series, Step, Test, chain_text, step_count }
 import ./snapshot { Node, Snapshot }
 import ./text_index { Glossary, TextIndex }
+import ./versions { VersionedHandle, Versions }
 
 // These bound the work. They can make a proposal longer, or make the search miss one.
 const max_drafted_steps = 4
@@ -23,7 +24,15 @@ const max_traits = 100
 const max_trait_size = 200
 
 // The element, as it is in one version.
-pub data Target { page: Frozen<Snapshot>, handle: Handle }
+pub type Target { page: Frozen<Snapshot>, handle: Handle }
+
+// Which selector is found depends on the targets' order, and it mustn't depend on the caller's. So
+// this sorts them, and it's the only way for another module to get any.
+pub fn targets_in(versions: Versions, named: [VersionedHandle]) -> List<Target> {
+  named
+    .sorted_by(it => (it.version[..], it.handle))
+    .map(it => Target { page: versions.get(it.version), handle: it.handle })
+}
 
 // The same, by its position. It has `texts` if the selector may use them.
 data Spot { page: Frozen<Snapshot>, position: Size, texts: read TextIndex? = none }

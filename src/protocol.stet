@@ -4,7 +4,7 @@ import ./budget { Growth }
 import ./calls { CallId, Ending, Millis, Outcome, Verdict }
 import ./changes { Change, Handle }
 import ./refusal { Refusal }
-import ./versions { VersionName, max_versions }
+import ./versions { VersionName, VersionedHandle, max_versions }
 
 pub type Request =
   | open
@@ -33,7 +33,6 @@ pub data Advance { ms: Millis }
 pub data Version { version: VersionName }
 pub data Propose { targets: Targets, use_text: Bool = false }
 pub type Targets = List<VersionedHandle> where 1 <= it.size <= max_versions
-pub data VersionedHandle { version: VersionName, handle: Handle }
 
 // Each request gets one reply, in order. Only `ended` and `closing` aren't replies.
 pub type Message =

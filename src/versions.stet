@@ -1,11 +1,13 @@
 // The versions of a page that have been saved, by name.
 import shared_state { Table, Visitor }
+import ./changes { Handle }
 import ./refusal { Refusal }
 import ./snapshot { Snapshot }
 
 pub const max_versions = 100
 
 pub type VersionName = Text where 1 <= it.size <= 200
+pub data VersionedHandle { version: VersionName, handle: Handle }
 
 pub type Versions { saved: Table<Text, Frozen<Snapshot>> = Table() }
 
