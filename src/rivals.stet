@@ -1,34 +1,15 @@
-// Finds out whether a chain would match any element of a version but the wanted one.
+// Finds out whether a chain would match any element of a sample but the wanted one.
 //
 // A proposal tries thousands of chains that differ in one step, and on a page of like elements a
 // search for each would read all of it. So this works out, as a set, where that step would have to
 // be in a rival's match. Trying the step is then an intersection.
-import bitset { BitSet }
-import ./features
-import ./matching { passes_alone }
-import ./selector { Relation, Step, Test }
-import ./snapshot { Snapshot }
-import ./text_index { TextIndex }
+part of sample
 
 // Positions in the snapshot.
 pub type Places = BitSet
 
-pub type Rivals {
-  page: Frozen<Snapshot>,
-  wanted: Size,
-  texts: read TextIndex?,
-  // The elements that pass each test, where that's slow to work out again.
-  known: Map<Test, Places> = Map(),
-  // The steps of a recent chain from right to left, each with the places for the step before it.
-  trail: List<(Step, Places)> = [],
-}
-
-pub fn Rivals.new(take page: Frozen<Snapshot>, wanted: Size, texts: read TextIndex?) -> Rivals {
-  Rivals { page, wanted, texts }
-}
-
 // The chain has a rival just if an element in one of these places passes its step at `at`.
-pub fn Rivals.places_for(edit self, chain: [Step], at: Size) -> Places {
+pub fn Sample.places_for(edit self, chain: [Step], at: Size) -> Places {
   var reached = @everywhere()
   for i in 0..at {
     reached = @followers(@passing(reached, chain[i].tests), chain[i + 1].relation)
@@ -38,14 +19,14 @@ pub fn Rivals.places_for(edit self, chain: [Step], at: Size) -> Places {
   reached
 }
 
-pub fn Rivals.any_passes(edit self, places: Places, tests: [Test]) -> Bool {
+pub fn Sample.any_passes(edit self, places: Places, tests: [Test]) -> Bool {
   not @passing(places, tests).is_empty()
 }
 
-fn Rivals.everywhere(self) -> Places { Places().complement(@page.nodes.size) }
+fn Sample.everywhere(self) -> Places { Places().complement(@page.nodes.size) }
 
 // The places from which these steps lead to a rival.
-fn Rivals.places_before(edit self, steps: [Step]) -> Places {
+fn Sample.places_before(edit self, steps: [Step]) -> Places {
   var places = @everywhere()
   places.remove(@wanted)
   for depth in 0..steps.size {
@@ -61,7 +42,7 @@ fn Rivals.places_before(edit self, steps: [Step]) -> Places {
   places
 }
 
-fn Rivals.passing(edit self, take places: Places, tests: [Test]) -> Places {
+fn Sample.passing(edit self, take places: Places, tests: [Test]) -> Places {
   for test in tests {
     if places.is_empty() { break }
     if @known.get(test) is some(known) {
@@ -81,7 +62,7 @@ fn Rivals.passing(edit self, take places: Places, tests: [Test]) -> Places {
 }
 
 // If two features have the same hash, this can have too many. That can only hide a selector.
-fn Rivals.all_passing(self, test: Test) -> Places {
+fn Sample.all_passing(self, test: Test) -> Places {
   if features.of_test(test) is some(feature) { return Places.of(@page.having(feature)) }
 
   match test {
@@ -99,7 +80,7 @@ fn Rivals.all_passing(self, test: Test) -> Places {
 }
 
 // The elements to which any of these stands as `relation` asks.
-fn Rivals.leaders(self, places: Places, relation: Relation) -> Places {
+fn Sample.leaders(self, places: Places, relation: Relation) -> Places {
   var found = Places()
   for start in places.iter() {
     var position = start
@@ -113,7 +94,7 @@ fn Rivals.leaders(self, places: Places, relation: Relation) -> Places {
 }
 
 // The elements that stand to any of these as `relation` asks.
-fn Rivals.followers(self, places: Places, relation: Relation) -> Places {
+fn Sample.followers(self, places: Places, relation: Relation) -> Places {
   nodes = @page.nodes
   var found = Places()
   for start in places.iter() {
