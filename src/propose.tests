@@ -3,7 +3,7 @@ import ./changes { NewElement }
 import ./helpers { element, insert, remove, with_text }
 import ./model { Model, random_element }
 import ./page { Page }
-import ./selector { Selector }
+import ./selector { Relation, Selector }
 import ./tree { Tree }
 
 // Builds a version from the root's children. The target is the element with this handle.

@@ -6,10 +6,37 @@
 part of sample
 
 // Positions in the snapshot.
-pub type Places = BitSet
+type Places = BitSet
+
+// Tries other tests in place of one step's. The chain has to match the wanted element in each
+// sample, whichever tests are tried.
+pub type Trial {
+  chain: [Step],
+  at: Size,
+  places: List<Places> = [],  // for that step, in each sample that has been needed so far
+}
+
+pub fn Trial.new(chain: [Step], at: Size) -> Trial { Trial { chain, at } }
+
+pub fn Trial.is_unique_with(edit self, tests: [Test], edit samples: [Sample]) -> Bool {
+  from constants  // The samples keep no borrow of the chain.
+
+  for i, edit sample in samples {
+    if i == @places.size { @places.push(sample.places_for(@chain, @at)) }
+    if not sample.passing(@places[i], tests).is_empty() { return false }
+  }
+
+  true
+}
+
+// Whether the chain, as it stands, matches nothing but the wanted element in each sample.
+pub fn is_unique(chain: [Step], edit samples: [Sample]) -> Bool {
+  var trial = Trial(chain, 0)
+  trial.is_unique_with(chain[0].tests, edit samples)
+}
 
 // The chain has a rival just if an element in one of these places passes its step at `at`.
-pub fn Sample.places_for(edit self, chain: [Step], at: Size) -> Places {
+fn Sample.places_for(edit self, chain: [Step], at: Size) -> Places {
   var reached = @everywhere()
   for i in 0..at {
     reached = @followers(@passing(reached, chain[i].tests), chain[i + 1].relation)
@@ -17,10 +44,6 @@ pub fn Sample.places_for(edit self, chain: [Step], at: Size) -> Places {
 
   reached.retain_all(@places_before(chain[at + 1..]))
   reached
-}
-
-pub fn Sample.any_passes(edit self, places: Places, tests: [Test]) -> Bool {
-  not @passing(places, tests).is_empty()
 }
 
 fn Sample.everywhere(self) -> Places { Places().complement(@page.nodes.size) }
