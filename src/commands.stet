@@ -15,8 +15,6 @@ import ./protocol {
 import ./refusal { Refusal }
 import ./search
 
-const max_proposal_time = 30s
-
 // A proposal can take long, and only reads saved versions, so it's left for after the change.
 pub type Answer = ready(Message) | to_propose(targets: List<Target>, use_text: Bool)
 
@@ -94,8 +92,10 @@ pub fn finish(take answer: Answer) -> Message {
     :to_propose(wanted, may_use_text) => (wanted, may_use_text)
   }
 
-  selector =
-    budget.spend(max_proposal_time, () => cores.compute(() => propose.propose(targets, use_text)))
+  selector = budget.limit_time_and_scratch(
+    budget.max_proposal_time,
+    () => cores.compute(() => propose.propose(targets, use_text)),
+  )
   :proposal(Proposal { selector: selector else fail listener.EndReason.aborted })
 }
 

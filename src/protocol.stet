@@ -1,6 +1,5 @@
 // What travels over a connection: one JSON object on each line.
 import json { Json }
-import ./budget { Growth }
 import ./calls { CallId, Ending, Millis, Outcome, Verdict }
 import ./changes { Change, Handle }
 import ./refusal { Refusal }
@@ -90,18 +89,6 @@ pub fn parse_request(line: [u8]) -> Request fails Refusal | NotJson {
   json.decode_strict<Request>(line) catch e {
     if e.cause is :not_json { fail NotJson {} }
     fail Refusal(:bad_request, "{e}")
-  }
-}
-
-// The most that the request could cause, on any page.
-pub fn Request.growth(self) -> Growth {
-  match self {
-    :open | :wait(_) | :save(_) | :restore(_) => :adds
-    :apply(apply) if apply.changes.all(it => it is :remove(_)) => :follows
-    :apply(apply) if apply.changes.all(it => it is :remove(_) | :remove_attribute(_)) => :copies
-    :apply(_) => :adds
-    :join(_) => :follows
-    :describe(_) | :query(_) | :cancel(_) | :advance(_) | :forget(_) | :propose(_) => :nothing
   }
 }
 

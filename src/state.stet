@@ -2,7 +2,6 @@
 // state stays as it was and the other connections carry on.
 import shared_state { SharedState, Table, Tx, Visitor }
 import tasks
-import ./budget { Growth }
 import ./calls { CallId, ClientId, Ending }
 import ./commands { Answer }
 import ./outbox { Outbox }
@@ -96,12 +95,7 @@ pub fn State.leave(edit self, edit tx: Tx, seat: Seat) {
   if room.outboxes.is_empty() { @rooms.remove(seat.page) }
 }
 
-// A restore shares its version's contents, so it only adds data if it leaves more elements.
-pub fn State.growth(self, seat: Seat, request: Request) -> Growth {
-  :restore(restore) = request else return request.growth()
-  page = @rooms.at(seat.page).page
-  if page.versions.get(restore.version).nodes.size > page.tree.size() { :adds } else { :follows }
-}
+pub fn State.page_at(self, seat: Seat) -> read Page { @rooms.at(seat.page).page }
 
 pub fn State.run(edit self, edit tx: Tx, seat: Seat, request: Request) -> Answer {
   edit room = @rooms.at_to_edit(seat.page)

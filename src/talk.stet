@@ -13,13 +13,11 @@ import ./state { Seat, Shared }
 
 const max_line_size = 16 << 20
 const write_size = 64 << 10
-const max_request_time = 10s
 
 pub const options: listener.Options = listener.Options {
   shutdown_timeout: 4s,
   read_timeout: 60s,
-  // A request has limits of its own, which have to stop it before these stop its connection.
-  limits: tasks.Limits { cpu: :per_slice(max_request_time * 2), memory: 1 << 30 },
+  limits: budget.connection_limits,
 }
 
 // However the connection ends, even in a panic, its Member is dropped, and that gives up its seat.
@@ -65,7 +63,7 @@ fn take_seat(edit connection: listener.Connection) -> Seat {
 }
 
 fn seat_for(request: Request) -> Seat {
-  if not request.growth().has_room() { fail budget.short_of_memory() }
+  Growth.of(request, page: none).refuse_unless_room()
 
   match request {
     :open => {
@@ -84,7 +82,7 @@ fn serve_page(edit connection: listener.Connection, seat: Seat) {
     line =
       connection.read_line_or(max_line_size, seat.bell(), () => has_endings(seat)) else continue
 
-    (earlier, answer) = run(seat, line) catch Refusal(refusal) {
+    (earlier, answer) = run_line(seat, line) catch Refusal(refusal) {
       (take_endings(seat), :ready(:error(refusal)))
     }
 
@@ -95,24 +93,33 @@ fn serve_page(edit connection: listener.Connection, seat: Seat) {
   }
 }
 
-// Also takes the endings from before the request, in the same change, so that the client hears of
-// things in order.
-fn run(seat: Seat, line: [u8]) -> (List<Ending>, Answer) {
-  outcome = budget.spend(max_request_time, () => {
-    request = protocol.parse_request(line)
-    growth = shared_state.read(Shared, state => state.growth(seat, request))
-    budget.within(growth, () => shared_state.change(Shared, (state, tx) => {
-      earlier = state.take_endings(seat)
-      (earlier, state.run(edit tx, seat, request))
-    }))
-  })
+fn run_line(seat: Seat, line: [u8]) -> (List<Ending>, Answer) {
+  outcome = budget.limit_time_and_scratch(
+    budget.max_request_time,
+    () => run_request(seat, protocol.parse_request(line)),
+  )
 
   // Otherwise searches alone could use up the last of the memory.
-  if not Growth.adds.has_room() {
+  if budget.is_memory_short() {
     shared_state.change(Shared, (state, _) => state.drop_snapshot(seat))
   }
 
   outcome
+}
+
+// Also takes the endings from before the request, in the same change, so that the client hears of
+// things in order.
+fn run_request(seat: Seat, request: Request) -> (List<Ending>, Answer) {
+  growth = shared_state.read(Shared, state => {
+    page = state.page_at(seat)
+    budget.refuse_unknown_version(request, page)
+    Growth.of(request, page)
+  })
+
+  budget.limit_held_memory(growth, () => shared_state.change(Shared, (state, tx) => {
+    earlier = state.take_endings(seat)
+    (earlier, state.run(edit tx, seat, request))
+  }))
 }
 
 fn has_endings(seat: Seat) -> Bool { shared_state.read(Shared, state => state.has_endings(seat)) }

@@ -33,6 +33,9 @@ pub fn Versions.get(self, name: VersionName) -> Frozen<Snapshot> {
   @saved.get(name) else fail Refusal(:no_such_version, "no version is saved as {name}")
 }
 
+// How many elements the version has, if there is one.
+pub fn Versions.size_of(self, name: VersionName) -> Size? { @saved.get(name)?.nodes.size }
+
 pub fn Versions.forget(edit self, name: VersionName) {
   _ = @get(name)
   @saved.remove(name)
