@@ -204,16 +204,25 @@ pub fn Calls.due_by(self, limit: Millis) -> List<CallId> {
   @waiting.keys_where((_, call) => call.due() is some(time) and time <= limit).sorted()
 }
 
-// Returns those whose matches a batch could have changed, and then the others that wait to settle
-// and that it could have disturbed.
-pub fn Calls.affected_by(self, footprint: Footprint) -> (List<CallId>, List<CallId>) {
+// The waiting calls that a batch reaches, each list oldest first. It passes over all the others.
+pub data Reach {
+  // Their lists of matches may have changed.
+  to_search: List<CallId> = [],
+  // These wait to settle and still have the same matches, but something in one may have changed.
+  to_look_inside: List<CallId> = [],
+}
+
+pub fn Calls.reached_by(self, footprint: Footprint) -> Reach {
   claim every id: CallId {
-    if @waiting.get(id) is some(call) and not result.0.has(id) {
-      footprint.misses_all(call.selector.value, call.goal is :settle(_) and not result.1.has(id))
+    if @waiting.get(id) is some(call) and not result.to_search.has(id) {
+      footprint.misses_all(
+        call.selector.value,
+        call.goal is :settle(_) and not result.to_look_inside.has(id),
+      )
     }
   }
 
-  claim every id in result.1 { @waiting.has(id) and not result.0.has(id) }
+  claim every id in result.to_look_inside { @waiting.has(id) and not result.to_search.has(id) }
 
   ids = @waiting.keys_where((_, call) => call.is_affected_by(footprint, call.goal is :settle(_)))
   prove every id: CallId {
@@ -222,26 +231,29 @@ pub fn Calls.affected_by(self, footprint: Footprint) -> (List<CallId>, List<Call
     }
   }
 
-  var affected = List<CallId>(), stirred = List<CallId>()
+  var reach = Reach {}
   oldest_first = ids.sorted()
   for done, id in oldest_first {
-    invariant every it in oldest_first[..done] { affected.has(it) or stirred.has(it) }
-    invariant every it in stirred {
+    invariant every it in oldest_first[..done] {
+      reach.to_search.has(it) or reach.to_look_inside.has(it)
+    }
+
+    invariant every it in reach.to_look_inside {
       @waiting.get(it) is some(call) and not call.is_affected_by(footprint, false)
     }
 
-    invariant every it in affected {
+    invariant every it in reach.to_search {
       @waiting.get(it) is some(call) and call.is_affected_by(footprint, false)
     }
 
     if @waiting.at(id).is_affected_by(footprint, looks_inside: false) {
-      affected.push(id)
+      reach.to_search.push(id)
     } else {
-      stirred.push(id)
+      reach.to_look_inside.push(id)
     }
   }
 
-  (affected, stirred)
+  reach
 }
 
 fn Call.is_affected_by(self, footprint: Footprint, looks_inside: Bool) -> Bool {

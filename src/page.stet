@@ -1,6 +1,6 @@
 // One page: its tree, the calls that wait on it, and its saved versions.
 import shared_state { Visitor }
-import ./calls { Call, CallId, Calls, ClientId, Ending, Goal, Millis, Verdict, max_time }
+import ./calls { Call, CallId, Calls, ClientId, Ending, Goal, Millis, Reach, Verdict, max_time }
 import ./changes { Change, Handle }
 import ./difference { Difference, is_disturbed }
 import ./footprint { Footprint, Interest }
@@ -100,7 +100,7 @@ pub fn Page.apply(edit self, batch: [Change]) -> List<Handle> {
 
   after = @tree.after(batch)
   created = after.handles_since(@tree)
-  @change_to(after, batch)
+  @change_to(after, :batch(batch))
   created
 }
 
@@ -125,22 +125,27 @@ pub fn Page.restore(edit self, name: VersionName) {
       and Look { ..@look(@now), earlier: old @tree }.decides_all(old @calls, @calls)
   }
 
-  @change_to(@tree.restored(@versions.get(name).nodes), batch: none)
+  @change_to(@tree.restored(@versions.get(name).nodes), :restore)
 }
 
-// Makes `after` the next revision. `batch` is what led to it, unless it was restored.
-fn Page.change_to(edit self, take after: Tree, batch: [Change]?) {
-  proved require revives_nothing(@tree, after) and is_next(@tree, batch, after)
+// What leads from one revision to the next.
+type Cause = batch([Change]) | restore
+
+// Makes `after` the next revision.
+fn Page.change_to(edit self, take after: Tree, cause: Cause) {
+  proved require revives_nothing(@tree, after) and is_next(@tree, cause, after)
   claim identical(@tree, after) and @revision == old @revision + 1
   claim identical(@versions, old @versions)
   claim Look { ..@look(@now), earlier: old @tree }.decides_all(old @calls, @calls)
 
-  Effects { affected, stirred, disturbed } = @effects(after, batch)
+  Effects { reach, disturbed_elements } = @effects(after, cause)
   spec look = Look { earlier: @tree, tree: after, revision: @revision + 1, now: @now, until: @now }
 
   // The calls that are passed over are right to go on waiting, just as they are.
   prove every id: CallId {
-    if @calls.waiting.get(id) is some(call) and not affected.has(id) and not stirred.has(id) {
+    if @calls.waiting.get(id) is some(call)
+        and not reach.to_search.has(id)
+        and not reach.to_look_inside.has(id) {
       look.keeps(call, call)
     }
   }
@@ -150,66 +155,73 @@ fn Page.change_to(edit self, take after: Tree, batch: [Change]?) {
   @latest = none
 
   // Only now do the calls look at the page, so they see the batch whole.
-  restart_disturbed(edit @calls, stirred, disturbed, @now, proof_only(look))
-  if not affected.is_empty() {
+  restart_disturbed(edit @calls, reach.to_look_inside, disturbed_elements, @now, proof_only(look))
+  if not reach.to_search.is_empty() {
     page = snapshot_of(@tree, edit @latest)
     review(
       edit @calls,
-      affected,
-      Sight { page, disturbed, revision: @revision, now: @now },
+      reach.to_search,
+      Sight { page, disturbed: disturbed_elements, revision: @revision, now: @now },
       proof_only(look),
     )
   }
 }
 
 data Effects {
-  affected: List<CallId> = [],     // the calls whose matches a batch could have changed
-  stirred: List<CallId> = [],      // the others that it could have disturbed
-  disturbed: Set<Handle> = Set(),  // the elements in or below which it changed something
+  reach: Reach = Reach {},
+  disturbed_elements: Set<Handle> = Set(),  // those in or below which something changed
 }
 
-fn Page.effects(self, after: Tree, batch: [Change]?) -> Effects {
-  proved require is_next(@tree, batch, after)
+fn Page.effects(self, after: Tree, cause: Cause) -> Effects {
+  proved require is_next(@tree, cause, after)
 
   // A batch never passes over a call that it affects.
   claim every id: CallId {
-    if @calls.waiting.get(id) is some(call) and not result.affected.has(id) {
-      is_unaffected(call, @tree, after, not result.stirred.has(id))
+    if @calls.waiting.get(id) is some(call) and not result.reach.to_search.has(id) {
+      is_unaffected(call, @tree, after, not result.reach.to_look_inside.has(id))
     }
   }
 
-  claim every id in result.stirred { @calls.waiting.has(id) and not result.affected.has(id) }
-  claim (result.affected.is_empty() and result.stirred.is_empty())
-    or every it: Handle { result.disturbed.has(it) == is_disturbed(@tree, after, it) }
+  claim every id in result.reach.to_look_inside {
+    @calls.waiting.has(id) and not result.reach.to_search.has(id)
+  }
+
+  claim (result.reach.to_search.is_empty() and result.reach.to_look_inside.is_empty())
+    or every it: Handle {
+      result.disturbed_elements.has(it) == is_disturbed(@tree, after, it)
+    }
 
   if @calls.is_idle() { return Effects {} }
 
-  difference = match batch {
-    some(changes) => Difference.of(@tree, after, changes)
-    none => Difference.between(@tree, after)
+  difference = match cause {
+    :batch(changes) => Difference.of(@tree, after, changes)
+    :restore => Difference.between(@tree, after)
   }
 
   footprint = Footprint.of(@tree, after, difference)
-  (affected, stirred) = @calls.affected_by(footprint)
+  reach = @calls.reached_by(footprint)
   prove every id: CallId {
-    if @calls.waiting.get(id) is some(call) and not affected.has(id) {
-      is_unaffected(call, @tree, after, not stirred.has(id))
+    if @calls.waiting.get(id) is some(call) and not reach.to_search.has(id) {
+      is_unaffected(call, @tree, after, not reach.to_look_inside.has(id))
     }
   } by {
     if @calls.waiting.get(id) is some(call) {
       changes_no_match(
         Batch { before: @tree, after, difference, footprint },
         call.selector.value,
-        call.goal is :settle(_) and not stirred.has(id),
+        call.goal is :settle(_) and not reach.to_look_inside.has(id),
       )
     }
   }
 
-  Effects { affected, stirred, disturbed: difference.disturbed }
+  Effects { reach, disturbed_elements: difference.disturbed }
 }
 
-spec fn is_next(before: Tree, batch: [Change]?, after: Tree) -> Bool {
-  if batch is some(changes) { leads_to(before, changes, after) } else { keeps_tags(before, after) }
+spec fn is_next(before: Tree, cause: Cause, after: Tree) -> Bool {
+  match cause {
+    :batch(changes) => leads_to(before, changes, after)
+    :restore => keeps_tags(before, after)
+  }
 }
 
 spec fn is_unaffected(call: Call, before: Tree, after: Tree, looks_inside: Bool) -> Bool {
