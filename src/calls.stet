@@ -2,7 +2,7 @@
 // page.
 import shared_state { Table, Visitor }
 import ./changes { Handle }
-import ./footprint { Footprint, Interest }
+import ./footprint { Footprint, Interest, Scope }
 import ./refusal { Refusal }
 import ./selector { Selector }
 
@@ -17,6 +17,10 @@ pub type ClientId = Int
 
 // `settle` holds how long the matches have to stay quiet.
 pub type Goal = appear | vanish | settle(Millis)
+
+pub fn Goal.scope(self) -> Scope {
+  if self is :settle(_) { :with_insides } else { :match_list }
+}
 
 pub data Call {
   client: ClientId,
@@ -212,22 +216,24 @@ pub data Reach {
   to_look_inside: List<CallId> = [],
 }
 
+// What the batch has left as it was, for a call that it doesn't search again.
+pub spec fn Reach.spared_scope(self, id: CallId, call: Call) -> Scope {
+  if @to_look_inside.has(id) { :match_list } else { call.goal.scope() }
+}
+
 pub fn Calls.reached_by(self, footprint: Footprint) -> Reach {
   claim every id: CallId {
     if @waiting.get(id) is some(call) and not result.to_search.has(id) {
-      footprint.misses_all(
-        call.selector.value,
-        call.goal is :settle(_) and not result.to_look_inside.has(id),
-      )
+      footprint.misses_all(call.selector.value, result.spared_scope(id, call))
     }
   }
 
   claim every id in result.to_look_inside { @waiting.has(id) and not result.to_search.has(id) }
 
-  ids = @waiting.keys_where((_, call) => call.is_affected_by(footprint, call.goal is :settle(_)))
+  ids = @waiting.keys_where((_, call) => call.is_affected_by(footprint, call.goal.scope()))
   prove every id: CallId {
     if @waiting.get(id) is some(call) and not ids.has(id) {
-      footprint.misses_all(call.selector.value, call.goal is :settle(_))
+      footprint.misses_all(call.selector.value, call.goal.scope())
     }
   }
 
@@ -239,14 +245,14 @@ pub fn Calls.reached_by(self, footprint: Footprint) -> Reach {
     }
 
     invariant every it in reach.to_look_inside {
-      @waiting.get(it) is some(call) and not call.is_affected_by(footprint, false)
+      @waiting.get(it) is some(call) and not call.is_affected_by(footprint, :match_list)
     }
 
     invariant every it in reach.to_search {
-      @waiting.get(it) is some(call) and call.is_affected_by(footprint, false)
+      @waiting.get(it) is some(call) and call.is_affected_by(footprint, :match_list)
     }
 
-    if @waiting.at(id).is_affected_by(footprint, looks_inside: false) {
+    if @waiting.at(id).is_affected_by(footprint, :match_list) {
       reach.to_search.push(id)
     } else {
       reach.to_look_inside.push(id)
@@ -256,12 +262,12 @@ pub fn Calls.reached_by(self, footprint: Footprint) -> Reach {
   reach
 }
 
-fn Call.is_affected_by(self, footprint: Footprint, looks_inside: Bool) -> Bool {
+fn Call.is_affected_by(self, footprint: Footprint, scope: Scope) -> Bool {
   claim never panics
   claim terminates
   claim if not result and @interest.is_of(@selector.value) {
-    footprint.misses_all(@selector.value, looks_inside)
+    footprint.misses_all(@selector.value, scope)
   }
 
-  footprint.could_affect(@interest.value, looks_inside)
+  footprint.could_affect(@interest.value, scope)
 }

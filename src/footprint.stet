@@ -132,18 +132,20 @@ fn link(chain: [Step], at: Int) -> Link {
   }
 }
 
-// Whether the batch could have changed the selector's matches or their order. With `looks_inside`,
-// a change in or below a match counts too.
-pub fn Footprint.could_affect(self, interest: Interest, looks_inside: Bool) -> Bool {
+// What has to stay as it was, for a call to be unaffected.
+pub type Scope =
+  | match_list    // which elements match, and their order
+  | with_insides  // that, and all that's in or below a match
+
+// Whether the batch could have changed anything in that scope.
+pub fn Footprint.could_affect(self, interest: Interest, scope: Scope) -> Bool {
   claim never panics
   claim terminates
   claim every selector: Selector {
-    if not result and interest.is_of(selector) { @misses_all(selector, looks_inside) }
+    if not result and interest.is_of(selector) { @misses_all(selector, scope) }
   }
 
-  interest.chains.any(
-    chain => @could_affect_chain(chain, looks_inside, link => @could_affect_has(link))
-  )
+  interest.chains.any(chain => @could_affect_chain(chain, scope, link => @could_affect_has(link)))
 }
 
 // A match comes or goes in one of two ways. Some step's element has a change in its attributes, its
@@ -153,13 +155,13 @@ pub fn Footprint.could_affect(self, interest: Interest, looks_inside: Bool) -> B
 fn Footprint.could_affect_chain(
   self,
   chain: [Link],
-  looks_inside: Bool,
+  scope: Scope,
   could_affect_has: fn(Link) -> Bool,
 ) -> Bool {
   spec is_wary = every it in chain { could_affect_has(it) or @spares_relatives(it) }
   claim every steps: List<Step> {
     if not result and are_links_of(chain, steps) and is_wary {
-      any stop in 0..steps.size { @misses(steps, stop, looks_inside) }
+      any stop in 0..steps.size { @misses(steps, stop, scope) }
     }
   }
 
@@ -188,7 +190,7 @@ fn Footprint.could_affect_chain(
 
   last = chain.last() else return true
 
-  if looks_inside { return @surrounds(last) }
+  if scope is :with_insides { return @surrounds(last) }
   not @placed.is_empty()
     and last.needs.all(feature => @placed.has(feature))
     and not @is_clear_of(last.step)
@@ -202,7 +204,7 @@ fn Footprint.could_affect_has(self, link: Link) -> Bool {
   link.relatives.any(chain => {
     is_out_of_sight = chain.first() is some(first) and not first.is_sibling and not @surrounds(link)
     not is_out_of_sight
-      and @could_affect_chain(chain, false, inner => not inner.relatives.is_empty())
+      and @could_affect_chain(chain, :match_list, inner => not inner.relatives.is_empty())
   })
 }
 

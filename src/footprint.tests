@@ -16,16 +16,16 @@ fn lists() -> Tree {
   Tree().after([insert(1, todo), insert(1, element("ul id=done"))])
 }
 
-fn affects(selector: Str, change: Change, looks_inside: Bool = false) -> Bool {
-  footprint_of(lists(), [change]).could_affect(Interest.of(parser.parse(selector)), looks_inside)
+fn affects(selector: Str, change: Change, scope: Scope = :match_list) -> Bool {
+  footprint_of(lists(), [change]).could_affect(Interest.of(parser.parse(selector)), scope)
 }
 
 // The same for a restore that undoes the change.
-fn undoing_affects(selector: Str, change: Change, looks_inside: Bool = false) -> Bool {
+fn undoing_affects(selector: Str, change: Change, scope: Scope = :match_list) -> Bool {
   before = lists().after([change])
   after = before.restored(Snapshot.of(lists()).nodes)
   footprint = Footprint.of(before, after, Difference.between(before, after))
-  footprint.could_affect(Interest.of(parser.parse(selector)), looks_inside)
+  footprint.could_affect(Interest.of(parser.parse(selector)), scope)
 }
 
 test "a call is left alone by a change that has nothing to do with it" {
@@ -35,7 +35,7 @@ test "a call is left alone by a change that has nothing to do with it" {
   expect not affects("li.late", set(3, "class", "soon"))
   expect not affects("li + li", set(3, "title", "x"))
   expect not affects("*", set_text(3, "x"))
-  expect not affects("#done", set_text(3, "x"), looks_inside: true)
+  expect not affects("#done", set_text(3, "x"), :with_insides)
 }
 
 test "nor by elements that only have between them what it asks for" {
@@ -49,7 +49,7 @@ test "nor by elements that only have between them what it asks for" {
 test "a batch of any size affects a call through its last element" {
   batch = List.filled(max_touched + each(-3, -2, -1, 0), insert(2, element("li")))
     + [insert(2, element("hr"))]
-  expect footprint_of(lists(), batch).could_affect(Interest.of(parser.parse("hr")), false)
+  expect footprint_of(lists(), batch).could_affect(Interest.of(parser.parse("hr")), :match_list)
 }
 
 test "a call is affected through its elements' ancestors, siblings and contents" {
@@ -62,7 +62,7 @@ test "a call is affected through its elements' ancestors, siblings and contents"
   expect affects("#todo li", set(2, "id", "old"))
   expect affects("#todo + ul", insert(1, element("hr"), before: 5))
   expect affects("li", remove(2))
-  expect affects("#todo", set_text(3, "x"), looks_inside: true)
+  expect affects("#todo", set_text(3, "x"), :with_insides)
 }
 
 test "a call that tests for text is only affected by text or children in or below its element" {
@@ -98,8 +98,8 @@ test "every test inside `:not` counts, and not just the first" {
 }
 
 test "a call is left alone by a restore that has nothing to do with it" {
-  expect not undoing_affects("html", set_text(3, ""), looks_inside: true)
-  expect not undoing_affects("#done", set_text(3, "x"), looks_inside: true)
+  expect not undoing_affects("html", set_text(3, ""), :with_insides)
+  expect not undoing_affects("#done", set_text(3, "x"), :with_insides)
   expect not undoing_affects("li", insert(1, element("hr"), before: 2))
   expect not undoing_affects("li", remove(5))
   expect not undoing_affects("ul", move(4, 2, before: 3))
@@ -112,7 +112,7 @@ test "a restore affects a call through what it removes, brings back, moves or ed
   expect undoing_affects("li", move(5, 1, before: 2))
   expect undoing_affects("#done li", move(2, 5))
   expect undoing_affects(".dark li", set(1, "class", "dark"))
-  expect undoing_affects("#todo", set_text(3, "x"), looks_inside: true)
+  expect undoing_affects("#todo", set_text(3, "x"), :with_insides)
 }
 
 // Each place in a step where a condition can stand.
@@ -162,7 +162,7 @@ test "no condition is overlooked, wherever it stands in a selector" {
     next = page.after(change) else panic("the change is valid")
     footprint = footprint_of(tree, [change])
     for pattern in patterns.filter(it => next.search(it) != page.search(it)) {
-      expect footprint.could_affect(Interest.of(parser.parse(pattern.text())), looks_inside: false)
+      expect footprint.could_affect(Interest.of(parser.parse(pattern.text())), :match_list)
       affected_count += 1
     }
 
@@ -234,10 +234,10 @@ fn expect_no_call_missed(
   after: Model,
 ) {
   for i, pattern in patterns {
-    if footprint.could_affect(interests[i], looks_inside: false) { continue }
+    if footprint.could_affect(interests[i], :match_list) { continue }
     handles = before.search(pattern)
     expect after.search(pattern) == handles
-    if footprint.could_affect(interests[i], looks_inside: true) { continue }
+    if footprint.could_affect(interests[i], :with_insides) { continue }
     expect handles.all(handle => after.branch(handle) == before.branch(handle))
   }
 }

@@ -104,22 +104,22 @@ spec fn Footprint.spares_relatives(self, link: Link) -> Bool {
   }
 }
 
-pub spec fn Footprint.misses_all(self, selector: Selector, looks_inside: Bool) -> Bool {
+pub spec fn Footprint.misses_all(self, selector: Selector, scope: Scope) -> Bool {
   every chain in selector.chains {
-    any stop in 0..chain.size { @misses(chain, stop, looks_inside) }
+    any stop in 0..chain.size { @misses(chain, stop, scope) }
   }
 }
 
 // Whether the batch is too far from the chain to affect it. It touched nothing that the steps up to
 // `stop` test, and either did nothing in or below an element of that step, or that step is the last
 // and no element that could pass it came, went or moved.
-pub spec fn Footprint.misses(self, chain: [Step], stop: Int, looks_inside: Bool) -> Bool {
+pub spec fn Footprint.misses(self, chain: [Step], stop: Int, scope: Scope) -> Bool {
   0 <= stop < chain.size
     and (every at in 0..stop + 1 { @spares_step(chain[at]) })
     and if chain.get(stop + 1) is some(next) {
       not next.relation.is_sibling and @is_far_from(chain[stop])
     } else {
-      @is_far_from(chain[stop]) or (not looks_inside and @placed_none_like(chain[stop]))
+      @is_far_from(chain[stop]) or (scope is :match_list and @placed_none_like(chain[stop]))
     }
 }
 
@@ -151,7 +151,7 @@ pub spec fn Footprint.spares_test(self, test: Test, is_far: Bool) -> Bool {
 
 pub spec fn Footprint.spares_relative(self, chain: [Step], is_far: Bool) -> Bool {
   (is_far and chain.first() is some(first) and not first.relation.is_sibling)
-    or any stop in 0..chain.size { @misses(chain, stop, false) }
+    or any stop in 0..chain.size { @misses(chain, stop, :match_list) }
 }
 
 pub spec fn Footprint.is_far_from(self, step: Step) -> Bool {

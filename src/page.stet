@@ -3,7 +3,7 @@ import shared_state { Visitor }
 import ./calls { Call, CallId, Calls, ClientId, Ending, Goal, Millis, Reach, Verdict, max_time }
 import ./changes { Change, Handle }
 import ./difference { Difference, is_disturbed }
-import ./footprint { Footprint, Interest }
+import ./footprint { Footprint, Interest, Scope }
 import ./fresh { found }
 import ./meaning { Restore, keeps_tags, leads_to, stops_at }
 import ./order
@@ -178,7 +178,7 @@ fn Page.effects(self, after: Tree, cause: Cause) -> Effects {
   // A batch never passes over a call that it affects.
   claim every id: CallId {
     if @calls.waiting.get(id) is some(call) and not result.reach.to_search.has(id) {
-      is_unaffected(call, @tree, after, not result.reach.to_look_inside.has(id))
+      is_unaffected(call, @tree, after, result.reach.spared_scope(id, call))
     }
   }
 
@@ -202,14 +202,14 @@ fn Page.effects(self, after: Tree, cause: Cause) -> Effects {
   reach = @calls.reached_by(footprint)
   prove every id: CallId {
     if @calls.waiting.get(id) is some(call) and not reach.to_search.has(id) {
-      is_unaffected(call, @tree, after, not reach.to_look_inside.has(id))
+      is_unaffected(call, @tree, after, reach.spared_scope(id, call))
     }
   } by {
     if @calls.waiting.get(id) is some(call) {
       changes_no_match(
         Batch { before: @tree, after, difference, footprint },
         call.selector.value,
-        call.goal is :settle(_) and not reach.to_look_inside.has(id),
+        reach.spared_scope(id, call),
       )
     }
   }
@@ -224,12 +224,10 @@ spec fn is_next(before: Tree, cause: Cause, after: Tree) -> Bool {
   }
 }
 
-spec fn is_unaffected(call: Call, before: Tree, after: Tree, looks_inside: Bool) -> Bool {
+spec fn is_unaffected(call: Call, before: Tree, after: Tree, scope: Scope) -> Bool {
   matches = found(after, call.selector.value)
   matches == found(before, call.selector.value) and every it: Handle {
-    if looks_inside and call.goal is :settle(_) and matches.has(it) {
-      not is_disturbed(before, after, it)
-    }
+    if scope is :with_insides and matches.has(it) { not is_disturbed(before, after, it) }
   }
 }
 

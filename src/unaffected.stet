@@ -6,7 +6,7 @@ import ./changes { Handle }
 import ./content { Content }
 import ./difference { Difference, differs, is_disturbed, unmoved }
 import ./features { Feature }
-import ./footprint { Footprint, has_content, has_features }
+import ./footprint { Footprint, Scope, has_content, has_features }
 import ./fresh {
   distance, family, fits, follows, found, leads, matches, neighbor, passes, passes_all, selects,
   slot_of, stands,
@@ -23,12 +23,12 @@ pub spec fn Batch.is_covered(self) -> Bool {
   @difference.covers(@before, @after) and @footprint.covers(@before, @after, @difference)
 }
 
-// A fresh search finds the same elements in the same order. If the call looks inside them, nothing
-// has changed there either.
-pub proof fn changes_no_match(batch: Batch, selector: Selector, looks_inside: Bool) {
-  require batch.is_covered(), batch.footprint.misses_all(selector, looks_inside)
+// A fresh search finds the same elements in the same order. If the scope takes in their insides,
+// nothing has changed there either.
+pub proof fn changes_no_match(batch: Batch, selector: Selector, scope: Scope) {
+  require batch.is_covered(), batch.footprint.misses_all(selector, scope)
   claim found(batch.before, selector) == found(batch.after, selector)
-  claim if looks_inside {
+  claim if scope is :with_insides {
     every it: Handle {
       if found(batch.after, selector).has(it) { not is_disturbed(batch.before, batch.after, it) }
     }
@@ -36,15 +36,13 @@ pub proof fn changes_no_match(batch: Batch, selector: Selector, looks_inside: Bo
 
   prove every it: Handle {
     selects(batch.before, selector, it) == selects(batch.after, selector, it)
-      and (not selects(batch.after, selector, it) or batch.is_safe(it, looks_inside))
+      and (not selects(batch.after, selector, it) or batch.is_safe(it, scope))
   } by {
-    prove every chain in selector.chains { batch.agrees(chain, it, looks_inside) } by {
+    prove every chain in selector.chains { batch.agrees(chain, it, scope) } by {
       prove every stop in 0..chain.size {
-        if batch.footprint.misses(chain, stop, looks_inside) {
-          batch.agrees(chain, it, looks_inside)
-        }
+        if batch.footprint.misses(chain, stop, scope) { batch.agrees(chain, it, scope) }
       } by {
-        chain_agrees(batch, chain, stop, looks_inside, it)
+        chain_agrees(batch, chain, stop, scope, it)
       }
     }
   }
@@ -69,32 +67,33 @@ spec fn Batch.stays(self, handle: Handle) -> Bool {
     and @stays(parent)
 }
 
+// Whether an element stays, and nothing has changed in or below it.
 spec fn Batch.is_calm(self, handle: Handle) -> Bool {
   @stays(handle) and not @difference.disturbed.has(handle)
 }
 
-spec fn Batch.is_safe(self, handle: Handle, looks_inside: Bool) -> Bool {
-  if looks_inside { @is_calm(handle) } else { @stays(handle) }
+spec fn Batch.is_safe(self, handle: Handle, scope: Scope) -> Bool {
+  if scope is :with_insides { @is_calm(handle) } else { @stays(handle) }
 }
 
 spec fn Batch.tree(self, is_after: Bool) -> Tree {
   if is_after { @after } else { @before }
 }
 
-spec fn Batch.agrees(self, chain: [Step], handle: Handle, looks_inside: Bool) -> Bool {
+spec fn Batch.agrees(self, chain: [Step], handle: Handle, scope: Scope) -> Bool {
   is_match = matches(@after, chain, chain.size - 1, handle)
   is_match == matches(@before, chain, chain.size - 1, handle)
-    and (not is_match or @is_safe(handle, looks_inside))
+    and (not is_match or @is_safe(handle, scope))
 }
 
-proof fn chain_agrees(batch: Batch, chain: [Step], stop: Int, looks_inside: Bool, handle: Handle) {
-  require batch.is_covered(), batch.footprint.misses(chain, stop, looks_inside)
-  claim batch.agrees(chain, handle, looks_inside)
+proof fn chain_agrees(batch: Batch, chain: [Step], stop: Int, scope: Scope, handle: Handle) {
+  require batch.is_covered(), batch.footprint.misses(chain, stop, scope)
+  claim batch.agrees(chain, handle, scope)
 
-  match_is_safe(batch, false, chain, stop, looks_inside, handle)
-  match_is_safe(batch, true, chain, stop, looks_inside, handle)
+  match_is_safe(batch, false, chain, stop, scope, handle)
+  match_is_safe(batch, true, chain, stop, scope, handle)
   if batch.stays(handle) {
-    matches_in_both(batch, chain, stop, looks_inside, chain.size - 1, handle)
+    matches_in_both(batch, chain, stop, scope, chain.size - 1, handle)
   }
 }
 
@@ -103,12 +102,12 @@ proof fn match_is_safe(
   is_after: Bool,
   chain: [Step],
   stop: Int,
-  looks_inside: Bool,
+  scope: Scope,
   handle: Handle,
 ) {
-  require batch.is_covered(), batch.footprint.misses(chain, stop, looks_inside)
+  require batch.is_covered(), batch.footprint.misses(chain, stop, scope)
   claim if matches(batch.tree(is_after), chain, chain.size - 1, handle) {
-    batch.is_safe(handle, looks_inside)
+    batch.is_safe(handle, scope)
   }
 
   if stop < chain.size - 1 {
@@ -299,12 +298,12 @@ proof fn matches_in_both(
   batch: Batch,
   chain: [Step],
   stop: Int,
-  looks_inside: Bool,
+  scope: Scope,
   at: Int,
   handle: Handle,
 ) {
   require batch.is_covered(),
-    batch.footprint.misses(chain, stop, looks_inside),
+    batch.footprint.misses(chain, stop, scope),
     batch.stays(handle),
     0 <= at < chain.size
   claim follows(batch.before, chain, at, handle) == follows(batch.after, chain, at, handle)
@@ -319,8 +318,8 @@ proof fn matches_in_both(
     }
 
     if at > 0 and neighbor(batch.before, handle, chain[at].relation.is_sibling) is some(other) {
-      matches_in_both(batch, chain, stop, looks_inside, at - 1, other)
-      matches_in_both(batch, chain, stop, looks_inside, at, other)
+      matches_in_both(batch, chain, stop, scope, at - 1, other)
+      matches_in_both(batch, chain, stop, scope, at, other)
     }
   } else {
     follows_in_calm(batch, false, chain, stop, at, handle)
@@ -389,7 +388,7 @@ proof fn spared_step_sees_same(batch: Batch, step: Step, handle: Handle) {
 proof fn spared_test_sees_same(batch: Batch, test: Test, is_far: Bool, handle: Handle) {
   require batch.is_covered(),
     batch.footprint.spares_test(test, is_far),
-    batch.is_safe(handle, is_far)
+    if is_far { batch.is_calm(handle) } else { batch.stays(handle) }
   claim batch.passes_same(test, handle)
 
   match test {
@@ -408,7 +407,7 @@ proof fn spared_test_sees_same(batch: Batch, test: Test, is_far: Bool, handle: H
         calm_chain_leads(batch, true, chain, 0, handle)
       } else {
         prove every stop in 0..chain.size {
-          if batch.footprint.misses(chain, stop, false) {
+          if batch.footprint.misses(chain, stop, :match_list) {
             leads(batch.before, chain, 0, handle) == leads(batch.after, chain, 0, handle)
           }
         } by {
@@ -465,7 +464,7 @@ proof fn missed_chain_leads(
   at: Int,
   handle: Handle,
 ) {
-  require batch.is_covered(), batch.footprint.misses(chain, stop, false), 0 <= at <= stop
+  require batch.is_covered(), batch.footprint.misses(chain, stop, :match_list), 0 <= at <= stop
 
   spec side = batch.tree(is_after)
   spec other_side = batch.tree(not is_after)
