@@ -28,7 +28,7 @@ pub data Call {
   interest: Frozen<Interest>,
   goal: Goal,
   deadline: Int?,
-  calm: Calm? = none,  // only for a call that waits to settle, while it has matches
+  quiet_period: QuietPeriod? = none,  // only for a call that waits to settle, while it has matches
 }
 
 // Calls with the same selector share one list, if the same request searched for them.
@@ -36,21 +36,21 @@ pub type Matches = Frozen<List<Handle>>
 
 // Nothing in or below these matches has changed since this time. `sorted` has them by handle, and
 // is the same list unless that differs from page order.
-pub type Calm { pub readonly matches: Matches, sorted: Matches, pub readonly since: Millis }
+pub type QuietPeriod { pub readonly matches: Matches, sorted: Matches, pub readonly since: Millis }
   claim @sorted.value.is_sorted()
   claim every it: Handle { @sorted.value.has(it) == @matches.value.has(it) }
 
-pub fn Calm.new(take matches: Matches, since: Millis) -> Calm {
+pub fn QuietPeriod.new(take matches: Matches, since: Millis) -> QuietPeriod {
   claim identical(result.matches, matches) and result.since == since
 
   sorted = if matches.value.is_sorted() { copy matches } else { Frozen.of(matches.value.sorted()) }
-  Calm { matches, sorted, since }
+  QuietPeriod { matches, sorted, since }
 }
 
-pub fn Calm.restarted(self, since: Millis) -> Calm { Calm { ..self, since } }
+pub fn QuietPeriod.restarted(self, since: Millis) -> QuietPeriod { QuietPeriod { ..self, since } }
 
 // It goes through whichever has fewer, so that a small batch costs little however many match.
-pub fn Calm.has_any(self, handles: Set<Handle>) -> Bool {
+pub fn QuietPeriod.has_any(self, handles: Set<Handle>) -> Bool {
   claim result == any it in @matches.value { handles.has(it) }
 
   sorted = @sorted.value
@@ -73,7 +73,7 @@ pub fn Call.due(self) -> Int? {
 
 pub fn Call.settles_at(self) -> Int? {
   :settle(quiet) = @goal else return none
-  (try @calm).since + quiet
+  (try @quiet_period).since + quiet
 }
 
 // `ended` has the endings that haven't been taken yet, in the order that they happened.
@@ -163,11 +163,11 @@ pub fn Calls.end(edit self, id: CallId, take verdict: Verdict) {
   @waiting_ids = proof_only(@waiting_ids.without(@waiting_ids.find(id) else 0))
 }
 
-pub fn Calls.set_calm(edit self, id: CallId, take calm: Calm?) {
+pub fn Calls.set_quiet_period(edit self, id: CallId, take period: QuietPeriod?) {
   claim @only_changes(old self, id)
-  claim identical(@waiting.get(id), some(Call { ..(old @waiting).at(id), calm }))
+  claim identical(@waiting.get(id), some(Call { ..(old @waiting).at(id), quiet_period: period }))
 
-  @waiting.at_to_edit(id).calm = calm
+  @waiting.at_to_edit(id).quiet_period = period
 }
 
 pub fn Calls.take_endings(edit self) -> List<Ending> {

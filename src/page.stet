@@ -290,7 +290,7 @@ pub fn Page.wait(
         and call.selector.value == selector
         and call.goal == goal
         and call.deadline == (if timeout is some(span) { @now + span } else { none })
-        and call.calm is none
+        and call.quiet_period is none
         and @look(@now).decides(result, call, @calls)
     }
   }

@@ -1,7 +1,7 @@
 // Ends the calls that have what they waited for, or whose time is up.
 part review_proof
 
-import ./calls { Call, CallId, Calls, Calm, Millis, Verdict }
+import ./calls { Call, CallId, Calls, Millis, QuietPeriod, Verdict }
 import ./changes { Handle }
 import ./fresh { found }
 import ./search
@@ -22,7 +22,7 @@ pub fn review(edit calls: Calls, ids: [CallId], sight: Sight, look: ProofOnly<Lo
   claim has_decided(look, ids, old calls, calls)
 
   spec start = calls
-  var searched = Map<Selector, Calm>()
+  var searched = Map<Selector, QuietPeriod>()
   for done, id in ids {
     invariant has_decided(look, ids[..done], start, calls)
     invariant every selector, known in searched {
@@ -32,7 +32,7 @@ pub fn review(edit calls: Calls, ids: [CallId], sight: Sight, look: ProofOnly<Lo
     selector = copy calls.waiting.at(id).selector
     seen = copy searched.get_or_insert_by(
       selector.value,
-      () => Calm(Frozen.of(search.find(sight.page.value, selector.value)), sight.now),
+      () => QuietPeriod(Frozen.of(search.find(sight.page.value, selector.value)), sight.now),
     )
     spec before = calls
     review_one(edit calls, id, seen, sight, look)
@@ -40,7 +40,13 @@ pub fn review(edit calls: Calls, ids: [CallId], sight: Sight, look: ProofOnly<Lo
   }
 }
 
-fn review_one(edit calls: Calls, id: CallId, take seen: Calm, sight: Sight, look: ProofOnly<Look>) {
+fn review_one(
+  edit calls: Calls,
+  id: CallId,
+  take seen: QuietPeriod,
+  sight: Sight,
+  look: ProofOnly<Look>,
+) {
   proved require sight.is_of(look)
   proved require calls.waiting.get(id) is some(call)
     and is_in_time(call, sight.now)
@@ -48,7 +54,7 @@ fn review_one(edit calls: Calls, id: CallId, take seen: Calm, sight: Sight, look
     and seen.since == sight.now
   claim calls.only_changes(old calls, id) and look.decides(id, (old calls).waiting.at(id), calls)
 
-  Call { goal, calm, .. } = copy calls.waiting.at(id)
+  Call { goal, quiet_period: period, .. } = copy calls.waiting.at(id)
   Sight { disturbed, revision, now, .. } = sight
   matches = copy seen.matches
   is_there = not matches.value.is_empty()
@@ -59,8 +65,8 @@ fn review_one(edit calls: Calls, id: CallId, take seen: Calm, sight: Sight, look
     :vanish => if not is_there {
       return calls.end(id, Verdict { outcome: :vanished, revision, time: now })
     }
-    :settle(_) => if calm?.matches != matches or seen.has_any(disturbed) {
-      calls.set_calm(id, if is_there { seen } else { none })
+    :settle(_) => if period?.matches != matches or seen.has_any(disturbed) {
+      calls.set_quiet_period(id, if is_there { seen } else { none })
     }
   }
 
@@ -92,8 +98,8 @@ pub fn restart_disturbed(
     }
 
     spec before = calls
-    if calls.waiting.at(id).calm is some(calm) and calm.has_any(disturbed) {
-      calls.set_calm(id, calm.restarted(now))
+    if calls.waiting.at(id).quiet_period is some(period) and period.has_any(disturbed) {
+      calls.set_quiet_period(id, period.restarted(now))
     }
 
     proof decides_one_more(look, ids[..done], id, start, before, calls)
@@ -148,8 +154,8 @@ fn end_if_due(edit calls: Calls, id: CallId, limit: Millis, revision: Int) {
   time = call.due() else return
   if time > limit { return }
 
-  if call.calm is some(calm) and call.settles_at() == time {
-    calls.end(id, Verdict { outcome: :settled, handles: calm.matches, revision, time })
+  if call.quiet_period is some(period) and call.settles_at() == time {
+    calls.end(id, Verdict { outcome: :settled, handles: period.matches, revision, time })
   } else {
     calls.end(id, Verdict { outcome: :timed_out, revision, time })
   }

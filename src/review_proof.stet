@@ -12,8 +12,8 @@ pub spec fn Sight.is_of(self, look: Look) -> Bool {
 // Whether the call wasn't already due, when the page was last looked at.
 pub spec fn is_in_time(call: Call, now: Int) -> Bool {
   (call.deadline else now) >= now
-    and if call.goal is :settle(quiet) and call.calm is some(calm) {
-      calm.since <= now <= calm.since + quiet and not calm.matches.value.is_empty()
+    and if call.goal is :settle(quiet) and call.quiet_period is some(period) {
+      period.since <= now <= period.since + quiet and not period.matches.value.is_empty()
     } else {
       true
     }
@@ -22,8 +22,10 @@ pub spec fn is_in_time(call: Call, now: Int) -> Bool {
 spec fn is_due_verdict(verdict: Verdict, call: Call, time: Int, revision: Int) -> Bool {
   if verdict.time != time or verdict.revision != revision { return false }
 
-  if call.goal is :settle(quiet) and call.calm is some(calm) and calm.since + quiet == time {
-    verdict.outcome is :settled and verdict.handles.value == calm.matches.value
+  if call.goal is :settle(quiet)
+      and call.quiet_period is some(period)
+      and period.since + quiet == time {
+    verdict.outcome is :settled and verdict.handles.value == period.matches.value
   } else {
     verdict.outcome is :timed_out and verdict.handles.value.is_empty()
   }

@@ -11,10 +11,10 @@ pub spec fn is_pending(call: Call, tree: Tree, now: Int) -> Bool {
   (if call.deadline is some(deadline) { now < deadline } else { true }) and match call.goal {
     :appear => matches.is_empty()
     :vanish => not matches.is_empty()
-    :settle(quiet) => if call.calm is some(calm) {
+    :settle(quiet) => if call.quiet_period is some(period) {
       not matches.is_empty()
-        and calm.matches.value == matches
-        and calm.since <= now < calm.since + quiet
+        and period.matches.value == matches
+        and period.since <= now < period.since + quiet
     } else {
       matches.is_empty()
     }
@@ -32,10 +32,10 @@ pub spec fn Look.disturbs(self, handle: Handle) -> Bool {
 // Since when the call's matches, and all that's in or below them, have been as they are.
 pub spec fn Look.quiet_since(self, call: Call) -> Int {
   matches = found(@tree, call.selector.value)
-  calm = call.calm else return @now
-  is_quiet = calm.matches.value == matches
+  period = call.quiet_period else return @now
+  is_quiet = period.matches.value == matches
     and every it: Handle { not (matches.has(it) and @disturbs(it)) }
-  if is_quiet { calm.since } else { @now }
+  if is_quiet { period.since } else { @now }
 }
 
 // When the call gets what it asked for, if the page stays as it is.
@@ -67,10 +67,10 @@ pub spec fn Look.earns(self, call: Call, verdict: Verdict) -> Bool {
 
 // Whether the call goes on waiting, as `kept`.
 pub spec fn Look.keeps(self, call: Call, kept: Call) -> Bool {
-  identical(kept, Call { ..call, calm: kept.calm })
+  identical(kept, Call { ..call, quiet_period: kept.quiet_period })
     and is_pending(kept, @tree, @until)
-    and if call.goal is :settle(_) and kept.calm is some(calm) {
-      calm.since == @quiet_since(call)
+    and if call.goal is :settle(_) and kept.quiet_period is some(period) {
+      period.since == @quiet_since(call)
     } else {
       true
     }
