@@ -1,7 +1,7 @@
 // Ends the calls that have what they waited for, or whose time is up.
 part review_proof
 
-import ./calls { Call, CallId, Calls, Millis, QuietPeriod, Verdict }
+import ./calls { Call, CallId, Calls, Matches, Millis, QuietPeriod, Verdict }
 import ./changes { Handle }
 import ./fresh { found }
 import ./search
@@ -11,6 +11,20 @@ import ./timing { Look, is_pending }
 
 // `disturbed` has the elements in or below which something has just changed.
 pub data Sight { page: Frozen<Snapshot>, disturbed: Set<Handle>, revision: Int, now: Millis }
+
+// What the calls with one selector share, so that it's searched for and stored only once.
+data Search { matches: Matches, new_period: QuietPeriod? = none }
+
+// It's only made if a call needs it, since it takes a sorted copy of the matches.
+fn Search.period_from(edit self, now: Millis) -> QuietPeriod {
+  proved require @is_as_of(now)
+  claim @is_as_of(now) and identical(@matches, old @matches)
+  claim result.matches.value == @matches.value and result.since == now
+
+  period = @new_period else QuietPeriod(@matches, now)
+  @new_period = period
+  period
+}
 
 // Searches the page for each of these calls, and ends those that have what they waited for.
 pub fn review(edit calls: Calls, ids: [CallId], sight: Sight, look: ProofOnly<Look>) {
@@ -22,20 +36,20 @@ pub fn review(edit calls: Calls, ids: [CallId], sight: Sight, look: ProofOnly<Lo
   claim has_decided(look, ids, old calls, calls)
 
   spec start = calls
-  var searched = Map<Selector, QuietPeriod>()
+  var searched = Map<Selector, Search>()
   for done, id in ids {
     invariant has_decided(look, ids[..done], start, calls)
     invariant every selector, known in searched {
-      known.matches.value == found(look.tree, selector) and known.since == sight.now
+      known.matches.value == found(look.tree, selector) and known.is_as_of(sight.now)
     }
 
     selector = copy calls.waiting.at(id).selector
-    seen = copy searched.get_or_insert_by(
-      selector.value,
-      () => QuietPeriod(Frozen.of(search.find(sight.page.value, selector.value)), sight.now),
-    )
+    edit seen = searched.get_or_insert_by(selector.value, () => Search {
+      matches: Frozen.of(search.find(sight.page.value, selector.value)),
+    })
+
     spec before = calls
-    review_one(edit calls, id, seen, sight, look)
+    review_one(edit calls, id, edit seen, sight, look)
     proof decides_one_more(look, ids[..done], id, start, before, calls)
   }
 }
@@ -43,7 +57,7 @@ pub fn review(edit calls: Calls, ids: [CallId], sight: Sight, look: ProofOnly<Lo
 fn review_one(
   edit calls: Calls,
   id: CallId,
-  take seen: QuietPeriod,
+  edit seen: Search,
   sight: Sight,
   look: ProofOnly<Look>,
 ) {
@@ -51,10 +65,11 @@ fn review_one(
   proved require calls.waiting.get(id) is some(call)
     and is_in_time(call, sight.now)
     and seen.matches.value == found(look.tree, call.selector.value)
-    and seen.since == sight.now
+    and seen.is_as_of(sight.now)
   claim calls.only_changes(old calls, id) and look.decides(id, (old calls).waiting.at(id), calls)
+  claim seen.is_as_of(sight.now) and identical(seen.matches, old seen.matches)
 
-  Call { goal, quiet_period: period, .. } = copy calls.waiting.at(id)
+  Call { goal, quiet_period, .. } = copy calls.waiting.at(id)
   Sight { disturbed, revision, now, .. } = sight
   matches = copy seen.matches
   is_there = not matches.value.is_empty()
@@ -65,8 +80,12 @@ fn review_one(
     :vanish => if not is_there {
       return calls.end(id, Verdict { outcome: :vanished, revision, time: now })
     }
-    :settle(_) => if period?.matches != matches or seen.has_any(disturbed) {
-      calls.set_quiet_period(id, if is_there { seen } else { none })
+    :settle(_) => {
+      is_quiet =
+        quiet_period is some(period) and period.matches == matches and not period.has_any(disturbed)
+      if not is_quiet {
+        calls.set_quiet_period(id, if is_there { seen.period_from(now) } else { none })
+      }
     }
   }
 

@@ -9,6 +9,14 @@ pub spec fn Sight.is_of(self, look: Look) -> Bool {
     and every it: Handle { @disturbed.has(it) == look.disturbs(it) }
 }
 
+spec fn Search.is_as_of(self, now: Millis) -> Bool {
+  if @new_period is some(period) {
+    period.matches.value == @matches.value and period.since == now
+  } else {
+    true
+  }
+}
+
 // Whether the call wasn't already due, when the page was last looked at.
 pub spec fn is_in_time(call: Call, now: Int) -> Bool {
   (call.deadline else now) >= now
