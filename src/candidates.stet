@@ -2,7 +2,7 @@
 part candidates_proof
 
 import ./features { Feature }
-import ./matching { fits, follows, matches, passes, passes_alone, stands }
+import ./matching { fits, follows, matches, passes, node_could_pass, stands }
 import ./selector { Relation, Step, Test }
 import ./snapshot { Node, Snapshot, is_linked }
 

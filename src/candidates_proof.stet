@@ -113,11 +113,12 @@ proof fn index_has_all_that_pass(page: Snapshot, test: Test, feature: Feature) {
 
 proof fn has_feature(node: Node, test: Test, feature: Feature) {
   require features.of_test(test) == feature
-  claim if passes_alone(node, test) { node.content.has_feature(feature) }
+  claim if node_could_pass(node, test) { node.content.has_feature(feature) }
 
   match test {
-    :has(name) | :compare(name, _, _) => if node.content.attributes.get(name) is some(value)
-        and passes_alone(node, test) {
+    :has_attribute(name) | :compare(name, _, _) => if node.content.attributes.get(name)
+          is some(value)
+        and node_could_pass(node, test) {
       prove features.is_of_attribute(feature, name, value)
     }
     else => {}

@@ -101,8 +101,8 @@ pub fn Elements.detach(edit self, parent: Handle, slot: Size) {
   _ = @table.at_to_edit(parent).children.remove(slot)
 }
 
-// Moves a child from one list of children to another, or within one. `slot` doesn't count the
-// child.
+// Moves a child from one list of children to another, or within one. `from` and `to` are each a
+// parent and an index among its children, and the index in `to` doesn't count the child itself.
 pub fn Elements.relink(edit self, child: Handle, from: (Handle, Size), to: (Handle, Size)) {
   proved require every it: Handle {
     has_no_repeats(@children_of(it)) and @children_of(it).has(child) == (it == from.0)

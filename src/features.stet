@@ -31,9 +31,8 @@ pub fn of_test(test: Test) -> Feature? {
     :tag(tag) => of_tag(tag)
     :compare(name, :equals, value) => of_value(name, value)
     :compare("class", :has_word, word) => of_class(word)
-    :has(name) | :compare(name, _, _) => of_name(name)
-    :nth(_) | :nth_last(_) | :root | :empty | :text_is(_) | :text_contains(_) | :has_relative(_) =>
-      none
+    :has_attribute(name) | :compare(name, _, _) => of_name(name)
+    :nth(_) | :nth_last(_) | :root | :empty | :text_is(_) | :text_contains(_) | :has(_) => none
   }
 }
 

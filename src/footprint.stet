@@ -6,7 +6,7 @@ import ./changes { Handle }
 import ./content { Content }
 import ./difference { Difference }
 import ./features { Feature }
-import ./matching { could_fit }
+import ./matching { content_could_fit }
 import ./selector { Selector, Step, Test, relative_chains }
 import ./tree { Tree }
 
@@ -210,7 +210,7 @@ fn Footprint.could_affect_has(self, link: Link) -> Bool {
 
 // Whether no element that the batch placed or edited could pass the step, before it or after.
 pub fn Footprint.is_clear_of(self, step: Step) -> Bool {
-  @touched is some(contents) and not contents.any(content => could_fit(content.value, step))
+  @touched is some(contents) and not contents.any(content => content_could_fit(content.value, step))
 }
 
 // Whether something could have happened in or below an element that passes this step. One that has

@@ -88,7 +88,7 @@ spec fn Link.watches(self, test: Test) -> Bool {
     match test {
       :root => true
       :empty | :text_is(_) | :text_contains(_) => @uses_text
-      :has_relative(chains) => every chain in chains {
+      :has(chains) => every chain in chains {
         any it in @relatives { are_links_of(it, chain) }
       }
       else => @uses_siblings
@@ -143,7 +143,7 @@ pub spec fn Footprint.spares_test(self, test: Test, is_far: Bool) -> Bool {
     match test {
       :root => true
       :empty | :text_is(_) | :text_contains(_) => is_far or not (@is_reworded or @is_reordered)
-      :has_relative(chains) => every chain in chains { @spares_relative(chain, is_far) }
+      :has(chains) => every chain in chains { @spares_relative(chain, is_far) }
       else => not @is_reordered
     }
   }

@@ -80,7 +80,7 @@ pub spec fn passes(tree: Tree, handle: Handle, test: Test) -> Bool {
   content = tree.content_of(handle) else return false
   match test {
     :tag(tag) => content.tag == tag
-    :has(name) => content.attributes.has(name)
+    :has_attribute(name) => content.attributes.has(name)
     :compare(name, operator, wanted) =>
       content.attributes.get(name) is some(value) and compares(value, operator, wanted)
     :nth(series) => is_among(slot_of(tree, handle) + 1, series)
@@ -89,7 +89,7 @@ pub spec fn passes(tree: Tree, handle: Handle, test: Test) -> Bool {
     :empty => tree.children_of(handle).is_empty() and content.text == ""
     :text_is(text) => tidied(full_text(tree, handle)) == tidied(breakable(text))
     :text_contains(text) => tidied(full_text(tree, handle)).contains(tidied(breakable(text)))
-    :has_relative(chains) => any chain in chains { leads(tree, chain, 0, handle) }
+    :has(chains) => any chain in chains { leads(tree, chain, 0, handle) }
   }
 }
 

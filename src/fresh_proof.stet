@@ -59,7 +59,7 @@ proof fn passes_same(a: Tree, b: Tree, test: Test, handle: Handle) {
   claim passes(a, handle, test) == passes(b, handle, test)
 
   if a.content_of(handle) is not none { reads_same(a, b, handle) }
-  if test is :has_relative(chains) {
+  if test is :has(chains) {
     prove every chain in chains { leads(a, chain, 0, handle) == leads(b, chain, 0, handle) } by {
       leads_same(a, b, chain, 0, handle)
     }

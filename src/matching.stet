@@ -63,8 +63,8 @@ pub spec fn passes(nodes: [Node], position: Int, test: Test) -> Bool {
     :text_is(text) => tidied(text_between(nodes, position, node.end)) == tidied(breakable(text))
     :text_contains(text) =>
       tidied(text_between(nodes, position, node.end)).contains(tidied(breakable(text)))
-    :has_relative(chains) => any chain in chains { leads(nodes, chain, 0, position) }
-    else => passes_alone(node, test)
+    :has(chains) => any chain in chains { leads(nodes, chain, 0, position) }
+    else => node_could_pass(node, test)
   }
 }
 
@@ -86,36 +86,36 @@ pub spec fn text_between(nodes: [Node], start: Int, end: Int) -> [u8] {
   text_between(nodes, start, end - 1) + breakable(nodes[end - 1].content.text)
 }
 
-// The same as `fits`, if the step is plain.
-pub fn fits_alone(node: Node, step: Step) -> Bool {
-  step.tests.all(test => passes_alone(node, test))
-    and not step.exclusions.any(tests => tests.all(test => passes_alone(node, test)))
+// The same as `fits`, for a step that's plain. For any other it can be wrong either way.
+pub fn fits_plain_step(node: Node, step: Step) -> Bool {
+  step.tests.all(test => node_could_pass(node, test))
+    and not step.exclusions.any(tests => tests.all(test => node_could_pass(node, test)))
 }
 
-// A test that isn't plain needs more than the node, so here it rules nothing out.
-pub fn passes_alone(node: Node, test: Test) -> Bool {
+// This decides a plain test. Any other needs more than the node, so it could pass.
+pub fn node_could_pass(node: Node, test: Test) -> Bool {
   match test {
-    :tag(_) | :has(_) | :compare(_, _, _) => content_passes(node.content.value, test)
+    :tag(_) | :has_attribute(_) | :compare(_, _, _) => content_could_pass(node.content.value, test)
     :nth(series) => is_in_series(node.number, series)
     :nth_last(series) => is_in_series(node.number_from_end, series)
     :root => node.parent is none
-    :empty | :text_is(_) | :text_contains(_) | :has_relative(_) => true
+    :empty | :text_is(_) | :text_contains(_) | :has(_) => true
   }
 }
 
 // Whether an element with this tag and these attributes could pass the step, in some place.
-pub fn could_fit(content: Content, step: Step) -> Bool {
-  step.tests.all(test => content_passes(content, test))
+pub fn content_could_fit(content: Content, step: Step) -> Bool {
+  step.tests.all(test => content_could_pass(content, test))
     and not step.exclusions.any(
-      tests => tests.all(test => test.is_of_content() and content_passes(content, test))
+      tests => tests.all(test => test.is_of_content() and content_could_pass(content, test))
     )
 }
 
-// Here a test that needs more than the content rules nothing out.
-pub fn content_passes(content: Content, test: Test) -> Bool {
+// This decides a test of the tag or an attribute. Any other needs more, so it could pass.
+pub fn content_could_pass(content: Content, test: Test) -> Bool {
   match test {
     :tag(tag) => content.tag == tag
-    :has(name) => content.attributes.has(name)
+    :has_attribute(name) => content.attributes.has(name)
     :compare(name, operator, wanted) =>
       content.attributes.get(name) is some(value) and compares(value, operator, wanted)
     else => true

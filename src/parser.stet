@@ -89,7 +89,7 @@ fn parse_step(edit input: Scanner, relation: Relation, nesting: Nesting) -> Step
 fn parse_attribute(edit input: Scanner) -> Test {
   input.skip_while(spaces)
   name = parse_name(edit input).lower_ascii()
-  if input.eat_token("]") { return :has(name) }
+  if input.eat_token("]") { return :has_attribute(name) }
 
   operator = Operator.all.first_where(it => input.rest.starts_with(it.symbol))
     else fail input.error("expected ], =, ~=, ^=, $=, *= or |=")
@@ -125,7 +125,7 @@ fn parse_pseudo_class(edit input: Scanner, edit step: Step, nesting: Nesting) {
     ("text", true) => step.tests.push(:text_is(parse_value(edit input, closer: ")")))
     ("contains", true) => step.tests.push(:text_contains(parse_value(edit input, closer: ")")))
     ("has", true) if not nesting.is_in_has => {
-      step.tests.push(:has_relative(parse_chains(edit input, Nesting { is_in_has: true })))
+      step.tests.push(:has(parse_chains(edit input, Nesting { is_in_has: true })))
       input.expect_token(")")
     }
     ("not", true) if not nesting.is_in_not => loop {

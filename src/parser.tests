@@ -114,8 +114,12 @@ test "any name, value or series reads back as it was written" (
 ) {
   key = if name == "" { "id" } else { name.lower_ascii() }
   first = Step { tests: [:tag(key), :compare("id", :equals, value)] }
-  second = Step { relation, tests: [:has(key), :compare(key, operator, value), :nth(series)] }
-  third = Step { tests: [:text_is(value), :text_contains(name), :has_relative([[second]])] }
+  second = Step {
+    relation,
+    tests: [:has_attribute(key), :compare(key, operator, value), :nth(series)],
+  }
+
+  third = Step { tests: [:text_is(value), :text_contains(name), :has([[second]])] }
   selector = Selector { chains: [[first, second, third]] }
   if selector.text().size > 4096 {
     expect parse(selector.text()) fails Refusal { code: :over_limit, .. }

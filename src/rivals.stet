@@ -90,11 +90,11 @@ fn Sample.all_passing(self, test: Test) -> Places {
 
   match test {
     :text_is(text) => Places.of((@texts else panic("text is in use")).having(text))
-    :has_relative([[step]]) => @leaders(@all_passing(step.tests[0]), step.relation)
+    :has([[step]]) => @leaders(@all_passing(step.tests[0]), step.relation)
     else => {
       var all = Places()
       for position, node in @page.nodes {
-        if passes_alone(node, test) { all.add(position) }
+        if node_could_pass(node, test) { all.add(position) }
       }
 
       all

@@ -5,7 +5,7 @@ part rivals
 import bitset { BitSet }
 import ./content { Content }
 import ./features
-import ./matching { passes_alone }
+import ./matching { node_could_pass }
 import ./selector { Relation, Series, Step, Test }
 import ./snapshot { Snapshot }
 import ./text_index { Glossary, TextIndex }
@@ -37,9 +37,9 @@ pub fn Sample.glossary(self) -> Glossary { Glossary(@page.value, max_trait_size)
 
 pub fn Sample.content(self, position: Size) -> read Content { @page.nodes[position].content.value }
 
-// Decides a test that came from `traits`, in any of the samples.
+// Decides a test that came from `traits`, in any of the samples. The node or the texts decide each.
 pub fn Sample.passes(self, position: Size, test: Test) -> Bool {
-  passes_alone(@page.nodes[position], test) and (@texts?.allows(position, test) else true)
+  node_could_pass(@page.nodes[position], test) and (@texts?.could_pass(position, test) else true)
 }
 
 // The elements that could come before this one in a chain, nearest first.
@@ -59,7 +59,7 @@ pub fn Sample.traits(self, position: Size, with_positions: Bool) -> List<Test> {
   node = @page.nodes[position]
   var details = Set<Test>()
   for name, value in node.content.attributes {
-    details.add(:has(name))
+    details.add(:has_attribute(name))
     details.add(:compare(name, :equals, value))
     if name == "class" {
       for word in value.words() { details.add(:compare(name, :has_word, word)) }

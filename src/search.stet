@@ -5,7 +5,7 @@ import ./candidates { candidates }
 import ./changes { Handle }
 import ./fresh
 import ./matching {
-  fits, fits_alone, follows, leads, matches, passes, selects, stands, text_between,
+  fits, fits_plain_step, follows, leads, matches, passes, selects, stands, text_between,
 }
 import ./order { page_order }
 import ./selector { Relation, Selector, Step, Test }
@@ -66,7 +66,7 @@ fn chain_positions(page: Snapshot, chain: [Step]) -> List<Size> {
   found
 }
 
-// What `has_relative` has found, by step and position. Without it, a selector such as `x a a a a`
+// What `has_leader` has found, by step and position. Without it, a selector such as `x a a a a`
 // would try every way to pick its elements.
 type Memo = Map<(Size, Size), Bool>
 
@@ -85,20 +85,20 @@ fn is_match(page: Snapshot, chain: [Step], at: Size, position: Size, edit memo: 
   }
 
   node = page.nodes[position]
-  if not fits_alone(node, chain[at]) { return false }
+  if not fits_plain_step(node, chain[at]) { return false }
   if at == 0 { return true }
 
   relation = chain[at].relation
 
   // allow(may-not-terminate): each round of the recursion takes one step off the chain.
-  if not relation.is_direct { return has_relative(page, chain, at, position, edit memo) }
+  if not relation.is_direct { return has_leader(page, chain, at, position, edit memo) }
 
   node.neighbor(relation.is_sibling) is some(nearest)
     and is_match(page, chain, at - 1, nearest, edit memo)
 }
 
 // Whether any ancestor or earlier sibling, whichever the step asks for, matches the steps before.
-fn has_relative(page: Snapshot, chain: [Step], at: Size, start: Size, edit memo: Memo) -> Bool {
+fn has_leader(page: Snapshot, chain: [Step], at: Size, start: Size, edit memo: Memo) -> Bool {
   require 0 < at < chain.size, not chain[at].relation.is_direct
 
   spec is_exact = is_plain(chain) and is_right(old memo, page, chain)

@@ -95,7 +95,7 @@ proof fn passes_alike(nodes: [Node], tree: Tree, test: Test, position: Int) {
   match test {
     :empty => {}
     :text_is(_) | :text_contains(_) => texts_alike(nodes, tree, position, nodes[position].end)
-    :has_relative(chains) => prove every chain in chains {
+    :has(chains) => prove every chain in chains {
       leads(nodes, chain, 0, position) == fresh.leads(tree, chain, 0, handle)
     } by {
       leads_alike(nodes, tree, chain, 0, position)

@@ -23,7 +23,7 @@ pub table Relation | symbol: Str | is_sibling: Bool | is_direct: Bool {
 // `#x` is short for `[id=x]`, and `.x` for `[class~=x]`.
 pub type Test =
   | tag(Text)
-  | has(Text)
+  | has_attribute(Text)  // `[name]`
   | compare(name: Text, operator: Operator, value: Text)
   | nth(Series)
   | nth_last(Series)
@@ -31,18 +31,18 @@ pub type Test =
   | empty
   | text_is(Text)
   | text_contains(Text)
-  | has_relative(List<List<Step>>)  // `:has(…)`
+  | has(List<List<Step>>)  // `:has(…)`
 
 // Whether it's settled by an element's tag, its attributes and its place among its siblings.
 pub fn Test.is_plain(self) -> Bool {
   match self {
-    :tag(_) | :has(_) | :compare(_, _, _) | :nth(_) | :nth_last(_) | :root => true
-    :empty | :text_is(_) | :text_contains(_) | :has_relative(_) => false
+    :tag(_) | :has_attribute(_) | :compare(_, _, _) | :nth(_) | :nth_last(_) | :root => true
+    :empty | :text_is(_) | :text_contains(_) | :has(_) => false
   }
 }
 
 // Whether it's settled by an element's tag and attributes alone.
-pub fn Test.is_of_content(self) -> Bool { self is :tag(_) | :has(_) | :compare(_, _, _) }
+pub fn Test.is_of_content(self) -> Bool { self is :tag(_) | :has_attribute(_) | :compare(_, _, _) }
 
 pub fn Step.is_plain(self) -> Bool {
   @tests.all(Test.is_plain) and @exclusions.all(tests => tests.all(Test.is_plain))
@@ -60,14 +60,14 @@ pub fn Step.all_tests(self) -> List<Test> {
 // The chains of each `:has` among the tests.
 pub fn relative_chains(tests: [Test]) -> List<List<Step>> {
   claim every test in tests {
-    if test is :has_relative(chains) {
+    if test is :has(chains) {
       every chain in chains { result.has(chain) }
     }
   }
 
   var all = List<List<Step>>()
   for test in tests {
-    if test is :has_relative(chains) { all.extend(chains) }
+    if test is :has(chains) { all.extend(chains) }
   }
 
   all
@@ -112,7 +112,7 @@ fn compound_text(tests: [Test]) -> Text {
 pub fn Test.text(self) -> Text {
   match self {
     :tag(tag) => name_text(tag)
-    :has(name) => "[{name_text(name)}]"
+    :has_attribute(name) => "[{name_text(name)}]"
     :compare("id", :equals, value) if value != "" => "#{name_text(value)}"
     :compare("class", :has_word, value) if value != "" => ".{name_text(value)}"
     :compare(name, operator, value) => "[{name_text(name)}{operator.symbol}{value_text(value)}]"
@@ -124,7 +124,7 @@ pub fn Test.text(self) -> Text {
     :empty => ":empty"
     :text_is(text) => ":text({quoted(text)})"
     :text_contains(text) => ":contains({quoted(text)})"
-    :has_relative(chains) => ":has({chains.map(chain => relative_text(chain)).join(", ")})"
+    :has(chains) => ":has({chains.map(chain => relative_text(chain)).join(", ")})"
   }
 }
 

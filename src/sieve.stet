@@ -6,7 +6,7 @@ part sieve_proof
 
 import ./candidates { relatives }
 import ./full_text
-import ./matching { fits, follows, leads, matches, passes, passes_all, passes_alone, stands }
+import ./matching { fits, follows, leads, matches, passes, passes_all, node_could_pass, stands }
 import ./selector { Relation, Step, Test }
 import ./snapshot { Node, Snapshot, is_linked }
 
@@ -139,11 +139,11 @@ fn passing_all(page: Snapshot, positions: [Size], tests: [Test]) -> List<Size> {
       kept.has(it)
         == (positions[..done].has(it)
           and it < page.nodes.size
-          and every test in tests { passes_alone(page.nodes[it], test) })
+          and every test in tests { node_could_pass(page.nodes[it], test) })
     }
 
     node = page.nodes[position]
-    if tests.all(test => passes_alone(node, test)) { kept.push(position) }
+    if tests.all(test => node_could_pass(node, test)) { kept.push(position) }
   }
 
   spec plain = kept
@@ -169,7 +169,7 @@ fn passing(page: Snapshot, positions: [Size], test: Test) -> List<Size> {
       positions.filter(it => page.nodes[it].end == it + 1 and page.nodes[it].content.text == "")
     :text_is(text) => full_text.equal_to(page, positions, text)
     :text_contains(text) => full_text.containing(page, positions, text)
-    :has_relative(chains) => {
+    :has(chains) => {
       var passed = Set<Size>()
       for done, chain in chains {
         invariant every it in positions {
@@ -181,7 +181,7 @@ fn passing(page: Snapshot, positions: [Size], test: Test) -> List<Size> {
 
       positions.filter(it => passed.has(it))
     }
-    else => positions.filter(it => passes_alone(page.nodes[it], test))
+    else => positions.filter(it => node_could_pass(page.nodes[it], test))
   }
 }
 

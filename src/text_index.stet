@@ -52,7 +52,7 @@ pub fn TextIndex.traits(self, position: Size, count: Size) -> List<Test> {
   below.sort()
   below.dedup()
   for number in below.first_items(count) {
-    tests.push(:has_relative([[Step { tests: [:text_is(@glossary.texts[number])] }]]))
+    tests.push(:has([[Step { tests: [:text_is(@glossary.texts[number])] }]]))
   }
 
   tests
@@ -66,11 +66,12 @@ pub fn TextIndex.having(self, text: Str) -> List<Size> {
   @places[start..end].map(place => Size(place.1))
 }
 
-// Decides a test that came from `traits`, in any of the versions. A plain test is let through.
-pub fn TextIndex.allows(self, position: Size, test: Test) -> Bool {
+// This decides a test that came from `traits`, in any of the versions. A plain test isn't one of
+// text, so it could pass.
+pub fn TextIndex.could_pass(self, position: Size, test: Test) -> Bool {
   match test {
     :text_is(text) => @numbers[position] == @glossary.numbers[text]
-    :has_relative([[Step { tests: [:text_is(text)], .. }]]) => {
+    :has([[Step { tests: [:text_is(text)], .. }]]) => {
       number = @glossary.numbers[text]
       next = @places.partition_point(place => place <= (number, u32(position)))
       @places.get(next) is some((found, at)) and found == number and at < @page.nodes[position].end

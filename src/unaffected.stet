@@ -11,7 +11,7 @@ import ./fresh {
   distance, family, fits, follows, found, leads, matches, neighbor, passes, passes_all, selects,
   slot_of, stands,
 }
-import ./matching { compares, content_passes, could_fit }
+import ./matching { compares, content_could_pass, content_could_fit }
 import ./order { order_from, page_order }
 import ./selector { Operator, Relation, Selector, Step, Test }
 import ./tree { Tree, root }
@@ -162,7 +162,8 @@ proof fn is_untouched(batch: Batch, is_after: Bool, step: Step, handle: Handle) 
   }
 
   stays_unless_placed(batch, handle)
-  prove batch.tree(is_after).content_of(handle) is some(content) and could_fit(content, step)
+  prove batch.tree(is_after).content_of(handle) is some(content)
+    and content_could_fit(content, step)
   prove not has_content(batch.footprint.touched else [], batch.tree(is_after), handle)
   if batch.before.content_of(handle) is some(was) and batch.after.content_of(handle) is some(now) {
     prove was.attributes == now.attributes by {
@@ -176,8 +177,11 @@ proof fn is_untouched(batch: Batch, is_after: Bool, step: Step, handle: Handle) 
 
 proof fn passes_alike(was: Content, now: Content, step: Step) {
   require was.tag == now.tag, was.attributes == now.attributes
-  claim every test: Test { content_passes(was, test) == content_passes(now, test) }
-  claim could_fit(was, step) == could_fit(now, step)
+  claim every test: Test {
+    content_could_pass(was, test) == content_could_pass(now, test)
+  }
+
+  claim content_could_fit(was, step) == content_could_fit(now, step)
 }
 
 proof fn stays_unless_placed(batch: Batch, handle: Handle) {
@@ -196,7 +200,7 @@ proof fn passing_has_feature(tree: Tree, test: Test, handle: Handle) {
     tree.content_of(handle) is some(content) and content.has_feature(feature)
   }
 
-  claim if passes(tree, handle, test) and test is :has(name) | :compare(name, _, _) {
+  claim if passes(tree, handle, test) and test is :has_attribute(name) | :compare(name, _, _) {
     features.of_test(test) is some(feature)
       and tree.content_of(handle) is some(content)
       and content.attributes.get(name) is some(value)
@@ -204,7 +208,7 @@ proof fn passing_has_feature(tree: Tree, test: Test, handle: Handle) {
   }
 
   match test {
-    :has(name) | :compare(name, _, _) => if tree.content_of(handle) is some(content)
+    :has_attribute(name) | :compare(name, _, _) => if tree.content_of(handle) is some(content)
         and content.attributes.get(name) is some(value)
         and features.of_test(test) is some(feature)
         and passes(tree, handle, test) {
@@ -392,14 +396,14 @@ proof fn spared_test_sees_same(batch: Batch, test: Test, is_far: Bool, handle: H
   claim batch.passes_same(test, handle)
 
   match test {
-    :tag(_) | :has(_) | :compare(_, _, _) => content_passes_in_both(batch, test, handle)
+    :tag(_) | :has_attribute(_) | :compare(_, _, _) => content_passes_in_both(batch, test, handle)
     :nth(_) | :nth_last(_) | :root => spared_family_is_same(batch, :child, handle)
     :empty | :text_is(_) | :text_contains(_) => if is_far {
       calm_text_is_same(batch, handle)
     } else {
       spared_text_is_same(batch, handle)
     }
-    :has_relative(chains) => prove every chain in chains {
+    :has(chains) => prove every chain in chains {
       leads(batch.before, chain, 0, handle) == leads(batch.after, chain, 0, handle)
     } by {
       if is_far and chain.first() is some(first) and not first.relation.is_sibling {
@@ -551,7 +555,7 @@ proof fn calm_test_sees_same(batch: Batch, test: Test, handle: Handle) {
 
   child_is_calm(batch, false, handle)
   calm_text_is_same(batch, handle)
-  if test is :has_relative(chains) {
+  if test is :has(chains) {
     prove every chain in chains {
       leads(batch.before, chain, 0, handle) == leads(batch.after, chain, 0, handle)
     } by {
