@@ -68,6 +68,16 @@ fn add_nested(depth: Int) -> Text {
   apply_json([`{"op":"insert","parent":1,"element":` + nested + "}"])
 }
 
+// Opens a page on connection a, fills it, and saves it as "start" at revision 1. It's html 1, with
+// ul#jobs 2 (which has li 3 and li 4) and p.status 5.
+fn open_jobs() -> Text {
+  page = open_page("a")
+  jobs = element("ul id=jobs", [with_text("li", "Queued"), with_text("li", "Queued")])
+  given("a", apply([insert(1, jobs), insert(1, with_text("p class=status", "Idle"))]))
+  given("a", save("start"))
+  page
+}
+
 // The targets for an element that has this handle in both of the versions a and b.
 fn in_both(handle: Handle) -> List<(Str, Handle)> { [("a", handle), ("b", handle)] }
 
@@ -489,71 +499,94 @@ test "a version's name has 1 to 200 bytes" with scenarios {
   })
 }
 
-test "a page goes back and forth between its versions, and its calls look on" with scenarios {
+test "a restore puts back text, attributes and order" with scenarios {
   with_server(() => {
-    given("b", join(open_page("a")))
-    jobs = element("ul id=jobs", [with_text("li", "Queued"), with_text("li", "Queued")])
-    given("a", apply([insert(1, jobs), insert(1, with_text("p class=status", "Idle"))]))
-    given("a", save("start"))
-
-    // Text, attributes and order all go back.
-    given("a", apply([
-      set_text(3, "Done"),
-      set(4, "class", "late"),
-      unset(5, "class"),
-      move(4, 2, 3),
-    ]))
+    _ = open_jobs()
+    edits = [set_text(3, "Done"), set(4, "class", "late"), unset(5, "class"), move(4, 2, before: 3)]
+    given("a", apply(edits))
     expect send("a", restore("start")) == `{"type":"restored","revision":3,"ended":[]}`
     expect found("a", "li") == "[3,4]" and found("a", ".status") == "[5]"
     expect found("a", ":text(Done), .late") == "[]"
+  })
+}
 
-    // It ends calls on every connection.
+test "a page can go back and forth between its versions" with scenarios {
+  with_server(() => {
+    _ = open_jobs()
     given("a", apply([set_text(5, "Busy")]))
     given("a", save("busy"))
+    for (version, status) in [("start", "Idle"), ("busy", "Busy"), ("start", "Idle")] {
+      given("a", restore(version))
+      expect found("a", "p:text({status})") == "[5]"
+    }
+  })
+}
+
+test "a restore ends calls on every connection" with scenarios {
+  with_server(() => {
+    given("b", join(open_jobs()))
+    given("a", apply([set_text(5, "Busy")]))
     given("a", wait_until("p:text(Idle)", "appears"))
     given("b", wait_until(":text(Busy)", "vanishes"))
     expect send("a", restore("start")).lines() == [
-      `{"type":"restored","revision":5,"ended":[1,2]}`,
-      `{"type":"ended","call":1,"outcome":"appeared","handles":[5],"revision":5,"time_ms":0}`,
+      `{"type":"restored","revision":3,"ended":[1,2]}`,
+      `{"type":"ended","call":1,"outcome":"appeared","handles":[5],"revision":3,"time_ms":0}`,
     ]
     expect endings(receive("b")) == ["2 vanished []"]
-    given("a", restore("busy"))
-    expect found("a", "p:text(Busy)") == "[5]"
+  })
+}
 
-    // It only disturbs the calls whose matches it changes.
+test "a restore only disturbs the calls whose matches it changes" with scenarios {
+  with_server(() => {
+    _ = open_jobs()
+    given("a", apply([set_text(5, "Busy")]))
     given("a", wait_until("#jobs", "settles", quiet_ms: 100))
     given("a", wait_until("p", "settles", quiet_ms: 100))
     given("a", advance(60))
-    expect send("a", restore("start")) == `{"type":"restored","revision":7,"ended":[]}`
+    expect send("a", restore("start")) == `{"type":"restored","revision":3,"ended":[]}`
     expect send("a", advance(40)).lines() == [
-      `{"type":"advanced","time_ms":100,"ended":[3]}`,
-      `{"type":"ended","call":3,"outcome":"settled","handles":[2],"revision":7,"time_ms":100}`,
+      `{"type":"advanced","time_ms":100,"ended":[1]}`,
+      `{"type":"ended","call":1,"outcome":"settled","handles":[2],"revision":3,"time_ms":100}`,
     ]
     expect send("a", advance(60)).lines() == [
-      `{"type":"advanced","time_ms":160,"ended":[4]}`,
-      `{"type":"ended","call":4,"outcome":"settled","handles":[5],"revision":7,"time_ms":160}`,
+      `{"type":"advanced","time_ms":160,"ended":[2]}`,
+      `{"type":"ended","call":2,"outcome":"settled","handles":[5],"revision":3,"time_ms":160}`,
     ]
+  })
+}
 
-    // It counts even if nothing differs, but not if it's refused.
-    expect send("a", restore("start")) == `{"type":"restored","revision":8,"ended":[]}`
+test "a restore counts as a revision even if nothing differs, unless it's refused" with scenarios {
+  with_server(() => {
+    _ = open_jobs()
+    expect send("a", restore("start")) == `{"type":"restored","revision":2,"ended":[]}`
     expect error_code(send("a", restore("other"))) == "no_such_version"
     expect error_code(send("a", `{"op":"restore"}`)) == "bad_request"
+    expect send("a", restore("start")) == `{"type":"restored","revision":3,"ended":[]}`
+  })
+}
 
-    // An element can go back above one that it's now below.
+test "a restore can put an element back above one that it's now below" with scenarios {
+  with_server(() => {
+    _ = open_jobs()
     given("a", apply([move(2, 5)]))
     given("a", save("inside"))
     given("a", apply([move(2, 1), move(5, 3)]))
-    expect send("a", restore("inside")) == `{"type":"restored","revision":11,"ended":[]}`
+    expect send("a", restore("inside")) == `{"type":"restored","revision":4,"ended":[]}`
     expect found("a", "p > ul > li") == "[3,4]"
     given("a", restore("start"))
     expect found("a", "html > *") == "[2,5]"
+  })
+}
 
-    // What was added since is gone.
+test "a restore removes what was added since, and doesn't turn the clock back" with scenarios {
+  with_server(() => {
+    _ = open_jobs()
+    given("a", advance(160))
     given("a", apply([insert(1, element("div"))]))
     given("a", wait_until("div", "vanishes"))
     expect send("a", restore("start")).lines() == [
-      `{"type":"restored","revision":14,"ended":[5]}`,
-      `{"type":"ended","call":5,"outcome":"vanished","handles":[],"revision":14,"time_ms":160}`,
+      `{"type":"restored","revision":3,"ended":[1]}`,
+      `{"type":"ended","call":1,"outcome":"vanished","handles":[],"revision":3,"time_ms":160}`,
     ]
   })
 }
