@@ -9,6 +9,8 @@ import time
 from harness import CALLS, PORT, Client, part, run
 from harness import batch, element, insert, mark, unset, wait
 
+ITEMS = [element("li", id=f"item-{i}") for i in range(30_000)]
+
 
 def first_reply(**request):
     """Returns the `code` or else the `type` of a new connection's first reply."""
@@ -32,6 +34,76 @@ def expect_gone(page):
 def is_done(reply):
     assert reply["type"] != "closing" and reply.get("code", "full") == "full", reply
     return reply["type"] != "error"
+
+
+def full_memory(test):
+    with part("fill the memory, and free it again"):
+        added = insert(1, dict(tag="p", text="x" * 2**19))
+        replies = test.ask_all([dict(op="apply", changes=[added])] * 400)
+        handles = [reply["created"][0] for reply in replies if reply["type"] == "applied"]
+        assert 100 < len(handles) and replies[-1]["code"] == "full"
+        assert test.query("p") == handles
+        test.apply([dict(op="remove", handle=it) for it in handles])
+        assert test.query("p") == []
+
+
+def many_pages(_):
+    with part("fill the memory with pages, and search each"):
+        items = [insert(1, item) for item in ITEMS[:2000]]
+        # With so many classes, a page's snapshot is much larger than the page.
+        items.append(mark(1, " ".join(map(str, range(10_000)))))
+        clients = [Client() for _ in range(300)]
+        replies = [client.ask(op="apply", changes=items) for client in clients]
+        built = [client for client, reply in zip(clients, replies) if reply["type"] == "applied"]
+        assert 100 < len(built) and replies[-1]["code"] == "full"
+        for client in built:
+            assert client.query("#item-1") == [3]
+
+
+def random_request(rng, revision):
+    """Any kind of request that a page can take, from tiny to many megabytes."""
+    items = ITEMS[: rng.choice([1, 2000, 30_000])]
+    text = "x" * rng.choice([1, 2**19, 2**23])
+    return rng.choice([
+        dict(op="apply", changes=[insert(1, element("ul", items))]),
+        dict(op="apply", changes=[insert(1, dict(tag="p", text=text))]),
+        dict(op="apply", changes=[dict(op="set_text", handle=1, text=text)]),
+        dict(op="apply", changes=[dict(op="remove_attribute", handle=1, name="id")]),
+        dict(op="query", selector=rng.choice(["#item-0", "ul *"])),
+        dict(op="describe", handle=1),
+        dict(op="save", version=f"v{revision % 3}"),
+        dict(op="restore", version=f"v{rng.randrange(3)}"),
+        dict(op="propose", targets=[dict(version=f"v{revision % 3}", handle=2)]),
+        dict(op="advance", ms=1),
+        wait("html", "settles", quiet_ms=3),
+        wait("li", "appears"),
+        wait("b", "appears"),
+    ])
+
+
+def any_requests(_):
+    """However little memory is left, a request is done or refused, and nothing else is lost."""
+    with part("random requests, long after the memory is full"):
+        rng = random.Random(1)
+        clients = [Client() for _ in range(20)]
+        revisions, times, calls = ({client: 0 for client in clients} for _ in range(3))
+        refused = 0
+        for _ in range(650):
+            client = rng.choice(clients)
+            request = random_request(rng, revisions[client])
+            reply = client.ask(**request)
+            assert reply["type"] != "closing", reply
+            refused += reply.get("code") == "full"
+            for counts, field in [(revisions, "revision"), (times, "time_ms"), (calls, "call")]:
+                if field in reply:
+                    counts[client] += 1
+                    assert reply[field] == counts[client], "a refused request left a trace"
+
+        assert refused > 50
+        for client in clients:
+            opened = range(1, calls[client] + 1)
+            client.ask_all([dict(op="cancel", call=call) for call in opened])
+            assert sorted(client.take_endings()) == list(opened)
 
 
 def unhide_saved_texts(test, count):
@@ -190,14 +262,23 @@ def drawn_growth(megabytes, kind, seed):
         with part(f"grow by {kind} under {megabytes} MB, with seed {seed}"):
             any_growth(test, megabytes, kind, random.Random(seed))
 
+    return scenario
+
+
+def run_under(megabytes, scenario):
     run([scenario], STET_MEMORY=str(megabytes << 20))
 
 
-run([own_page_stays], STET_MEMORY=str(200 << 20))
-run([other_page_stays], STET_MEMORY=str(1000 << 20))
-run([page_goes], STET_MEMORY=str(200 << 20))
-run([back_to_empty], STET_MEMORY=str(200 << 20))
-run([any_way_back], STET_MEMORY=str(200 << 20))
-run([beside_proposal], STET_MEMORY=str(200 << 20))
+run_under(200, full_memory)
+run_under(200, many_pages)
+run_under(100, any_requests)
+run_under(200, any_requests)
+run_under(200, own_page_stays)
+run_under(1000, other_page_stays)
+run_under(200, page_goes)
+run_under(200, back_to_empty)
+run_under(200, any_way_back)
+run_under(200, beside_proposal)
 for seed, kind in enumerate(["unset", "set", "remove"] * 3):
-    drawn_growth(200 + 50 * (seed // 3), kind, seed)
+    megabytes = 200 + 50 * (seed // 3)
+    run_under(megabytes, drawn_growth(megabytes, kind, seed))
