@@ -5,7 +5,8 @@ import socket
 import time
 from unittest import TestCase
 
-from harness import ELEMENTS, Client, element, insert, part, run, server, wait
+from harness import ELEMENTS, Client, part, run, server
+from harness import element, insert, proposal, wait
 
 
 def unfinished_line(test):
@@ -22,10 +23,10 @@ def cut_off_proposal():
         link = element("a", **{"class": " ".join(f"c{i}" for i in range(60))})
         for start in range(1, ELEMENTS, 5000):
             test.apply([insert(i, link) for i in range(start, min(start + 5000, ELEMENTS))])
-        assert test.ask(op="save", version="v0")["type"] == "saved"
+        test.save("v0")
 
         # This is some 17 s of work, and a shutdown gives it about 3.5 s.
-        test.send(dict(op="propose", targets=[dict(version="v0", handle=64)] * 100))
+        test.send(proposal([("v0", 64)] * 100))
         time.sleep(0.1)
         process.terminate()
         assert process.wait(10) == 0

@@ -52,16 +52,20 @@ class Client:
         return self.ask_all([request])[0]
 
     def apply(self, changes):
-        reply = self.ask(op="apply", changes=changes)
+        reply = self.ask(**batch(*changes))
         assert reply["type"] == "applied", reply
         return reply
 
-    def query(self, selector):
-        return self.ask(op="query", selector=selector)["handles"]
+    def query(self, selector, **options):
+        return self.ask(op="query", selector=selector, **options)["handles"]
+
+    def save(self, version):
+        reply = self.ask(op="save", version=version)
+        assert reply["type"] == "saved", reply
 
     def propose(self, handles, **options):
-        targets = [dict(version=f"v{i}", handle=handle) for i, handle in enumerate(handles)]
-        reply = self.ask(op="propose", targets=targets, **options)
+        """The handles are those of the element in the versions v0, v1 and so on."""
+        reply = self.ask(**proposal([(f"v{i}", it) for i, it in enumerate(handles)], **options))
         return reply.get("selector") or reply["code"]
 
     def take_endings(self):
@@ -81,8 +85,8 @@ def element(tag, children=(), **attributes):
     return dict(tag=tag, attributes=attributes, children=list(children))
 
 
-def with_text(tag, text):
-    return dict(tag=tag, text=text)
+def with_text(tag, text, **attributes):
+    return dict(tag=tag, attributes=attributes, text=text)
 
 
 def set_text(handle, text):
@@ -91,6 +95,18 @@ def set_text(handle, text):
 
 def insert(parent, added):
     return dict(op="insert", parent=parent, element=added)
+
+
+def replace(handle, added):
+    return dict(op="replace", handle=handle, element=added)
+
+
+def remove(handle):
+    return dict(op="remove", handle=handle)
+
+
+def move(handle, parent, **place):
+    return dict(op="move", handle=handle, parent=parent, **place)
 
 
 def mark(handle, classes):
@@ -107,6 +123,12 @@ def batch(*changes):
 
 def wait(selector, until, **times):
     return dict(op="wait", selector=selector, until=until, **times)
+
+
+def proposal(targets, **options):
+    """Each target is a version and a handle."""
+    named = [dict(version=version, handle=handle) for version, handle in targets]
+    return dict(op="propose", targets=named, **options)
 
 
 @contextmanager

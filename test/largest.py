@@ -5,7 +5,8 @@ import socket
 import time
 
 from harness import CALLS, ELEMENTS, Client, part, run
-from harness import batch, element, insert, mark, set_text, unset, wait, with_text
+from harness import batch, element, insert, mark, move, proposal, remove, replace, set_text, unset
+from harness import wait, with_text
 
 
 def many_calls(test):
@@ -21,7 +22,7 @@ def many_calls(test):
             assert extension.ask(**wait("p", "appears"))["code"] == "over_limit"
         with part("1,000 batches that affect no call"):
             for i in range(1000):
-                assert test.apply([dict(op="set_text", handle=3, text=str(i))])["ended"] == []
+                assert test.apply([set_text(3, str(i))])["ended"] == []
         with part("20 batches that each end one"):
             for i in range(20):
                 assert test.apply([mark(first_item(i), "ready")])["ended"] == [i + 1]
@@ -40,7 +41,7 @@ def many_calls(test):
     with part("save every version"):
         for i in range(100):
             test.apply([mark(2 + 9 * i, "seen")])
-            assert test.ask(op="save", version=f"v{i}")["type"] == "saved"
+            test.save(f"v{i}")
     with part("propose across them all"):
         assert test.propose([first_item(9000) + 2] * 100) == "#list-9000 :nth-child(3)"
     with part("find that there's nothing to propose"):
@@ -51,20 +52,20 @@ def wide_page(test):
     last = ELEMENTS
     with part("fill one parent"):
         test.apply([insert(1, element("a"))] * (ELEMENTS - 1))
-        assert test.ask(op="apply", changes=[insert(1, element("a"))])["code"] == "over_limit"
-        grow = dict(op="replace", handle=2, element=element("a", [element("a")]))
-        assert test.ask(op="apply", changes=[grow])["code"] == "over_limit"
+        assert test.ask(**batch(insert(1, element("a"))))["code"] == "over_limit"
+        grow = replace(2, element("a", [element("a")]))
+        assert test.ask(**batch(grow))["code"] == "over_limit"
     with part("search it"):
         assert test.query(":last-child" + " ~ a" * 63) == []
         assert test.query("a" + " + a" * 63) == list(range(65, last + 1))
     with part("propose in it"):
-        test.ask(op="save", version="v0")
+        test.save("v0")
         assert test.propose([50_001]) == ":nth-child(50000)"
     with part("empty it from the middle"):
         test.ask(**wait("a", "vanishes"))
-        test.apply([dict(op="replace", handle=2, element=element("a"))])  # It frees its own room.
+        test.apply([replace(2, element("a"))])  # It frees its own room.
         order = [*range(last // 2, last + 2), *range(3, last // 2)]
-        assert test.apply([dict(op="remove", handle=it) for it in order])["ended"] == [1]
+        assert test.apply([remove(it) for it in order])["ended"] == [1]
 
 
 def deep_page(test):
@@ -74,16 +75,15 @@ def deep_page(test):
         assert test.query(":not(*)" + " a" * 63) == []
         assert len(test.query("html a")) == ELEMENTS - 1
     with part("propose in it"):
-        test.ask(op="save", version="v0")
+        test.save("v0")
         assert test.propose([64]) == "html" + " > *" * 63
         with Client(test.page) as other:
-            target = dict(version="v0", handle=50_000)
-            other.socket.sendall(json.dumps(dict(op="propose", targets=[target])).encode() + b"\n")
+            other.send(proposal([("v0", 50_000)]))
             assert test.query(":root") == [1]
             assert other.reply()["code"] == "no_selector"
     with part("remove it"):
         test.ask(**wait("a", "vanishes"))
-        assert test.apply([dict(op="remove", handle=2)])["ended"] == [1]
+        assert test.apply([remove(2)])["ended"] == [1]
 
 
 def expect_quickly(test, answers):
@@ -146,16 +146,16 @@ def many_jobs(test):
 
     with part("propose by text, across 20 orders of the jobs"):
         test.apply([set_text(status(i), f"Job {i}") for i in range(CALLS)])
-        test.apply([dict(op="remove_attribute", handle=job(i), name="id") for i in range(CALLS)])
+        test.apply([unset(job(i), "id") for i in range(CALLS)])
         for i in range(20):
-            test.apply([dict(op="move", handle=job(5000), parent=1, before=job(99 * i))])
-            test.ask(op="save", version=f"v{i}")
+            test.apply([move(job(5000), 1, before=job(99 * i))])
+            test.save(f"v{i}")
         assert test.propose([status(5000)] * 20) == "no_selector"
         assert test.propose([status(5000)] * 20, use_text=True) == 'td:text("Job 5000")'
 
 
 def restore_quickly(test, version):
-    """The ticket allows a second, with no calls waiting."""
+    """README.md promises under a second, with no calls waiting."""
     start = time.monotonic()
     assert test.ask(op="restore", version=version)["type"] == "restored"
     assert time.monotonic() - start < 1, version
@@ -164,16 +164,16 @@ def restore_quickly(test, version):
 def full_versions(test):
     last = ELEMENTS
     test.apply([insert(1, element("a", id=f"a{i}")) for i in range(2, last + 1)])
-    test.ask(op="save", version="wide")
-    test.apply([dict(op="move", handle=i, parent=i + 1) for i in range(2, last)])
-    test.ask(op="save", version="deep")
+    test.save("wide")
+    test.apply([move(i, i + 1) for i in range(2, last)])
+    test.save("deep")
     with part("restore one parent and one chain, of the same elements"):
         restore_quickly(test, "wide")
         assert test.query("html > a") == list(range(2, last + 1))
         restore_quickly(test, "deep")
         assert test.query("a:only-child") == list(range(last, 1, -1))
 
-    test.apply([dict(op="remove", handle=last)] + [insert(1, element("b"))] * (last - 1))
+    test.apply([remove(last)] + [insert(1, element("b"))] * (last - 1))
     with part("restore each over a full page of other elements"):
         restore_quickly(test, "deep")
         assert test.query("a:only-child") == list(range(2 * last, 3 * last - 1))
@@ -185,9 +185,9 @@ def restores_with_calls(test):
     """Each call waits for its own list to go back to how it was saved."""
     first_item = lambda i: 3 + 9 * i
     test.apply([insert(1, element("ul", [element("li")] * 8, id=f"list-{i}")) for i in range(CALLS)])
-    test.ask(op="save", version="start")
+    test.save("start")
     test.apply([mark(first_item(i), "busy") for i in range(CALLS)])
-    test.ask(op="save", version="busy")
+    test.save("busy")
     test.ask_all([wait(f"#list-{i} > .busy", "vanishes") for i in range(CALLS)])
     with part("a restore that affects no call"):
         assert test.ask(op="restore", version="busy")["ended"] == []
@@ -229,8 +229,8 @@ def small_batches(test):
                 requests += [
                     batch(insert(3, element("li", inside, **{"class": "new"}))),
                     batch(mark(new + 2, "new old"), unset(new + 2, "hidden"), set_text(item, str(new))),
-                    batch(dict(op="move", handle=new, parent=5)),
-                    batch(dict(op="remove", handle=new)),
+                    batch(move(new, 5)),
+                    batch(remove(new)),
                 ]
             start = time.monotonic()
             assert all(reply["ended"] == [] for reply in client.ask_all(requests))
@@ -252,12 +252,12 @@ def small_batches(test):
 
 def long_lines(test):
     with part("the longest line, and one that's longer"):
-        change = dict(op="set_text", handle=1, text="")
-        change["text"] = "x" * (2**24 - len(json.dumps(dict(op="apply", changes=[change]))))
+        change = set_text(1, "")
+        change["text"] = "x" * (2**24 - len(json.dumps(batch(change))))
         test.apply([change])
         assert test.ask(op="describe", handle=1)["text"] == change["text"]
         change["text"] += "x"
-        assert test.ask(op="apply", changes=[change])["reason"] == "line_too_long"
+        assert test.ask(**batch(change))["reason"] == "line_too_long"
 
 
 def many_clients(test):

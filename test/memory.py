@@ -7,7 +7,7 @@ import socket
 import time
 
 from harness import CALLS, PORT, Client, part, run
-from harness import batch, element, insert, mark, unset, wait
+from harness import batch, element, insert, mark, proposal, remove, set_text, unset, wait, with_text
 
 ITEMS = [element("li", id=f"item-{i}") for i in range(30_000)]
 
@@ -38,12 +38,12 @@ def is_done(reply):
 
 def full_memory(test):
     with part("fill the memory, and free it again"):
-        added = insert(1, dict(tag="p", text="x" * 2**19))
-        replies = test.ask_all([dict(op="apply", changes=[added])] * 400)
+        added = insert(1, with_text("p", "x" * 2**19))
+        replies = test.ask_all([batch(added)] * 400)
         handles = [reply["created"][0] for reply in replies if reply["type"] == "applied"]
         assert 100 < len(handles) and replies[-1]["code"] == "full"
         assert test.query("p") == handles
-        test.apply([dict(op="remove", handle=it) for it in handles])
+        test.apply([remove(it) for it in handles])
         assert test.query("p") == []
 
 
@@ -53,7 +53,7 @@ def many_pages(_):
         # With so many classes, a page's snapshot is much larger than the page.
         items.append(mark(1, " ".join(map(str, range(10_000)))))
         clients = [Client() for _ in range(300)]
-        replies = [client.ask(op="apply", changes=items) for client in clients]
+        replies = [client.ask(**batch(*items)) for client in clients]
         built = [client for client, reply in zip(clients, replies) if reply["type"] == "applied"]
         assert 100 < len(built) and replies[-1]["code"] == "full"
         for client in built:
@@ -65,15 +65,15 @@ def random_request(rng, revision):
     items = ITEMS[: rng.choice([1, 2000, 30_000])]
     text = "x" * rng.choice([1, 2**19, 2**23])
     return rng.choice([
-        dict(op="apply", changes=[insert(1, element("ul", items))]),
-        dict(op="apply", changes=[insert(1, dict(tag="p", text=text))]),
-        dict(op="apply", changes=[dict(op="set_text", handle=1, text=text)]),
-        dict(op="apply", changes=[dict(op="remove_attribute", handle=1, name="id")]),
+        batch(insert(1, element("ul", items))),
+        batch(insert(1, with_text("p", text))),
+        batch(set_text(1, text)),
+        batch(unset(1, "id")),
         dict(op="query", selector=rng.choice(["#item-0", "ul *"])),
         dict(op="describe", handle=1),
         dict(op="save", version=f"v{revision % 3}"),
         dict(op="restore", version=f"v{rng.randrange(3)}"),
-        dict(op="propose", targets=[dict(version=f"v{revision % 3}", handle=2)]),
+        proposal([(f"v{revision % 3}", 2)]),
         dict(op="advance", ms=1),
         wait("html", "settles", quiet_ms=3),
         wait("li", "appears"),
@@ -110,11 +110,11 @@ def unhide_saved_texts(test, count):
     """The version keeps each element as it was, so the page needs a copy of it."""
     handles = list(range(2, count + 2))
     for _ in handles:
-        test.apply([insert(1, dict(tag="p", attributes=dict(hidden=""), text="x" * 100_000))])
-    assert test.ask(op="save", version="v")["type"] == "saved"
+        test.apply([insert(1, with_text("p", "x" * 100_000, hidden=""))])
+    test.save("v")
     shown = [it for it in handles if is_done(test.ask(**batch(unset(it, "hidden"))))]
     assert test.query("p:not([hidden])") == shown
-    assert test.ask(op="query", selector="[hidden]", version="v")["handles"] == handles
+    assert test.query("[hidden]", version="v") == handles
 
 
 def own_page_stays(test):
@@ -145,8 +145,8 @@ def page_goes(test):
 
 def back_to_empty(test):
     with part("restore the empty page, on a full server"):
-        test.ask(op="save", version="empty")
-        added, refused = batch(insert(1, dict(tag="p", text="x" * 10_000))), 0
+        test.save("empty")
+        added, refused = batch(insert(1, with_text("p", "x" * 10_000))), 0
         while refused < 20:
             refused += not is_done(test.ask(**added))
         assert test.ask(op="restore", version="other")["code"] == "no_such_version"
@@ -163,14 +163,14 @@ def any_way_back(test):
         for count in [0, 1, 300, 5000, 80_000]:
             items = [insert(rng.choice(handles), element("li", id=str(i))) for i in range(count)]
             handles += test.apply(items)["created"]
-            assert test.ask(op="save", version=f"v{len(saved)}")["type"] == "saved"
+            test.save(f"v{len(saved)}")
             saved.append(test.query("*"))
 
         call = test.ask(**wait("html", "settles", quiet_ms=1))["call"]
         with Client() as other:
             for number, expected in reversed(list(enumerate(saved))):
                 for client, parents in [(test, expected), (other, [1])]:
-                    bulk = lambda: dict(tag="p", text="x" * rng.choice([10_000, 1_000_000]))
+                    bulk = lambda: with_text("p", "x" * rng.choice([10_000, 1_000_000]))
                     while is_done(client.ask(**batch(insert(rng.choice(parents), bulk())))):
                         pass
                 assert test.ask(op="restore", version="other")["code"] == "no_such_version"
@@ -187,14 +187,12 @@ def any_way_back(test):
 def beside_proposal(test):
     """Its index of the texts in each version is as large as all that the server holds."""
     with part("carry on beside a proposal by text"), Client() as other:
-        test.apply([insert(1, dict(tag="p", text=str(i))) for i in range(50_000)])
-        test.ask(op="save", version="v")
-        while is_done(other.ask(**batch(insert(1, dict(tag="p", text="x" * 100_000))))):
+        test.apply([insert(1, with_text("p", str(i))) for i in range(50_000)])
+        test.save("v")
+        while is_done(other.ask(**batch(insert(1, with_text("p", "x" * 100_000))))):
             pass
 
-        targets = [dict(version="v", handle=10 + i) for i in range(90)]
-        request = dict(op="propose", targets=targets, use_text=True)
-        test.socket.sendall(json.dumps(request).encode() + b"\n")
+        test.send(proposal([("v", 10 + i) for i in range(90)], use_text=True))
         while not select.select([test.socket], [], [], 0.005)[0]:
             assert other.query(":root") == [1]
         assert test.reply()["code"] in ["no_selector", "full", "over_limit"]
@@ -207,9 +205,9 @@ def any_growth(test, megabytes, kind, rng):
     gates = [element("b", [element("i")], id=f"g{i}") for i in range(100)]
     test.apply([insert(1, it) for it in gates + [element("ul", [element("li")] * 10_000)]])
     bulk = "x" * 100_000
-    heavy = [dict(tag="p", attributes=dict(hidden=""), text=bulk), element("p", hidden="", src=bulk)]
+    heavy = [with_text("p", bulk, hidden=""), element("p", hidden="", src=bulk)]
     heavies = [test.apply([insert(1, rng.choice(heavy))])["created"][0] for _ in range(megabytes * 3)]
-    assert test.ask(op="save", version="v")["type"] == "saved"
+    test.save("v")
 
     # With its gate empty, each of these calls keeps its own list of all the items.
     watcher, other = Client(test.page), Client()
@@ -223,7 +221,7 @@ def any_growth(test, megabytes, kind, rng):
     probe, changes = {
         "unset": ("p:not([hidden])", [(unset(it, "hidden"), it) for it in heavies]),
         "set": ("p.seen", [(mark(it, "seen"), it) for it in heavies]),
-        "remove": ("b:empty", [(dict(op="remove", handle=it + 1), it) for it in range(2, 202, 2)]),
+        "remove": ("b:empty", [(remove(it + 1), it) for it in range(2, 202, 2)]),
     }[kind]
 
     def carry_on():
@@ -234,14 +232,14 @@ def any_growth(test, megabytes, kind, rng):
     filler, added, done = Client(), [], []
     while is_done(reply := filler.ask(**batch(insert(1, heavy[0])))):
         added += reply["created"]
-    filler.apply([dict(op="remove", handle=it) for it in added[: rng.choice([0, 10])]])
+    filler.apply([remove(it) for it in added[: rng.choice([0, 10])]])
     for size in [len(changes), *sorted(rng.sample(range(2, len(changes)), 5), reverse=True), 1]:
         while changes and is_done(test.ask(**batch(*[it for it, _ in changes[:size]]))):
             done, changes = done + [it for _, it in changes[:size]], changes[size:]
             carry_on()
         carry_on()
 
-    assert test.ask(op="query", selector="[hidden]", version="v")["handles"] == heavies
+    assert test.query("[hidden]", version="v") == heavies
     assert other.ask(op="cancel", call=1)["ended"] == [1]
     assert other.take_endings() == {1: ("canceled", [])}
     if rng.random() < 0.5:
@@ -254,7 +252,7 @@ def any_growth(test, megabytes, kind, rng):
     test.close()
     expect_gone(test.page)
     with Client() as fresh:
-        fresh.apply([insert(1, dict(tag="p", text=bulk))] * 100)
+        fresh.apply([insert(1, with_text("p", bulk))] * 100)
 
 
 def drawn_growth(megabytes, kind, seed):

@@ -2,17 +2,18 @@
 """Asks the built server for work that takes too long."""
 import time
 
-from harness import CALLS, ELEMENTS, Client, element, insert, mark, part, run, wait
+from harness import CALLS, ELEMENTS, part, run
+from harness import batch, element, insert, mark, proposal, unset, wait
 
 
 def long_batch(test):
     with part("a batch that would take far too long"):
         test.apply([insert(1, element("a"))] * (ELEMENTS - 1) + [mark(1, "on")])
-        test.ask(op="save", version="on")
-        test.apply([dict(op="remove_attribute", handle=1, name="class")])
+        test.save("on")
+        test.apply([unset(1, "class")])
         slow = [wait(f".on > :not(a, .n{i})" + " + a" * 60, "appears") for i in range(CALLS)]
         test.ask_all(slow)
-        assert test.ask(op="apply", changes=[mark(1, "on")])["code"] == "over_limit"
+        assert test.ask(**batch(mark(1, "on")))["code"] == "over_limit"
         assert test.query(".on") == []
         assert test.ask(op="cancel", call=1)["ended"] == [1]
     with part("a restore that would too"):
@@ -25,8 +26,8 @@ def long_batch(test):
 def long_proposal(test):
     with part("a reply doesn't wait for the proposal behind it"):
         test.apply([insert(i, element("a")) for i in range(1, ELEMENTS)])
-        test.ask(op="save", version="v0")
-        slow = dict(op="propose", targets=[dict(version="v0", handle=64)] * 50)
+        test.save("v0")
+        slow = proposal([("v0", 64)] * 50)
         start = time.monotonic()
         test.send(dict(op="advance", ms=1), slow, slow)
         assert test.reply()["type"] == "advanced"

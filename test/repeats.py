@@ -15,7 +15,7 @@ def build(test, parents, attributes):
     changes = [insert(parent, element("div", **attributes())) for parent in parents]
     for start in range(0, len(changes), 5000):
         test.apply(changes[start : start + 5000])
-    test.ask(op="save", version="v0")
+    test.save("v0")
 
 
 def chains(count, depth):
