@@ -10,6 +10,8 @@ from harness import CALLS, PORT, Client, part, run
 from harness import batch, element, insert, mark, proposal, remove, set_text, unset, wait, with_text
 
 ITEMS = [element("li", id=f"item-{i}") for i in range(30_000)]
+BULK = "x" * 100_000
+HEAVY = with_text("p", BULK, hidden="")
 
 
 def first_reply(**request):
@@ -31,9 +33,27 @@ def expect_gone(page):
     eventually(lambda: first_reply(op="join", page=page) == "no_such_page")
 
 
+def expect_cancel(client):
+    """The client's only call is still waiting, and can be canceled."""
+    assert client.ask(op="cancel", call=1)["ended"] == [1]
+    assert client.take_endings() == {1: ("canceled", [])}
+
+
 def is_done(reply):
     assert reply["type"] != "closing" and reply.get("code", "full") == "full", reply
     return reply["type"] != "error"
+
+
+def fill(client, next_change, refusals=1):
+    """Sends one change after another until so many are refused. Returns the new handles."""
+    created = []
+    while refusals > 0:
+        reply = client.ask(**batch(next_change()))
+        if is_done(reply):
+            created += reply["created"]
+        else:
+            refusals -= 1
+    return created
 
 
 def full_memory(test):
@@ -110,7 +130,7 @@ def unhide_saved_texts(test, count):
     """The version keeps each element as it was, so the page needs a copy of it."""
     handles = list(range(2, count + 2))
     for _ in handles:
-        test.apply([insert(1, with_text("p", "x" * 100_000, hidden=""))])
+        test.apply([insert(1, HEAVY)])
     test.save("v")
     shown = [it for it in handles if is_done(test.ask(**batch(unset(it, "hidden"))))]
     assert test.query("p:not([hidden])") == shown
@@ -129,8 +149,7 @@ def other_page_stays(test):
         third.ask(**wait("b", "appears"))
         unhide_saved_texts(test, 5000)
         assert third.query("p") == [2]
-        assert third.ask(op="cancel", call=1)["ended"] == [1]
-        assert third.take_endings() == {1: ("canceled", [])}
+        expect_cancel(third)
 
 
 def page_goes(test):
@@ -146,18 +165,18 @@ def page_goes(test):
 def back_to_empty(test):
     with part("restore the empty page, on a full server"):
         test.save("empty")
-        added, refused = batch(insert(1, with_text("p", "x" * 10_000))), 0
-        while refused < 20:
-            refused += not is_done(test.ask(**added))
+        added = insert(1, with_text("p", "x" * 10_000))
+        fill(test, lambda: added, refusals=20)
         assert test.ask(op="restore", version="other")["code"] == "no_such_version"
         assert test.ask(op="restore", version="empty")["type"] == "restored"
         assert test.query("*") == [1]
-        eventually(lambda: is_done(test.ask(**added)))
+        eventually(lambda: is_done(test.ask(**batch(added))))
 
 
 def any_way_back(test):
     """However the page has grown since a save, and however full the server is, it can go back."""
     rng = random.Random(1)
+    bulky = lambda: with_text("p", "x" * rng.choice([10_000, 1_000_000]))
     with part("restore each earlier version of a page that only grew, on a full server"):
         handles, saved = [1], []
         for count in [0, 1, 300, 5000, 80_000]:
@@ -170,16 +189,13 @@ def any_way_back(test):
         with Client() as other:
             for number, expected in reversed(list(enumerate(saved))):
                 for client, parents in [(test, expected), (other, [1])]:
-                    bulk = lambda: with_text("p", "x" * rng.choice([10_000, 1_000_000]))
-                    while is_done(client.ask(**batch(insert(rng.choice(parents), bulk())))):
-                        pass
+                    fill(client, lambda: insert(rng.choice(parents), bulky()))
                 assert test.ask(op="restore", version="other")["code"] == "no_such_version"
                 assert test.ask(op="restore", version=f"v{number}")["type"] == "restored"
                 assert test.query("*") == expected
 
             # What would add elements is held back, as it is in a batch.
-            while is_done(other.ask(**batch(insert(1, bulk())))):
-                pass
+            fill(other, lambda: insert(1, bulky()))
             assert not is_done(test.ask(op="restore", version="v4")) and test.query("*") == [1]
             assert test.ask(op="advance", ms=1)["ended"] == [call]
 
@@ -189,8 +205,7 @@ def beside_proposal(test):
     with part("carry on beside a proposal by text"), Client() as other:
         test.apply([insert(1, with_text("p", str(i))) for i in range(50_000)])
         test.save("v")
-        while is_done(other.ask(**batch(insert(1, with_text("p", "x" * 100_000))))):
-            pass
+        fill(other, lambda: insert(1, with_text("p", BULK)))
 
         test.send(proposal([("v", 10 + i) for i in range(90)], use_text=True))
         while not select.select([test.socket], [], [], 0.005)[0]:
@@ -199,66 +214,85 @@ def beside_proposal(test):
         assert test.query(":root") == [1]
 
 
-def any_growth(test, megabytes, kind, rng):
-    """A few bytes of a request can make the server hold far more. However that comes about, and in
-    steps of any size, the request is done or refused, and every connection can carry on."""
+def build_gates_and_heavies(test, megabytes, rng):
+    """Saves a page of 100 gates, a long list and some heavy elements, whose handles it returns.
+    The gates are 2, 4 and so on, and each has one child."""
     gates = [element("b", [element("i")], id=f"g{i}") for i in range(100)]
     test.apply([insert(1, it) for it in gates + [element("ul", [element("li")] * 10_000)]])
-    bulk = "x" * 100_000
-    heavy = [with_text("p", bulk, hidden=""), element("p", hidden="", src=bulk)]
-    heavies = [test.apply([insert(1, rng.choice(heavy))])["created"][0] for _ in range(megabytes * 3)]
+    kinds = [HEAVY, element("p", hidden="", src=BULK)]
+    drawn = [rng.choice(kinds) for _ in range(megabytes * 3)]
+    heavies = [test.apply([insert(1, it)])["created"][0] for it in drawn]
     test.save("v")
+    return heavies
 
-    # With its gate empty, each of these calls keeps its own list of all the items.
-    watcher, other = Client(test.page), Client()
+
+def watch_gates(watcher, megabytes):
+    """Opens every call. With its gate empty, one that settles keeps its own list of the items."""
     lists = [f"#g{i % 100}:empty ~ ul > :not(.n{i})" for i in range(megabytes * 15)]
     waits = [wait(it, "settles", quiet_ms=9) for it in lists]
     waits += [wait(f"#w{i}", "appears") for i in range(CALLS - len(waits))]
     assert all(map(is_done, watcher.ask_all(waits)))
-    other.ask(**wait("b", "appears"))
 
-    # Each change comes with the element that the probe will then find.
-    probe, changes = {
+
+def growing_changes(kind, heavies):
+    """Returns a selector, and small changes that each come with the element that it then finds."""
+    return {
         "unset": ("p:not([hidden])", [(unset(it, "hidden"), it) for it in heavies]),
         "set": ("p.seen", [(mark(it, "seen"), it) for it in heavies]),
         "remove": ("b:empty", [(remove(it + 1), it) for it in range(2, 202, 2)]),
     }[kind]
 
-    def carry_on():
-        assert other.query("*") == [1]
-        assert first_reply(op="join", page=test.page) in ["opened", "full"]
 
-    # Another page takes nearly all that it may, so this one has to grow into what's left.
-    filler, added, done = Client(), [], []
-    while is_done(reply := filler.ask(**batch(insert(1, heavy[0])))):
-        added += reply["created"]
-    filler.apply([remove(it) for it in added[: rng.choice([0, 10])]])
+def apply_what_fits(test, changes, rng, after_each):
+    """Tries ever smaller batches. Returns the elements of the changes that were made."""
+    done = []
     for size in [len(changes), *sorted(rng.sample(range(2, len(changes)), 5), reverse=True), 1]:
         while changes and is_done(test.ask(**batch(*[it for it, _ in changes[:size]]))):
             done, changes = done + [it for _, it in changes[:size]], changes[size:]
-            carry_on()
-        carry_on()
-
-    assert test.query("[hidden]", version="v") == heavies
-    assert other.ask(op="cancel", call=1)["ended"] == [1]
-    assert other.take_endings() == {1: ("canceled", [])}
-    if rng.random() < 0.5:
-        watcher.socket.shutdown(socket.SHUT_WR)
-        assert [json.loads(it)["call"] for it in watcher.lines] == list(range(1, CALLS + 1))
-    for client in [watcher, other, filler]:
-        client.close()
-
-    eventually(lambda: test.ask(op="query", selector=probe).get("handles") == done)
-    test.close()
-    expect_gone(test.page)
-    with Client() as fresh:
-        fresh.apply([insert(1, with_text("p", bulk))] * 100)
+            after_each()
+        after_each()
+    return done
 
 
-def drawn_growth(megabytes, kind, seed):
+def grow_beside_others(test, megabytes, kind, rng):
+    """Returns a selector, and the elements that it has to find after the changes that were made."""
+    heavies = build_gates_and_heavies(test, megabytes, rng)
+    probe, changes = growing_changes(kind, heavies)
+    with Client(test.page) as watcher, Client() as other, Client() as filler:
+        watch_gates(watcher, megabytes)
+        other.ask(**wait("b", "appears"))
+
+        def carry_on():
+            assert other.query("*") == [1]
+            assert first_reply(op="join", page=test.page) in ["opened", "full"]
+
+        # Another page takes nearly all that it may, so this one has to grow into what's left.
+        added = fill(filler, lambda: insert(1, HEAVY))
+        filler.apply([remove(it) for it in added[: rng.choice([0, 10])]])
+        done = apply_what_fits(test, changes, rng, carry_on)
+
+        assert test.query("[hidden]", version="v") == heavies
+        expect_cancel(other)
+        if rng.random() < 0.5:
+            watcher.socket.shutdown(socket.SHUT_WR)
+            assert [json.loads(it)["call"] for it in watcher.lines] == list(range(1, CALLS + 1))
+    return probe, done
+
+
+def any_growth(megabytes, kind, seed):
+    """A few bytes of a request can make the server hold far more. However that comes about, and in
+    steps of any size, the request is done or refused, and every connection can carry on."""
+
     def scenario(test):
         with part(f"grow by {kind} under {megabytes} MB, with seed {seed}"):
-            any_growth(test, megabytes, kind, random.Random(seed))
+            probe, done = grow_beside_others(test, megabytes, kind, random.Random(seed))
+            eventually(lambda: test.ask(op="query", selector=probe).get("handles") == done)
+
+            # The memory is free again once everyone has left.
+            test.close()
+            expect_gone(test.page)
+            with Client() as fresh:
+                fresh.apply([insert(1, with_text("p", BULK))] * 100)
 
     return scenario
 
@@ -279,4 +313,4 @@ run_under(200, any_way_back)
 run_under(200, beside_proposal)
 for seed, kind in enumerate(["unset", "set", "remove"] * 3):
     megabytes = 200 + 50 * (seed // 3)
-    run_under(megabytes, drawn_growth(megabytes, kind, seed))
+    run_under(megabytes, any_growth(megabytes, kind, seed))
