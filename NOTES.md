@@ -33,7 +33,6 @@ None.
   can't be empty, or have a space, a control character or any of `/<>=`.
 - In a selector, `\0` means U+0000, where CSS has U+FFFD. An escape of no character is refused.
 - A request with half of a surrogate pair in a string is refused.
-- The steps in a `:has` count toward a selector's 64, and a selector with more is `over_limit`.
 
 ### Calls
 - A quiet period starts no earlier than its call, and only a whole batch's net effect disturbs it. So
@@ -63,14 +62,3 @@ None.
   Each step is within 32 ancestors or earlier siblings of the next.
 - A proposal writes a text as it's compared, and always in quotes. It may use `:text("")`. Where it
   uses text, an element's 100 shortest parts are of attributes and texts together.
-
-### Limits
-- The limits don't all hold at once. On a full page, thousands of calls such as `li:text("Job 7")`,
-  which name nothing rare, can make a small batch hold up every connection for 10 s, and then be
-  refused. Each call that waits to settle keeps its own list of matches, so 3,000 with 100,000 each
-  take 2.4 GB, and twice that if page order isn't the order of their handles.
-- When memory is short, a restore is held back just if its version has more elements than the page.
-- A request that runs out of memory is refused as `full`, or as `over_limit` if it's too large by
-  itself. Only if that happens while its line is read, or while its reply or endings are written, is
-  its connection reset. Hundreds of clients that leave large replies unread on a full server can
-  cause that.
