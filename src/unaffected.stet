@@ -371,6 +371,8 @@ proof fn spared_step_sees_same(batch: Batch, step: Step, handle: Handle) {
     }
 
     is_far = batch.footprint.is_far_from(step)
+
+    // Each test that the footprint spares gives the same answer, and so does each in a `:not`.
     prove every test in step.tests { batch.passes_same(test, handle) } by {
       if batch.footprint.spares_test(test, is_far) {
         spared_test_sees_same(batch, test, is_far, handle)
