@@ -218,7 +218,7 @@ pub data Reach {
 
 // What the batch has left as it was, for a call that it doesn't search again.
 pub spec fn Reach.spared_scope(self, id: CallId, call: Call) -> Scope {
-  if @to_look_inside.has(id) { :match_list } else { call.goal.scope() }
+  if call.goal is :settle(_) and not @to_look_inside.has(id) { :with_insides } else { :match_list }
 }
 
 pub fn Calls.reached_by(self, footprint: Footprint) -> Reach {
